@@ -1,0 +1,74 @@
+// What happens when two bowls meet. Velocities are whole numbers, so that momentum is conserved
+// exactly, however the direction of a bump was rounded.
+import ./bowls { Weight }
+import ./plane { Point, point }
+
+// Time is counted in flashes of the lamp, and speeds in nanometers for each flash.
+pub const millimeter = 1_000_000
+
+pub data Velocity { x: Int = 0, y: Int = 0 }
+
+pub fn Velocity.from_millimeters(step: Point) -> Velocity {
+  Velocity { x: whole(step.x * F64(millimeter)), y: whole(step.y * F64(millimeter)) }
+}
+
+// How far it goes from one flash to the next, in millimeters.
+pub fn Velocity.step(self) -> Point { point(F64(@x), F64(@y)) / F64(millimeter) }
+
+pub fn Velocity.is_still(self) -> Bool { @x == 0 and @y == 0 }
+
+fn Velocity.plus(self, times: Int, other: Velocity) -> Velocity {
+  Velocity { x: @x + times * other.x, y: @y + times * other.y }
+}
+
+fn whole(number: F64) -> Int { number.round().to_int() else panic("a speed isn't finite") }
+
+pub data Body { weight: Weight, position: Point, velocity: Velocity = Velocity {} }
+
+// A bowl's kick is the size of the change in its velocity.
+pub data Kicks { first: Int, second: Int }
+
+// The kicks of an elastic bump between two bowls that approach each other at `closing`.
+pub fn kicks(closing: Size, first: Weight, second: Weight) -> Kicks {
+  claim first * result.first == second * result.second
+
+  share = share_of(closing, first, second)
+  Kicks { first: second * share, second: first * share }
+}
+
+// Each bowl is kicked by this much for each unit of the other's weight.
+fn share_of(closing: Size, first: Weight, second: Weight) -> Int {
+  2 * closing / (Int(first) + second)
+}
+
+// Bounces two bowls that are touching off each other.
+pub fn collide(edit bodies: [Body], first: Int, second: Int) -> Kicks {
+  require 0 <= first < second < bodies.size
+
+  claim bodies.sum(momentum_x) == old bodies.sum(momentum_x)
+  claim bodies.sum(momentum_y) == old bodies.sum(momentum_y)
+  claim every at, body in bodies {
+    body.weight == (old bodies)[at].weight
+      and (at == first or at == second or body.velocity == (old bodies)[at].velocity)
+  }
+
+  (one, other) = (bodies[first], bodies[second])
+  line = (other.position - one.position).normalize_or_zero()
+  approach = one.velocity.step() - other.velocity.step()
+  closing = max(0, whole(approach.dot(line) * F64(millimeter)))
+  share = share_of(closing, one.weight, other.weight)
+  push = Velocity.from_millimeters(line * (F64(share) / F64(millimeter)))
+  bodies[first] = Body { ..one, velocity: one.velocity.plus(-other.weight, push) }
+  bodies[second] = Body { ..other, velocity: other.velocity.plus(one.weight, push) }
+  kicks(closing, one.weight, other.weight)
+}
+
+spec fn momentum_x(body: Body) -> Int { body.weight * body.velocity.x }
+spec fn momentum_y(body: Body) -> Int { body.weight * body.velocity.y }
+
+// Turns back a bowl that is touching the rim, with no loss of speed.
+pub fn Body.bounce_off_rim(edit self) {
+  outward = @position.normalize_or_zero()
+  step = @velocity.step()
+  @velocity = Velocity.from_millimeters(step - outward * (2.0 * step.dot(outward)))
+}

@@ -1,0 +1,21 @@
+// Places on the water, in millimeters from the middle of the pool, with y pointing down.
+import vectors { Vec2 }
+
+pub type Point = Vec2<F64>
+
+pub const pool_radius = 500.0
+pub const bowl_radius = 48.0
+
+// How far from the middle a bowl's center can get.
+pub const reach = pool_radius - bowl_radius
+
+pub const middle = point(0.0, 0.0)
+
+pub fn point(x: F64, y: F64) -> Point { vectors.vec2(x, y) }
+
+pub fn distance(from: Point, to: Point) -> F64 { (to - from).length() }
+
+// The direction that is `angle` radians clockwise from the right.
+pub fn heading(angle: F64) -> Point { point(angle.cos(), angle.sin()) }
+
+pub fn angle_of(direction: Point) -> F64 { direction.y.atan2(direction.x) }

@@ -1,0 +1,74 @@
+// What the ruler can tell apart. Its marks are a millimeter from each other.
+import ./bowls { Weight }
+import ./collision { kicks, millimeter }
+
+// A slide's speed, in millimeters for each flash. A slower one couldn't show a single pearl.
+pub const slowest = 40
+pub const fastest = 70
+pub type Speed = Int where slowest <= it <= fastest
+
+// The mark that is nearest to a length in nanometers.
+pub fn reading(length: Int) -> Int {
+  claim 2 * (result * millimeter - length).abs() <= millimeter
+
+  (length + millimeter / 2).floor_div(millimeter)
+}
+
+// Whether two weights could have given these readings of a bump's kicks. Weight times kick is the
+// same for both bowls, except that each reading may be off by half a mark.
+pub fn is_balanced(first: Weight, first_kick: Int, second: Weight, second_kick: Int) -> Bool {
+  2 * (first * first_kick - second * second_kick).abs() <= Int(first) + second
+}
+
+// The ruler never speaks against the true weights, in any bump.
+pub proof fn true_weights_balance(closing: Size, first: Weight, second: Weight) {
+  spec found = kicks(closing, first, second)
+  claim is_balanced(first, reading(found.first), second, reading(found.second))
+}
+
+// In a direct hit the bowls close at the slide's whole speed. This allows for a rounded direction.
+const slowest_direct_hit = slowest * millimeter - 1000
+
+// In a direct hit, one more pearl in the struck bowl makes it leave at least a mark slower, and
+// one more in the sliding bowl makes it leave at least a mark faster.
+pub proof fn one_pearl_shows(closing: Size, other: Weight, light: Weight, heavy: Weight) {
+  require closing >= slowest_direct_hit, light < heavy
+
+  claim reading(kicks(closing, other, heavy).second) < reading(kicks(closing, other, light).second)
+  claim reading(kicks(closing, heavy, other).second) > reading(kicks(closing, light, other).second)
+
+  prove kicks(closing, other, heavy).second + millimeter <= kicks(closing, other, light).second by {
+    cases other
+    cases light
+    cases heavy
+  }
+
+  prove kicks(closing, heavy, other).second >= kicks(closing, light, other).second + millimeter by {
+    cases other
+    cases light
+    cases heavy
+  }
+}
+
+// After a direct hit, someone who knows either weight can't be misled about the other.
+pub proof fn a_wrong_count_shows(closing: Size, first: Weight, second: Weight, guess: Weight) {
+  require closing >= slowest_direct_hit
+
+  spec found = kicks(closing, first, second)
+  claim is_balanced(first, reading(found.first), guess, reading(found.second)) == (guess == second)
+  claim is_balanced(guess, reading(found.first), second, reading(found.second)) == (guess == first)
+
+  spec first_kick = reading(found.first)
+  spec second_kick = reading(found.second)
+  prove is_balanced(first, first_kick, guess, second_kick) == (guess == second) by {
+    cases first
+    cases second
+    cases guess
+  }
+
+  prove is_balanced(guess, first_kick, second, second_kick) == (guess == first) by {
+    cases first
+    cases second
+    cases guess
+  }
+}
