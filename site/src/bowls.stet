@@ -1,4 +1,5 @@
 // The seven bowls, and the pearls that are hidden in them.
+import json { Json }
 import random
 
 pub const bowl_count = 7
@@ -13,6 +14,8 @@ pub table Bowl | title: Str | initial: Str | color: Literal {
   fern         | "Fern"     | "F"          | "#86d673"
   gold         | "Gold"     | "G"          | "#f7e05e"
 }
+
+pub Bowl is Json
 
 // The only bowl that the player knows to be empty. Another may turn out to be empty too.
 pub const known_empty = Bowl.ash

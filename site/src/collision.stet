@@ -1,7 +1,7 @@
 // What happens when two bowls meet. Velocities are whole numbers, so that momentum is conserved
 // exactly, however the direction of a bump was rounded.
 import ./bowls { Weight }
-import ./plane { Point, point }
+import ./plane { Point, bowl_radius, point, reach }
 
 // Time is counted in flashes of the lamp, and speeds in nanometers for each flash.
 pub const millimeter = 1_000_000
@@ -66,9 +66,41 @@ pub fn collide(edit bodies: [Body], first: Int, second: Int) -> Kicks {
 spec fn momentum_x(body: Body) -> Int { body.weight * body.velocity.x }
 spec fn momentum_y(body: Body) -> Int { body.weight * body.velocity.y }
 
+// At a shallower angle than this, in radians, a bowl could rattle along the rim without end.
+const least_rim_angle = 0.03
+
 // Turns back a bowl that is touching the rim, with no loss of speed.
 pub fn Body.bounce_off_rim(edit self) {
   outward = @position.normalize_or_zero()
   step = @velocity.step()
-  @velocity = Velocity.from_millimeters(step - outward * (2.0 * step.dot(outward)))
+  inward_speed = max(step.dot(outward), least_rim_angle * step.length())
+  along_speed = max(0.0, step.length_squared() - inward_speed * inward_speed).sqrt()
+  along = outward.perpendicular() * along_speed.copysign(step.dot(outward.perpendicular()))
+  @velocity = Velocity.from_millimeters(along - outward * inward_speed)
+}
+
+// A touch that's gentler than this, in millimeters for each flash, is lost in the rounding.
+const faintest_touch = 0.0001
+
+// How many flashes pass before the bowl meets the rim, if it keeps its course.
+pub fn Body.time_to_rim(self) -> F64? {
+  step = @velocity.step()
+  if step.length() < faintest_touch { return none }
+  outward = @position.dot(step)
+  room = reach * reach - @position.length_squared()
+  root = max(0.0, outward * outward + step.length_squared() * room).sqrt()
+  max(0.0, (root - outward) / step.length_squared())
+}
+
+// How many flashes pass before two bowls touch, if both keep their courses.
+pub fn Body.time_to_meet(self, other: Body) -> F64? {
+  apart = other.position - @position
+  approach = @velocity.step() - other.velocity.step()
+  closing = apart.dot(approach)
+  touching = 2.0 * bowl_radius
+  room = apart.length_squared() - touching * touching
+  square = closing * closing - approach.length_squared() * room
+  faintest = faintest_touch * touching
+  if closing < faintest or square < faintest * faintest { return none }
+  max(0.0, (closing - square.sqrt()) / approach.length_squared())
 }
