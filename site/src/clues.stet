@@ -1,0 +1,66 @@
+// What the trails give away. Nothing here looks at a load, so it knows no more than the player.
+import ./bowls { Bowl, Pearls, bowl_count, known_empty, most_pearls, weight_with }
+import ./glide { Bump, Glide, Party, last_flash }
+import ./ruler { is_balanced, reading }
+
+// The ruler's readings of the two kicks in one bump.
+pub data Clue { first: Bowl, first_kick: Int, second: Bowl, second_kick: Int }
+
+pub fn Clue.allows(self, first: Pearls, second: Pearls) -> Bool {
+  is_balanced(weight_with(first), @first_kick, weight_with(second), @second_kick)
+}
+
+// The bumps that happened while the lamp was flashing.
+pub fn lit_bumps(glide: Glide) -> List<Bump> {
+  glide.bumps.filter(bump => bump.time < F64(last_flash))
+}
+
+// There's no clue if a bowl left too few dots on either side of the bump to measure.
+pub fn clue_from(glide: Glide, bump: Bump) -> Clue? {
+  if not is_measurable(glide, bump.first) or not is_measurable(glide, bump.second) { return none }
+  Clue {
+    first: bump.first.bowl,
+    first_kick: reading(bump.first.kick),
+    second: bump.second.bowl,
+    second_kick: reading(bump.second.kick),
+  }
+}
+
+// A bowl's first leg needs no dots, since it's either at rest or just as the player slid it.
+fn is_measurable(glide: Glide, party: Party) -> Bool {
+  (party.leg == 0 or glide.before(party).gap_count() > 0) and glide.after(party).gap_count() > 0
+}
+
+pub fn clues_in(glides: [Glide]) -> List<Clue> {
+  glides.flat_map(glide => lit_bumps(glide).filter_map(bump => clue_from(glide, bump)))
+}
+
+// How many ways there are to share out `total` pearls that agree with every clue.
+pub fn ways_to_load(total: Int, clues: [Clue]) -> Int {
+  var chosen = List<Pearls>()
+  ways_to_finish(edit chosen, total, clues)
+}
+
+// `chosen` has the counts of the first few bowls, and is left as it was found.
+fn ways_to_finish(edit chosen: List<Pearls>, left: Int, clues: [Clue]) -> Int {
+  if left < 0 or left > most_pearls * (bowl_count - chosen.size) { return 0 }
+  if chosen.size == bowl_count { return 1 }
+  most = if chosen.size == Int(known_empty) { 0 } else { most_pearls }
+  var ways = 0
+  for pearls in 0..=most {
+    chosen.push(pearls)
+    if clues.all(clue => may_allow(clue, chosen)) {
+      ways += ways_to_finish(edit chosen, left - pearls, clues)
+    }
+
+    _ = chosen.pop()
+  }
+
+  ways
+}
+
+fn may_allow(clue: Clue, chosen: [Pearls]) -> Bool {
+  first = chosen.get(Int(clue.first)) else return true
+  second = chosen.get(Int(clue.second)) else return true
+  clue.allows(first, second)
+}

@@ -1,0 +1,59 @@
+import ./bowls { Load, deal }
+import ./layout { scatter }
+import ./plane { point }
+import ./scenes { chain, in_a_row }
+import ./slide { Slide }
+
+test "a chain gives a clue for each bump" {
+  expect clues_in([chain()])[..2] == [
+    Clue { first: :ash, first_kick: 96, second: :brick, second_kick: 24 },
+    Clue { first: :brick, first_kick: 16, second: :cobalt, second_kick: 32 },
+  ]
+}
+
+test "a bowl that's bumped twice between flashes gives no clue" {
+  var places = in_a_row()
+  places[2] = point(-50.0, 0.0)
+  glide = Glide(Load([3, 1, 2, 2, 5, 6]), places, Slide { bowl: :ash, bearing: 0, speed: 60 })
+  expect clue_from(glide, glide.bumps[0]) is none and clue_from(glide, glide.bumps[1]) is none
+}
+
+test "with no clues, only the total counts" {
+  expect [0, 1, 2, 18, 36, 37].map(total => ways_to_load(total, [])) == [1, 6, 21, 9331, 1, 0]
+}
+
+// Tries every load, by counting in base seven.
+fn ways_by_trying_all(total: Int, clues: [Clue]) -> Int {
+  var ways = 0
+  for code in 0..117_649 {
+    counts = [
+      0,
+      code % 7,
+      code / 7 % 7,
+      code / 49 % 7,
+      code / 343 % 7,
+      code / 2401 % 7,
+      code / 16_807,
+    ]
+    if counts.sum() != total { continue }
+    if clues.all(clue => clue.allows(counts[Int(clue.first)], counts[Int(clue.second)])) {
+      ways += 1
+    }
+  }
+
+  ways
+}
+
+test "the search finds as many ways as trying every load does" {
+  number = each(1..=8)
+  slide = Slide { bowl: :ash, bearing: 235_000 + 9000 * number, speed: 70 }
+  clues = clues_in([Glide(deal(number), scatter(number), slide)])
+  expect ways_to_load(deal(number).total, clues) == ways_by_trying_all(deal(number).total, clues)
+}
+
+test "no clue rules out the true load" (number: u16, slide: Slide) {
+  load = deal(number)
+  for clue in clues_in([Glide(load, scatter(number), slide)]) {
+    expect clue.allows(load.pearls_in(clue.first), load.pearls_in(clue.second))
+  }
+}
