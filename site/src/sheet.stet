@@ -1,0 +1,78 @@
+// All that the player has done in one pool. The rest of a game is worked out from this.
+import json { Json }
+import ./bowls { Bowl, Load, Pearls, bowl_count, known_empty }
+import ./slide { Slide }
+
+pub const most_slides = 7
+
+pub type Sheet {
+  pub readonly slides: List<Slide>,
+  counts: List<Pearls?>,
+  pub readonly is_lifted: Bool,
+}
+  claim @slides.size <= most_slides
+  claim @counts.size == bowl_count and @counts[Int(known_empty)] == some(0)
+
+pub Sheet is Json
+
+pub fn Sheet.new() -> Sheet {
+  Sheet { slides: [], counts: [0, none, none, none, none, none, none], is_lifted: false }
+}
+
+// The count that the player has written down for a bowl.
+pub fn Sheet.count_for(self, bowl: Bowl) -> Pearls? { @counts[Int(bowl)] }
+
+pub fn Sheet.written_total(self) -> Int { @counts.sum(count => Int(count else 0)) }
+
+pub fn Sheet.blank_count(self) -> Int { @counts.count(count => count is none) }
+
+pub fn Sheet.can_slide(self) -> Bool { not @is_lifted and @slides.size < most_slides }
+
+pub fn Sheet.add(edit self, slide: Slide) -> Bool {
+  claim result == (not old @is_lifted and old @slides.size < most_slides)
+  claim if result { identical(self, Sheet { ..old self, slides: @slides }) }
+  claim if result { @slides == old @slides + [slide] } else { identical(self, old self) }
+
+  if not @can_slide() { return false }
+  @slides.push(slide)
+  true
+}
+
+// Writing none rubs a count out.
+pub fn Sheet.write(edit self, bowl: Bowl, count: Pearls?) {
+  claim if old @is_lifted { identical(self, old self) }
+  claim if not old @is_lifted and bowl != known_empty { @count_for(bowl) == count }
+  claim every other: Bowl { other == bowl or @count_for(other) == old @count_for(other) }
+  claim @slides == old @slides and @is_lifted == old @is_lifted
+
+  if not @is_lifted and bowl != known_empty { @counts[Int(bowl)] = count }
+}
+
+pub fn Sheet.lift_lids(edit self) {
+  claim identical(self, Sheet { ..old self, is_lifted: true })
+
+  @is_lifted = true
+}
+
+pub fn Sheet.is_right(self, load: Load, bowl: Bowl) -> Bool {
+  @count_for(bowl) == load.pearls_in(bowl)
+}
+
+pub const slides_for_three_stars = 2
+pub const slides_for_two_stars = 4
+
+pub type Stars = Int where 0 <= it <= 3
+
+pub fn Sheet.stars(self, load: Load) -> Stars {
+  claim (result > 0)
+    == (@is_lifted and every bowl: Bowl { @count_for(bowl) == some(load.pearls_in(bowl)) })
+
+  if not @is_lifted or Bowl.all.any(bowl => not @is_right(load, bowl)) { return 0 }
+  stars_for(@slides.size)
+}
+
+// What a right answer earns after so many slides.
+pub fn stars_for(slide_count: Size) -> Stars {
+  if slide_count <= slides_for_three_stars { return 3 }
+  if slide_count <= slides_for_two_stars { 2 } else { 1 }
+}
