@@ -1,8 +1,10 @@
-import ./bowls
+import ./views/pool { Pool }
 
 view Page() {
-  <main class="flow">
-    <h1>"Covered Bowls Adrift"</h1>
-    <p>"The bowls hold {bowls.deal(1).total} pearls."</p>
-  </main>
+  <div class="page dark">
+    <header><h1>"Covered Bowls Adrift"</h1></header>
+    <main>
+      <section class="stage" aria-label="Pool and controls"><Pool/></section>
+    </main>
+  </div>
 }

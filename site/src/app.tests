@@ -1,5 +1,13 @@
 import test_tabs { css, open_tab }
+import ./bowls { Bowl }
+import ./layout { scatter }
+import ./player { shows_lid }
 
-test "the page has its name" with test_tabs {
-  expect open_tab("/").texts(css("h1")) == ["Covered Bowls Adrift"]
+with test_tabs
+
+test "each bowl is drawn in its place, in its own color" {
+  tab = open_tab("/")
+  expect tab.texts(css("h1")) == ["Covered Bowls Adrift"]
+  for at, place in scatter(1) { expect shows_lid(tab, Bowl.all[at], place) }
+  expect not shows_lid(tab, :brick, scatter(1)[0])
 }

@@ -1,0 +1,34 @@
+// A canvas that follows a picture's data, and the size that the style sheet gives it.
+import browser
+import /site/src/paint/pen { Pen }
+import /site/src/paint/scene { Scene }
+import /site/src/paint/water
+
+pub type Picture = basin | caustics | scene(Scene)
+
+fn Picture.paint(self, canvas: HTMLCanvasElement) {
+  pen = Pen.start(canvas, water.span) else return
+  match self {
+    :basin => water.paint_basin(pen)
+    :caustics => water.paint_caustics(pen)
+    :scene(shown) => shown.paint(pen)
+  }
+}
+
+pub view Canvas(picture: Picture, ...canvas) {
+  var surface: HTMLCanvasElement? = none
+  var width = 0
+
+  fn watch(element: HTMLCanvasElement) {
+    @surface = element
+    ResizeObserver(_ => @width = element.client_width).observe(element)
+  }
+
+  task repaint {
+    restart on picture, @width
+
+    if @surface is some(surface) { picture.paint(surface) }
+  }
+
+  <canvas on.mount={watch(element)} ...></canvas>
+}
