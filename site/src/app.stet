@@ -1,10 +1,11 @@
+import ./views/controls { Controls }
 import ./views/pool { Pool }
 
 view Page() {
   <div class="page dark">
     <header><h1>"Covered Bowls Adrift"</h1></header>
     <main>
-      <section class="stage" aria-label="Pool and controls"><Pool/></section>
+      <section class="stage" aria-label="Pool and controls"><Pool/><Controls/></section>
     </main>
   </div>
 }

@@ -43,6 +43,11 @@ pub fn Glide.places_at(self, time: F64) -> List<Point> {
   Bowl.all.map(bowl => @place_at(bowl, time))
 }
 
+// The point at which the two bowls touched.
+pub fn Glide.place_of(self, bump: Bump) -> Point {
+  @after(bump.first).from.mix(@after(bump.second).from, 0.5)
+}
+
 type Touch = rim(Int) | bowls(Int, Int)
 
 // Plays out a slide, with every bowl starting at rest in its place.
@@ -59,6 +64,21 @@ pub fn Glide.new(load: Load, places: [Point], slide: Slide) -> Glide {
     for edit body in bodies { body.position += body.velocity.step() * wait }
     glide.resolve(edit bodies, touch, time)
   }
+}
+
+// Plays out slides in turn, each from where the last one left the bowls.
+pub fn play_all(load: Load, places: [Point], slides: [Slide]) -> List<Glide> {
+  var glides = List<Glide>()
+  for slide in slides {
+    glides.push(Glide(load, resting_places(places, glides), slide))
+  }
+
+  glides
+}
+
+pub fn resting_places(start: [Point], glides: [Glide]) -> List<Point> {
+  last = glides.last() else return start
+  last.places_at(halt_time)
 }
 
 // The first touch to come, and how long there is to wait for it.

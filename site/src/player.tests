@@ -1,7 +1,32 @@
 // Steps and questions that the page tests share. Places are in the pool's millimeters.
-import test_tabs { BrowserTab, TestColor, css }
+import test_tabs { BrowserTab, TestColor, css, open_blank_tab, wait }
 import ./bowls { Bowl }
 import ./plane { Point, point }
+
+// Pool 1 holds 0, 5, 4, 4, 3, 5 and 2 pearls. Brick is Ash's nearest neighbor, 193.2 away.
+pub const ash_place = point(0.0, 330.0)
+pub const brick_place = point(-164.4, 228.5)
+pub const gold_place = point(-1.6, 15.7)
+
+pub fn open_pool(address: Str = "/") -> BrowserTab {
+  tab = open_blank_tab()
+  tab.resize(1440, 900)
+  tab.set_frame_rate(5)
+  tab.visit(address)
+  tab
+}
+
+pub fn wait_for_halt() { wait(5s) }
+
+pub fn slide(tab: BrowserTab) {
+  tab.click("Slide")
+  wait_for_halt()
+}
+
+pub fn advice(tab: BrowserTab) -> Text { tab.texts(css(".advice")).join("") }
+
+// A place on the line of the opening slide, at some distance beyond where Brick starts.
+pub fn past_brick(length: F64) -> Point { brick_place + point(-0.851, -0.5252) * length }
 
 fn on_screen(tab: BrowserTab, place: Point) -> Point {
   (place / 1100.0 + 0.5) * tab.bounding_box(css("#scene")).width

@@ -78,6 +78,13 @@ pub fn Pen.line(self, from: Point, to: Point, color: Str, width: F64) {
   @stroke(color, width)
 }
 
+pub fn Pen.arrow(self, from: Point, to: Point, color: Str, width: F64) {
+  back = (from - to).normalize_or_zero() * min(4.0 * width, (from - to).length())
+  @line(from, to, color, width)
+  @line(to, to + back + back.perpendicular() * 0.55, color, width)
+  @line(to, to + back - back.perpendicular() * 0.55, color, width)
+}
+
 // The browser rounds small fonts badly, so words are set at a fixed size and scaled.
 pub fn Pen.write(self, words: Str, at: Point, size: F64, color: Str, font: Str = sans) {
   @layer(1.0, () => {

@@ -1,13 +1,36 @@
 // All that's on the water at one moment.
+import browser
+import /site/src/aim { Forecast }
 import /site/src/bowls { Bowl }
-import /site/src/plane { Point }
+import /site/src/glide { Glide }
+import /site/src/plane { Point, middle, pool_radius }
 import ./china
+import ./guide
 import ./pen { Pen }
+import ./trails
 
-pub data Scene { places: List<Point> }
+// `glide` is the slide whose trails are shown, as far as `time`.
+pub data Scene { places: List<Point>, glide: Glide?, time: F64, plan: Forecast? }
 
 pub fn Scene.paint(self, pen: Pen) {
+  pen.layer(1.0, () => {
+    pen.circle(middle, pool_radius)
+    pen.context.clip()
+    @paint_water(pen)
+  })
+
+  @paint_bowls(pen)
+  if @plan is some(plan) { guide.paint_guide(pen, plan, @places) }
+}
+
+fn Scene.paint_water(self, pen: Pen) {
   for place in @places { china.paint_shadow(pen, place) }
+  glide = @glide else return
+  trails.paint_ripples(pen, glide, @time)
+  trails.paint_trails(pen, glide, @time)
+}
+
+fn Scene.paint_bowls(self, pen: Pen) {
   for bowl in Bowl.all {
     china.paint_bowl(pen, bowl, @places[Int(bowl)])
     china.paint_lid(pen, bowl, @places[Int(bowl)])

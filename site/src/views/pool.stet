@@ -1,18 +1,24 @@
 // The pool itself, as a stack of canvases.
-import /site/src/layout { scatter }
+import /site/src/glide { halt_time }
 import /site/src/paint/scene { Scene }
+import /site/src/state/aiming
+import /site/src/state/game
+import /site/src/state/playback
 import ./canvas { Canvas }
+
+fn current_scene() -> Scene {
+  if playback.playing is some(playing) and game.glides.get(playing.index) is some(glide) {
+    return Scene { places: glide.places_at(playing.time), glide, time: playing.time, plan: none }
+  }
+
+  Scene { places: game.places, glide: game.glides.last(), time: halt_time, plan: aiming.plan }
+}
 
 pub view Pool() {
   <div class="pool">
     <Canvas picture={:basin} aria-hidden="true"/>
     <Canvas picture={:caustics} class="caustics" aria-hidden="true"/>
     <Canvas picture={:caustics} class="caustics backward" aria-hidden="true"/>
-    <Canvas
-      picture={:scene(Scene { places: scatter(1) })}
-      id="scene"
-      role="img"
-      aria-label="The pool"
-    />
+    <Canvas picture={:scene(current_scene())} id="scene" role="img" aria-label="The pool"/>
   </div>
 }

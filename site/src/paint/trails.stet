@@ -1,0 +1,65 @@
+// The dots that the lamp leaves behind each bowl.
+import browser
+import /site/src/bowls { Bowl }
+import /site/src/glide { Glide, Leg, halt_time, last_flash }
+import /site/src/plane { Point, bowl_radius, point }
+import ./pen { Pen, serif }
+
+// Paints as much of the trails as there is at `time`.
+pub fn paint_trails(pen: Pen, glide: Glide, time: F64) {
+  moved = Bowl.all.filter(bowl => has_moved(glide.path(bowl), time))
+  for bowl in moved { paint_starting_place(pen, bowl, glide.path(bowl)[0].from) }
+  for bowl in moved {
+    for index in 0..glide.path(bowl).size { paint_leg(pen, glide, bowl, index, time) }
+  }
+}
+
+fn has_moved(path: [Leg], time: F64) -> Bool {
+  path.any(leg => leg.start <= min(time, F64(last_flash)) and not leg.velocity.is_still())
+}
+
+fn paint_starting_place(pen: Pen, bowl: Bowl, place: Point) {
+  pen.layer(0.1, () => pen.disc(place, bowl_radius, bowl.color))
+  pen.layer(0.35, () => pen.ring(place, bowl_radius, bowl.color, pen.pixel))
+  pen.layer(0.75, () => {
+    pen.write(
+      bowl.initial,
+      place - point(0.0, 27.0),
+      max(20.0, 9.0 * pen.pixel),
+      bowl.color,
+      font: serif,
+    )
+  })
+}
+
+// Dots change between solid and hollow at each turn, since a bowl often goes back over its trail.
+pub fn paint_leg(pen: Pen, glide: Glide, bowl: Bowl, index: Int, time: F64) {
+  leg = glide.path(bowl)[index]
+  end = min(min(leg.end, time), F64(last_flash))
+  if end < leg.start or leg.velocity.is_still() { return }
+  pen.layer(0.4, () => pen.line(leg.from, leg.place_at(end), bowl.color, pen.pixel))
+  is_hollow = (index % 2 == 0) != (bowl == glide.slide.bowl)
+  radius = max(4.6, 2.0 * pen.pixel)
+  for flash in leg.first_dot()..=leg.last_dot() {
+    if F64(flash) > time { break }
+    dot = leg.place_at(F64(flash))
+    pen.disc(dot, radius + 0.8 * pen.pixel, "rgb(4 24 32 / 0.7)")
+    pen.disc(dot, radius, bowl.color)
+    if is_hollow { pen.disc(dot, radius * 0.55, "#0a3340") }
+  }
+}
+
+const ripple_life = 7.0
+
+// Rings spread from each bump, and are gone by the time the bowls halt.
+pub fn paint_ripples(pen: Pen, glide: Glide, time: F64) {
+  for bump in glide.bumps {
+    life = min(ripple_life, halt_time - bump.time)
+    age = (time - bump.time) / life
+    if age < 0.0 or age >= 1.0 { continue }
+    for lag in [1.0, 0.7, 0.45] {
+      radius = (20.0 + 150.0 * age.sqrt()) * lag
+      pen.ring(glide.place_of(bump), radius, "rgb(215 255 250 / {0.5 * (1.0 - age) * lag})", 2.5)
+    }
+  }
+}

@@ -1,0 +1,76 @@
+import test_tabs { wait }
+import ./player {
+  advice, ash_place, brick_place, open_pool, past_brick, shows_color, shows_lid, slide,
+}
+
+with test_tabs
+
+test "the opening slide leaves evenly spaced dots behind Brick" {
+  tab = open_pool()
+  expect advice(tab) == "Ash will hit Brick directly."
+  slide(tab)
+  expect not shows_lid(tab, :ash, ash_place) and not shows_lid(tab, :brick, brick_place)
+
+  // They meet at time 97.2 / 60, and Brick, which weighs 6, leaves at 2 * 60 / 7.
+  for flash in 6..=18 {
+    expect shows_color(tab, :brick, past_brick((F64(flash) - 1.62) * 17.143))
+    expect not shows_color(tab, :brick, past_brick((F64(flash) - 1.12) * 17.143))
+  }
+}
+
+test "a slower slide leaves its dots closer together" {
+  tab = open_pool()
+  tab.type("Speed", "42")
+  slide(tab)
+  for flash in 8..=18 {
+    expect shows_color(tab, :brick, past_brick((F64(flash) - 2.314) * 12.0))
+  }
+}
+
+test "dots appear only as the bowl gets to them, and nothing can be slid meanwhile" {
+  tab = open_pool()
+  tab.click("Slide")
+  wait(1s)
+  expect not shows_color(tab, :brick, past_brick(16.38 * 17.143))
+  expect tab.is_disabled("Slide") and tab.is_disabled("Aim Fern")
+  wait(4s)
+  expect shows_color(tab, :brick, past_brick(16.38 * 17.143)) and tab.is_enabled("Aim Fern")
+}
+
+test "the buttons pick a bowl, go round its targets and turn it" {
+  tab = open_pool()
+  tab.click("Aim Ash")
+  expect advice(tab) == "Ash will hit Gold directly."
+  tab.click("Turn left")
+  expect advice(tab) == "Ash will glance off Gold at 3°."
+  tab.click("Turn right")
+  expect advice(tab) == "Ash will hit Gold directly."
+  tab.click("Aim Fern")
+  expect advice(tab) == "Fern will hit Damson directly."
+}
+
+test "a reload in the middle of a slide keeps the slide" {
+  tab = open_pool()
+  tab.click("Slide")
+  wait(400ms)
+  tab.reload()
+  expect shows_color(tab, :brick, past_brick(16.38 * 17.143))
+  expect advice(tab) == "Drag a bowl toward another, and let go."
+}
+
+test "there are seven slides and no more" {
+  tab = open_pool()
+  for _ in 0..7 {
+    tab.click("Aim Gold")
+    slide(tab)
+  }
+
+  expect advice(tab) == "That was the last slide." and tab.is_disabled("Aim Gold")
+}
+
+test "the game goes on when the browser can't save" {
+  tab = open_pool()
+  tab.set_storage_full(true)
+  slide(tab)
+  expect shows_color(tab, :brick, past_brick(16.38 * 17.143))
+}

@@ -1,0 +1,44 @@
+// The slide that the player is lining up.
+import /site/src/aim { forecast, next_direct_hit }
+import /site/src/bowls { Bowl, known_empty }
+import /site/src/ruler { Speed }
+import /site/src/slide { Slide }
+import ./game
+import ./playback
+
+var planned: Slide? = none
+pub var speed: Speed = 60
+
+pub live can_aim = game.sheet.can_slide() and playback.playing is none
+pub live plan = if @can_aim { @planned.map(slide => forecast(game.places, slide)) } else { none }
+
+// Picks up a bowl, and aims it straight at its nearest neighbor. Picking it again aims at the next.
+pub fn pick(bowl: Bowl) {
+  if not @can_aim { return }
+  current = if @plan is some(plan) and plan.slide.bowl == bowl { plan.struck } else { none }
+  @planned = next_direct_hit(game.places, Slide { bowl, bearing: 0, speed: @speed }, current)
+}
+
+pub fn turn(amount: i32) {
+  if edit @planned is some(slide) { slide.turn(amount) }
+}
+
+pub fn set_speed(chosen: Speed) {
+  @speed = chosen
+  if edit @planned is some(slide) { slide.speed = chosen }
+}
+
+pub fn launch() {
+  slide = @plan?.slide else return
+  @planned = none
+  game.add_slide(slide)
+  playback.play(game.glides.size - 1)
+}
+
+// A fresh pool opens with a slide lined up, to show what one looks like.
+task offer_first_slide {
+  restart on game.number, game.places
+
+  @planned = none
+  if game.glides.is_empty() { pick(known_empty) }
+}

@@ -1,0 +1,28 @@
+// The pool that's being played. Only its sheet is saved, and the rest is worked out from that.
+import router
+import storage
+import /site/src/bowls { deal }
+import /site/src/glide { play_all, resting_places }
+import /site/src/layout { scatter }
+import /site/src/logbook { Logbook, PoolNumber }
+import /site/src/slide { Slide }
+
+live saved = storage.slot("covered-bowls", Logbook {})
+
+// This is read just once, so that playing in another tab doesn't move this one to another pool.
+var resumed = @saved.value.latest
+
+pub live number: PoolNumber = number_in(router.query("pool")) else @resumed
+pub live sheet = @saved.value.sheet_for(@number)
+pub live load = deal(@number)
+
+live slides = @sheet.slides
+pub live glides = play_all(@load, scatter(@number), @slides)
+pub live places = resting_places(scatter(@number), @glides)
+
+fn number_in(query: Text?) -> PoolNumber? { PoolNumber.of(try (try query).to_int()) }
+
+pub fn add_slide(slide: Slide) {
+  pool = @number
+  @saved.change(it => it.update(pool, (edit sheet) => { _ = sheet.add(slide) }))
+}

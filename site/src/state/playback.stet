@@ -1,0 +1,42 @@
+// Plays a slide on the screen. Its outcome is already saved, so a reload loses only the show.
+import /site/src/glide { coasting, halt_time, last_flash }
+import ./game
+
+const flashes_a_second = 7.0
+
+// `index` is the slide's place on the sheet.
+pub data Playing { index: Int, time: F64 }
+
+pub var playing: Playing? = none
+
+pub action play(index: Int) {
+  restart if running
+
+  @playing = Playing { index, time: 0.0 }
+  var elapsed = 0.0
+  var last_frame = await Window.next_frame()
+  while time_after(elapsed) < halt_time {
+    @playing = Playing { index, time: time_after(elapsed) }
+    now = await Window.next_frame()
+
+    // A hidden tab gets no frames, so a long gap counts as a short one.
+    elapsed += min(now - last_frame, 250.0) / 1000.0 * flashes_a_second
+    last_frame = now
+  }
+
+  @playing = none
+}
+
+// The glide's own time keeps pace until the last flash, and then slows evenly to a halt.
+fn time_after(elapsed: F64) -> F64 {
+  if elapsed <= F64(last_flash) { return elapsed }
+  left = max(0.0, 1.0 - (elapsed - F64(last_flash)) / (2.0 * coasting))
+  halt_time - coasting * left * left
+}
+
+task stop_on_leaving {
+  restart on game.number
+
+  play.stop()
+  @playing = none
+}

@@ -1,0 +1,68 @@
+// The buttons under the pool, which do all that a drag can.
+import icons { Icon }
+import /site/src/bowls { Bowl }
+import /site/src/ruler { fastest, slowest }
+import /site/src/sheet { most_slides }
+import /site/src/slide { degree }
+import /site/src/state/aiming
+import /site/src/state/game
+import /site/src/state/playback
+import ./chip { Chip }
+
+fn advice() -> Text {
+  if playback.playing is not none { return "The lamp leaves a dot at every flash." }
+  if aiming.plan is some(plan) { return plan.describe() }
+  if game.glides.size == most_slides { return "That was the last slide." }
+  "Drag a bowl toward another, and let go."
+}
+
+pub view Controls() {
+  live has_no_plan = aiming.plan is none
+
+  <p class="advice" role="status">{advice()}</p>
+  <div class="controls">
+    <div class="picker" role="group" aria-label="Bowl to slide">
+      for bowl in Bowl.all {
+        <button
+          class="plain"
+          aria-label="Aim {bowl.title}"
+          aria-pressed={aiming.plan?.slide.bowl == bowl}
+          disabled={not aiming.can_aim}
+          on.click={aiming.pick(bowl)}
+        >
+          <Chip bowl={bowl}/>
+        </button>
+      }
+    </div>
+    <div class="turns">
+      <button
+        class="icon ghost"
+        aria-label="Turn left"
+        disabled={@has_no_plan}
+        on.click={aiming.turn(-degree)}
+      >
+        <Icon name={icons.rotate_ccw}/>
+      </button>
+      <button
+        class="icon ghost"
+        aria-label="Turn right"
+        disabled={@has_no_plan}
+        on.click={aiming.turn(degree)}
+      >
+        <Icon name={icons.rotate_cw}/>
+      </button>
+    </div>
+    <label class="speed">
+      <span>"Speed " <b>"{aiming.speed}"</b></span>
+      <input
+        type="range"
+        aria-label="Speed"
+        min={slowest}
+        max={fastest}
+        value={aiming.speed}
+        on.input={aiming.set_speed(value)}
+      />
+    </label>
+    <button class="primary" disabled={@has_no_plan} on.click={aiming.launch()}>"Slide"</button>
+  </div>
+}
