@@ -28,8 +28,26 @@ pub fn advice(tab: BrowserTab) -> Text { tab.texts(css(".advice")).join("") }
 // A place on the line of the opening slide, at some distance beyond where Brick starts.
 pub fn past_brick(length: F64) -> Point { brick_place + point(-0.851, -0.5252) * length }
 
-fn on_screen(tab: BrowserTab, place: Point) -> Point {
+pub fn on_screen(tab: BrowserTab, place: Point) -> Point {
   (place / 1100.0 + 0.5) * tab.bounding_box(css("#scene")).width
+}
+
+pub fn point_at(tab: BrowserTab, place: Point) {
+  pixel = on_screen(tab, place)
+  tab.point_at(css("#scene"), pixel.x, pixel.y)
+}
+
+// Presses at one place and moves to another, without letting go.
+pub fn pull(tab: BrowserTab, from: Point, to: Point) {
+  point_at(tab, from)
+  tab.pointer_down()
+  point_at(tab, to)
+}
+
+pub fn tap_at(tab: BrowserTab, place: Point) {
+  point_at(tab, place)
+  tab.pointer_down()
+  tab.pointer_up()
 }
 
 pub fn color_at(tab: BrowserTab, place: Point) -> TestColor {

@@ -1,6 +1,7 @@
 // The slide that the player is lining up.
-import /site/src/aim { forecast, next_direct_hit }
+import /site/src/aim { forecast, next_direct_hit, toward }
 import /site/src/bowls { Bowl, known_empty }
+import /site/src/plane { Point }
 import /site/src/ruler { Speed }
 import /site/src/slide { Slide }
 import ./game
@@ -18,6 +19,12 @@ pub fn pick(bowl: Bowl) {
   current = if @plan is some(plan) and plan.slide.bowl == bowl { plan.struck } else { none }
   @planned = next_direct_hit(game.places, Slide { bowl, bearing: 0, speed: @speed }, current)
 }
+
+pub fn point_toward(bowl: Bowl, place: Point) {
+  @planned = toward(game.places, Slide { bowl, bearing: 0, speed: @speed }, place)
+}
+
+pub fn put_down() { @planned = none }
 
 pub fn turn(amount: i32) {
   if edit @planned is some(slide) { slide.turn(amount) }

@@ -6,7 +6,12 @@
   overflow: clip;
   border-radius: 50%;
   box-shadow: 0 1.2rem 3rem rgb(0 0 0 / 0.55);
+  touch-action: none;
+  user-select: none;
 }
+
+.pool.can-grab { cursor: grab; }
+.pool.grabbing { cursor: grabbing; }
 
 .pool :global(canvas) {
   position: absolute;

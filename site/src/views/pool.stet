@@ -4,6 +4,7 @@ import /site/src/paint/scene { Scene }
 import /site/src/state/aiming
 import /site/src/state/game
 import /site/src/state/playback
+import /site/src/state/pointer
 import ./canvas { Canvas }
 
 fn current_scene() -> Scene {
@@ -15,7 +16,15 @@ fn current_scene() -> Scene {
 }
 
 pub view Pool() {
-  <div class="pool">
+  <div
+    class="pool"
+    class.can-grab={pointer.can_grab}
+    class.grabbing={pointer.is_grabbing}
+    on.pointerdown={pointer.press(event)}
+    on.pointermove={pointer.move(event)}
+    on.pointerup={pointer.release(event)}
+    on.pointercancel={pointer.cancel()}
+  >
     <Canvas picture={:basin} aria-hidden="true"/>
     <Canvas picture={:caustics} class="caustics" aria-hidden="true"/>
     <Canvas picture={:caustics} class="caustics backward" aria-hidden="true"/>

@@ -1,0 +1,62 @@
+import test_tabs { css, open_blank_tab }
+import ./plane { point }
+import ./player {
+  advice, ash_place, brick_place, gold_place, on_screen, open_pool, point_at, pull, shows_lid,
+  tap_at, wait_for_halt,
+}
+
+with test_tabs
+
+const at_rest = "Drag a bowl toward another, and let go."
+
+test "a drag aims a bowl, and letting go slides it" {
+  tab = open_pool()
+  pull(tab, gold_place, brick_place + point(8.0, 0.0))
+  expect advice(tab) == "Gold will hit Brick directly."
+  tab.pointer_up()
+  wait_for_halt()
+  expect not shows_lid(tab, :gold, gold_place) and not shows_lid(tab, :brick, brick_place)
+}
+
+test "a tap picks a bowl up without sliding it" {
+  tab = open_pool()
+  tap_at(tab, brick_place)
+  wait_for_halt()
+  expect advice(tab) == "Brick will hit Ash directly." and shows_lid(tab, :brick, brick_place)
+}
+
+test "dragging back to the bowl calls the slide off" {
+  tab = open_pool()
+  pull(tab, ash_place, gold_place)
+  point_at(tab, ash_place)
+  tab.pointer_up()
+  expect advice(tab) == at_rest
+}
+
+test "a bowl can't be grabbed while the others are moving" {
+  tab = open_pool()
+  tab.click("Slide")
+  pull(tab, gold_place, brick_place)
+  wait_for_halt()
+  tab.pointer_up()
+  expect tab.is_enabled("Aim Gold")
+    and tab.is_disabled("Slide")
+    and shows_lid(tab, :gold, gold_place)
+}
+
+test "a second finger doesn't steer or slide, and a touch that's interrupted slides nothing" {
+  tab = open_blank_tab()
+  tab.add_touch_screen()
+  tab.resize(390, 800)
+  tab.visit("/")
+  (ash, gold, brick) =
+    (on_screen(tab, ash_place), on_screen(tab, gold_place), on_screen(tab, brick_place))
+  tab.finger_down(css("#scene"), ash.x, ash.y)
+  tab.finger_move(css("#scene"), gold.x, gold.y)
+  tab.finger_down(css("#scene"), brick.x, brick.y, finger: 2)
+  tab.finger_move(css("#scene"), 50.0, 150.0, finger: 2)
+  tab.finger_up(finger: 2)
+  expect advice(tab) == "Ash will hit Gold directly."
+  tab.cancel_touch()
+  expect advice(tab) == at_rest
+}
