@@ -7,7 +7,7 @@ import ./player {
 
 with test_tabs
 
-const at_rest = "Drag a bowl toward another, and let go."
+const at_rest = "Drag a bowl to slide it, or tap a trail to measure it."
 
 test "a drag aims a bowl, and letting go slides it" {
   tab = open_pool()

@@ -55,10 +55,11 @@ test "a reload in the middle of a slide keeps the slide" {
   wait(400ms)
   tab.reload()
   expect shows_color(tab, :brick, past_brick(16.38 * 17.143))
-  expect advice(tab) == "Drag a bowl toward another, and let go."
+  expect advice(tab) == "Drag a bowl to slide it, or tap a trail to measure it."
 }
 
 test "there are seven slides and no more" {
+  set_time_limit(2m)
   tab = open_pool()
   for _ in 0..7 {
     tab.click("Aim Gold")

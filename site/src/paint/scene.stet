@@ -2,15 +2,23 @@
 import browser
 import /site/src/aim { Forecast }
 import /site/src/bowls { Bowl }
-import /site/src/glide { Glide }
+import /site/src/glide { Glide, halt_time }
+import /site/src/measure { Measurement }
 import /site/src/plane { Point, middle, pool_radius }
 import ./china
 import ./guide
 import ./pen { Pen }
+import ./rule
 import ./trails
 
 // `glide` is the slide whose trails are shown, as far as `time`.
-pub data Scene { places: List<Point>, glide: Glide?, time: F64, plan: Forecast? }
+pub data Scene {
+  places: List<Point>,
+  glide: Glide?,
+  time: F64 = halt_time,
+  plan: Forecast? = none,
+  ruler: Measurement? = none,
+}
 
 pub fn Scene.paint(self, pen: Pen) {
   pen.layer(1.0, () => {
@@ -21,6 +29,15 @@ pub fn Scene.paint(self, pen: Pen) {
 
   @paint_bowls(pen)
   if @plan is some(plan) { guide.paint_guide(pen, plan, @places) }
+  if @ruler is some(ruler) { @paint_measurement(pen, ruler) }
+}
+
+// The dots that are being measured are painted again, in case a bowl has come to rest on them.
+fn Scene.paint_measurement(self, pen: Pen, ruler: Measurement) {
+  rule.paint_ruler(pen, ruler)
+  if @glide is some(glide) and ruler.gaps() is some((stretch, _)) {
+    trails.paint_leg(pen, glide, stretch.bowl, stretch.leg, @time)
+  }
 }
 
 fn Scene.paint_water(self, pen: Pen) {

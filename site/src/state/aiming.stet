@@ -6,6 +6,7 @@ import /site/src/ruler { Speed }
 import /site/src/slide { Slide }
 import ./game
 import ./playback
+import ./study
 
 var planned: Slide? = none
 pub var speed: Speed = 60
@@ -17,11 +18,17 @@ pub live plan = if @can_aim { @planned.map(slide => forecast(game.places, slide)
 pub fn pick(bowl: Bowl) {
   if not @can_aim { return }
   current = if @plan is some(plan) and plan.slide.bowl == bowl { plan.struck } else { none }
-  @planned = next_direct_hit(game.places, Slide { bowl, bearing: 0, speed: @speed }, current)
+  line_up(next_direct_hit(game.places, Slide { bowl, bearing: 0, speed: @speed }, current))
 }
 
 pub fn point_toward(bowl: Bowl, place: Point) {
-  @planned = toward(game.places, Slide { bowl, bearing: 0, speed: @speed }, place)
+  line_up(toward(game.places, Slide { bowl, bearing: 0, speed: @speed }, place))
+}
+
+// The ruler is taken off the water, where it would be in the way.
+fn line_up(slide: Slide) {
+  @planned = slide
+  study.lay_ruler(none)
 }
 
 pub fn put_down() { @planned = none }

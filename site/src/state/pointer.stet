@@ -1,38 +1,68 @@
 // What a mouse or a finger does on the pool.
 import /site/src/aim { bowl_at }
 import /site/src/bowls { Bowl }
+import /site/src/measure { End, Measurement, Stretch, snap }
 import /site/src/paint/water { span }
 import /site/src/plane { Point, bowl_radius, distance, point }
 import ./aiming
 import ./game
+import ./playback
+import ./study
+
+// A press on a bowl aims it, and one on the water starts the ruler.
+type Grip = bowl(Bowl) | ruler(End)
 
 // A press is a tap until it has strayed from where it began.
-data Press { id: Int, origin: Point, bowl: Bowl, has_strayed: Bool = false }
+data Press { id: Int, origin: Point, grip: Grip, has_strayed: Bool = false }
 
 var held: Press? = none
 var is_over_bowl = false
 
-pub live is_grabbing = @held is not none
+pub live is_grabbing = @held?.grip is some(:bowl(_))
 pub live can_grab = @is_over_bowl and aiming.can_aim
 
 fn place_of(event: PointerEvent) -> Point { (point(event.x, event.y) / event.width - 0.5) * span }
 
 // How far off a press may be, in the pool's millimeters.
-fn slack_for(event: PointerEvent) -> F64 { (if event.touch { 12.0 } else { 6.0 }) * span / event.width }
+fn slack_for(event: PointerEvent) -> F64 {
+  (if event.touch { 12.0 } else { 6.0 }) * span / event.width
+}
+
+fn bowl_under(event: PointerEvent) -> Bowl? {
+  if aiming.can_aim {
+    bowl_at(game.places, place_of(event), slack_for(event) / 2.0)
+  } else {
+    none
+  }
+}
+
+fn end_under(event: PointerEvent, preferred: Stretch?) -> End {
+  snap(study.glide, place_of(event), 2.0 * slack_for(event), preferred: preferred)
+}
 
 pub fn press(event: PointerEvent) {
-  if event.button != 0 or @held is not none or not aiming.can_aim { return }
-  origin = place_of(event)
-  bowl = bowl_at(game.places, origin, slack_for(event) / 2.0) else return
-  @held = Press { id: event.id, origin, bowl }
+  if event.button != 0 or @held is not none or playback.playing is not none { return }
+  grip = if bowl_under(event) is some(bowl) {
+    Grip.bowl(bowl)
+  } else {
+    Grip.ruler(end_under(event, none))
+  }
+
+  @held = Press { id: event.id, origin: place_of(event), grip }
 }
 
 pub fn move(event: PointerEvent) {
-  place = place_of(event)
-  @is_over_bowl = bowl_at(game.places, place, slack_for(event) / 2.0) is not none
-  if edit @held is some(held) and held.id == event.id {
-    if distance(held.origin, place) > slack_for(event) { held.has_strayed = true }
-    if held.has_strayed { pull(held.bowl, place) }
+  @is_over_bowl = bowl_under(event) is not none
+  press = @held else return
+  if press.id != event.id { return }
+  if not press.has_strayed and distance(press.origin, place_of(event)) <= slack_for(event) {
+    return
+  }
+
+  @held = Press { ..press, has_strayed: true }
+  match press.grip {
+    :bowl(bowl) => pull(bowl, place_of(event))
+    :ruler(from) => study.lay_ruler(Measurement { from, to: end_under(event, from.dot?.stretch) })
   }
 }
 
@@ -46,11 +76,18 @@ pub fn release(event: PointerEvent) {
   ended = @held else return
   if ended.id != event.id { return }
   @held = none
-  if ended.has_strayed { aiming.launch() } else { aiming.pick(ended.bowl) }
+  match ended.grip {
+    :bowl(bowl) => if ended.has_strayed { aiming.launch() } else { aiming.pick(bowl) }
+    :ruler(end) => if not ended.has_strayed { tap_water(end) }
+  }
+}
+
+fn tap_water(end: End) {
+  if end.dot is some(dot) { study.measure(dot.stretch) } else { study.lay_ruler(none) }
 }
 
 pub fn cancel() {
-  if @held is not none { aiming.put_down() }
+  if @is_grabbing { aiming.put_down() }
   @held = none
 }
 

@@ -7,13 +7,15 @@ import /site/src/slide { degree }
 import /site/src/state/aiming
 import /site/src/state/game
 import /site/src/state/playback
+import /site/src/state/study
 import ./chip { Chip }
 
 fn advice() -> Text {
   if playback.playing is not none { return "The lamp leaves a dot at every flash." }
+  if study.ruler is some(ruler) { return ruler.describe() }
   if aiming.plan is some(plan) { return plan.describe() }
   if game.glides.size == most_slides { return "That was the last slide." }
-  "Drag a bowl toward another, and let go."
+  "Drag a bowl to slide it, or tap a trail to measure it."
 }
 
 pub view Controls() {

@@ -6,6 +6,7 @@
   overflow: clip;
   border-radius: 50%;
   box-shadow: 0 1.2rem 3rem rgb(0 0 0 / 0.55);
+  cursor: crosshair;
   touch-action: none;
   user-select: none;
 }

@@ -1,18 +1,18 @@
 // The pool itself, as a stack of canvases.
-import /site/src/glide { halt_time }
 import /site/src/paint/scene { Scene }
 import /site/src/state/aiming
 import /site/src/state/game
 import /site/src/state/playback
 import /site/src/state/pointer
+import /site/src/state/study
 import ./canvas { Canvas }
 
 fn current_scene() -> Scene {
   if playback.playing is some(playing) and game.glides.get(playing.index) is some(glide) {
-    return Scene { places: glide.places_at(playing.time), glide, time: playing.time, plan: none }
+    return Scene { places: glide.places_at(playing.time), glide, time: playing.time }
   }
 
-  Scene { places: game.places, glide: game.glides.last(), time: halt_time, plan: aiming.plan }
+  Scene { places: game.places, glide: study.glide, plan: aiming.plan, ruler: study.ruler }
 }
 
 pub view Pool() {

@@ -1,0 +1,67 @@
+// Laying the ruler on the trails.
+import ./bowls { Bowl }
+import ./glide { Glide }
+import ./plane { Point, distance, pool_radius }
+
+// One leg of one bowl's path.
+pub data Stretch { bowl: Bowl, leg: Int }
+
+pub data Dot { stretch: Stretch, flash: Int }
+
+// One end of the ruler, which may be on a dot.
+pub data End { place: Point, dot: Dot? = none }
+
+pub data Measurement { from: End, to: End }
+
+fn dots_on(glide: Glide, stretch: Stretch) -> List<End> {
+  leg = glide.path(stretch.bowl)[stretch.leg]
+  var ends = List<End>()
+  if leg.velocity.is_still() { return ends }
+  for flash in leg.first_dot()..=leg.last_dot() {
+    ends.push(End { place: leg.place_at(F64(flash)), dot: Dot { stretch, flash } })
+  }
+
+  ends
+}
+
+fn all_dots(glide: Glide) -> List<End> {
+  var ends = List<End>()
+  for bowl in Bowl.all {
+    for leg in 0..glide.path(bowl).size { ends.append(dots_on(glide, Stretch { bowl, leg })) }
+  }
+
+  ends
+}
+
+// The nearest dot within `slack` of a place, or else the place itself. Where trails cross, a dot on
+// the `preferred` stretch wins.
+pub fn snap(glide: Glide?, place: Point, slack: F64, preferred: Stretch? = none) -> End {
+  dots = if glide is some(shown) { all_dots(shown) } else { [] }
+  nearest = dots
+    .filter(end => distance(end.place, place) <= slack)
+    .min_by(end => (end.dot?.stretch != preferred, distance(end.place, place)))
+  nearest else End { place: place * (pool_radius / max(pool_radius, place.length())) }
+}
+
+// The ruler from a stretch's first dot to its last, if it has two.
+pub fn along(glide: Glide, stretch: Stretch) -> Measurement? {
+  dots = dots_on(glide, stretch)
+  if dots.size < 2 { return none }
+  Measurement { from: dots[0], to: dots[dots.size - 1] }
+}
+
+pub fn Measurement.length(self) -> F64 { distance(@from.place, @to.place) }
+
+// The stretch that both ends are on, and the number of gaps between them.
+pub fn Measurement.gaps(self) -> (Stretch, Int)? {
+  (first, last) = (try @from.dot, try @to.dot)
+  if first.stretch != last.stretch or first.flash == last.flash { return none }
+  (first.stretch, (last.flash - first.flash).abs())
+}
+
+pub fn Measurement.describe(self) -> Text {
+  whole = @length().round()
+  (stretch, gaps) = @gaps() else return "The ruler reads {whole} mm."
+  speed = (whole / F64(gaps)).to_fixed(1)
+  "{stretch.bowl.title} went {whole} mm in {gaps.with_noun("gap", "gaps")}: {speed} mm a flash."
+}

@@ -1,0 +1,37 @@
+import test_tabs
+import ./plane { Point, point }
+import ./player { advice, color_at, open_pool, past_brick, pull, slide, tap_at }
+
+with test_tabs
+
+// After the opening slide, this is where Brick was at a flash.
+fn brick_dot(flash: Int) -> Point { past_brick((F64(flash) - 1.62) * 17.143) }
+
+test "a tap on a trail lays the ruler along it, and a tap on open water takes it off" {
+  tab = open_pool()
+  slide(tab)
+  beside_trail = brick_dot(10) + point(-0.525, 0.851) * 36.0
+  expect color_at(tab, beside_trail).a == 0
+  tap_at(tab, brick_dot(10))
+  expect advice(tab) == "Brick went 326 mm in 19 gaps: 17.2 mm a flash."
+  expect color_at(tab, beside_trail).a > 200
+  tap_at(tab, point(0.0, -400.0))
+  expect color_at(tab, beside_trail).a == 0 and not advice(tab).contains("mm")
+}
+
+test "a drag measures from dot to dot" {
+  tab = open_pool()
+  slide(tab)
+  pull(tab, brick_dot(6) + point(2.0, 3.0), brick_dot(13) - point(2.0, 3.0))
+  tab.pointer_up()
+  expect advice(tab) == "Brick went 120 mm in 7 gaps: 17.1 mm a flash."
+}
+
+test "the ruler works before any slide, and comes off when the bowls are slid" {
+  tab = open_pool()
+  pull(tab, point(200.0, 100.0), point(200.0, 300.0))
+  tab.pointer_up()
+  expect advice(tab) == "The ruler reads 200 mm."
+  slide(tab)
+  expect not advice(tab).contains("mm")
+}
