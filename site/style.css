@@ -7,6 +7,7 @@
   --radius: 8px;
   --night: #0b171b;
   --lamplight: #ecd29a;
+  --paper-line: #ddd2b8;
   background: var(--night);
 }
 
@@ -17,9 +18,47 @@
   background: radial-gradient(ellipse at 45% 35%, #17323a, var(--night) 70%);
 }
 
+@media (max-width: 76rem) {
+  .page main { grid-template: "stage notebook" auto "stage counts" 1fr / minmax(0, 1fr) 23rem; }
+  .stage { position: sticky; top: 0.5rem; }
+}
+
+@media (max-width: 54rem) {
+  .page { padding-inline: 0.5rem; }
+  .page main { grid-template: "stage" "notebook" "counts" / minmax(0, 1fr); max-width: 40rem; }
+  .stage { position: static; }
+}
+
 h1 {
   margin: 0;
   font-size: 1.5rem;
   font-weight: 400;
   color: var(--lamplight);
 }
+
+main {
+  display: grid;
+  grid-template: "counts stage notebook" / 21rem minmax(0, 1fr) 23rem;
+  gap: 1.25rem;
+  align-items: start;
+  max-width: 110rem;
+  margin-inline: auto;
+}
+
+.stage { grid-area: stage; }
+.counts { grid-area: counts; }
+
+.paper {
+  --muted-foreground: #675d4e;
+  display: flex;
+  flex-direction: column;
+  gap: 0.6rem;
+  padding: 1rem;
+  border-radius: 10px;
+  background: #f6efdd;
+  box-shadow: 0 0.6rem 2rem rgb(0 0 0 / 0.45);
+  color: #2b2320;
+}
+
+.paper :is(h2, h3, p) { margin: 0; }
+.paper h2 { font-size: 1.25rem; font-weight: 400; }

@@ -1,4 +1,6 @@
+import widgets/dialog
 import ./views/controls { Controls }
+import ./views/counts { Counts }
 import ./views/pool { Pool }
 
 view Page() {
@@ -6,6 +8,8 @@ view Page() {
     <header><h1>"Covered Bowls Adrift"</h1></header>
     <main>
       <section class="stage" aria-label="Pool and controls"><Pool/><Controls/></section>
+      <Counts/>
     </main>
+    <dialog.ConfirmDialog/>
   </div>
 }

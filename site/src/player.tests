@@ -76,3 +76,8 @@ fn difference(color: TestColor, hex: Str) -> Int {
 pub fn shows_lid(tab: BrowserTab, bowl: Bowl, place: Point) -> Bool {
   shows_color(tab, bowl, place + point(21.0, -19.0))
 }
+
+// Writes a count for each bowl after Ash.
+pub fn write_counts(tab: BrowserTab, counts: [Int]) {
+  for at, count in counts { tab.click("{Bowl.all[at + 1].title}: {count}") }
+}

@@ -1,8 +1,8 @@
 // The bowls, seen from above.
 import browser
 import math { tau }
-import /site/src/bowls { Bowl }
-import /site/src/plane { Point, bowl_radius, heading, point }
+import /site/src/bowls { Bowl, Pearls }
+import /site/src/plane { Point, bowl_radius, heading, middle, point }
 import ./pen { Pen, serif }
 
 const lid_radius = bowl_radius - 6.0
@@ -39,9 +39,41 @@ pub fn paint_lid(pen: Pen, bowl: Bowl, place: Point) {
     (0.5, "rgb(255 255 255 / 0)"),
     (1.0, "rgb(20 10 30 / 0.3)"),
   ])
+  paint_knob(pen, bowl, place)
+}
+
+fn paint_knob(pen: Pen, bowl: Bowl, place: Point) {
   knob_radius = max(18.0, 8.0 * pen.pixel)
   pen.disc(place - toward_lamp * 3.0, knob_radius + 1.0, "rgb(0 0 0 / 0.28)")
   pen.disc(place, knob_radius, "#fffaf0")
   pen.ring(place, knob_radius, "#c9a45c", 1.6)
   pen.write(bowl.initial, place, knob_radius * 1.4, "#2b2320", font: serif)
+}
+
+pub fn paint_pearls(pen: Pen, pearls: Pearls, place: Point) {
+  pen.shaded_disc(place, lid_radius - 1.0, place - toward_lamp * 12.0, [
+    (0.0, "#4a1f1c"), (1.0, "#1c0b0c"),
+  ])
+
+  // The pearls lie in a ring that's just wide enough for them.
+  ring_radius = if pearls < 2 { 0.0 } else { 11.5 / (tau / 2.0 / F64(pearls)).sin() }
+  for pearl in 0..pearls {
+    center = place + heading(tau * F64(pearl) / F64(pearls) - 1.0) * ring_radius
+    pen.disc(center - toward_lamp * 2.5, 11.0, "rgb(0 0 0 / 0.5)")
+    pen.shaded_disc(center, 10.5, center + toward_lamp * 5.0, [
+      (0.0, "#ffffff"), (0.5, "#f3e9ee"), (1.0, "#a9a6c4"),
+    ])
+  }
+}
+
+// `lifted` runs from 0 to 1. The lid rises and shrinks away, to end as a label beside its bowl.
+pub fn paint_lifted_lid(pen: Pen, bowl: Bowl, place: Point, lifted: F64) {
+  eased = lifted * lifted * (3.0 - 2.0 * lifted)
+  size = 1.0 + 1.6 * eased * (1.0 - eased) - 0.42 * eased
+  center = place + point(44.0, -44.0) * eased
+  pen.layer(1.0, () => {
+    pen.context.translate(center.x, center.y)
+    pen.context.scale(size, size)
+    paint_lid(pen, bowl, middle)
+  })
 }

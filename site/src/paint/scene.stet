@@ -1,7 +1,7 @@
 // All that's on the water at one moment.
 import browser
 import /site/src/aim { Forecast }
-import /site/src/bowls { Bowl }
+import /site/src/bowls { Bowl, Load }
 import /site/src/glide { Glide, halt_time }
 import /site/src/measure { Measurement }
 import /site/src/plane { Point, middle, pool_radius }
@@ -11,8 +11,10 @@ import ./pen { Pen }
 import ./rule
 import ./trails
 
-// `glide` is the slide whose trails are shown, as far as `time`.
+// `glide` is the slide whose trails are shown, as far as `time`. `lifted` runs from 0 to 1.
 pub data Scene {
+  load: Load,
+  lifted: F64,
   places: List<Point>,
   glide: Glide?,
   time: F64 = halt_time,
@@ -50,6 +52,14 @@ fn Scene.paint_water(self, pen: Pen) {
 fn Scene.paint_bowls(self, pen: Pen) {
   for bowl in Bowl.all {
     china.paint_bowl(pen, bowl, @places[Int(bowl)])
-    china.paint_lid(pen, bowl, @places[Int(bowl)])
+    if @lifted > 0.0 {
+      china.paint_pearls(pen, @load.pearls_in(bowl), @places[Int(bowl)])
+    }
+  }
+
+  // The lids come off one after another.
+  for at, bowl in Bowl.all {
+    own_share = (@lifted * 2.5 - F64(at) * 0.25).clamp(0.0, 1.0)
+    china.paint_lifted_lid(pen, bowl, @places[at], own_share)
   }
 }

@@ -1,7 +1,7 @@
 // The pool that's being played. Only its sheet is saved, and the rest is worked out from that.
 import router
 import storage
-import /site/src/bowls { deal }
+import /site/src/bowls { Bowl, Pearls, deal }
 import /site/src/glide { play_all, resting_places }
 import /site/src/layout { scatter }
 import /site/src/logbook { Logbook, PoolNumber }
@@ -25,4 +25,14 @@ fn number_in(query: Text?) -> PoolNumber? { PoolNumber.of(try (try query).to_int
 pub fn add_slide(slide: Slide) {
   pool = @number
   @saved.change(it => it.update(pool, (edit sheet) => { _ = sheet.add(slide) }))
+}
+
+pub fn write(bowl: Bowl, count: Pearls?) {
+  pool = @number
+  @saved.change(it => it.update(pool, (edit sheet) => sheet.write(bowl, count)))
+}
+
+pub fn lift_lids() {
+  pool = @number
+  @saved.change(it => it.update(pool, (edit sheet) => sheet.lift_lids()))
 }

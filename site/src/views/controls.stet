@@ -14,6 +14,7 @@ fn advice() -> Text {
   if playback.playing is not none { return "The lamp leaves a dot at every flash." }
   if study.ruler is some(ruler) { return ruler.describe() }
   if aiming.plan is some(plan) { return plan.describe() }
+  if game.sheet.is_lifted { return "The lids are off. You can still measure the trails." }
   if game.glides.size == most_slides { return "That was the last slide." }
   "Drag a bowl to slide it, or tap a trail to measure it."
 }

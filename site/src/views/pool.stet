@@ -2,17 +2,26 @@
 import /site/src/paint/scene { Scene }
 import /site/src/state/aiming
 import /site/src/state/game
+import /site/src/state/lids
 import /site/src/state/playback
 import /site/src/state/pointer
 import /site/src/state/study
 import ./canvas { Canvas }
 
-fn current_scene() -> Scene {
-  if playback.playing is some(playing) and game.glides.get(playing.index) is some(glide) {
-    return Scene { places: glide.places_at(playing.time), glide, time: playing.time }
-  }
+live still_scene = Scene {
+  load: game.load,
+  lifted: lids.lifted,
+  places: game.places,
+  glide: study.glide,
+  plan: aiming.plan,
+  ruler: study.ruler,
+}
 
-  Scene { places: game.places, glide: study.glide, plan: aiming.plan, ruler: study.ruler }
+fn current_scene() -> Scene {
+  playing = playback.playing else return @still_scene
+  glide = game.glides.get(playing.index) else return @still_scene
+  places = glide.places_at(playing.time)
+  Scene { load: game.load, lifted: lids.lifted, places, glide, time: playing.time }
 }
 
 pub view Pool() {
