@@ -7,6 +7,7 @@
   --radius: 8px;
   --night: #0b171b;
   --lamplight: #ecd29a;
+  --water: #0f4a56;
   --paper-line: #ddd2b8;
   background: var(--night);
 }
@@ -47,18 +48,24 @@ main {
 
 .stage { grid-area: stage; }
 .counts { grid-area: counts; }
+.notebook { grid-area: notebook; max-height: calc(100dvh - 4.5rem); }
 
 .paper {
   --muted-foreground: #675d4e;
+  --background: #f6efdd;
+  --card: #f6efdd;
+  --popover: #f6efdd;
+  --border: var(--paper-line);
   display: flex;
   flex-direction: column;
   gap: 0.6rem;
   padding: 1rem;
   border-radius: 10px;
-  background: #f6efdd;
+  background: var(--background);
   box-shadow: 0 0.6rem 2rem rgb(0 0 0 / 0.45);
   color: #2b2320;
 }
 
 .paper :is(h2, h3, p) { margin: 0; }
-.paper h2 { font-size: 1.25rem; font-weight: 400; }
+.paper h2 { font: 400 1.3rem/1.2 var(--font-heading); }
+.paper h3 { font: 600 1.05rem/1.3 var(--font-heading); }

@@ -1,6 +1,7 @@
 import widgets/dialog
 import ./views/controls { Controls }
 import ./views/counts { Counts }
+import ./views/notebook { Notebook }
 import ./views/pool { Pool }
 
 view Page() {
@@ -8,6 +9,7 @@ view Page() {
     <header><h1>"Covered Bowls Adrift"</h1></header>
     <main>
       <section class="stage" aria-label="Pool and controls"><Pool/><Controls/></section>
+      <Notebook/>
       <Counts/>
     </main>
     <dialog.ConfirmDialog/>

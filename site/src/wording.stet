@@ -32,3 +32,11 @@ pub fn verdict(sheet: Sheet, load: Load) -> Text {
   if right < hidden.size { return "{right} of {hidden.size} counts right" }
   "Solved in {sheet.slides.size.with_noun("slide", "slides")}!"
 }
+
+pub fn ways(count: Int) -> Text {
+  if count == 1 {
+    return "Only one way to share the pearls fits. You have enough to solve it."
+  }
+
+  "{count.with_commas()} ways to share the pearls still fit."
+}

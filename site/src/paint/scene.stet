@@ -4,6 +4,7 @@ import /site/src/aim { Forecast }
 import /site/src/bowls { Bowl, Load }
 import /site/src/glide { Glide, halt_time }
 import /site/src/measure { Measurement }
+import /site/src/notes { Entry }
 import /site/src/plane { Point, middle, pool_radius }
 import ./china
 import ./guide
@@ -20,6 +21,8 @@ pub data Scene {
   time: F64 = halt_time,
   plan: Forecast? = none,
   ruler: Measurement? = none,
+  entries: List<Entry> = [],
+  chosen: Entry? = none,
 }
 
 pub fn Scene.paint(self, pen: Pen) {
@@ -30,6 +33,7 @@ pub fn Scene.paint(self, pen: Pen) {
   })
 
   @paint_bowls(pen)
+  for entry in @entries { trails.paint_tag(pen, entry, entry == @chosen) }
   if @plan is some(plan) { guide.paint_guide(pen, plan, @places) }
   if @ruler is some(ruler) { @paint_measurement(pen, ruler) }
 }
@@ -46,6 +50,7 @@ fn Scene.paint_water(self, pen: Pen) {
   for place in @places { china.paint_shadow(pen, place) }
   glide = @glide else return
   trails.paint_ripples(pen, glide, @time)
+  if @chosen is some(entry) { trails.paint_meeting(pen, glide, entry.bump) }
   trails.paint_trails(pen, glide, @time)
 }
 

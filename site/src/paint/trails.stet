@@ -1,7 +1,8 @@
 // The dots that the lamp leaves behind each bowl.
 import browser
 import /site/src/bowls { Bowl }
-import /site/src/glide { Glide, Leg, halt_time, last_flash }
+import /site/src/glide { Bump, Glide, Leg, halt_time, last_flash }
+import /site/src/notes { Entry }
 import /site/src/plane { Point, bowl_radius, point }
 import ./pen { Pen, serif }
 
@@ -47,6 +48,36 @@ pub fn paint_leg(pen: Pen, glide: Glide, bowl: Bowl, index: Int, time: F64) {
     pen.disc(dot, radius, bowl.color)
     if is_hollow { pen.disc(dot, radius * 0.55, "#0a3340") }
   }
+}
+
+// Outlines the two bowls where they were as they touched.
+pub fn paint_meeting(pen: Pen, glide: Glide, bump: Bump) {
+  for party in [bump.first, bump.second] {
+    pen.layer(0.85, () => {
+      pen.context.set_line_dash([5.0 * pen.pixel, 5.0 * pen.pixel])
+      pen.ring(glide.after(party).from, bowl_radius, party.bowl.color, 1.5 * pen.pixel)
+    })
+  }
+
+  pen.shaded_disc(glide.place_of(bump), 26.0, glide.place_of(bump), [
+    (0.0, "rgb(255 240 190 / 0.9)"),
+    (1.0, "rgb(255 240 190 / 0)"),
+  ])
+}
+
+pub fn paint_tag(pen: Pen, entry: Entry, is_chosen: Bool) {
+  (width, height) = (24.0 * pen.pixel, 16.0 * pen.pixel)
+  corner = entry.tag_place - point(width, height) / 2.0
+  pen.context.begin_path()
+  pen.context.round_rect(corner.x, corner.y, width, height, 4.0 * pen.pixel)
+  pen.context.fill_style = if is_chosen { "#ffe9b0" } else { "rgb(4 24 32 / 0.8)" }
+  pen.context.fill()
+  pen.write(
+    entry.label,
+    entry.tag_place,
+    11.0 * pen.pixel,
+    if is_chosen { "#2b2320" } else { "#ffe9b0" },
+  )
 }
 
 const ripple_life = 7.0

@@ -5,18 +5,20 @@ import ./game
 const flashes_a_second = 7.0
 
 // `index` is the slide's place on the sheet.
-pub data Playing { index: Int, time: F64 }
+pub data Playing { index: Int, time: F64, is_replay: Bool }
 
 pub var playing: Playing? = none
 
-pub action play(index: Int) {
+pub live is_first_showing = @playing?.is_replay == false
+
+pub action play(index: Int, is_replay: Bool = false) {
   restart if running
 
-  @playing = Playing { index, time: 0.0 }
+  @playing = Playing { index, time: 0.0, is_replay }
   var elapsed = 0.0
   var last_frame = await Window.next_frame()
   while time_after(elapsed) < halt_time {
-    @playing = Playing { index, time: time_after(elapsed) }
+    @playing = Playing { index, time: time_after(elapsed), is_replay }
     now = await Window.next_frame()
 
     // A hidden tab gets no frames, so a long gap counts as a short one.

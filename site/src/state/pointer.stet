@@ -78,11 +78,15 @@ pub fn release(event: PointerEvent) {
   @held = none
   match ended.grip {
     :bowl(bowl) => if ended.has_strayed { aiming.launch() } else { aiming.pick(bowl) }
-    :ruler(end) => if not ended.has_strayed { tap_water(end) }
+    :ruler(end) => if not ended.has_strayed { tap_water(end, event) }
   }
 }
 
-fn tap_water(end: End) {
+fn tap_water(end: End, event: PointerEvent) {
+  tagged = study.slide_entries.first_where(
+    it => distance(it.tag_place, place_of(event)) <= 1.5 * slack_for(event)
+  )
+  if tagged is some(entry) { return study.choose_bump(entry.label) }
   if end.dot is some(dot) { study.measure(dot.stretch) } else { study.lay_ruler(none) }
 }
 

@@ -1,10 +1,35 @@
-// The trails that the player is looking at, and the ruler that's laid on them.
+// The slide and the bump that the player is looking at, and the ruler that's laid on the trails.
+import /site/src/clues { ways_to_load }
 import /site/src/measure { Measurement, Stretch, along }
+import /site/src/notes { Entry, entries_for }
 import ./game
+import ./playback
 
+var chosen_slide: Int? = none
+var chosen_label: Text? = none
 pub var ruler: Measurement? = none
 
-pub live glide = game.glides.last()
+// A slide isn't written up until it has been watched to its end.
+pub live slide_count = max(0, game.glides.size - if playback.is_first_showing { 1 } else { 0 })
+pub live entries = entries_for(game.glides[..@slide_count])
+pub live ways = ways_to_load(game.load.total, @entries.filter_map(it => it.clue))
+
+pub live slide = @chosen_slide else (@slide_count - 1)
+pub live glide = game.glides.get(@slide)
+pub live slide_entries = @entries.filter(it => it.slide == @slide)
+pub live entry: Entry? = @slide_entries.min_by(it => (it.label != @chosen_label, it.clue is none))
+
+pub fn choose_slide(index: Int) {
+  @chosen_slide = index
+  @chosen_label = none
+  @ruler = none
+}
+
+pub fn choose_bump(label: Str) {
+  chosen = @entries.first_where(it => it.label == label) else return
+  choose_slide(chosen.slide)
+  @chosen_label = label
+}
 
 pub fn lay_ruler(measurement: Measurement?) { @ruler = measurement }
 
@@ -13,5 +38,7 @@ pub fn measure(stretch: Stretch) { @ruler = along(@glide else return, stretch) }
 task start_afresh {
   restart on game.places
 
+  @chosen_slide = none
+  @chosen_label = none
   @ruler = none
 }

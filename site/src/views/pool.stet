@@ -15,6 +15,8 @@ live still_scene = Scene {
   glide: study.glide,
   plan: aiming.plan,
   ruler: study.ruler,
+  entries: study.slide_entries,
+  chosen: study.entry,
 }
 
 fn current_scene() -> Scene {

@@ -1,0 +1,68 @@
+import test_tabs { BrowserTab, css, wait }
+import ./plane { point }
+import ./player { ash_place, open_pool, past_brick, shows_color, shows_lid, slide, tap_at }
+
+with test_tabs
+
+fn ways(tab: BrowserTab) -> Text { tab.texts(css(".ways")).join("") }
+
+fn chosen(tab: BrowserTab) -> List<Text> { tab.texts(css(".row-link[aria-current=true]")) }
+
+// After the opening slide, Gold is slid into Ember, which goes on into Brick.
+fn after_two_slides() -> BrowserTab {
+  tab = open_pool()
+  slide(tab)
+  tab.click("Aim Gold")
+  slide(tab)
+  tab
+}
+
+test "a slide is written up once it has halted" {
+  tab = open_pool()
+  expect ways(tab) == "5,796 ways to share the pearls still fit."
+  tab.click("Slide")
+  wait(2s)
+  expect tab.count(css(".ratio")) == 0 and ways(tab).starts_with("5,796")
+  wait(3s)
+
+  // The first kicks are 2 * 60 * 6 / 7 and 2 * 60 / 7. That leaves 14 pearls for four bowls.
+  expect tab.texts(css(".ratio")) == ["103 : 17", "53 : 11"]
+  expect ways(tab) == "206 ways to share the pearls still fit."
+}
+
+test "each bump says whether the written counts fit it" {
+  tab = open_pool()
+  slide(tab)
+  expect tab.texts(css(".fit")) == ["not written", "not written"]
+  tab.click("Brick: 5")
+  tab.click("Damson: 5")
+  expect tab.texts(css(".fit")) == ["balance", "don't fit"]
+}
+
+test "choosing an earlier bump brings back its slide's trails" {
+  tab = after_two_slides()
+  old_dot = past_brick(8.38 * 17.143)
+  expect chosen(tab) == ["2a"] and not shows_color(tab, :brick, old_dot)
+  tab.click("Bump 1b, Ash and Damson")
+  expect chosen(tab) == ["1b"] and shows_color(tab, :brick, old_dot)
+  expect tab.attribute("Show slide 1", "aria-pressed") == "true"
+  tab.click("Show slide 2")
+  expect chosen(tab) == ["2a"] and not shows_color(tab, :brick, old_dot)
+}
+
+test "a tap on a bump's tag chooses it" {
+  tab = open_pool()
+  slide(tab)
+  tab.click("Bump 1b, Ash and Damson")
+  tap_at(tab, past_brick(-48.0) + point(0.525, -0.851) * 50.0)
+  expect chosen(tab) == ["1a"]
+}
+
+test "a replay starts from where the bowls were, and uses no slide" {
+  tab = after_two_slides()
+  tab.click("Show slide 1")
+  tab.click("Replay")
+  expect shows_lid(tab, :ash, ash_place) and tab.count(css(".ratio")) == 4
+  wait(5s)
+  expect not shows_lid(tab, :ash, ash_place) and tab.is_disabled("Show slide 3")
+}

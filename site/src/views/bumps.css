@@ -1,0 +1,8 @@
+.bumps { min-height: 7rem; font-size: 0.9rem; }
+.bumps :global(td), .bumps :global(th) { padding: 0.3rem 0.5rem; }
+.bumps :global(tr) { --row-background: #f6efdd; }
+.bumps :global(tr:has([aria-current="true"])) { --row-background: #fbe2a2; }
+.row-link { font-weight: 600; }
+.kicks, .fit { display: flex; align-items: center; gap: 0.25rem; white-space: nowrap; }
+.kicks { --chip-size: 1.3rem; }
+.ratio { width: 4rem; text-align: center; font-variant-numeric: tabular-nums; }

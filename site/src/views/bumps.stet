@@ -1,0 +1,62 @@
+// The table of all the bumps so far.
+import fields
+import icons { Icon }
+import extra/data_table
+import /site/src/notes { Entry, fit }
+import /site/src/state/game
+import /site/src/state/study
+import ./chip { Chip }
+
+data Line { label: Text, kicks: Text, fit: Text }
+Line is fields.Fields
+
+pub view Bumps() {
+  live columns = [
+    data_table.column("label", "Bump", sortable: false, width: 60),
+    data_table.column("kicks", "Kicks", sortable: false),
+    data_table.column("fit", "Your counts", sortable: false),
+  ]
+  live lines = study.entries.map(entry => Line { label: entry.label, kicks: "", fit: "" })
+  live table = data_table.table(@lines, line => line.label, @columns, is_paged: false)
+
+  <data_table.Table table={@table} label="Bumps" empty="No bumps yet." cards={false} class="bumps">
+    view cell(line, field) {
+      entry = study.entries.first_where(it => it.label == line.label) else return
+      match field {
+        "label" => <Label entry={entry}/>
+        "kicks" => <Kicks entry={entry}/>
+        else => <Agreement entry={entry}/>
+      }
+    }
+  </data_table.Table>
+}
+
+view Label(entry: Entry) {
+  <button
+    class="plain row-link"
+    aria-label="Bump {entry.label}, {entry.bump.first.bowl.title} and {entry.bump.second.bowl.title}"
+    aria-current={study.entry?.label == entry.label}
+    on.click={study.choose_bump(entry.label)}
+  >
+    {entry.label}
+  </button>
+}
+
+view Kicks(entry: Entry) {
+  <span class="kicks">
+    <Chip bowl={entry.bump.first.bowl}/>
+    <span class="ratio">
+      if entry.clue is some(clue) { "{clue.first_kick} : {clue.second_kick}" } else { "–" }
+    </span>
+    <Chip bowl={entry.bump.second.bowl}/>
+  </span>
+}
+
+view Agreement(entry: Entry) {
+  match fit(game.sheet, entry) {
+    :unmeasured => <span class="fit muted">"too few dots"</span>
+    :unwritten => <span class="fit muted">"not written"</span>
+    :balanced => <span class="fit success"><Icon name={icons.check}/>"balance"</span>
+    :unbalanced => <span class="fit danger"><Icon name={icons.x}/>"don't fit"</span>
+  }
+}

@@ -1,0 +1,45 @@
+// What the slides have shown so far.
+import icons { Icon }
+import /site/src/sheet { most_slides }
+import /site/src/state/playback
+import /site/src/state/study
+import /site/src/wording
+import ./bumps { Bumps }
+
+pub view Notebook() {
+  <section class="paper light notebook" aria-label="Notebook">
+    <h2>"Notebook"</h2>
+    <Slides/>
+    <Bumps/>
+    <p class="ways" class.settled={study.ways == 1}>{wording.ways(study.ways)}</p>
+  </section>
+}
+
+view Slides() {
+  live is_playing = playback.playing is not none
+
+  <div class="slides">
+    <span class="muted">"Slides"</span>
+    for index in 0..most_slides {
+      <button
+        class="plain number"
+        aria-label="Show slide {index + 1}"
+        aria-pressed={index == study.slide}
+        class.unused={index >= study.slide_count}
+        disabled={index >= study.slide_count or @is_playing}
+        on.click={study.choose_slide(index)}
+      >
+        "{index + 1}"
+      </button>
+    }
+    <button
+      class="icon ghost small"
+      aria-label="Replay"
+      title="Replay"
+      disabled={study.glide is none or playback.is_first_showing}
+      on.click={playback.play(study.slide, is_replay: true)}
+    >
+      <Icon name={icons.play}/>
+    </button>
+  </div>
+}
