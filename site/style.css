@@ -39,8 +39,8 @@ h1 {
 
 main {
   display: grid;
-  grid-template: "counts stage notebook" / 21rem minmax(0, 1fr) 23rem;
-  gap: 1.25rem;
+  grid-template: "counts stage notebook" / 20rem minmax(0, 1fr) 23rem;
+  gap: 1rem;
   align-items: start;
   max-width: 110rem;
   margin-inline: auto;
@@ -48,7 +48,7 @@ main {
 
 .stage { grid-area: stage; }
 .counts { grid-area: counts; }
-.notebook { grid-area: notebook; max-height: calc(100dvh - 4.5rem); }
+.notebook { grid-area: notebook; max-height: max(40rem, 100dvh - 4.5rem); }
 
 .paper {
   --muted-foreground: #675d4e;
@@ -56,6 +56,7 @@ main {
   --card: #f6efdd;
   --popover: #f6efdd;
   --border: var(--paper-line);
+  position: relative;
   display: flex;
   flex-direction: column;
   gap: 0.6rem;

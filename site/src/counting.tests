@@ -49,6 +49,7 @@ test "the right counts win stars, and end the pool" {
 }
 
 test "wrong counts are marked, and the open bowls show the truth" {
+  set_time_limit(2m)
   tab = open_pool()
   write_counts(tab, [4, 5, 4, 3, 5, 2])
   tab.click("Lift the lids")

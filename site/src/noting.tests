@@ -1,6 +1,6 @@
 import test_tabs { BrowserTab, css, wait }
 import ./plane { point }
-import ./player { ash_place, open_pool, past_brick, shows_color, shows_lid, slide, tap_at }
+import ./player { advice, ash_place, open_pool, past_brick, shows_color, shows_lid, slide, tap_at }
 
 with test_tabs
 
@@ -65,4 +65,34 @@ test "a replay starts from where the bowls were, and uses no slide" {
   expect shows_lid(tab, :ash, ash_place) and tab.count(css(".ratio")) == 4
   wait(5s)
   expect not shows_lid(tab, :ash, ash_place) and tab.is_disabled("Show slide 3")
+}
+
+test "the close-up has each bowl's speeds, and a speed lays the ruler on its dots" {
+  tab = open_pool()
+  slide(tab)
+  expect tab.texts(css(".readings b")) == ["60", "43", "103", "0", "17", "17"]
+  expect tab.is_visible("Ash was kicked harder, so Brick weighs about 6.1 times as much.")
+  tab.click("Ash before: 60. Measure it")
+  expect advice(tab) == "Ash went 60 mm in 1 gap: 60.0 mm a flash."
+  tab.click("Brick after: 17. Measure it")
+  expect advice(tab) == "Brick went 326 mm in 19 gaps: 17.2 mm a flash."
+}
+
+fn bar_length(tab: BrowserTab, side: Int) -> F64 {
+  tab.bounding_boxes(css(".bar:nth-of-type({2 * side}) span")).sum(block => block.width)
+}
+
+test "the two bars are equally long for the right count, and it goes on the sheet" {
+  tab = open_pool()
+  slide(tab)
+  expect tab.texts(css(".product b")) == ["103", "?"]
+  tab.type("Try a count for Brick", "2")
+  expect tab.texts(css(".product b")) == ["103", "51"] and tab.is_checked("Brick: 2")
+  expect (bar_length(tab, 2) / bar_length(tab, 1)).is_near(0.495, 0.01)
+  tab.click("Brick: 5")
+  expect tab.texts(css(".product b")) == ["103", "102"]
+    and tab.value("Try a count for Brick") == "5"
+  expect (bar_length(tab, 2) / bar_length(tab, 1)).is_near(0.99, 0.01)
+  tab.type("Try a count for Brick", "?")
+  expect tab.is_checked("Brick: ?")
 }

@@ -1,5 +1,6 @@
 // The sentences that sum up a sheet.
 import ./bowls { Bowl, Load }
+import ./clues { Clue }
 import ./sheet { Sheet }
 
 pub fn pearls(count: Int) -> Text { count.with_noun("pearl", "pearls") }
@@ -39,4 +40,27 @@ pub fn ways(count: Int) -> Text {
   }
 
   "{count.with_commas()} ways to share the pearls still fit."
+}
+
+// Below this many millimeters, half a mark's error spoils a ratio.
+const least_useful_kick = 5
+
+pub fn comparison(clue: Clue) -> Text {
+  (first, second) = (clue.first.title, clue.second.title)
+  if min(clue.first_kick, clue.second_kick) < least_useful_kick {
+    return "This was too faint a touch to say much."
+  }
+
+  if clue.first_kick == clue.second_kick {
+    return "The kicks match, so the two weigh about the same."
+  }
+
+  (light, heavy) = if clue.first_kick > clue.second_kick {
+    (first, second)
+  } else {
+    (second, first)
+  }
+
+  ratio = F64(max(clue.first_kick, clue.second_kick)) / F64(min(clue.first_kick, clue.second_kick))
+  "{light} was kicked harder, so {heavy} weighs about {ratio.to_fixed(1)} times as much."
 }

@@ -79,7 +79,7 @@ pub fn Pen.line(self, from: Point, to: Point, color: Str, width: F64) {
 }
 
 pub fn Pen.arrow(self, from: Point, to: Point, color: Str, width: F64) {
-  back = (from - to).normalize_or_zero() * min(4.0 * width, (from - to).length())
+  back = (from - to).normalize_or_zero() * min(4.0 * width, (from - to).length() / 2.0)
   @line(from, to, color, width)
   @line(to, to + back + back.perpendicular() * 0.55, color, width)
   @line(to, to + back - back.perpendicular() * 0.55, color, width)

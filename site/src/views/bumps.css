@@ -1,5 +1,5 @@
 .bumps { min-height: 7rem; font-size: 0.9rem; }
-.bumps :global(td), .bumps :global(th) { padding: 0.3rem 0.5rem; }
+.bumps :global(td), .bumps :global(th) { height: auto; padding: 0.35rem 0.5rem; }
 .bumps :global(tr) { --row-background: #f6efdd; }
 .bumps :global(tr:has([aria-current="true"])) { --row-background: #fbe2a2; }
 .row-link { font-weight: 600; }

@@ -16,10 +16,14 @@ pub view Bumps() {
     data_table.column("kicks", "Kicks", sortable: false),
     data_table.column("fit", "Your counts", sortable: false),
   ]
-  live lines = study.entries.map(entry => Line { label: entry.label, kicks: "", fit: "" })
+
+  // The latest slide comes first, so that its bumps are in view.
+  live lines = study.entries
+    .sorted_by(entry => -entry.slide)
+    .map(entry => Line { label: entry.label, kicks: "", fit: "" })
   live table = data_table.table(@lines, line => line.label, @columns, is_paged: false)
 
-  <data_table.Table table={@table} label="Bumps" empty="No bumps yet." cards={false} class="bumps">
+  <data_table.Table table={@table} label="Bumps" cards={false} class="bumps">
     view cell(line, field) {
       entry = study.entries.first_where(it => it.label == line.label) else return
       match field {

@@ -1,17 +1,20 @@
 // A canvas that follows a picture's data, and the size that the style sheet gives it.
 import browser
+import /site/src/paint/kicks { Change }
 import /site/src/paint/pen { Pen }
 import /site/src/paint/scene { Scene }
 import /site/src/paint/water
 
-pub type Picture = basin | caustics | scene(Scene)
+pub type Picture = basin | caustics | scene(Scene) | kicks(Change, Change)
 
 fn Picture.paint(self, canvas: HTMLCanvasElement) {
-  pen = Pen.start(canvas, water.span) else return
+  span = if self is :kicks(_, _) { kicks.span } else { water.span }
+  pen = Pen.start(canvas, span) else return
   match self {
     :basin => water.paint_basin(pen)
     :caustics => water.paint_caustics(pen)
     :scene(shown) => shown.paint(pen)
+    :kicks(first, second) => kicks.paint_changes(pen, first, second)
   }
 }
 

@@ -13,13 +13,13 @@
   flex-wrap: wrap;
   align-items: center;
   justify-content: center;
-  gap: 0.5rem 0.9rem;
+  gap: 0.5rem;
 }
 
 .picker, .turns { display: flex; }
 
 .picker button {
-  --chip-size: 1.65rem;
+  --chip-size: 1.55rem;
   display: grid;
   padding: 3px;
   border-radius: 50%;
@@ -36,4 +36,4 @@
   font-variant-numeric: tabular-nums;
 }
 
-.speed input { width: 5rem; }
+.speed input { width: 4.5rem; }

@@ -5,12 +5,18 @@ import /site/src/state/playback
 import /site/src/state/study
 import /site/src/wording
 import ./bumps { Bumps }
+import ./close_up { CloseUp }
 
 pub view Notebook() {
   <section class="paper light notebook" aria-label="Notebook">
     <h2>"Notebook"</h2>
     <Slides/>
-    <Bumps/>
+    if study.glide is some(glide) and study.entry is some(entry) {
+      <CloseUp glide={glide} entry={entry}/>
+    } else if study.glide is not none {
+      <p class="missed">"No bowls met while the lamp was flashing."</p>
+    }
+    if not study.entries.is_empty() { <Bumps/> }
     <p class="ways" class.settled={study.ways == 1}>{wording.ways(study.ways)}</p>
   </section>
 }

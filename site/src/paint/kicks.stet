@@ -1,0 +1,46 @@
+// A close look at one bump. For each bowl, the kick is the arrow that turns its velocity before
+// into its velocity after.
+import browser
+import /site/src/bowls { Bowl }
+import /site/src/plane { Point, middle, point }
+import ./pen { Pen }
+
+pub const span = 340.0
+
+// The room that each bowl's arrows have, on its half of the picture.
+const room = point(132.0, 76.0)
+
+pub data Change { bowl: Bowl, before: Point, after: Point }
+
+fn Change.low(self) -> Point { middle.min(@before).min(@after) }
+fn Change.high(self) -> Point { middle.max(@before).max(@after) }
+
+// Both bowls are drawn to one scale, so that their kicks can be compared by eye.
+pub fn paint_changes(pen: Pen, first: Change, second: Change) {
+  size = (first.high() - first.low()).max(second.high() - second.low()).max(point(1.0, 1.0))
+  scale = min(room.x / size.x, room.y / size.y)
+  pen.line(point(0.0, -45.0), point(0.0, 45.0), "rgb(255 255 255 / 0.12)", 1.0)
+  paint_change(pen, first, point(-span / 4.0, 0.0), scale)
+  paint_change(pen, second, point(span / 4.0, 0.0), scale)
+}
+
+fn paint_change(pen: Pen, change: Change, center: Point, scale: F64) {
+  origin = center - change.low().mix(change.high(), 0.5) * scale
+  (before, after) = (origin + change.before * scale, origin + change.after * scale)
+
+  // In a direct hit all three arrows lie on one line, so two of them are moved aside.
+  across = (after - before).normalize_or_zero().perpendicular()
+  height = across.dot(after - origin)
+  aside = across * 10.0.copysign(height)
+  back = if height.abs() < 8.0 { -aside } else { middle }
+  pen.layer(0.6, () => {
+    pen.context.set_line_dash([3.0, 4.0])
+    if change.before != middle { pen.arrow(origin + back, before + back, "#fff", 1.5) }
+  })
+
+  pen.arrow(origin, after, "#fff", 1.5)
+  pen.disc(origin, 2.5, "#fff")
+  pen.line(before + back, before + aside, "rgb(255 255 255 / 0.2)", 1.0)
+  pen.line(after, after + aside, "rgb(255 255 255 / 0.2)", 1.0)
+  pen.arrow(before + aside, after + aside, change.bowl.color, 3.0)
+}

@@ -1,0 +1,77 @@
+// The chosen bump: what the ruler reads on either side of it, and what that says about the weights.
+import /site/src/glide { Glide, Party }
+import /site/src/measure { Stretch }
+import /site/src/notes { Entry }
+import /site/src/paint/kicks { Change }
+import /site/src/state/study
+import /site/src/wording
+import ./balance { Balance }
+import ./canvas { Canvas }
+import ./chip { Chip }
+
+fn change_of(glide: Glide, party: Party) -> Change {
+  (before, after) = (glide.before(party), glide.after(party))
+  Change { bowl: party.bowl, before: before.velocity.step(), after: after.velocity.step() }
+}
+
+pub view CloseUp(glide: Glide, entry: Entry) {
+  live first = entry.bump.first
+  live second = entry.bump.second
+
+  <div class="close-up">
+    <h3>"{entry.label} · {@first.bowl.title} and {@second.bowl.title}"</h3>
+    <div class="plate">
+      if entry.clue is not none {
+        <Canvas
+          picture={:kicks(change_of(glide, @first), change_of(glide, @second))}
+          role="img"
+          aria-label="Each bowl's velocity before and after, and the kick between them"
+        />
+      }
+      <Readings glide={glide} party={@first} kick={entry.clue?.first_kick}/>
+      <Readings glide={glide} party={@second} kick={entry.clue?.second_kick}/>
+    </div>
+    if entry.clue is some(clue) {
+      <p class="lesson">{wording.comparison(clue)}</p>
+      <Balance clue={clue}/>
+    } else {
+      <p class="lesson">"A bowl left too few dots here to measure its kick."</p>
+    }
+  </div>
+}
+
+view Readings(glide: Glide, party: Party, kick: Int?) {
+  <div class="readings">
+    <Chip bowl={party.bowl}/>
+    <Speed name="before" glide={glide} stretch={Stretch { bowl: party.bowl, leg: party.leg }}/>
+    <Speed name="after" glide={glide} stretch={Stretch { bowl: party.bowl, leg: party.leg + 1 }}/>
+    if kick is some(size) {
+      <span class="reading" style.color={party.bowl.color}>
+        <small>"kick"</small><b>"{size}"</b>
+      </span>
+    }
+  </div>
+}
+
+// A speed that comes from the dots is a button, which lays the ruler along them.
+view Speed(name: Literal, glide: Glide, stretch: Stretch) {
+  leg = glide.path(stretch.bowl).get(stretch.leg) else return
+  speed = leg.velocity.step().length().round()
+
+  if leg.gap_count() > 0 and not leg.velocity.is_still() {
+    <button
+      class="plain reading {name}"
+      aria-label="{stretch.bowl.title} {name}: {speed}. Measure it"
+      on.click={study.measure(stretch)}
+    >
+      <small>{name}</small><b>"{speed}"</b>
+    </button>
+  } else {
+    <span class="reading {name}">
+      <small>{name}</small>
+      <b>
+        if stretch.leg == 0 or leg.gap_count() > 0 { "{speed}" } else { "–" }
+      </b>
+    </span>
+  }
+}

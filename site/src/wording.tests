@@ -1,0 +1,8 @@
+fn compared(first_kick: Int, second_kick: Int) -> Text {
+  comparison(Clue { first: :fern, first_kick, second: :gold, second_kick })
+}
+
+expect compared(20, 50) == "Gold was kicked harder, so Fern weighs about 2.5 times as much."
+expect compared(30, 30) == "The kicks match, so the two weigh about the same."
+expect compared(3, 0) == "This was too faint a touch to say much."
+expect ways(1).starts_with("Only one way")
