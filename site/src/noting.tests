@@ -96,3 +96,18 @@ test "the two bars are equally long for the right count, and it goes on the shee
   tab.type("Try a count for Brick", "?")
   expect tab.is_checked("Brick: ?")
 }
+
+test "less help takes away first the sums and then the readings, and is remembered" {
+  tab = open_pool()
+  slide(tab)
+  expect tab.count(css(".balance")) == 1 and tab.count(css(".fit")) == 2
+  tab.type("How much help", "Readings only")
+  expect tab.count(css(".balance")) == 0 and tab.count(css(".fit")) == 0
+  expect tab.texts(css(".ratio")) == ["103 : 17", "53 : 11"] and ways(tab).starts_with("206")
+  tab.type("How much help", "Ruler only")
+  tab.reload()
+  expect tab.texts(css(".ratio")) == ["–", "–"] and ways(tab) == ""
+  expect tab.texts(css(".readings b")) == ["?", "?", "0", "?"]
+  tab.click("Brick after: ?. Measure it")
+  expect advice(tab) == "Brick went 326 mm in 19 gaps: 17.2 mm a flash."
+}

@@ -4,6 +4,7 @@ import icons { Icon }
 import extra/data_table
 import /site/src/notes { Entry, fit }
 import /site/src/state/game
+import /site/src/state/settings
 import /site/src/state/study
 import ./chip { Chip }
 
@@ -13,9 +14,13 @@ Line is fields.Fields
 pub view Bumps() {
   live columns = [
     data_table.column("label", "Bump", sortable: false, width: 60),
-    data_table.column("kicks", "Kicks", sortable: false),
+    data_table.column(
+      "kicks",
+      if settings.gives_readings { "Kicks" } else { "Bowls" },
+      sortable: false,
+    ),
     data_table.column("fit", "Your counts", sortable: false),
-  ]
+  ].filter(column => column.field != "fit" or settings.checks_counts)
 
   // The latest slide comes first, so that its bumps are in view.
   live lines = study.entries
@@ -50,7 +55,11 @@ view Kicks(entry: Entry) {
   <span class="kicks">
     <Chip bowl={entry.bump.first.bowl}/>
     <span class="ratio">
-      if entry.clue is some(clue) { "{clue.first_kick} : {clue.second_kick}" } else { "–" }
+      if settings.gives_readings and entry.clue is some(clue) {
+        "{clue.first_kick} : {clue.second_kick}"
+      } else {
+        "–"
+      }
     </span>
     <Chip bowl={entry.bump.second.bowl}/>
   </span>

@@ -3,6 +3,7 @@ import /site/src/glide { Glide, Party }
 import /site/src/measure { Stretch }
 import /site/src/notes { Entry }
 import /site/src/paint/kicks { Change }
+import /site/src/state/settings
 import /site/src/state/study
 import /site/src/wording
 import ./balance { Balance }
@@ -17,27 +18,42 @@ fn change_of(glide: Glide, party: Party) -> Change {
 pub view CloseUp(glide: Glide, entry: Entry) {
   live first = entry.bump.first
   live second = entry.bump.second
+  live clue = if settings.gives_readings { entry.clue } else { none }
 
   <div class="close-up">
     <h3>"{entry.label} · {@first.bowl.title} and {@second.bowl.title}"</h3>
     <div class="plate">
-      if entry.clue is not none {
+      if @clue is not none {
         <Canvas
           picture={:kicks(change_of(glide, @first), change_of(glide, @second))}
           role="img"
           aria-label="Each bowl's velocity before and after, and the kick between them"
         />
       }
-      <Readings glide={glide} party={@first} kick={entry.clue?.first_kick}/>
-      <Readings glide={glide} party={@second} kick={entry.clue?.second_kick}/>
+      <Readings glide={glide} party={@first} kick={@clue?.first_kick}/>
+      <Readings glide={glide} party={@second} kick={@clue?.second_kick}/>
     </div>
-    if entry.clue is some(clue) {
-      <p class="lesson">{wording.comparison(clue)}</p>
-      <Balance clue={clue}/>
-    } else {
-      <p class="lesson">"A bowl left too few dots here to measure its kick."</p>
-    }
+    <Lesson entry={entry}/>
   </div>
+}
+
+view Lesson(entry: Entry) {
+  if entry.clue is some(clue) {
+    match settings.help {
+      :balance => {
+        <p class="lesson">{wording.comparison(clue)}</p>
+        <Balance clue={clue}/>
+      }
+      :readings => <p class="lesson">"(1 + pearls) × kick is the same for both bowls."</p>
+      :ruler => {
+        <p class="lesson">
+          "Press a speed to measure it. What one bowl loses of (1 + pearls) × speed², the other gains."
+        </p>
+      }
+    }
+  } else {
+    <p class="lesson">"A bowl left too few dots here to measure its kick."</p>
+  }
 }
 
 view Readings(glide: Glide, party: Party, kick: Int?) {
@@ -57,14 +73,15 @@ view Readings(glide: Glide, party: Party, kick: Int?) {
 view Speed(name: Literal, glide: Glide, stretch: Stretch) {
   leg = glide.path(stretch.bowl).get(stretch.leg) else return
   speed = leg.velocity.step().length().round()
+  shown = if settings.gives_readings { "{speed}" } else { "?" }
 
   if leg.gap_count() > 0 and not leg.velocity.is_still() {
     <button
       class="plain reading {name}"
-      aria-label="{stretch.bowl.title} {name}: {speed}. Measure it"
+      aria-label="{stretch.bowl.title} {name}: {shown}. Measure it"
       on.click={study.measure(stretch)}
     >
-      <small>{name}</small><b>"{speed}"</b>
+      <small>{name}</small><b>{shown}</b>
     </button>
   } else {
     <span class="reading {name}">

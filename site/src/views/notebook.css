@@ -1,4 +1,6 @@
-.slides { display: flex; align-items: center; justify-content: space-between; }
+header select { width: auto; min-height: 2rem; height: 2rem; padding-block: 0; }
+
+header, .slides { display: flex; align-items: center; justify-content: space-between; }
 
 .slides .number {
   display: grid;

@@ -2,6 +2,7 @@
 import icons { Icon }
 import /site/src/sheet { most_slides }
 import /site/src/state/playback
+import /site/src/state/settings { Help }
 import /site/src/state/study
 import /site/src/wording
 import ./bumps { Bumps }
@@ -9,7 +10,12 @@ import ./close_up { CloseUp }
 
 pub view Notebook() {
   <section class="paper light notebook" aria-label="Notebook">
-    <h2>"Notebook"</h2>
+    <header>
+      <h2>"Notebook"</h2>
+      <select aria-label="How much help" value={settings.help} on.change={settings.set_help(value)}>
+        for level in Help.all { <option value={level.name}>{level.title}</option> }
+      </select>
+    </header>
     <Slides/>
     if study.glide is some(glide) and study.entry is some(entry) {
       <CloseUp glide={glide} entry={entry}/>
@@ -17,7 +23,9 @@ pub view Notebook() {
       <p class="missed">"No bowls met while the lamp was flashing."</p>
     }
     if not study.entries.is_empty() { <Bumps/> }
-    <p class="ways" class.settled={study.ways == 1}>{wording.ways(study.ways)}</p>
+    if settings.gives_readings {
+      <p class="ways" class.settled={study.ways == 1}>{wording.ways(study.ways)}</p>
+    }
   </section>
 }
 
