@@ -30,13 +30,6 @@
   .stage { position: static; }
 }
 
-h1 {
-  margin: 0;
-  font-size: 1.5rem;
-  font-weight: 400;
-  color: var(--lamplight);
-}
-
 main {
   display: grid;
   grid-template: "counts stage notebook" / 20rem minmax(0, 1fr) 23rem;

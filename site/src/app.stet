@@ -1,17 +1,26 @@
+import site
 import widgets/dialog
+import widgets/toasts
+import widgets/tooltips
 import ./views/controls { Controls }
 import ./views/counts { Counts }
+import ./views/masthead { Masthead }
 import ./views/notebook { Notebook }
 import ./views/pool { Pool }
 
+// The built site works in any folder.
+const config = site.Config { base: "./" }
+
 view Page() {
   <div class="page dark">
-    <header><h1>"Covered Bowls Adrift"</h1></header>
+    <Masthead/>
     <main>
       <section class="stage" aria-label="Pool and controls"><Pool/><Controls/></section>
       <Notebook/>
       <Counts/>
     </main>
     <dialog.ConfirmDialog/>
+    <toasts.ToastList/>
+    <tooltips.Tooltips/>
   </div>
 }

@@ -14,6 +14,8 @@ var resumed = @saved.value.latest
 
 pub live number: PoolNumber = number_in(router.query("pool")) else @resumed
 pub live sheet = @saved.value.sheet_for(@number)
+pub live stars_won = @saved.value.stars_won()
+pub live next_number = @saved.value.next_unfinished(@number)
 pub live load = deal(@number)
 
 live slides = @sheet.slides

@@ -85,4 +85,5 @@ view Verdict() {
     </div>
     <h3>{wording.verdict(game.sheet, game.load)}</h3>
   </div>
+  <a class="button primary" href="?pool={game.next_number}">"Next pool"</a>
 }

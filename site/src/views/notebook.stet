@@ -49,7 +49,7 @@ view Slides() {
     <button
       class="icon ghost small"
       aria-label="Replay"
-      title="Replay"
+      data-tip="Replay this slide"
       disabled={study.glide is none or playback.is_first_showing}
       on.click={playback.play(study.slide, is_replay: true)}
     >

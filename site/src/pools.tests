@@ -1,0 +1,61 @@
+import test_tabs { BrowserTab, css, role, wait }
+import ./player { advice, ash_place, open_pool, shows_lid, slide, write_counts }
+
+with test_tabs
+
+fn pool_and_total(tab: BrowserTab) -> List<Text> { tab.texts(css(".current, .total")) }
+
+test "each pool keeps its own slides and counts" {
+  tab = open_pool()
+  slide(tab)
+  tab.click("Brick: 5")
+  tab.click("Pool 2")
+  expect pool_and_total(tab) == ["Pool 2", "18"] and tab.is_checked("Brick: ?")
+  expect tab.count(css(".ratio")) == 0 and advice(tab).starts_with("Ash will hit")
+  tab.back()
+  expect pool_and_total(tab) == ["Pool 1", "23"] and tab.is_checked("Brick: 5")
+  expect tab.count(css(".ratio")) == 2 and tab.is_disabled("Slide")
+}
+
+test "leaving in the middle of a slide doesn't carry it into the next pool" {
+  tab = open_pool()
+  tab.click("Slide")
+  wait(1s)
+  tab.click("Pool 2")
+  expect shows_lid(tab, :ash, ash_place) and tab.is_enabled("Slide")
+}
+
+test "stars add up over pools, and Next pool skips one that's finished" {
+  tab = open_pool("/?pool=2")
+  write_counts(tab, [1, 5, 2, 5, 2, 3])
+  tab.click("Lift the lids")
+  tab.click("Pool 1")
+  write_counts(tab, [5, 4, 4, 3, 5, 2])
+  tab.click("Lift the lids")
+  expect tab.is_visible(role(:img, "6 stars won"))
+  tab.click("Next pool")
+  expect pool_and_total(tab) == ["Pool 3", "13"] and shows_lid(tab, :ash, ash_place)
+}
+
+test "a plain or a broken address resumes the pool that was last played" {
+  tab = open_pool("/?pool=3")
+  tab.click("Gold: 2")
+  for address in ["/", "/?pool=0", "/?pool=pearl", "/?pool=99999999999999999999"] {
+    tab.visit(address)
+    expect pool_and_total(tab) == ["Pool 3", "13"]
+  }
+}
+
+test "the link that's copied names the pool" {
+  tab = open_pool("/?pool=3&from=friend#top")
+  tab.click("Copy a link to this pool")
+  link = tab.copied() else panic("nothing was copied")
+  expect link.starts_with("http") and link.ends_with("/?pool=3")
+}
+
+test "a damaged save gives a fresh game" {
+  tab = open_pool()
+  tab.store(:local, "covered-bowls", `{"sheets":{"1":{"slides":[],"counts":[0],"is_lifted":true}}}`)
+  tab.reload()
+  expect tab.is_enabled("Slide")
+}

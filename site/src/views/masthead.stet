@@ -1,0 +1,59 @@
+// The bar along the top, with the way to other pools.
+import browser
+import icons { Icon }
+import widgets/toasts
+import /site/src/logbook { last_pool }
+import /site/src/state/game
+
+action share() {
+  skip if running
+
+  (page, _) = window.location.href.cut('#').0.cut('?')
+  link = "{page}?pool={game.number}"
+  is_copied = await Clipboard.write(link)
+  toasts.show(
+    if is_copied { "Copied a link to pool {game.number}." } else { "This pool is at {link}" }
+  )
+}
+
+pub view Masthead() {
+  <header>
+    <h1>"Covered Bowls Adrift"</h1>
+    <nav aria-label="Pools">
+      if game.number > 1 {
+        <a
+          class="button icon ghost"
+          href="?pool={game.number - 1}"
+          aria-label="Pool {game.number - 1}"
+        >
+          <Icon name={icons.chevron_left}/>
+        </a>
+      }
+      <span class="current">"Pool {game.number}"</span>
+      if game.number < last_pool {
+        <a
+          class="button icon ghost"
+          href="?pool={game.number + 1}"
+          aria-label="Pool {game.number + 1}"
+        >
+          <Icon name={icons.chevron_right}/>
+        </a>
+      }
+    </nav>
+    <div class="tools">
+      if game.stars_won > 0 {
+        <span class="won" role="img" aria-label="{game.stars_won.with_noun("star", "stars")} won">
+          "★ {game.stars_won}"
+        </span>
+      }
+      <button
+        class="icon ghost"
+        aria-label="Copy a link to this pool"
+        data-tip="Copy a link to this pool"
+        on.click={share()}
+      >
+        <Icon name={icons.link}/>
+      </button>
+    </div>
+  </header>
+}
