@@ -2,6 +2,7 @@ import site
 import widgets/dialog
 import widgets/toasts
 import widgets/tooltips
+import ./state/keys
 import ./views/controls { Controls }
 import ./views/counts { Counts }
 import ./views/masthead { Masthead }
@@ -12,7 +13,7 @@ import ./views/pool { Pool }
 const config = site.Config { base: "./" }
 
 view Page() {
-  <div class="page dark">
+  <div class="page dark" on.keydown={keys.press(event)}>
     <Masthead/>
     <main>
       <section class="stage" aria-label="Pool and controls"><Pool/><Controls/></section>

@@ -31,6 +31,12 @@ pub fn choose_bump(label: Str) {
   @chosen_label = label
 }
 
+pub live can_replay = @glide is not none and not playback.is_first_showing
+
+pub fn replay() {
+  if @can_replay { playback.play(@slide, is_replay: true) }
+}
+
 pub fn lay_ruler(measurement: Measurement?) { @ruler = measurement }
 
 pub fn measure(stretch: Stretch) { @ruler = along(@glide else return, stretch) }

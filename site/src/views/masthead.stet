@@ -4,6 +4,7 @@ import icons { Icon }
 import widgets/toasts
 import /site/src/logbook { last_pool }
 import /site/src/state/game
+import ./help { HelpButton }
 
 action share() {
   skip if running
@@ -54,6 +55,7 @@ pub view Masthead() {
       >
         <Icon name={icons.link}/>
       </button>
+      <HelpButton/>
     </div>
   </header>
 }

@@ -7,6 +7,7 @@ import /site/src/state/study
 import /site/src/wording
 import ./bumps { Bumps }
 import ./close_up { CloseUp }
+import ./help { Introduction }
 
 pub view Notebook() {
   <section class="paper light notebook" aria-label="Notebook">
@@ -21,6 +22,8 @@ pub view Notebook() {
       <CloseUp glide={glide} entry={entry}/>
     } else if study.glide is not none {
       <p class="missed">"No bowls met while the lamp was flashing."</p>
+    } else {
+      <Introduction/>
     }
     if not study.entries.is_empty() { <Bumps/> }
     if settings.gives_readings {
@@ -50,8 +53,8 @@ view Slides() {
       class="icon ghost small"
       aria-label="Replay"
       data-tip="Replay this slide"
-      disabled={study.glide is none or playback.is_first_showing}
-      on.click={playback.play(study.slide, is_replay: true)}
+      disabled={not study.can_replay}
+      on.click={study.replay()}
     >
       <Icon name={icons.play}/>
     </button>

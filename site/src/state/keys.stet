@@ -1,0 +1,44 @@
+// The keyboard. The arrow keys are left to the sliders and the radio buttons.
+import widgets/shortcuts { Command }
+import /site/src/bowls { Bowl }
+import /site/src/ruler { Speed }
+import /site/src/slide { degree }
+import ./aiming
+import ./pointer
+import ./study
+
+pub type Order = pick(Bowl) | turn(i32) | speed_up(i32) | slide | replay | put_away
+
+pub const commands: List<Command<Order>> = [
+  Command { id: :turn(-degree), label: "Turn left", keys: "," },
+  Command { id: :turn(degree), label: "Turn right", keys: "." },
+  Command { id: :speed_up(-1), label: "Slower", keys: "j" },
+  Command { id: :speed_up(1), label: "Faster", keys: "k" },
+  Command { id: :slide, label: "Slide", keys: "s" },
+  Command { id: :replay, label: "Replay", keys: "r" },
+  Command { id: :put_away, label: "Put away the aim and the ruler", keys: "escape" },
+]
+
+live picks = Bowl.all.map(bowl => Command {
+  id: Order.pick(bowl),
+  label: "Aim {bowl.title}",
+  keys: bowl.initial.lower_ascii(),
+})
+
+var listener = shortcuts.Listener()
+
+pub fn press(event: KeyEvent) {
+  order = @listener.press(event, commands + @picks) else return
+  match order {
+    :pick(bowl) => aiming.pick(bowl)
+    :turn(amount) => aiming.turn(amount)
+    :speed_up(amount) => aiming.set_speed(Speed.of(aiming.speed + amount) else return)
+    :slide => aiming.launch()
+    :replay => study.replay()
+    :put_away => {
+      pointer.cancel()
+      aiming.put_down()
+      study.lay_ruler(none)
+    }
+  }
+}

@@ -1,0 +1,77 @@
+// How to play, in brief and in full.
+import icons { Icon }
+import widgets/dialog
+import widgets/shortcuts
+import /site/src/glide { last_flash }
+import /site/src/sheet { most_slides }
+import /site/src/state/keys
+
+// This fills the notebook until the first slide.
+pub view Introduction() {
+  <p class="lead">"How many pearls is each bowl hiding? Knock them together and see."</p>
+  <ol>
+    <li><b>"Slide a bowl."</b>" Drag it toward another and let go, or press Slide."</li>
+    <li>
+      <b>"Read the trails."</b>
+      " A lamp leaves a dot at every flash, so wide gaps mean speed. Heavy bowls barely budge."
+    </li>
+    <li><b>"Write your counts,"</b>" and lift the lids."</li>
+  </ol>
+  <p>
+    "An empty bowl weighs as much as one pearl. Start with Ash, whose weight you know, and look for a chain that bumps several."
+  </p>
+}
+
+pub view HelpButton() {
+  var is_open = false
+
+  <button
+    class="icon ghost"
+    aria-label="How to play"
+    data-tip="How to play"
+    on.click={@is_open = true}
+  >
+    <Icon name={icons.circle_question_mark}/>
+  </button>
+  if @is_open {
+    <dialog.Dialog class="guide" aria-label="How to play" on.close={@is_open = false}>
+      <header>
+        <h2>"How to play"</h2>
+        <button class="icon ghost" aria-label="Close" on.click={@is_open = false}>
+          <Icon name={icons.x}/>
+        </button>
+      </header>
+      <Guide/>
+    </dialog.Dialog>
+  }
+}
+
+view Guide() {
+  <h3>"Sliding"</h3>
+  <p>
+    "You have {most_slides} slides, of any bowls. Drag one toward its target, and let go. The aim snaps to a direct hit when it's close, and dragging back calls it off. "
+    "The bowls glide freely for {last_flash} flashes of the lamp, and then coast to a halt."
+  </p>
+  <h3>"Measuring"</h3>
+  <p>
+    "Tap a trail to lay the ruler along it, or drag from one dot to another. A gap is a speed, in millimeters a flash. "
+    "Dots change between solid and hollow at each turn. A bowl that turns twice in a moment leaves too few to measure, and a slower slide helps with that."
+  </p>
+  <h3>"Weighing"</h3>
+  <p>
+    "A bowl weighs 1, plus 1 for each pearl. Its "
+    <b>"kick"</b>
+    " is how much a bump changes its velocity. "
+    "Momentum is conserved, so weight × kick is the same for both bowls, give or take the ruler's rounding."
+  </p>
+  <p class="example">
+    "Empty Ash arrives at 60 and bounces straight back at 36, which is a kick of 96. The other bowl leaves at 24. "
+    "Since 1 × 96 = 4 × 24, it weighs 4, and holds 3 pearls."
+  </p>
+  <p>
+    "A bump between two unknown bowls still gives their ratio, and the total settles the last one."
+  </p>
+  <h3>"Keys"</h3>
+  <p>"A bowl's letter aims it at its nearest neighbor. Press it again for the next."</p>
+  <shortcuts.Sheet commands={keys.commands}/>
+}
