@@ -1,6 +1,6 @@
 import test_tabs
 import ./plane { Point, point }
-import ./player { advice, color_at, open_pool, past_brick, pull, slide, tap_at }
+import ./player { advice, color_at, open_pool, past_brick, pull, slide, tap_at, wait_for_halt }
 
 with test_tabs
 
@@ -33,5 +33,28 @@ test "the ruler works before any slide, and comes off when the bowls are slid" {
   tab.pointer_up()
   expect advice(tab) == "The ruler reads 200 mm."
   slide(tab)
+  expect not advice(tab).contains("mm")
+}
+
+test "a ruler that's laid on old trails during a slide doesn't stay on the new ones" {
+  tab = open_pool()
+  slide(tab)
+  tab.click("Aim Gold")
+  tab.click("Slide")
+  tab.click("Bump 1b, Ash and Damson")
+  tab.click("Ash after: 36. Measure it")
+  wait_for_halt()
+  expect not advice(tab).contains("mm") and tab.attribute("Show slide 2", "aria-pressed") == "true"
+}
+
+test "the ruler doesn't follow the player to another pool" {
+  tab = open_pool("/?pool=2")
+  slide(tab)
+  tab.click("Pool 1")
+  slide(tab)
+  tab.click("Bump 1b, Ash and Damson")
+  tab.click("Ash after: 36. Measure it")
+  expect advice(tab).contains("mm")
+  tab.click("Pool 2")
   expect not advice(tab).contains("mm")
 }

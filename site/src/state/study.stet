@@ -1,5 +1,6 @@
 // The slide and the bump that the player is looking at, and the ruler that's laid on the trails.
 import /site/src/clues { ways_to_load }
+import /site/src/glide { Glide }
 import /site/src/measure { Measurement, Stretch, along }
 import /site/src/notes { Entry, entries_for }
 import ./game
@@ -7,7 +8,9 @@ import ./playback
 
 var chosen_slide: Int? = none
 var chosen_label: Text? = none
-pub var ruler: Measurement? = none
+
+// A measurement only means something on the trails that it was taken from.
+var laid: (Glide?, Measurement)? = none
 
 // A slide isn't written up until it has been watched to its end.
 pub live slide_count = max(0, game.glides.size - if playback.is_first_showing { 1 } else { 0 })
@@ -19,10 +22,16 @@ pub live glide = game.glides.get(@slide)
 pub live slide_entries = @entries.filter(it => it.slide == @slide)
 pub live entry: Entry? = @slide_entries.min_by(it => (it.label != @chosen_label, it.clue is none))
 
+pub live ruler: Measurement? = if @laid is some((on, measurement)) and on == @glide {
+  measurement
+} else {
+  none
+}
+
 pub fn choose_slide(index: Int) {
   @chosen_slide = index
   @chosen_label = none
-  @ruler = none
+  @laid = none
 }
 
 pub fn choose_bump(label: Str) {
@@ -37,14 +46,14 @@ pub fn replay() {
   if @can_replay { playback.play(@slide, is_replay: true) }
 }
 
-pub fn lay_ruler(measurement: Measurement?) { @ruler = measurement }
+pub fn lay_ruler(measurement: Measurement?) { @laid = measurement.map(it => (@glide, it)) }
 
-pub fn measure(stretch: Stretch) { @ruler = along(@glide else return, stretch) }
+pub fn measure(stretch: Stretch) { lay_ruler(along(@glide else return, stretch)) }
 
 task start_afresh {
-  restart on game.places
+  restart on game.places, @slide_count
 
   @chosen_slide = none
   @chosen_label = none
-  @ruler = none
+  @laid = none
 }
