@@ -41,3 +41,19 @@ test "keys don't reach the pool while the guide is open" {
   tab.press("escape")
   expect not tab.is_visible("Weighing") and advice(tab) == "Ash will hit Brick directly."
 }
+
+test "the sound stays off once it's turned off" {
+  tab = open_pool()
+  tab.click("Turn sound off")
+  tab.reload()
+  expect tab.is_visible("Turn sound on")
+}
+
+test "with reduced motion, a slide's trails appear at once, and Replay still plays it" {
+  tab = open_pool()
+  tab.set_reduced_motion(true)
+  tab.click("Slide")
+  expect tab.count(css(".ratio")) == 2 and not shows_lid(tab, :ash, ash_place)
+  tab.click("Replay")
+  expect shows_lid(tab, :ash, ash_place)
+}

@@ -6,6 +6,7 @@ import /site/src/ruler { Speed }
 import /site/src/slide { Slide }
 import ./game
 import ./playback
+import ./settings
 import ./study
 
 var planned: Slide? = none
@@ -46,7 +47,7 @@ pub fn launch() {
   slide = @plan?.slide else return
   @planned = none
   game.add_slide(slide)
-  playback.play(game.glides.size - 1)
+  if not settings.wants_less_motion() { playback.play(game.glides.size - 1) }
 }
 
 // A fresh pool opens with a slide lined up, to show what one looks like.

@@ -2,6 +2,8 @@
 import widgets/dialog
 import /site/src/wording
 import ./game
+import ./settings
+import ./sound
 
 const lifting_ms = 1800.0
 
@@ -25,7 +27,8 @@ pub action lift() {
   }
 
   game.lift_lids()
-  uncover()
+  if game.sheet.stars(game.load) > 0 { sound.fanfare() }
+  if not settings.wants_less_motion() { uncover() }
 }
 
 action uncover() {

@@ -1,6 +1,7 @@
 // Plays a slide on the screen. Its outcome is already saved, so a reload loses only the show.
 import /site/src/glide { coasting, halt_time, last_flash }
 import ./game
+import ./sound
 
 const flashes_a_second = 7.0
 
@@ -22,11 +23,20 @@ pub action play(index: Int, is_replay: Bool = false) {
     now = await Window.next_frame()
 
     // A hidden tab gets no frames, so a long gap counts as a short one.
-    elapsed += min(now - last_frame, 250.0) / 1000.0 * flashes_a_second
+    step = min(now - last_frame, 250.0) / 1000.0 * flashes_a_second
+    sound_bumps(index, time_after(elapsed), time_after(elapsed + step))
+    elapsed += step
     last_frame = now
   }
 
   @playing = none
+}
+
+fn sound_bumps(index: Int, from: F64, until: F64) {
+  glide = game.glides.get(index) else return
+  for bump in glide.bumps {
+    if from <= bump.time < until { sound.clink(bump) }
+  }
 }
 
 // The glide's own time keeps pace until the last flash, and then slows evenly to a halt.

@@ -10,12 +10,13 @@ pub table Help | title: Str {
 
 pub Help is Json
 
-data Settings { help: Help = :balance }
+data Settings { help: Help = :balance, is_muted: Bool = false }
 Settings is Json
 
 live saved = storage.slot("covered-bowls-settings", Settings {})
 
 pub live help = @saved.value.help
+pub live is_muted = @saved.value.is_muted
 
 // Whether the notebook measures the trails for the player.
 pub live gives_readings = @help != :ruler
@@ -24,3 +25,7 @@ pub live gives_readings = @help != :ruler
 pub live checks_counts = @help == :balance
 
 pub fn set_help(chosen: Help) { @saved.change(it => it.help = chosen) }
+
+pub fn toggle_sound() { @saved.change(it => it.is_muted = not it.is_muted) }
+
+pub fn wants_less_motion() -> Bool { Window.matches_media("(prefers-reduced-motion: reduce)") }

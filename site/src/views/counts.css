@@ -74,3 +74,7 @@ li {
 @keyframes arrive {
   from { opacity: 0; scale: 2.2; }
 }
+
+@media (prefers-reduced-motion: reduce) {
+  .stars .won { animation: none; }
+}

@@ -4,6 +4,7 @@ import icons { Icon }
 import widgets/toasts
 import /site/src/logbook { last_pool }
 import /site/src/state/game
+import /site/src/state/settings
 import ./help { HelpButton }
 
 action share() {
@@ -18,6 +19,8 @@ action share() {
 }
 
 pub view Masthead() {
+  live sound_label = if settings.is_muted { "Turn sound on" } else { "Turn sound off" }
+
   <header>
     <h1>"Covered Bowls Adrift"</h1>
     <nav aria-label="Pools">
@@ -54,6 +57,14 @@ pub view Masthead() {
         on.click={share()}
       >
         <Icon name={icons.link}/>
+      </button>
+      <button
+        class="icon ghost"
+        aria-label={@sound_label}
+        data-tip={@sound_label}
+        on.click={settings.toggle_sound()}
+      >
+        <Icon name={if settings.is_muted { icons.volume_x } else { icons.volume_2 }}/>
       </button>
       <HelpButton/>
     </div>
