@@ -1,6 +1,6 @@
 @import "stet/look";
 
-@palette { color: #1b8a8f; gray: warm }
+@palette { color: #1b8a8f }
 
 :root {
   --font-heading: Georgia, "Liberation Serif", serif;
@@ -28,6 +28,7 @@
   .page { padding-inline: 0.5rem; }
   .page main { grid-template: "stage" "notebook" "counts" / minmax(0, 1fr); max-width: 40rem; }
   .stage { position: static; }
+  .notebook { max-height: none; }
 }
 
 main {

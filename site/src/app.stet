@@ -16,7 +16,7 @@ view Page() {
   <div class="page dark" on.keydown={keys.press(event)}>
     <Masthead/>
     <main>
-      <section class="stage" aria-label="Pool and controls"><Pool/><Controls/></section>
+      <section id="stage" class="stage" aria-label="Pool and controls"><Pool/><Controls/></section>
       <Notebook/>
       <Counts/>
     </main>

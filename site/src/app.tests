@@ -1,7 +1,9 @@
 import test_tabs { css, wait }
 import ./bowls { Bowl }
 import ./layout { scatter }
-import ./player { advice, ash_place, gold_place, open_pool, pull, shows_lid, wait_for_halt }
+import ./player {
+  advice, ash_place, gold_place, open_pool, pull, shows_lid, wait_for_halt, slide, write_counts,
+}
 
 with test_tabs
 
@@ -56,4 +58,25 @@ test "with reduced motion, a slide's trails appear at once, and Replay still pla
   expect tab.count(css(".ratio")) == 2 and not shows_lid(tab, :ash, ash_place)
   tab.click("Replay")
   expect shows_lid(tab, :ash, ash_place)
+}
+
+test "on a phone nothing overflows, and lifting the lids brings the pool into view" {
+  tab = open_pool()
+  tab.resize(360, 700)
+  slide(tab)
+  expect not tab.overflows_horizontally(css("html"))
+  write_counts(tab, [5, 4, 4, 3, 5, 2])
+  expect tab.bounding_box(css("#scene")).y < 0.0
+  tab.click("Lift the lids")
+  wait(1s)
+  expect tab.bounding_box(css("#scene")).y > -1.0
+  expect advice(tab) == "The lids are off. Solved in 1 slide!"
+}
+
+test "random play never panics" {
+  set_time_limit(2m)
+  tab = open_pool()
+  tab.set_reduced_motion(true)
+  slide(tab)
+  tab.run_random_steps(80)
 }

@@ -1,6 +1,6 @@
 import math { tau }
 import test_tabs { BrowserTab, css, role, wait }
-import ./plane { Point, heading }
+import ./plane { Point, heading, point }
 import ./player {
   ash_place, brick_place, color_at, gold_place, open_pool, shows_lid, slide, write_counts,
 }
@@ -54,7 +54,7 @@ test "wrong counts are marked, and the open bowls show the truth" {
   write_counts(tab, [4, 5, 4, 3, 5, 2])
   tab.click("Lift the lids")
   wait(3s)
-  expect tab.is_visible("4 of 6 counts right") and tab.is_visible(role(:img, "0 of 3 stars"))
+  expect tab.is_visible("4 of 6 counts right.") and tab.is_visible(role(:img, "0 of 3 stars"))
   expect tab.texts(css(".truth")) == [5, 4, 4, 3, 5, 2].map(count => "{count} pearls")
   expect tab.texts(css(".mark")) == ["not 4", "not 5", "right", "right", "right", "right"]
   expect [ash_place, brick_place, gold_place].map(place => pearls_seen(tab, place)) == [0, 5, 2]
@@ -72,7 +72,7 @@ test "lifting the lids on an unfinished sheet asks first" {
   tab.click("Lift the lids")
   expect tab.has_text(css("dialog"), "Your counts add up to 27, but there are 23 pearls.")
   tab.click("Lift them")
-  expect tab.is_visible("5 of 6 counts right")
+  expect tab.is_visible("5 of 6 counts right.")
 }
 
 test "lids that are lifted in one tab end the game in another" {
@@ -82,5 +82,13 @@ test "lids that are lifted in one tab end the game in another" {
   expect tally(first) == "7 pearls left for 2 bowls."
   second.click("Lift the lids")
   second.click("Lift them")
-  expect first.is_visible("4 of 6 counts right") and first.is_disabled("Slide")
+  expect first.is_visible("4 of 6 counts right.") and first.is_disabled("Slide")
+}
+
+test "a written count is pinned to its bowl" {
+  tab = open_pool()
+  pin = brick_place + point(44.0, 42.0)
+  expect color_at(tab, pin).a < 200
+  tab.click("Brick: 1")
+  expect color_at(tab, pin).a == 255 and color_at(tab, gold_place + point(44.0, 42.0)).a < 200
 }

@@ -7,7 +7,7 @@ pub const most_slides = 7
 
 pub type Sheet {
   pub readonly slides: List<Slide>,
-  counts: List<Pearls?>,
+  pub readonly counts: List<Pearls?>,
   pub readonly is_lifted: Bool,
 }
   claim @slides.size <= most_slides

@@ -66,7 +66,8 @@ test "there are seven slides and no more" {
     slide(tab)
   }
 
-  expect advice(tab) == "That was the last slide." and tab.is_disabled("Aim Gold")
+  expect advice(tab) == "That was the last slide. Write your counts, and lift the lids."
+    and tab.is_disabled("Aim Gold")
 }
 
 test "the game goes on when the browser can't save" {

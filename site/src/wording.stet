@@ -30,7 +30,7 @@ pub fn doubt(sheet: Sheet, total: Int) -> Text? {
 pub fn verdict(sheet: Sheet, load: Load) -> Text {
   hidden = Bowl.all[1..]
   right = hidden.count(bowl => sheet.is_right(load, bowl))
-  if right < hidden.size { return "{right} of {hidden.size} counts right" }
+  if right < hidden.size { return "{right} of {hidden.size} counts right." }
   "Solved in {sheet.slides.size.with_noun("slide", "slides")}!"
 }
 

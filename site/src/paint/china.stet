@@ -77,3 +77,11 @@ pub fn paint_lifted_lid(pen: Pen, bowl: Bowl, place: Point, lifted: F64) {
     paint_lid(pen, bowl, middle)
   })
 }
+
+// The count that the player has written, pinned to the bowl's edge.
+pub fn paint_count(pen: Pen, count: Pearls, place: Point) {
+  (center, radius) = (place + point(35.0, 35.0), max(15.0, 7.0 * pen.pixel))
+  pen.disc(center, radius, "#10252b")
+  pen.ring(center, radius, "#e9cf8f", pen.pixel)
+  pen.write("{count}", center, radius * 1.3, "#fff")
+}

@@ -1,7 +1,7 @@
 // All that's on the water at one moment.
 import browser
 import /site/src/aim { Forecast }
-import /site/src/bowls { Bowl, Load }
+import /site/src/bowls { Bowl, Load, Pearls }
 import /site/src/glide { Glide, halt_time }
 import /site/src/measure { Measurement }
 import /site/src/notes { Entry }
@@ -16,6 +16,7 @@ import ./trails
 pub data Scene {
   load: Load,
   lifted: F64,
+  counts: List<Pearls?>,
   places: List<Point>,
   glide: Glide?,
   time: F64 = halt_time,
@@ -66,5 +67,6 @@ fn Scene.paint_bowls(self, pen: Pen) {
   for at, bowl in Bowl.all {
     own_share = (@lifted * 2.5 - F64(at) * 0.25).clamp(0.0, 1.0)
     china.paint_lifted_lid(pen, bowl, @places[at], own_share)
+    if @lifted == 0.0 and @counts[at] is some(count) { china.paint_count(pen, count, @places[at]) }
   }
 }

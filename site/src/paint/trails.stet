@@ -40,13 +40,13 @@ pub fn paint_leg(pen: Pen, glide: Glide, bowl: Bowl, index: Int, time: F64) {
   if end < leg.start or leg.velocity.is_still() { return }
   pen.layer(0.4, () => pen.line(leg.from, leg.place_at(end), bowl.color, pen.pixel))
   is_hollow = (index % 2 == 0) != (bowl == glide.slide.bowl)
-  radius = max(4.6, 2.0 * pen.pixel)
+  radius = max(5.2, 2.2 * pen.pixel)
   for flash in leg.first_dot()..=leg.last_dot() {
     if F64(flash) > time { break }
     dot = leg.place_at(F64(flash))
     pen.disc(dot, radius + 0.8 * pen.pixel, "rgb(4 24 32 / 0.7)")
     pen.disc(dot, radius, bowl.color)
-    if is_hollow { pen.disc(dot, radius * 0.55, "#0a3340") }
+    if is_hollow { pen.disc(dot, radius * 0.5, "#0a3340") }
   }
 }
 

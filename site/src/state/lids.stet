@@ -27,6 +27,7 @@ pub action lift() {
   }
 
   game.lift_lids()
+  Window.scroll_into_view("stage")
   if game.sheet.stars(game.load) > 0 { sound.fanfare() }
   if not settings.wants_less_motion() { uncover() }
 }

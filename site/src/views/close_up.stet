@@ -79,7 +79,10 @@ view Speed(name: Literal, glide: Glide, stretch: Stretch) {
     <button
       class="plain reading {name}"
       aria-label="{stretch.bowl.title} {name}: {shown}. Measure it"
-      on.click={study.measure(stretch)}
+      on.click={
+        study.measure(stretch)
+        Window.scroll_into_view("stage")
+      }
     >
       <small>{name}</small><b>{shown}</b>
     </button>

@@ -37,3 +37,7 @@
 }
 
 .speed input { width: 4.5rem; }
+
+@media (pointer: coarse) {
+  .picker button { --chip-size: 1.9rem; }
+}

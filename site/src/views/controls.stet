@@ -8,14 +8,21 @@ import /site/src/state/aiming
 import /site/src/state/game
 import /site/src/state/playback
 import /site/src/state/study
+import /site/src/wording
 import ./chip { Chip }
 
 fn advice() -> Text {
   if playback.playing is not none { return "The lamp leaves a dot at every flash." }
   if study.ruler is some(ruler) { return ruler.describe() }
   if aiming.plan is some(plan) { return plan.describe() }
-  if game.sheet.is_lifted { return "The lids are off. You can still measure the trails." }
-  if game.glides.size == most_slides { return "That was the last slide." }
+  if game.sheet.is_lifted {
+    return "The lids are off. {wording.verdict(game.sheet, game.load)}"
+  }
+
+  if game.glides.size == most_slides {
+    return "That was the last slide. Write your counts, and lift the lids."
+  }
+
   "Drag a bowl to slide it, or tap a trail to measure it."
 }
 

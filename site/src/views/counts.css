@@ -63,6 +63,8 @@ li {
 
 .choices .blank input:checked + span { background: var(--paper-line); box-shadow: none; }
 
+button:not(.primary) { border: 1px solid #a99c80; background: none; }
+
 .tally, .verdict { text-align: center; }
 .goals { display: flex; justify-content: space-between; font-size: 0.8rem; }
 .verdict h3 { margin: 0; }

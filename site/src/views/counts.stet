@@ -65,8 +65,10 @@ view Marked(bowl: Bowl) {
 }
 
 view Tally() {
+  live is_ready = wording.doubt(game.sheet, game.load.total) is none
+
   <p class="tally" role="status">{wording.tally(game.sheet, game.load.total)}</p>
-  <button class="primary" disabled={playback.playing is not none} on.click={lids.lift()}>
+  <button class.primary={@is_ready} disabled={playback.playing is not none} on.click={lids.lift()}>
     "Lift the lids"
   </button>
   <p class="muted goals">

@@ -50,7 +50,7 @@ view Guide() {
   <h3>"Sliding"</h3>
   <p>
     "You have {most_slides} slides, of any bowls. Drag one toward its target, and let go. The aim snaps to a direct hit when it's close, and dragging back calls it off. "
-    "The bowls glide freely for {last_flash} flashes of the lamp, and then coast to a halt."
+    "The bowls glide freely for {last_flash} flashes of the lamp, and then coast to a halt, leaving no more dots."
   </p>
   <h3>"Measuring"</h3>
   <p>

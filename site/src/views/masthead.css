@@ -1,6 +1,6 @@
 header {
   display: grid;
-  grid-template-columns: 1fr auto 1fr;
+  grid-template-columns: 20rem 1fr 23rem;
   align-items: center;
   max-width: 110rem;
   min-height: 3.5rem;
@@ -14,10 +14,14 @@ h1 {
   color: var(--lamplight);
 }
 
-nav { display: grid; grid-template-columns: 2.4rem auto 2.4rem; align-items: center; }
+nav { display: grid; justify-content: center; grid-template-columns: 2.4rem auto 2.4rem; align-items: center; }
 .current { grid-column: 2; padding-inline: 0.3rem; font: 1.1rem var(--font-heading); }
 .tools { display: flex; align-items: center; justify-content: end; }
 .won { margin-inline-end: 0.6rem; white-space: nowrap; color: var(--lamplight); }
+
+@media (max-width: 76rem) {
+  header { grid-template-columns: 1fr auto 1fr; }
+}
 
 @media (max-width: 54rem) {
   header { grid-template-columns: auto 1fr; padding-top: 0.5rem; }

@@ -54,7 +54,10 @@ view Slides() {
       aria-label="Replay"
       data-tip="Replay this slide"
       disabled={not study.can_replay}
-      on.click={study.replay()}
+      on.click={
+        study.replay()
+        Window.scroll_into_view("stage")
+      }
     >
       <Icon name={icons.play}/>
     </button>

@@ -8,10 +8,16 @@ import /site/src/state/pointer
 import /site/src/state/study
 import ./canvas { Canvas }
 
-live still_scene = Scene {
+live bare_scene = Scene {
   load: game.load,
   lifted: lids.lifted,
+  counts: game.sheet.counts,
   places: game.places,
+  glide: none,
+}
+
+live still_scene = Scene {
+  ..@bare_scene,
   glide: study.glide,
   plan: aiming.plan,
   ruler: study.ruler,
@@ -23,7 +29,7 @@ fn current_scene() -> Scene {
   playing = playback.playing else return @still_scene
   glide = game.glides.get(playing.index) else return @still_scene
   places = glide.places_at(playing.time)
-  Scene { load: game.load, lifted: lids.lifted, places, glide, time: playing.time }
+  Scene { ..@bare_scene, places, glide, time: playing.time }
 }
 
 pub view Pool() {
@@ -39,6 +45,11 @@ pub view Pool() {
     <Canvas picture={:basin} aria-hidden="true"/>
     <Canvas picture={:caustics} class="caustics" aria-hidden="true"/>
     <Canvas picture={:caustics} class="caustics backward" aria-hidden="true"/>
-    <Canvas picture={:scene(current_scene())} id="scene" role="img" aria-label="The pool"/>
+    <Canvas
+      picture={:scene(current_scene())}
+      id="scene"
+      role="img"
+      aria-label="The pool, with seven bowls afloat"
+    />
   </div>
 }
