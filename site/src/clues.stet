@@ -31,8 +31,13 @@ fn is_measurable(glide: Glide, party: Party) -> Bool {
   (party.leg == 0 or glide.before(party).gap_count() > 0) and glide.after(party).gap_count() > 0
 }
 
-pub fn clues_in(glides: [Glide]) -> List<Clue> {
-  glides.flat_map(glide => lit_bumps(glide).filter_map(bump => clue_from(glide, bump)))
+// What the ruler reads for one gap before a bump, and for one after it.
+pub fn speeds_of(glide: Glide, party: Party) -> (Int, Int) {
+  (before, after) = (glide.before(party).velocity, glide.after(party).velocity)
+
+  // From rest the speed is the kick, and the two mustn't be rounded different ways.
+  if before.is_still() { return (0, reading(party.kick)) }
+  (reading(before.speed()), reading(after.speed()))
 }
 
 // How many ways there are to share out `total` pearls that agree with every clue.

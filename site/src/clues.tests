@@ -4,6 +4,10 @@ import ./plane { point }
 import ./scenes { chain, in_a_row }
 import ./slide { Slide }
 
+fn clues_in(glides: [Glide]) -> List<Clue> {
+  glides.flat_map(glide => lit_bumps(glide).filter_map(bump => clue_from(glide, bump)))
+}
+
 test "a chain gives a clue for each bump" {
   expect clues_in([chain()])[..2] == [
     Clue { first: :ash, first_kick: 96, second: :brick, second_kick: 24 },
@@ -56,4 +60,15 @@ test "no clue rules out the true load" (number: u16, slide: Slide) {
   for clue in clues_in([Glide(load, scatter(number), slide)]) {
     expect clue.allows(load.pearls_in(clue.first), load.pearls_in(clue.second))
   }
+}
+
+test "a bowl that was at rest leaves at just the speed of its kick, even on half a mark" {
+  // Brick weighs 5 and Gold weighs 3, so Gold leaves at 2 * 70 * 5 / 8, which is 87.5.
+  slide = Slide { bowl: :brick, bearing: each(0..40) * 9001, speed: 70 }
+  var places = in_a_row()
+  (places[1], places[6]) = (slide.direction() * -130.0, slide.direction() * 60.0)
+  glide = Glide(Load([4, 1, 1, 1, 1, 2]), places, slide)
+  bump = glide.bumps[0]
+  expect speeds_of(glide, bump.second) == (0, reading(bump.second.kick))
+  expect speeds_of(glide, bump.first).0 == 70
 }

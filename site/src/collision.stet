@@ -15,6 +15,8 @@ pub fn Velocity.from_millimeters(step: Point) -> Velocity {
 // How far it goes from one flash to the next, in millimeters.
 pub fn Velocity.step(self) -> Point { point(F64(@x), F64(@y)) / F64(millimeter) }
 
+pub fn Velocity.speed(self) -> Int { whole(point(F64(@x), F64(@y)).length()) }
+
 pub fn Velocity.is_still(self) -> Bool { @x == 0 and @y == 0 }
 
 fn Velocity.plus(self, times: Int, other: Velocity) -> Velocity {
@@ -47,6 +49,7 @@ pub fn collide(edit bodies: [Body], first: Int, second: Int) -> Kicks {
 
   claim bodies.sum(momentum_x) == old bodies.sum(momentum_x)
   claim bodies.sum(momentum_y) == old bodies.sum(momentum_y)
+  claim bodies[first].weight * result.first == bodies[second].weight * result.second
   claim every at, body in bodies {
     body.weight == (old bodies)[at].weight
       and (at == first or at == second or body.velocity == (old bodies)[at].velocity)

@@ -1,4 +1,5 @@
 // The chosen bump: what the ruler reads on either side of it, and what that says about the weights.
+import /site/src/clues { speeds_of }
 import /site/src/glide { Glide, Party }
 import /site/src/measure { Stretch }
 import /site/src/notes { Entry }
@@ -57,10 +58,22 @@ view Lesson(entry: Entry) {
 }
 
 view Readings(glide: Glide, party: Party, kick: Int?) {
+  live speeds = speeds_of(glide, party)
+
   <div class="readings">
     <Chip bowl={party.bowl}/>
-    <Speed name="before" glide={glide} stretch={Stretch { bowl: party.bowl, leg: party.leg }}/>
-    <Speed name="after" glide={glide} stretch={Stretch { bowl: party.bowl, leg: party.leg + 1 }}/>
+    <Speed
+      name="before"
+      glide={glide}
+      stretch={Stretch { bowl: party.bowl, leg: party.leg }}
+      speed={@speeds.0}
+    />
+    <Speed
+      name="after"
+      glide={glide}
+      stretch={Stretch { bowl: party.bowl, leg: party.leg + 1 }}
+      speed={@speeds.1}
+    />
     if kick is some(size) {
       <span class="reading" style.color={party.bowl.color}>
         <small>"kick"</small><b>"{size}"</b>
@@ -70,9 +83,8 @@ view Readings(glide: Glide, party: Party, kick: Int?) {
 }
 
 // A speed that comes from the dots is a button, which lays the ruler along them.
-view Speed(name: Literal, glide: Glide, stretch: Stretch) {
+view Speed(name: Literal, glide: Glide, stretch: Stretch, speed: Int) {
   leg = glide.path(stretch.bowl).get(stretch.leg) else return
-  speed = leg.velocity.step().length().round()
   shown = if settings.gives_readings { "{speed}" } else { "?" }
 
   if leg.gap_count() > 0 and not leg.velocity.is_still() {
