@@ -1,6 +1,9 @@
 import test_tabs { BrowserTab, css, wait }
+import ./bowls { Bowl }
 import ./plane { point }
-import ./player { advice, ash_place, open_pool, past_brick, shows_color, shows_lid, slide, tap_at }
+import ./player {
+  advice, ash_place, difference, open_pool, past_brick, shows_color, shows_lid, slide, tap_at,
+}
 
 with test_tabs
 
@@ -110,4 +113,28 @@ test "less help takes away first the sums and then the readings, and is remember
   expect tab.texts(css(".readings b")) == ["?", "?", "0", "?"]
   tab.click("Brick after: ?. Measure it")
   expect advice(tab) == "Brick went 326 mm in 19 gaps: 17.2 mm a flash."
+}
+
+// Whether a kick's arrow in the close-up passes `along` units from the middle of its bowl's half.
+// The arrows of the opening bump lie along the slide, 10 units to one side or the other.
+fn has_kick_at(tab: BrowserTab, bowl: Bowl, along: F64) -> Bool {
+  box = tab.bounding_box(css(".plate canvas"))
+  center = point(if bowl == :ash { -85.0 } else { 85.0 }, 0.0) + point(0.851, 0.525) * along
+  [-10.0, 10.0].any(aside => {
+    pixel = (center + point(-0.525, 0.851) * aside) * (box.width / 340.0)
+      + point(box.width, box.height) / 2.0
+    color = tab.color_at(css(".plate canvas"), pixel.x, pixel.y)
+    color.a > 200 and difference(color, bowl.color) < 20
+  })
+}
+
+test "the close-up draws both kicks to one scale" {
+  tab = open_pool()
+  slide(tab)
+
+  // Ash's kick fills the 76 units of height, so it's 145 long, and Brick's is a sixth of that.
+  expect [-68.0, 0.0, 68.0, 80.0].map(along => has_kick_at(tab, :ash, along))
+    == [true, true, true, false]
+  expect [-18.0, -8.0, 8.0, 18.0].map(along => has_kick_at(tab, :brick, along))
+    == [false, true, true, false]
 }

@@ -62,7 +62,7 @@ pub fn shows_color(tab: BrowserTab, bowl: Bowl, place: Point) -> Bool {
   color.a > 200 and nearest == bowl and difference(color, bowl.color) < 130
 }
 
-fn difference(color: TestColor, hex: Str) -> Int {
+pub fn difference(color: TestColor, hex: Str) -> Int {
   var total = 0
   for at, part in [color.r, color.g, color.b] {
     expected = hex[1 + 2 * at..3 + 2 * at].parse_digits(16) else panic("that isn't a color")
