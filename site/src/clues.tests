@@ -72,3 +72,12 @@ test "a bowl that was at rest leaves at just the speed of its kick, even on half
   expect speeds_of(glide, bump.second) == (0, reading(bump.second.kick))
   expect speeds_of(glide, bump.first).0 == 70
 }
+
+test "a bump after the last flash moves the bowls, but isn't noted" {
+  // Ash goes 252 to the rim and 748 back, which takes 25 flashes.
+  var places = in_a_row()
+  (places[0], places[1], places[2]) = (point(-200.0, 0.0), point(392.0, 0.0), point(0.0, 200.0))
+  glide = Glide(deal(1), places, Slide { bowl: :ash, bearing: 180_000, speed: 40 })
+  expect glide.bumps.size == 1 and glide.bumps[0].time.is_near(25.0, 0.001)
+  expect lit_bumps(glide).is_empty()
+}

@@ -60,3 +60,12 @@ test "a second finger doesn't steer or slide, and a touch that's interrupted sli
   tab.cancel_touch()
   expect advice(tab) == at_rest
 }
+
+test "only the main button picks a bowl" {
+  // Gold is in the middle of the pool, where these clicks land.
+  tab = open_pool()
+  tab.right_click(css("#scene"))
+  expect advice(tab) == "Ash will hit Brick directly."
+  tab.click(css("#scene"))
+  expect advice(tab) == "Gold will hit Ember directly."
+}

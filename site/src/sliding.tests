@@ -76,3 +76,10 @@ test "the game goes on when the browser can't save" {
   slide(tab)
   expect shows_color(tab, :brick, past_brick(16.38 * 17.143))
 }
+
+test "the guide shows which way the struck bowl will go" {
+  tab = open_pool()
+  expect shows_color(tab, :brick, past_brick(100.0))
+  tab.click("Aim Ash")
+  expect not shows_color(tab, :brick, past_brick(100.0))
+}
