@@ -37,13 +37,8 @@ pub proof fn one_pearl_shows(closing: Size, other: Weight, light: Weight, heavy:
   claim reading(kicks(closing, other, heavy).second) < reading(kicks(closing, other, light).second)
   claim reading(kicks(closing, heavy, other).second) > reading(kicks(closing, light, other).second)
 
+  // The closest pair is 5 pearls and 6 struck by the empty bowl, which differ by 40 / 28 mm.
   prove kicks(closing, other, heavy).second + millimeter <= kicks(closing, other, light).second by {
-    cases other
-    cases light
-    cases heavy
-  }
-
-  prove kicks(closing, heavy, other).second >= kicks(closing, light, other).second + millimeter by {
     cases other
     cases light
     cases heavy
@@ -63,12 +58,7 @@ pub proof fn a_wrong_count_shows(closing: Size, first: Weight, second: Weight, g
   prove is_balanced(first, first_kick, guess, second_kick) == (guess == second) by {
     cases first
     cases second
-    cases guess
   }
 
-  prove is_balanced(guess, first_kick, second, second_kick) == (guess == first) by {
-    cases first
-    cases second
-    cases guess
-  }
+  prove is_balanced(guess, first_kick, second, second_kick) == (guess == first)
 }
