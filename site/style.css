@@ -19,18 +19,6 @@
   background: radial-gradient(ellipse at 45% 35%, #17323a, var(--night) 70%);
 }
 
-@media (max-width: 76rem) {
-  .page main { grid-template: "stage notebook" auto "stage counts" 1fr / minmax(0, 1fr) 23rem; }
-  .stage { position: sticky; top: 0.5rem; }
-}
-
-@media (max-width: 54rem) {
-  .page { padding-inline: 0.5rem; }
-  .page main { grid-template: "stage" "notebook" "counts" / minmax(0, 1fr); max-width: 40rem; }
-  .stage { position: static; }
-  .notebook { max-height: none; }
-}
-
 main {
   display: grid;
   grid-template: "counts stage notebook" / 20rem minmax(0, 1fr) 23rem;
@@ -64,3 +52,15 @@ main {
 .paper :is(h2, h3, p) { margin: 0; }
 .paper h2 { font: 400 1.3rem/1.2 var(--font-heading); }
 .paper h3 { font: 600 1.05rem/1.3 var(--font-heading); }
+
+@media (max-width: 76rem) {
+  main { grid-template: "stage notebook" auto "stage counts" 1fr / minmax(0, 1fr) 23rem; }
+  .stage { position: sticky; top: 0.5rem; }
+}
+
+@media (max-width: 54rem) {
+  .page { padding-inline: 0.5rem; }
+  main { grid-template: "stage" "notebook" "counts" / minmax(0, 1fr); max-width: 40rem; }
+  .stage { position: static; }
+  .notebook { max-height: none; }
+}
