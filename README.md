@@ -32,7 +32,7 @@ It's written in Stet, whose pages are experimental. It has only been tried in Ch
 
 **Collisions between bowls conserve momentum.**
 - Proved: a bump leaves the total momentum exactly as it was, in both directions, and changes no other bowl's velocity. Velocities are whole numbers of nanometers, so this has no tolerance.
-- Only tested: finding when bowls touch, that they stay apart and inside the rim, that a bump keeps its energy, and that the trails are drawn from those velocities. The rim and the final coasting do take momentum from the bowls.
+- Only tested: finding when bowls touch, that they stay apart and inside the rim, that they rebound with their energy kept, and that the trails are drawn from those velocities. The rim and the final coasting do take momentum from the bowls.
 
 **A difference of one pearl shows on the ruler in a direct hit.**
 - Proved, for all loads and all allowed speeds: one pearl more or less, in either bowl, changes the ruler's reading of the struck bowl's kick. Given either bowl's count, just the true count for the other balances the readings. And in any bump, direct or not, the true counts balance.

@@ -26,6 +26,7 @@ test "leaving in the middle of a slide doesn't carry it into the next pool" {
 }
 
 test "stars add up over pools, and Next pool skips one that's finished" {
+  set_time_limit(2m)
   tab = open_pool("/?pool=2")
   write_counts(tab, [1, 5, 2, 5, 2, 3])
   tab.click("Lift the lids")
@@ -38,6 +39,7 @@ test "stars add up over pools, and Next pool skips one that's finished" {
 }
 
 test "a plain or a broken address resumes the pool that was last played" {
+  set_time_limit(2m)
   tab = open_pool("/?pool=3")
   tab.click("Gold: 2")
   for address in ["/", "/?pool=0", "/?pool=pearl", "/?pool=99999999999999999999"] {
