@@ -36,6 +36,7 @@ pub fn Scene.paint(self, pen: Pen) {
   @paint_bowls(pen)
   for entry in @entries { trails.paint_tag(pen, entry, entry == @chosen) }
   if @plan is some(plan) { guide.paint_guide(pen, plan, @places) }
+  if @lifted == 0.0 { @paint_counts(pen) }
   if @ruler is some(ruler) { @paint_measurement(pen, ruler) }
 }
 
@@ -67,6 +68,11 @@ fn Scene.paint_bowls(self, pen: Pen) {
   for at, bowl in Bowl.all {
     own_share = (@lifted * 2.5 - F64(at) * 0.25).clamp(0.0, 1.0)
     china.paint_lifted_lid(pen, bowl, @places[at], own_share)
-    if @lifted == 0.0 and @counts[at] is some(count) { china.paint_count(pen, count, @places[at]) }
+  }
+}
+
+fn Scene.paint_counts(self, pen: Pen) {
+  for at, written in @counts {
+    if written is some(count) { china.paint_count(pen, count, @places[at]) }
   }
 }
