@@ -1,6 +1,8 @@
 // What the ruler can tell apart. Its marks are a millimeter from each other.
 import ./bowls { Weight }
-import ./collision { kicks, millimeter }
+import ./collision {
+  Body, Rebound, are_touching, closing_speed, kicks, kicks_are_the_changes, millimeter,
+}
 
 // A slide's speed, in millimeters for each flash. A slower one couldn't show a single pearl.
 pub const slowest = 40
@@ -26,8 +28,9 @@ pub proof fn true_weights_balance(closing: Size, first: Weight, second: Weight) 
   claim is_balanced(first, reading(found.first), second, reading(found.second))
 }
 
-// In a direct hit the bowls close at the slide's whole speed. This allows for a rounded direction.
-const slowest_direct_hit = slowest * millimeter - 1000
+// In a direct hit the bowls close at the slide's whole speed. The page calls a hit direct if it's
+// within half a degree, which takes off up to 1,524 nanometers at the slowest speed.
+pub const slowest_direct_hit = slowest * millimeter - 2000
 
 // In a direct hit, one more pearl in the struck bowl makes it leave at least a mark slower, and
 // one more in the sliding bowl makes it leave at least a mark faster.
@@ -37,11 +40,59 @@ pub proof fn one_pearl_shows(closing: Size, other: Weight, light: Weight, heavy:
   claim reading(kicks(closing, other, heavy).second) < reading(kicks(closing, other, light).second)
   claim reading(kicks(closing, heavy, other).second) > reading(kicks(closing, light, other).second)
 
-  // The closest pair is 5 pearls and 6 struck by the empty bowl, which differ by 40 / 28 mm.
-  prove kicks(closing, other, heavy).second + millimeter <= kicks(closing, other, light).second by {
+  kicks_are_well_apart(closing, other, light, heavy)
+}
+
+// The closest pair is 5 pearls and 6 struck by the empty bowl, which differ by 40 / 28 mm.
+proof fn kicks_are_well_apart(closing: Size, other: Weight, light: Weight, heavy: Weight) {
+  require closing >= slowest_direct_hit, light < heavy
+
+  claim kicks(closing, other, heavy).second + 1_400_000 <= kicks(closing, other, light).second by {
     cases other
     cases light
     cases heavy
+  }
+
+  claim kicks(closing, light, other).second + 1_400_000 <= kicks(closing, heavy, other).second by {
+    cases other
+    cases light
+    cases heavy
+  }
+}
+
+spec fn is_direct_hit(hit: Rebound) -> Bool {
+  hit.is_lawful()
+    and are_touching(hit.one, hit.other)
+    and closing_speed(hit.one, hit.other) >= slowest_direct_hit
+}
+
+// The same holds of the velocities that the bowls really leave at. Make the same direct hit with
+// more pearls in either bowl, and that bowl's change reads less, while the other's reads more.
+pub proof fn one_pearl_shows_in_the_velocities(light: Rebound, heavy: Rebound) {
+  require is_direct_hit(light), is_direct_hit(heavy)
+  require identical(heavy.one, Body { ..light.one, weight: heavy.one.weight })
+  require identical(heavy.other, Body { ..light.other, weight: heavy.other.weight })
+
+  claim if heavy.one.weight == light.one.weight and heavy.other.weight > light.other.weight {
+    reading(heavy.second_change()) < reading(light.second_change())
+      and reading(heavy.first_change()) > reading(light.first_change())
+  }
+
+  claim if heavy.one.weight > light.one.weight and heavy.other.weight == light.other.weight {
+    reading(heavy.first_change()) < reading(light.first_change())
+      and reading(heavy.second_change()) > reading(light.second_change())
+  }
+
+  spec closing = closing_speed(light.one, light.other)
+  prove closing_speed(heavy.one, heavy.other) == closing
+  kicks_are_the_changes(light)
+  kicks_are_the_changes(heavy)
+  if heavy.other.weight > light.other.weight {
+    kicks_are_well_apart(closing, light.one.weight, light.other.weight, heavy.other.weight)
+  }
+
+  if heavy.one.weight > light.one.weight {
+    kicks_are_well_apart(closing, light.other.weight, light.one.weight, heavy.one.weight)
   }
 }
 
