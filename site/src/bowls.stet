@@ -37,6 +37,8 @@ pub type Load { pearls: List<Pearls>, pub readonly total: Int }
 pub fn Load.new(hidden: [Pearls]) -> Load {
   require hidden.size == bowl_count - 1
 
+  claim every at, count in hidden { result.pearls[at + 1] == count }
+
   var pearls: List<Pearls> = [0]
   pearls.extend(hidden)
   Load { pearls, total: pearls.sum() }

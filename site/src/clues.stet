@@ -1,7 +1,8 @@
-// What the trails give away. Nothing here looks at a load, so it knows no more than the player.
-import ./bowls { Bowl, Pearls, bowl_count, known_empty, most_pearls, weight_with }
+// What the trails give away. No code here looks at a load, so it knows no more than the player.
+import ./collision { closing_speed }
+import ./bowls { Bowl, Load, Pearls, bowl_count, known_empty, most_pearls, weight_with }
 import ./glide { Bump, Glide, Party, last_flash }
-import ./ruler { is_balanced, reading }
+import ./ruler { is_balanced, reading, true_weights_balance }
 
 // The ruler's readings of the two kicks in one bump.
 pub data Clue { first: Bowl, first_kick: Int, second: Bowl, second_kick: Int }
@@ -24,6 +25,22 @@ pub fn clue_from(glide: Glide, bump: Bump) -> Clue? {
     second: bump.second.bowl,
     second_kick: reading(bump.second.kick),
   }
+}
+
+// The notebook never tells a player who has the right counts that they don't fit.
+pub proof fn no_clue_rules_out_the_truth(glide: Glide, load: Load, index: Int) {
+  require glide.is_true_to(load), 0 <= index < glide.bumps.size
+
+  claim if clue_from(glide, glide.bumps[index]) is some(clue) {
+    clue.allows(load.pearls_in(clue.first), load.pearls_in(clue.second))
+  }
+
+  spec rebound = glide.rebound_of(glide.bumps[index], load)
+  true_weights_balance(
+    closing_speed(rebound.one, rebound.other),
+    rebound.one.weight,
+    rebound.other.weight,
+  )
 }
 
 // A bowl's first leg needs no dots, since it's either at rest or just as the player slid it.

@@ -155,6 +155,7 @@ pub data Rebound {
 // The law of a bump. Momentum is kept, and each bowl gets the kick of an elastic bump at this
 // closing speed, straight away from the other.
 pub spec fn Rebound.is_lawful(self) -> Bool {
+  opaque
   line = line_between(@one, @other)
   @one.weight * (@one_after.x - @one.velocity.x)
       == @other.weight * (@other.velocity.x - @other_after.x)
@@ -231,12 +232,19 @@ const least_rim_angle = 0.03
 
 // Turns back a bowl that is touching the rim, with no loss of speed.
 pub fn Body.bounce_off_rim(edit self) {
-  outward = @position.normalize_or_zero()
-  step = @velocity.step()
+  claim identical(self, Body { ..old self, velocity: off_the_rim(@position, old @velocity) })
+
+  @velocity = off_the_rim(@position, @velocity)
+}
+
+// The rim takes no notice of a bowl's weight.
+pub fn off_the_rim(position: Point, velocity: Velocity) -> Velocity {
+  outward = position.normalize_or_zero()
+  step = velocity.step()
   inward_speed = max(step.dot(outward), least_rim_angle * step.length())
   along_speed = max(0.0, step.length_squared() - inward_speed * inward_speed).sqrt()
   along = outward.perpendicular() * along_speed.copysign(step.dot(outward.perpendicular()))
-  @velocity = Velocity.from_millimeters(along - outward * inward_speed)
+  Velocity.from_millimeters(along - outward * inward_speed)
 }
 
 // A touch that's gentler than this, in millimeters for each flash, is lost in the rounding.

@@ -1,7 +1,7 @@
 // All that follows from one slide. The bowls go in straight lines from one touch to the next, so
 // there's no time step, and the result doesn't depend on the screen's frame rate.
-import ./bowls { Bowl, Load }
-import ./collision { Body, Velocity, collide }
+import ./bowls { Bowl, Load, bowl_count }
+import ./collision { Body, Kicks, Rebound, Velocity, collide, off_the_rim }
 import ./plane { Point }
 import ./slide { Slide }
 
@@ -10,8 +10,11 @@ pub const last_flash = 24
 pub const coasting = 2.0
 pub const halt_time = F64(last_flash) + coasting
 
+// What set a bowl on a course. A bump is named by its place in the glide's list.
+pub type Cause = outset | rim | bump(Int)
+
 // A straight part of one bowl's path.
-pub data Leg { start: F64, end: F64 = halt_time, from: Point, velocity: Velocity }
+pub data Leg { start: F64, end: F64 = halt_time, from: Point, velocity: Velocity, cause: Cause }
 
 pub fn Leg.place_at(self, time: F64) -> Point { @from + @velocity.step() * (time - @start) }
 
@@ -48,26 +51,126 @@ pub fn Glide.place_of(self, bump: Bump) -> Point {
   @after(bump.first).from.mix(@after(bump.second).from, 0.5)
 }
 
+// Whether this is how the bowls would move with that load: each bump is lawful for the load's
+// weights, and nothing but a bump or the rim ever changes a velocity.
+pub spec fn Glide.is_true_to(self, load: Load) -> Bool {
+  @paths.size == bowl_count
+    and (every path in @paths { path.size >= 1 })
+    and (every index in 0..@bumps.size { @has_lawful_bump(index, load) })
+    and every at in 0..bowl_count {
+      every leg in 1..@paths[at].size { @has_cause_for(at, leg) }
+    }
+}
+
+spec fn Glide.has_lawful_bump(self, index: Int, load: Load) -> Bool {
+  0 <= index < @bumps.size
+    and @bumps[index].first.bowl != @bumps[index].second.bowl
+    and @turns_at(@bumps[index].first, index)
+    and @turns_at(@bumps[index].second, index)
+    and @rebound_of(@bumps[index], load).is_lawful()
+}
+
+spec fn Glide.turns_at(self, party: Party, index: Int) -> Bool {
+  @paths.size == bowl_count
+    and 0 <= party.leg < @paths[Int(party.bowl)].size - 1
+    and @paths[Int(party.bowl)][party.leg + 1].cause == :bump(index)
+    and 0 <= index < @bumps.size
+    and identical(@paths[Int(party.bowl)][party.leg + 1].start, @bumps[index].time)
+}
+
+spec fn Glide.has_cause_for(self, at: Int, leg: Int) -> Bool {
+  if not (0 <= at < @paths.size and 1 <= leg < @paths[at].size) { return false }
+  (before, after) = (@paths[at][leg - 1], @paths[at][leg])
+  match after.cause {
+    :outset => false
+    :rim => after.velocity == off_the_rim(after.from, before.velocity)
+    :bump(index) => 0 <= index < @bumps.size
+      and (Int(@bumps[index].first.bowl) == at and @bumps[index].first.leg == leg - 1
+        or Int(@bumps[index].second.bowl) == at and @bumps[index].second.leg == leg - 1)
+  }
+}
+
+// A bump as the legs on either side of it show it, if the bowls have that load.
+pub fn Glide.rebound_of(self, bump: Bump, load: Load) -> Rebound {
+  Rebound {
+    one: @arriving(bump.first, load),
+    other: @arriving(bump.second, load),
+    one_after: @after(bump.first).velocity,
+    other_after: @after(bump.second).velocity,
+    kicks: Kicks { first: bump.first.kick, second: bump.second.kick },
+  }
+}
+
+fn Glide.arriving(self, party: Party, load: Load) -> Body {
+  Body {
+    weight: load.weight_of(party.bowl),
+    position: @after(party).from,
+    velocity: @before(party).velocity,
+  }
+}
+
+// At each bump of a whole slide, one bowl gains just the momentum that the other loses.
+pub proof fn each_bump_conserves_momentum(glide: Glide, load: Load, index: Int) {
+  require glide.is_true_to(load), 0 <= index < glide.bumps.size
+
+  spec (first, second) = (glide.bumps[index].first, glide.bumps[index].second)
+  spec (one, other) = (1 + load.pearls_in(first.bowl), 1 + load.pearls_in(second.bowl))
+  claim one * glide.after(first).velocity.x + other * glide.after(second).velocity.x
+    == one * glide.before(first).velocity.x + other * glide.before(second).velocity.x
+  claim one * glide.after(first).velocity.y + other * glide.after(second).velocity.y
+    == one * glide.before(first).velocity.y + other * glide.before(second).velocity.y
+}
+
+// Whether each bowl sets out from its place, at rest unless it's the one that's slid.
+pub spec fn Glide.sets_out(self, places: [Point], slide: Slide) -> Bool {
+  @slide == slide
+    and @paths.size == bowl_count
+    and places.size >= bowl_count
+    and every at, path in @paths {
+      path.size >= 1
+        and identical(path[0].from, places[at])
+        and path[0].velocity == if at == Int(slide.bowl) { slide.velocity() } else { Velocity {} }
+    }
+}
+
+// While a slide is played out, each body has its bowl's weight, and is on its path's last leg.
+spec fn Glide.has_reached(self, bodies: [Body], load: Load) -> Bool {
+  bodies.size == bowl_count and @paths.size == bowl_count and every at, body in bodies {
+    body.weight == load.weight_of(Bowl.all[at])
+      and @paths[at].size >= 1
+      and body.velocity == @paths[at][@paths[at].size - 1].velocity
+  }
+}
+
 type Touch = rim(Int) | bowls(Int, Int)
 
 // Plays out a slide, with every bowl starting at rest in its place.
 pub fn Glide.new(load: Load, places: [Point], slide: Slide) -> Glide {
+  claim result.is_true_to(load)
+  claim result.sets_out(places, slide)
+
   var bodies =
     Bowl.all.map(bowl => Body { weight: load.weight_of(bowl), position: places[Int(bowl)] })
   bodies[Int(slide.bowl)].velocity = slide.velocity()
-  var glide = Glide { slide, paths: bodies.map(body => [leg_from(body, 0.0)]), bumps: [] }
+  var glide = Glide { slide, paths: bodies.map(body => [leg_from(body, 0.0, :outset)]), bumps: [] }
   var time = 0.0
   loop {
+    invariant glide.is_true_to(load) and glide.has_reached(bodies, load)
+    invariant glide.sets_out(places, slide)
+
     (wait, touch) = next_touch(bodies) else return glide
     time += wait
     if time >= halt_time { return glide }
     for edit body in bodies { body.position += body.velocity.step() * wait }
-    glide.resolve(edit bodies, touch, time)
+    glide.resolve(edit bodies, touch, time, proof_only(load))
   }
 }
 
 // Plays out slides in turn, each from where the last one left the bowls.
 pub fn play_all(load: Load, places: [Point], slides: [Slide]) -> List<Glide> {
+  claim result.size == slides.size
+  claim every at, glide in result { glide.is_true_to(load) and glide.slide == slides[at] }
+
   var glides = List<Glide>()
   for slide in slides {
     glides.push(Glide(load, resting_places(places, glides), slide))
@@ -95,18 +198,35 @@ fn next_touch(bodies: [Body]) -> (F64, Touch)? {
   touches.min_by(((wait, _)) => wait)
 }
 
-fn Glide.resolve(edit self, edit bodies: [Body], touch: Touch, time: F64) {
+fn Glide.resolve(edit self, edit bodies: [Body], touch: Touch, time: F64, load: ProofOnly<Load>) {
+  proved require @is_true_to(load) and @has_reached(bodies, load)
+
+  claim @is_true_to(load)
+  claim @has_reached(bodies, load)
+  claim @slide == old @slide and @paths.size == old @paths.size
+  claim every at, path in @paths {
+    path.size >= 1
+      and identical(path[0].from, (old @paths)[at][0].from)
+      and path[0].velocity == (old @paths)[at][0].velocity
+  }
+
   match touch {
     :rim(at) => {
       bodies[at].bounce_off_rim()
-      _ = @turn(at, bodies[at], time)
+      _ = @turn(at, bodies[at], time, :rim)
     }
     :bowls(one, other) => {
       kicks = collide(edit bodies, one, other)
-      first = Party { bowl: Bowl.all[one], leg: @turn(one, bodies[one], time), kick: kicks.first }
+      cause = Cause.bump(@bumps.size)
+      first = Party {
+        bowl: Bowl.all[one],
+        leg: @turn(one, bodies[one], time, cause),
+        kick: kicks.first,
+      }
+
       second = Party {
         bowl: Bowl.all[other],
-        leg: @turn(other, bodies[other], time),
+        leg: @turn(other, bodies[other], time, cause),
         kick: kicks.second,
       }
 
@@ -116,14 +236,14 @@ fn Glide.resolve(edit self, edit bodies: [Body], touch: Touch, time: F64) {
 }
 
 // Starts a new leg of a bowl's path, and returns the place of the one that has ended.
-fn Glide.turn(edit self, at: Int, body: Body, time: F64) -> Int {
+fn Glide.turn(edit self, at: Int, body: Body, time: F64, cause: Cause) -> Int {
   edit path = @paths[at]
   ended = path.size - 1
   path[ended].end = time
-  path.push(leg_from(body, time))
+  path.push(leg_from(body, time, cause))
   ended
 }
 
-fn leg_from(body: Body, start: F64) -> Leg {
-  Leg { start, from: body.position, velocity: body.velocity }
+fn leg_from(body: Body, start: F64, cause: Cause) -> Leg {
+  Leg { start, from: body.position, velocity: body.velocity, cause }
 }

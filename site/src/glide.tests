@@ -1,4 +1,6 @@
+import ./aim { next_direct_hit }
 import ./bowls { Pearls, deal }
+import ./collision { are_touching }
 import ./layout { scatter }
 import ./plane { bowl_radius, distance, point, reach }
 import ./ruler { Speed, reading }
@@ -30,6 +32,29 @@ fn expect_sound(glide: Glide, load: Load) {
   for bump in glide.bumps {
     change = momentum_change(glide, load, bump.first) + momentum_change(glide, load, bump.second)
     expect change.length() < 1e-9
+
+    // What's proved of the size of a kick holds only for bowls that are touching.
+    rebound = glide.rebound_of(bump, load)
+    expect are_touching(rebound.one, rebound.other)
+    expect distance(rebound.one.position, rebound.other.position).is_near(96.0, 0.001)
+  }
+
+  for bowl in Bowl.all { expect_joined(glide.path(bowl)) }
+  last_legs = Bowl.all.map(bowl => (bowl, glide.path(bowl)[glide.path(bowl).size - 1]))
+  energy =
+    last_legs.sum(((bowl, leg)) => F64(load.weight_of(bowl)) * leg.velocity.step().length_squared())
+  speed = glide.slide.speed
+  expect energy.is_near(F64(load.weight_of(glide.slide.bowl) * speed * speed), 0.5)
+}
+
+// The proofs take a leg's word for where it began, and that the rim was there.
+fn expect_joined(path: [Leg]) {
+  expect path[0].start == 0.0 and path[path.size - 1].end == halt_time
+  for at in 1..path.size {
+    (before, after) = (path[at - 1], path[at])
+    expect before.start <= before.end and before.end == after.start
+    expect distance(before.place_at(before.end), after.from) < 0.001
+    if after.cause == :rim { expect after.from.length().is_near(reach, 0.001) }
   }
 }
 
@@ -44,6 +69,20 @@ test "bowls stay in the pool and apart, and each bump keeps its momentum" (
 ) {
   var places = scatter(number)
   for slide in [slides.0, slides.1, slides.2] {
+    glide = Glide(deal(number), places, slide)
+    expect_sound(glide, deal(number))
+    places = glide.places_at(halt_time)
+  }
+}
+
+test "a whole game of direct hits and near misses stays sound" (
+  number: u16,
+  turns: [(Bowl, Speed, i16); 7],
+) {
+  var places = scatter(number)
+  for (bowl, speed, miss) in turns {
+    var slide = next_direct_hit(places, Slide { bowl, bearing: 0, speed }, none)
+    slide.turn(miss)
     glide = Glide(deal(number), places, slide)
     expect_sound(glide, deal(number))
     places = glide.places_at(halt_time)
