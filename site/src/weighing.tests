@@ -1,0 +1,158 @@
+// "One pearl shows", tried as a player would: with the ruler, on the dots of dealt pools.
+import ./aim { bearing_between, forecast, next_direct_hit, open_targets }
+import ./bowls { Bowl, Load, Pearls, deal, known_empty, most_pearls }
+import ./clues { clue_from, speeds_of }
+import ./collision { are_touching, closing_speed }
+import ./glide { Glide, Party, halt_time }
+import ./layout { scatter }
+import ./measure { Measurement, Stretch, along, snap }
+import ./plane { Point }
+import ./ruler { Speed, slowest, slowest_direct_hit }
+import ./slide { Slide }
+
+data Shot { load: Load, places: List<Point>, slide: Slide, target: Bowl }
+
+// Every direct hit that can be made in a pool, before the first slide and after each of three.
+fn shots_in(number: Int, speed: Speed) -> List<Shot> {
+  var shots = List<Shot>(), places = scatter(number)
+  for turn in 0..4 {
+    for bowl in Bowl.all {
+      for target in open_targets(places, Slide { bowl, bearing: 0, speed }) {
+        slide = Slide { bowl, bearing: bearing_between(places, bowl, target), speed }
+        shots.push(Shot { load: deal(number), places, slide, target })
+      }
+    }
+
+    places = shots[shots.size - 1 - 3 * turn].glide().places_at(halt_time)
+  }
+
+  shots
+}
+
+fn Shot.glide(self) -> Glide { Glide(@load, @places, @slide) }
+
+fn Shot.with_count(self, changed: Bowl, count: Pearls) -> Shot {
+  hidden = Bowl.all[1..].map(bowl => if bowl == changed { count } else { @load.pearls_in(bowl) })
+  Shot { ..self, load: Load(hidden) }
+}
+
+fn party_of(glide: Glide, bowl: Bowl) -> Party {
+  bump = glide.bumps[0]
+  expect bump.first.bowl == bowl or bump.second.bowl == bowl
+  if bump.first.bowl == bowl { bump.first } else { bump.second }
+}
+
+// What the page's ruler says of a bowl's first gap after the hit, if the bowl left two dots. It's
+// negative if the bowl bounced back.
+fn Shot.first_gap(self, bowl: Bowl) -> Int? {
+  glide = @glide()
+  party = party_of(glide, bowl)
+  (stretch, leg) = (Stretch { bowl, leg: party.leg + 1 }, glide.after(party))
+  if leg.gap_count() == 0 { return none }
+
+  // A bowl that stops dead leaves no trail to lay the ruler on.
+  if leg.velocity.speed() < 100_000 { return 0 }
+  from = (try along(glide, stretch)).from
+  to = snap(glide, leg.place_at(F64(leg.first_dot() + 1)), 1.0, preferred: stretch)
+  words = Measurement { from, to }.describe()
+  expect words.starts_with("{bowl.title} went ") and words.contains(" mm in 1 gap")
+  length = words.words().list()[2].to_int() else panic("the ruler gave no number")
+
+  // The notebook's figure is the same, unless the length is just on half a mark.
+  is_on_half = distance_from_half(leg.velocity.step().length()) < 0.001
+  expect speeds_of(glide, party).1 == length or is_on_half
+  if (to.place - from.place).dot(@slide.direction()) < 0.0 { -length } else { length }
+}
+
+fn distance_from_half(length: F64) -> F64 { (length - length.floor() - 0.5).abs() }
+
+test "in a direct hit, one more pearl changes the ruler's reading of each trail that has two dots" {
+  (number, speed) = (each(1, 12, 223, 999_999), each(40, 57, 70))
+  var compared = 0
+  shots = shots_in(number, speed)
+  for shot in shots {
+    for changed in [shot.slide.bowl, shot.target] {
+      count = shot.load.pearls_in(changed)
+      if changed == known_empty { continue }
+      lower = min(count, most_pearls - 1)
+      (light, heavy) = (shot.with_count(changed, lower), shot.with_count(changed, lower + 1))
+      for bowl in [shot.slide.bowl, shot.target] {
+        (some(before), some(after)) = (light.first_gap(bowl), heavy.first_gap(bowl)) else continue
+
+        // A heavier slider sends both bowls on faster, and a heavier target holds both back.
+        expect if changed == shot.slide.bowl { after > before } else { after < before }
+        compared += 1
+      }
+    }
+  }
+
+  expect compared > 2 * shots.size
+}
+
+// Turns a slide for as long as the page still calls it a direct hit.
+fn Shot.turned_to_the_edge(self, way: i32) -> Shot {
+  var slide = copy @slide
+  for step in [i32(100), 10, 1] {
+    loop {
+      var next = copy slide
+      next.turn(way * step)
+      plan = forecast(@places, next)
+      if plan.struck != @target or not plan.describe().ends_with("directly.") { break }
+      slide = next
+    }
+  }
+
+  Shot { ..self, slide }
+}
+
+test "each hit that the page calls direct is one that the proofs cover" {
+  for aimed in shots_in(each(1, 12, 223), slowest) {
+    for shot in [aimed, aimed.turned_to_the_edge(-1), aimed.turned_to_the_edge(1)] {
+      glide = shot.glide()
+      hit = glide.rebound_of(glide.bumps[0], shot.load)
+      expect party_of(glide, shot.slide.bowl).leg == 0 and party_of(glide, shot.target).leg == 0
+      expect are_touching(hit.one, hit.other)
+      expect closing_speed(hit.one, hit.other) >= slowest_direct_hit
+    }
+  }
+}
+
+// Of the direct hits in twenty pools: how many there are, how many give the notebook no clue, and
+// in how many neither bowl leaves two dots.
+fn misses_at(speed: Speed) -> (Int, Int, Int) {
+  shots = List.filled_by(20, at => at + 1).flat_map(number => shots_in(number, speed))
+  glides = shots.map(shot => shot.glide())
+  (
+    shots.size,
+    glides.count(glide => clue_from(glide, glide.bumps[0]) is none),
+    shots.count(
+      shot => shot.first_gap(shot.slide.bowl) is none and shot.first_gap(shot.target) is none
+    ),
+  )
+}
+
+// README.md quotes these, as where the rule stops.
+test "some direct hits leave too few dots, and fewer do at a low speed" {
+  expect [misses_at(60), misses_at(40)] == [(2239, 580, 148), (2299, 272, 74)]
+}
+
+fn opening(number: Int, speed: Speed) -> Glide {
+  slide = next_direct_hit(scatter(number), Slide { bowl: known_empty, bearing: 0, speed }, none)
+  Glide(deal(number), scatter(number), slide)
+}
+
+test "at the slowest speed, the opening slide settles the count of the bowl that it hits" {
+  for number in 1..=1000 {
+    glide = opening(number, slowest)
+    clue = clue_from(glide, glide.bumps[0]) else panic("pool {number} gives no clue")
+    fitting = [0, 1, 2, 3, 4, 5, 6].filter(count => clue.allows(0, count))
+    expect clue.first == known_empty and fitting == [deal(number).pearls_in(clue.second)]
+  }
+}
+
+test "at the speed that the page offers, just one of the first thousand openings gives no clue" {
+  numbers = List.filled_by(1000, at => at + 1)
+  expect numbers.filter(
+    number => clue_from(opening(number, 60), opening(number, 60).bumps[0]) is none
+  ) == [223]
+}
