@@ -2,7 +2,9 @@ import site
 import widgets/dialog
 import widgets/toasts
 import widgets/tooltips
+import ./state/game
 import ./state/keys
+import ./state/settings
 import ./views/controls { Controls }
 import ./views/counts { Counts }
 import ./views/masthead { Masthead }
@@ -11,6 +13,9 @@ import ./views/pool { Pool }
 
 // The built site works in any folder.
 const config = site.Config { base: "./" }
+
+// No handler can save a logbook but by making a move in it. The settings have a slot of their own.
+claim never uses Storage.set except [game.record, settings.set_help, settings.toggle_sound]
 
 view Page() {
   <div class="page dark" on.keydown={keys.press(event)}>

@@ -1,8 +1,11 @@
+import json
 import math { tau }
 import test_tabs { BrowserTab, css, role, wait }
+import ./logbook { Logbook }
+import ./sheet { Sheet }
 import ./plane { Point, heading, point }
 import ./player {
-  ash_place, brick_place, color_at, gold_place, open_pool, shows_lid, slide, write_counts,
+  ash_place, brick_place, color_at, gold_place, open_pool, pull, shows_lid, slide, write_counts,
 }
 
 with test_tabs
@@ -83,6 +86,32 @@ test "lids that are lifted in one tab end the game in another" {
   second.click("Lift the lids")
   second.click("Lift them")
   expect first.is_visible("4 of 6 counts right.") and first.is_disabled("Slide")
+}
+
+fn saved_sheet(tab: BrowserTab) -> Sheet {
+  json.decode<Logbook>(tab.stored(:local, "covered-bowls") else panic("nothing is saved"))
+    .sheet_for(1)
+}
+
+test "a drag that's under way when another tab lifts the lids adds no slide" {
+  (first, second) = (open_pool(), open_pool())
+  pull(first, ash_place, gold_place)
+  second.click("Lift the lids")
+  second.click("Lift them")
+  lifted = saved_sheet(second)
+  first.pointer_up()
+  for key in ["a", "s"] { first.press(key) }
+  expect saved_sheet(first) == lifted and lifted.is_lifted and lifted.slides.is_empty()
+}
+
+test "lids that are lifted after a wait keep what another tab did meanwhile" {
+  (first, second) = (open_pool(), open_pool())
+  first.click("Lift the lids")
+  second.click("Slide")
+  second.click("Brick: 5")
+  first.click("Lift them")
+  sheet = saved_sheet(first)
+  expect sheet.is_lifted and sheet.slides.size == 1 and sheet.count_for(:brick) == 5
 }
 
 test "a written count is pinned to its bowl" {

@@ -1,19 +1,53 @@
 // What the browser keeps: a sheet for each pool that has been played.
 import json { Json }
-import ./bowls { deal }
+import ./bowls { Bowl, Pearls, deal, known_empty }
 import ./sheet { Sheet }
+import ./slide { Slide }
 
 pub const last_pool = 999_999
 pub type PoolNumber = Int where 1 <= it <= last_pool
 
-pub data Logbook { sheets: Map<PoolNumber, Sheet> = Map(), latest: PoolNumber = 1 }
+// All that a player can do to a sheet.
+pub type Move = add(Slide) | write(Bowl, Pearls?) | lift_lids
+
+pub type Logbook { sheets: Map<PoolNumber, Sheet> = Map(), pub readonly latest: PoolNumber = 1 }
+  claim every method { @follows(old self) }
+
 pub Logbook is Json
+
+pub fn Logbook.new() -> Logbook { Logbook {} }
+
+// No pool's sheet is lost or replaced, so the lids never go back on and no slide is taken back.
+pub spec fn Logbook.follows(self, earlier: Logbook) -> Bool {
+  every number, sheet in earlier.sheets { @sheets.get(number) is some(now) and now.follows(sheet) }
+}
 
 pub fn Logbook.sheet_for(self, number: PoolNumber) -> Sheet { @sheets.get(number) else Sheet() }
 
-pub fn Logbook.update(edit self, number: PoolNumber, change: fn(edit Sheet)) {
+pub fn Logbook.play(edit self, number: PoolNumber, move: Move) {
+  spec before = (old self).sheet_for(number)
+  claim match move {
+    :add(slide) => if before.can_slide() { @sheet_for(number).slides == before.slides + [slide] }
+    :write(bowl, count) => if not before.is_lifted and bowl != known_empty {
+      @sheet_for(number).count_for(bowl) == count
+    }
+    :lift_lids => @sheet_for(number).is_lifted
+  }
+
+  claim if move != :lift_lids { @sheet_for(number).is_lifted == before.is_lifted }
+  claim every other: PoolNumber {
+    other == number or @sheets.get(other) == (old @sheets).get(other)
+  }
+
+  claim @latest == number
+
   @latest = number
-  change(edit @sheets.get_or_insert(number, Sheet()))
+  edit sheet = @sheets.get_or_insert(number, Sheet())
+  match move {
+    :add(slide) => _ = sheet.add(slide)
+    :write(bowl, count) => sheet.write(bowl, count)
+    :lift_lids => sheet.lift_lids()
+  }
 }
 
 pub fn Logbook.stars_won(self) -> Int {

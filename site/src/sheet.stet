@@ -12,10 +12,21 @@ pub type Sheet {
 }
   claim @slides.size <= most_slides
   claim @counts.size == bowl_count and @counts[Int(known_empty)] == some(0)
+  claim every method { @follows(old self) }
 
 pub Sheet is Json
 
+// No slide is ever taken back or changed, and nothing at all changes once the lids are off.
+pub spec fn Sheet.follows(self, earlier: Sheet) -> Bool {
+  earlier.slides.size <= @slides.size
+    and @slides[..earlier.slides.size] == earlier.slides
+    and if earlier.is_lifted { self == earlier }
+}
+
 pub fn Sheet.new() -> Sheet {
+  claim result.slides.is_empty() and not result.is_lifted
+  claim every bowl: Bowl { bowl == known_empty or result.count_for(bowl) is none }
+
   Sheet { slides: [], counts: [0, none, none, none, none, none, none], is_lifted: false }
 }
 
@@ -66,6 +77,8 @@ pub type Stars = Int where 0 <= it <= 3
 pub fn Sheet.stars(self, load: Load) -> Stars {
   claim (result > 0)
     == (@is_lifted and every bowl: Bowl { @count_for(bowl) == some(load.pearls_in(bowl)) })
+  claim (result == 3) == (result > 0 and @slides.size <= 2)
+  claim (result >= 2) == (result > 0 and @slides.size <= 4)
 
   if not @is_lifted or Bowl.all.any(bowl => not @is_right(load, bowl)) { return 0 }
   stars_for(@slides.size)

@@ -4,10 +4,10 @@ import storage
 import /site/src/bowls { Bowl, Pearls, deal }
 import /site/src/glide { play_all, resting_places }
 import /site/src/layout { scatter }
-import /site/src/logbook { Logbook, PoolNumber }
+import /site/src/logbook { Logbook, Move, PoolNumber }
 import /site/src/slide { Slide }
 
-live saved = storage.slot("covered-bowls", Logbook {})
+live saved = storage.slot("covered-bowls", Logbook())
 
 // This is read just once, so that playing in another tab doesn't move this one to another pool.
 var resumed = @saved.value.latest
@@ -24,17 +24,14 @@ pub live places = resting_places(scatter(@number), @glides)
 
 fn number_in(query: Text?) -> PoolNumber? { PoolNumber.of(try (try query).to_int()) }
 
-pub fn add_slide(slide: Slide) {
-  pool = @number
-  @saved.change(it => it.update(pool, (edit sheet) => { _ = sheet.add(slide) }))
-}
+pub fn add_slide(slide: Slide) { record(:add(slide)) }
 
-pub fn write(bowl: Bowl, count: Pearls?) {
-  pool = @number
-  @saved.change(it => it.update(pool, (edit sheet) => sheet.write(bowl, count)))
-}
+pub fn write(bowl: Bowl, count: Pearls?) { record(:write(bowl, count)) }
 
-pub fn lift_lids() {
+pub fn lift_lids() { record(:lift_lids) }
+
+// This is the only way to change the logbook, as app.stet claims.
+fn record(move: Move) {
   pool = @number
-  @saved.change(it => it.update(pool, (edit sheet) => sheet.lift_lids()))
+  @saved.change(it => it.play(pool, move))
 }
