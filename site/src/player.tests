@@ -8,8 +8,8 @@ pub const ash_place = point(0.0, 330.0)
 pub const brick_place = point(-164.4, 228.5)
 pub const gold_place = point(-1.6, 15.7)
 
-pub fn open_pool(address: Str = "/") -> BrowserTab {
-  tab = open_blank_tab()
+pub fn open_pool(address: Str = "/", browser: Str = "tab") -> BrowserTab {
+  tab = open_blank_tab(browser: browser)
   tab.resize(1440, 900)
   tab.set_frame_rate(5)
   tab.visit(address)

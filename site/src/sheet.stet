@@ -69,6 +69,24 @@ pub fn Sheet.is_right(self, load: Load, bowl: Bowl) -> Bool {
   @count_for(bowl) == load.pearls_in(bowl)
 }
 
+// What the player is told of a load: its total, and the whole of it once the lids are off.
+pub data Told { total: Int, uncovered: Load? }
+
+pub fn Sheet.told_of(self, load: Load) -> Told {
+  claim result.total == load.total
+  claim if @is_lifted { result.uncovered == some(load) }
+
+  Told { total: load.total, uncovered: if @is_lifted { load } else { none } }
+}
+
+// While the lids are on, two loads with one total can't be told apart, whatever counts are tried.
+pub proof fn lids_hide_the_counts(sheet: Sheet, load: Load, other: Load) {
+  require not sheet.is_lifted, load.total == other.total
+
+  claim sheet.told_of(load) == sheet.told_of(other)
+  claim sheet.stars(load) == sheet.stars(other)
+}
+
 pub const slides_for_three_stars = 2
 pub const slides_for_two_stars = 4
 

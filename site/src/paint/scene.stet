@@ -14,7 +14,7 @@ import ./trails
 
 // `glide` is the slide whose trails are shown, as far as `time`. `lifted` runs from 0 to 1.
 pub data Scene {
-  load: Load,
+  uncovered: Load?,
   lifted: F64,
   counts: List<Pearls?>,
   places: List<Point>,
@@ -59,8 +59,8 @@ fn Scene.paint_water(self, pen: Pen) {
 fn Scene.paint_bowls(self, pen: Pen) {
   for bowl in Bowl.all {
     china.paint_bowl(pen, bowl, @places[Int(bowl)])
-    if @lifted > 0.0 {
-      china.paint_pearls(pen, @load.pearls_in(bowl), @places[Int(bowl)])
+    if @lifted > 0.0 and @uncovered is some(load) {
+      china.paint_pearls(pen, load.pearls_in(bowl), @places[Int(bowl)])
     }
   }
 

@@ -16,7 +16,12 @@ pub live number: PoolNumber = number_in(router.query("pool")) else @resumed
 pub live sheet = @saved.value.sheet_for(@number)
 pub live stars_won = @saved.value.stars_won()
 pub live next_number = @saved.value.next_unfinished(@number)
-pub live load = deal(@number)
+
+// The rest of the page learns of this only from what the player is told, and from the glides.
+live load = deal(@number)
+live told = @sheet.told_of(@load)
+pub live total = @told.total
+pub live uncovered = @told.uncovered
 
 live slides = @sheet.slides
 pub live glides = play_all(@load, scatter(@number), @slides)

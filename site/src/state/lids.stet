@@ -16,7 +16,7 @@ pub action lift() {
   skip if running
 
   pool = game.number
-  if wording.doubt(game.sheet, game.load.total) is some(doubt) {
+  if wording.doubt(game.sheet, game.total) is some(doubt) {
     is_sure = await dialog.confirm(
       "Lift the lids anyway?",
       detail: "{doubt} Lifting them ends this pool.",
@@ -28,7 +28,7 @@ pub action lift() {
 
   game.lift_lids()
   Window.scroll_into_view("stage")
-  if game.sheet.stars(game.load) > 0 { sound.fanfare() }
+  if game.uncovered is some(load) and game.sheet.stars(load) > 0 { sound.fanfare() }
   if not settings.wants_less_motion() { uncover() }
 }
 

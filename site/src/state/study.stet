@@ -15,7 +15,7 @@ var laid: (Glide?, Measurement)? = none
 // A slide isn't written up until it has been watched to its end.
 pub live slide_count = max(0, game.glides.size - if playback.is_first_showing { 1 } else { 0 })
 pub live entries = entries_for(game.glides[..@slide_count])
-pub live ways = ways_to_load(game.load.total, @entries.filter_map(it => it.clue))
+pub live ways = ways_to_load(game.total, @entries.filter_map(it => it.clue))
 
 pub live slide = @chosen_slide else (@slide_count - 1)
 pub live glide = game.glides.get(@slide)

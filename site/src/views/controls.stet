@@ -15,8 +15,8 @@ fn advice() -> Text {
   if playback.playing is not none { return "The lamp leaves a dot at every flash." }
   if study.ruler is some(ruler) { return ruler.describe() }
   if aiming.plan is some(plan) { return plan.describe() }
-  if game.sheet.is_lifted {
-    return "The lids are off. {wording.verdict(game.sheet, game.load)}"
+  if game.uncovered is some(load) {
+    return "The lids are off. {wording.verdict(game.sheet, load)}"
   }
 
   if game.glides.size == most_slides {

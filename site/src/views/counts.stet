@@ -1,6 +1,6 @@
 // The sheet on which the player writes a count for each bowl, and is then marked.
 import icons { Icon }
-import /site/src/bowls { Bowl, Pearls, known_empty, most_pearls }
+import /site/src/bowls { Bowl, Load, Pearls, known_empty, most_pearls }
 import /site/src/sheet { slides_for_three_stars, slides_for_two_stars }
 import /site/src/state/game
 import /site/src/state/lids
@@ -10,7 +10,7 @@ import ./chip { Chip }
 
 pub view Counts() {
   <section class="paper light counts" aria-label="Your counts">
-    <h2><span class="total">"{game.load.total}"</span> " pearls in all"</h2>
+    <h2><span class="total">"{game.total}"</span> " pearls in all"</h2>
     <p class="muted">"Each bowl holds from 0 to {most_pearls}."</p>
     <ul>
       for bowl in Bowl.all {
@@ -19,15 +19,15 @@ pub view Counts() {
           <span class="name">{bowl.title}</span>
           if bowl == known_empty {
             <span class="given">"is empty"</span>
-          } else if game.sheet.is_lifted {
-            <Marked bowl={bowl}/>
+          } else if game.uncovered is some(load) {
+            <Marked bowl={bowl} load={load}/>
           } else {
             <Choices bowl={bowl}/>
           }
         </li>
       }
     </ul>
-    if game.sheet.is_lifted { <Verdict/> } else { <Tally/> }
+    if game.uncovered is some(load) { <Verdict load={load}/> } else { <Tally/> }
   </section>
 }
 
@@ -53,9 +53,9 @@ view Choice(bowl: Bowl, count: Pearls?) {
   </label>
 }
 
-view Marked(bowl: Bowl) {
-  <b class="truth">{wording.pearls(game.load.pearls_in(bowl))}</b>
-  if game.sheet.is_right(game.load, bowl) {
+view Marked(bowl: Bowl, load: Load) {
+  <b class="truth">{wording.pearls(load.pearls_in(bowl))}</b>
+  if game.sheet.is_right(load, bowl) {
     <span class="mark success"><Icon name={icons.check}/>"right"</span>
   } else if game.sheet.count_for(bowl) is some(count) {
     <span class="mark danger"><Icon name={icons.x}/>"not {count}"</span>
@@ -65,9 +65,9 @@ view Marked(bowl: Bowl) {
 }
 
 view Tally() {
-  live is_ready = wording.doubt(game.sheet, game.load.total) is none
+  live is_ready = wording.doubt(game.sheet, game.total) is none
 
-  <p class="tally" role="status">{wording.tally(game.sheet, game.load.total)}</p>
+  <p class="tally" role="status">{wording.tally(game.sheet, game.total)}</p>
   <button class.primary={@is_ready} disabled={playback.playing is not none} on.click={lids.lift()}>
     "Lift the lids"
   </button>
@@ -78,14 +78,14 @@ view Tally() {
   </p>
 }
 
-view Verdict() {
-  live stars = game.sheet.stars(game.load)
+view Verdict(load: Load) {
+  live stars = game.sheet.stars(load)
 
   <div class="verdict" role="status">
     <div class="stars" role="img" aria-label="{@stars} of 3 stars">
       for star in 1..=3 { <span class.won={star <= @stars}>"★"</span> }
     </div>
-    <h3>{wording.verdict(game.sheet, game.load)}</h3>
+    <h3>{wording.verdict(game.sheet, load)}</h3>
   </div>
   <a class="button primary" href="?pool={game.next_number}">"Next pool"</a>
 }

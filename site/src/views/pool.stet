@@ -9,7 +9,7 @@ import /site/src/state/study
 import ./canvas { Canvas }
 
 live bare_scene = Scene {
-  load: game.load,
+  uncovered: game.uncovered,
   lifted: lids.lifted,
   counts: game.sheet.counts,
   places: game.places,
