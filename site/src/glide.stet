@@ -1,7 +1,7 @@
 // All that follows from one slide. The bowls go in straight lines from one touch to the next, so
 // there's no time step, and the result doesn't depend on the screen's frame rate.
 import ./bowls { Bowl, Load, bowl_count }
-import ./collision { Body, Kicks, Rebound, Velocity, collide, off_the_rim }
+import ./collision { Body, Kicks, Rebound, Velocity, closing_speed, collide, off_the_rim }
 import ./plane { Point }
 import ./slide { Slide }
 
@@ -28,7 +28,8 @@ pub fn Leg.gap_count(self) -> Int { max(0, @last_dot() - @first_dot()) }
 // One bowl's part in a bump. `leg` is the place in its path of the leg that the bump ends.
 pub data Party { bowl: Bowl, leg: Int, kick: Int }
 
-pub data Bump { time: F64, first: Party, second: Party }
+// `closing` is how fast the two bowls were approaching each other.
+pub data Bump { time: F64, closing: Size, first: Party, second: Party }
 
 pub type Glide { pub readonly slide: Slide, paths: List<List<Leg>>, pub readonly bumps: List<Bump> }
 
@@ -54,6 +55,7 @@ pub fn Glide.place_of(self, bump: Bump) -> Point {
 // Whether this is how the bowls would move with that load: each bump is lawful for the load's
 // weights, and nothing but a bump or the rim ever changes a velocity.
 pub spec fn Glide.is_true_to(self, load: Load) -> Bool {
+  opaque
   @paths.size == bowl_count
     and (every path in @paths { path.size >= 1 })
     and (every index in 0..@bumps.size { @has_lawful_bump(index, load) })
@@ -68,6 +70,8 @@ spec fn Glide.has_lawful_bump(self, index: Int, load: Load) -> Bool {
     and @turns_at(@bumps[index].first, index)
     and @turns_at(@bumps[index].second, index)
     and @rebound_of(@bumps[index], load).is_lawful()
+    and @bumps[index].closing
+      == closing_speed(@arriving(@bumps[index].first, load), @arriving(@bumps[index].second, load))
 }
 
 spec fn Glide.turns_at(self, party: Party, index: Int) -> Bool {
@@ -172,7 +176,10 @@ pub fn play_all(load: Load, places: [Point], slides: [Slide]) -> List<Glide> {
   claim every at, glide in result { glide.is_true_to(load) and glide.slide == slides[at] }
 
   var glides = List<Glide>()
-  for slide in slides {
+  for done, slide in slides {
+    invariant glides.size == done
+    invariant every at, glide in glides { glide.is_true_to(load) and glide.slide == slides[at] }
+
     glides.push(Glide(load, resting_places(places, glides), slide))
   }
 
@@ -214,8 +221,12 @@ fn Glide.resolve(edit self, edit bodies: [Body], touch: Touch, time: F64, load: 
     :rim(at) => {
       bodies[at].bounce_off_rim()
       _ = @turn(at, bodies[at], time, :rim)
+
+      // The earlier bumps are as they were.
+      prove every index in 0..@bumps.size { @has_lawful_bump(index, load) }
     }
     :bowls(one, other) => {
+      closing = closing_speed(bodies[one], bodies[other])
       kicks = collide(edit bodies, one, other)
       cause = Cause.bump(@bumps.size)
       first = Party {
@@ -230,7 +241,11 @@ fn Glide.resolve(edit self, edit bodies: [Body], touch: Touch, time: F64, load: 
         kick: kicks.second,
       }
 
-      @bumps.push(Bump { time, first, second })
+      @bumps.push(Bump { time, closing, first, second })
+
+      // The new bump is lawful, and the earlier ones are as they were.
+      prove @has_lawful_bump(@bumps.size - 1, load)
+      prove every index in 0..@bumps.size - 1 { @has_lawful_bump(index, load) }
     }
   }
 }
