@@ -214,7 +214,6 @@ pub fn collide(edit bodies: [Body], first: Int, second: Int) -> Kicks {
   (line, share) = (line_between(one, other), share_of(closing, one.weight, other.weight))
   push = push_along(line, share)
   proof if are_touching(one, other) {
-    prove 0 <= share <= closing
     pushes_make_a_kick(one.weight, share, line, push)
     pushes_make_a_kick(other.weight, share, line, push)
   }

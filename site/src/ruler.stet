@@ -48,15 +48,11 @@ proof fn kicks_are_well_apart(closing: Size, other: Weight, light: Weight, heavy
   require closing >= slowest_direct_hit, light < heavy
 
   claim kicks(closing, other, heavy).second + 1_400_000 <= kicks(closing, other, light).second by {
-    cases other
-    cases light
     cases heavy
   }
 
   claim kicks(closing, light, other).second + 1_400_000 <= kicks(closing, heavy, other).second by {
     cases other
-    cases light
-    cases heavy
   }
 }
 
@@ -84,7 +80,6 @@ pub proof fn one_pearl_shows_in_the_velocities(light: Rebound, heavy: Rebound) {
   }
 
   spec closing = closing_speed(light.one, light.other)
-  prove closing_speed(heavy.one, heavy.other) == closing
   kicks_are_the_changes(light)
   kicks_are_the_changes(heavy)
   if heavy.other.weight > light.other.weight {
@@ -106,10 +101,7 @@ pub proof fn a_wrong_count_shows(closing: Size, first: Weight, second: Weight, g
 
   spec first_kick = reading(found.first)
   spec second_kick = reading(found.second)
-  prove is_balanced(first, first_kick, guess, second_kick) == (guess == second) by {
-    cases first
-    cases second
-  }
+  prove is_balanced(first, first_kick, guess, second_kick) == (guess == second) by { cases first }
 
   prove is_balanced(guess, first_kick, second, second_kick) == (guess == first)
 }

@@ -6,12 +6,6 @@ proof fn approach_in_millimeters(line: Point, one: Velocity, other: Velocity) {
 
   spec found = (one.step() - other.step()).dot(line) * F64(millimeter)
   claim (found - approach_along(line, one, other)).abs() <= 0.01 and found.abs() <= 8.05e8
-
-  prove F64(one.x).abs() <= 2e8
-    and F64(one.y).abs() <= 2e8
-    and F64(other.x).abs() <= 2e8
-    and F64(other.y).abs() <= 2e8
-  units_cancel(F64(one.x), F64(other.x), F64(one.y), F64(other.y), line)
 }
 
 proof fn stays_near_above_zero(rounded: Int, found: F64, exact: F64) {
@@ -20,15 +14,6 @@ proof fn stays_near_above_zero(rounded: Int, found: F64, exact: F64) {
     (F64(rounded) - found).abs() <= 0.501
 
   claim (F64(max(0, rounded)) - max(0.0, exact)).abs() <= 0.6 and rounded <= 810 * millimeter
-}
-
-proof fn units_cancel(x1: F64, x2: F64, y1: F64, y2: F64, line: Point) {
-  require x1.abs() <= 2e8, x2.abs() <= 2e8, y1.abs() <= 2e8, y2.abs() <= 2e8
-  require line.x.abs() <= 1.001, line.y.abs() <= 1.001
-
-  spec scaled = ((x1 / 1e6 - x2 / 1e6) * line.x + (y1 / 1e6 - y2 / 1e6) * line.y) * 1e6
-  claim (scaled - ((x1 - x2) * line.x + (y1 - y2) * line.y)).abs() <= 0.01
-  claim scaled.abs() <= 8.05e8
 }
 
 // A bowl is pushed once for each unit of the other's weight, and each push is half a nanometer out.
@@ -40,6 +25,7 @@ proof fn pushes_make_a_kick(weight: Weight, share: Int, line: Point, push: Veloc
   claim is_part_of(weight * share, line.x, weight * push.x)
   claim is_part_of(weight * share, line.y, weight * push.y)
 
+  // The same argument serves across and down.
   error_grows_with_weight(weight, share, line.x, push.x)
   error_grows_with_weight(weight, share, line.y, push.y)
 }
@@ -51,7 +37,6 @@ proof fn error_grows_with_weight(weight: Weight, share: Int, fraction: F64, push
   claim is_part_of(weight * share, fraction, weight * push)
 
   prove push.abs() <= 820 * millimeter
-  prove is_part_of(weight * share, fraction, weight * push) by { cases weight }
 }
 
 // If both parts of a change are nearly right, so is its length. The steps go by way of its square.
