@@ -2,7 +2,9 @@
 import ./collision { closing_speed }
 import ./bowls { Bowl, Load, Pearls, bowl_count, known_empty, most_pearls, weight_with }
 import ./glide { Bump, Glide, Party, last_flash }
-import ./ruler { is_balanced, reading, true_weights_balance }
+import ./ruler {
+  a_wrong_count_shows, is_balanced, reading, slowest_direct_hit, true_weights_balance,
+}
 
 // The ruler's readings of the two kicks in one bump.
 pub data Clue { first: Bowl, first_kick: Int, second: Bowl, second_kick: Int }
@@ -40,6 +42,26 @@ pub proof fn no_clue_rules_out_the_truth(glide: Glide, load: Load, index: Int) {
     closing_speed(rebound.one, rebound.other),
     rebound.one.weight,
     rebound.other.weight,
+  )
+}
+
+// If a direct hit gives a clue, then either bowl's true count leaves just one for the other.
+pub proof fn a_direct_hit_settles_a_count(glide: Glide, load: Load, index: Int, guess: Pearls) {
+  require glide.is_true_to(load), 0 <= index < glide.bumps.size
+  require glide.bumps[index].closing >= slowest_direct_hit
+
+  claim if clue_from(glide, glide.bumps[index]) is some(clue) {
+    (first, second) = (load.pearls_in(clue.first), load.pearls_in(clue.second))
+    clue.allows(first, guess) == (guess == second)
+      and clue.allows(guess, second) == (guess == first)
+  }
+
+  spec bump = glide.bumps[index]
+  a_wrong_count_shows(
+    bump.closing,
+    load.weight_of(bump.first.bowl),
+    load.weight_of(bump.second.bowl),
+    weight_with(guess),
   )
 }
 

@@ -37,6 +37,8 @@ fn expect_sound(glide: Glide, load: Load) {
     rebound = glide.rebound_of(bump, load)
     expect are_touching(rebound.one, rebound.other)
     expect distance(rebound.one.position, rebound.other.position).is_near(96.0, 0.001)
+    expect (rebound.first_change() - bump.first.kick).abs() <= 10
+    expect (rebound.second_change() - bump.second.kick).abs() <= 10
   }
 
   for bowl in Bowl.all { expect_joined(glide.path(bowl)) }
