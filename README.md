@@ -16,6 +16,10 @@ It's written in Stet, whose pages are experimental. It has only been tried in Ch
     stet test --thorough --scripts    # runs the tests, which need Node 22.15 and Chromium
     stet release                      # writes the site to site/dist
 
+## An open question
+
+The brief says that one pearl shows in a direct hit, but about one direct hit in four leaves too few dots for a clue (see the third rule below). Is that acceptable? The page can't warn of just those hits, since which they are depends on the load. More room between the bowls would make them rarer, but would change every saved game.
+
 ## Where the brief left a choice
 
 - A bowl holds from 0 to 6 pearls. Another bowl besides Ash may turn out to be empty.
@@ -27,35 +31,50 @@ It's written in Stet, whose pages are experimental. It has only been tried in Ch
 ## The rules, and how they're checked
 
 **Each bowl holds a fixed whole number of pearls, and the counts add up to the announced total.**
-- Proved: in every load each count is from 0 to 6, Ash's is 0, and they add up to its total. A bump changes no bowl's weight.
+- Proved: in every load each count is from 0 to 6, Ash's is 0, and they add up to its total. Every bump of every slide goes by that load's weights.
 - Only tested: a pool's number always deals the same load, and the page shows that load's total and its pearls.
 
 **Collisions between bowls conserve momentum.**
-- Proved: a bump leaves the total momentum exactly as it was, in both directions, and changes no other bowl's velocity. Velocities are whole numbers of nanometers, so this has no tolerance.
-- Only tested: finding when bowls touch, that they stay apart and inside the rim, that they rebound with their energy kept, and that the trails are drawn from those velocities. The rim and the final coasting do take momentum from the bowls.
+- Proved, for a whole slide: the bowls set out from their places, with just the slid one moving. A velocity then changes only at a bump, or by the rim's rebound. At each bump one bowl gains exactly the momentum that the other loses. Velocities are whole numbers of nanometers, so this has no tolerance.
+- Proved, for each bump: its kicks are those of an elastic bump at the speed that the bowls closed. Each bowl's velocity really changes by its kick, straight away from the other, to a thousandth of a millimeter. This part takes it that the centers are about 96 mm apart, and that neither bowl goes over 200 mm a flash.
+- Only tested: that bumps meet those two conditions. Also finding when bowls touch each other or the rim, that they stay apart and inside it, the rim's angle of rebound, that energy is kept, that each slide starts where the last one ended, and that the trails are drawn from those velocities. The rim and the final coasting do take momentum from the bowls.
 
-**A difference of one pearl shows on the ruler in a direct hit.**
-- Proved, for all loads and all allowed speeds: one pearl more or less, in either bowl, changes the ruler's reading of the struck bowl's kick. Given either bowl's count, just the true count for the other balances the readings. And in any bump, direct or not, the true counts balance.
-- Only tested: that a slide which is aimed at a bowl's center closes at its whole speed, and that the kicks in those proofs are the changes in velocity that the dots show.
+**A difference of one pearl shows on the ruler in a direct hit, if the bowls leave enough dots.**
+- Proved, for all loads and all allowed speeds: one pearl more or less, in either bowl, changes the ruler's reading of the change in both bowls' velocities. If the notebook takes a clue from a direct hit, then given either bowl's count, just the true count for the other fits it. And no clue from any bump rules out the true counts.
+- Only tested: that each hit which the page calls direct closes fast enough for those proofs, and which bumps give a clue. In dealt pools, one pearl changes what the page's ruler reads on each of the two trails that has two dots.
+- **Where it stops:** a bowl that meets the rim or another bowl before it has left two dots can't be measured, and the notebook needs both bowls. Of 2,239 direct hits at speed 60 in twenty pools, 580 gave no clue, and in 148 neither bowl left two dots. At speed 40 it was 272 and 74, of 2,299. The opening slide, as it's offered at 60, gives no clue in about one pool in 700, of which the first is 223. At 40 it gives one in every pool. The tests try the first thousand, and the rest were tried once.
 
 **The sheet is fair.**
-- Proved: it has at most seven slides. Once the lids are lifted, no slide can be added and no count changed. It earns stars just when the lids are off and every count is right.
-- Only tested: how many stars, and the notebook's count of the ways that still fit, which is compared with trying every load.
+- Proved: it has at most seven slides. It earns stars just when the lids are off and every count is right, and then as many as step 4 says.
+- Proved, for every method of a sheet or the logbook, including any that's added: no sheet is lost, no slide is taken back or changed, and nothing changes once the lids are off. A move changes no other pool's sheet.
+- Checked by the compiler: the page writes to storage only in `record`, in state/game.stet, and in the two functions that save the settings. That `record` just plays one move on the newest logbook is only tested.
+- Only tested: the notebook's count of the ways that still fit, which is compared with trying every load.
+- Where it stops: a player can edit or clear the browser's storage. A save that breaks a rule of any sheet is set aside whole, and every pool starts afresh. If two tabs save within a few milliseconds, one move may be lost.
 
-The proofs are about calls that return, and don't rule out a panic. Page tests cover dragging, touch, the keys, saving, two tabs and a phone's screen, and read back the figures, the dots and the pearls. No test listens to the sound.
+**While the lids are on, only the total and the bowls' motion give the counts away.**
+- Proved: what the player is told of a load, and the stars, are the same for any two loads with one total. Two bowls that meet in the same places at the same velocities ring the same notes, whatever they hold.
+- Checked by the compiler: only state/game and the logbook's count of stars can deal a load, and only the modules that package.stet lists can read its counts. The aiming guide, the labels and the sound can't.
+- Only tested: that state/game passes on just what the player is told, and the slides as they played out. Two pools with one total and no hidden count in common have the same words, the same aiming guide and the same look of a closed bowl.
+
+**A saved game plays out as it did when it was saved.**
+- Only tested: one save of seven slides is pinned with its resting places and its clues, both in the rules and in the page. So is a digest of 300 more games, which notices a nanometer's change in the bumps.
+
+The proofs are about calls that return, and don't rule out a panic, or a slide that never finishes playing out. Page tests cover dragging, touch, the keys, saving, two tabs and a phone's screen, and read back the figures, the dots and the pearls. No test listens to the sound.
 
 ## The code
 
 | In site/src | What's there |
 |-|-|
-| bowls, collision, ruler, sheet | The rules that have claims |
-| plane, layout, slide, aim, glide | Places, aiming, and playing out a slide from touch to touch |
-| measure, clues, notes, wording, logbook | What the trails show, and what's saved |
+| bowls, collision, glide, ruler | The loads, a bump, playing out a slide from touch to touch, and what the ruler can tell apart |
+| sheet, logbook | What the player has done, which is all that's saved of a game |
+| plane, layout, slide, aim | Places and aiming |
+| measure, clues, notes, wording, chime | What the trails show, and how a bump sounds |
+| proofs/ | The lemmas about a bump's rounding |
 | state/ | The page's vars, and what changes them |
 | paint/ | The pictures on the canvases |
 | views/ | The markup and its styles |
 
-A save holds only the slides and the counts, and the rest is played out again from the pool's number. So a change to the deal, the layout or the physics changes the games that people have saved.
+A save holds only the slides and the counts, and the rest is played out again from the pool's number. So a change to the deal, the layout or the physics changes the games that people have saved, and makes saves.tests fail.
 
 The page uses Stet's look, data table, dialog, toasts, tooltips, shortcuts and icons. It leaves three parts that might have fitted:
 - **Tabs.** The row of slides changes the pool and the close-up, while the table under it lists every slide, so there's no one panel. Before the first slide, none is selected.
