@@ -41,7 +41,7 @@ The brief says that one pearl shows in a direct hit, but about one direct hit in
 
 **A difference of one pearl shows on the ruler in a direct hit, if the bowls leave enough dots.**
 - Proved, for all loads and all allowed speeds: one pearl more or less, in either bowl, changes the ruler's reading of the change in both bowls' velocities. If the notebook takes a clue from a direct hit, then given either bowl's count, just the true count for the other fits it. And no clue from any bump rules out the true counts.
-- Only tested: that each hit which the page calls direct closes fast enough for those proofs, and which bumps give a clue. In dealt pools, one pearl changes what the page's ruler reads on each of the two trails that has two dots.
+- Only tested: that each hit which the page calls direct meets those proofs' conditions on speed and distance, and which bumps give a clue. In dealt pools, one pearl changes what the page's ruler reads on each of the two trails that has two dots.
 - **Where it stops:** a bowl that meets the rim or another bowl before it has left two dots can't be measured, and the notebook needs both bowls. Of 2,239 direct hits at speed 60 in twenty pools, 580 gave no clue, and in 148 neither bowl left two dots. At speed 40 it was 272 and 74, of 2,299. The opening slide, as it's offered at 60, gives no clue in about one pool in 700, of which the first is 223. At 40 it gives one in every pool. The tests try the first thousand, and the rest were tried once.
 
 **The sheet is fair.**
@@ -53,8 +53,8 @@ The brief says that one pearl shows in a direct hit, but about one direct hit in
 
 **While the lids are on, only the total and the bowls' motion give the counts away.**
 - Proved: what the player is told of a load, and the stars, are the same for any two loads with one total. Two bowls that meet in the same places at the same velocities ring the same notes, whatever they hold.
-- Checked by the compiler: only state/game and the logbook's count of stars can deal a load, and only the modules that package.stet lists can read its counts. The aiming guide, the labels and the sound can't.
-- Only tested: that state/game passes on just what the player is told, and the slides as they played out. Two pools with one total and no hidden count in common have the same words, the same aiming guide and the same look of a closed bowl.
+- Checked by the compiler: only state/game and the logbook's count of stars can deal a load, and only the modules that package.stet lists can read its counts. The aiming guide and the sound aren't among them.
+- Only tested: that state/game passes on just what the player is told, and the slides as they played out, so that the picture and the labels have no load to read. Two pools with one total and no hidden count in common have the same words, the same aiming guide and the same look of a closed bowl.
 
 **A saved game plays out as it did when it was saved.**
 - Only tested: one save of seven slides is pinned with its resting places and its clues, both in the rules and in the page. So is a digest of 300 more games, which notices a nanometer's change in the bumps.
