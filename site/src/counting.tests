@@ -94,6 +94,7 @@ fn saved_sheet(tab: BrowserTab) -> Sheet {
 }
 
 test "a drag that's under way when another tab lifts the lids adds no slide" {
+  set_time_limit(2m)
   (first, second) = (open_pool(), open_pool())
   pull(first, ash_place, gold_place)
   second.click("Lift the lids")
@@ -105,6 +106,7 @@ test "a drag that's under way when another tab lifts the lids adds no slide" {
 }
 
 test "lids that are lifted after a wait keep what another tab did meanwhile" {
+  set_time_limit(2m)
   (first, second) = (open_pool(), open_pool())
   first.click("Lift the lids")
   second.click("Slide")

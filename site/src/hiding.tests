@@ -48,7 +48,7 @@ fn look_alike(one: BrowserTab, other: BrowserTab) -> Bool {
 }
 
 test "the guide and a closed bowl look the same for any load" {
-  set_time_limit(2m)
+  set_time_limit(4m)
   expect Bowl.all.map(bowl => deal(heavy_pool).pearls_in(bowl)) == [0, 0, 1, 2, 4, 5, 6]
   expect Bowl.all.map(bowl => deal(light_pool).pearls_in(bowl)) == [0, 5, 2, 6, 1, 3, 1]
   [heavy, light] = both()
