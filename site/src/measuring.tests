@@ -58,3 +58,15 @@ test "the ruler doesn't follow the player to another pool" {
   tab.click("Pool 2")
   expect not advice(tab).contains("mm")
 }
+
+test "a drag from a dot that lies just beside a bowl measures, and spends no slide" {
+  tab = open_pool()
+  slide(tab)
+
+  // Brick's last dot but one is 3 mm clear of where Brick comes to rest.
+  pull(tab, point(-426.2, 30.1), brick_dot(15))
+  tab.pointer_up()
+  wait_for_halt()
+  expect tab.is_disabled("Show slide 2")
+  expect advice(tab) == "The ruler reads 103 mm."
+}
