@@ -1,9 +1,9 @@
 // What a mouse or a finger does on the pool.
-import /site/src/aim { bowl_at }
 import /site/src/bowls { Bowl }
-import /site/src/measure { End, Measurement, Stretch, snap }
+import /site/src/measure { End, Measurement }
 import /site/src/paint/water { span }
 import /site/src/plane { Point, bowl_radius, distance, point }
+import /site/src/spot { Spot }
 import ./aiming
 import ./game
 import ./playback
@@ -21,48 +21,40 @@ var is_over_bowl = false
 pub live is_grabbing = @held?.grip is some(:bowl(_))
 pub live can_grab = @is_over_bowl and aiming.can_aim
 
-fn place_of(event: PointerEvent) -> Point { (point(event.x, event.y) / event.width - 0.5) * span }
-
-// How far off a press may be, in the pool's millimeters.
-fn slack_for(event: PointerEvent) -> F64 {
-  (if event.touch { 12.0 } else { 6.0 }) * span / event.width
+fn spot_of(event: PointerEvent) -> Spot {
+  place = (point(event.x, event.y) / event.width - 0.5) * span
+  Spot { place, pixel: span / event.width, is_finger: event.touch }
 }
 
-fn bowl_under(event: PointerEvent) -> Bowl? {
-  if aiming.can_aim {
-    bowl_at(game.places, place_of(event), slack_for(event) / 2.0)
-  } else {
-    none
-  }
-}
-
-fn end_under(event: PointerEvent, preferred: Stretch?) -> End {
-  snap(study.glide, place_of(event), 2.0 * slack_for(event), preferred: preferred)
+fn bowl_under(spot: Spot) -> Bowl? {
+  if aiming.can_aim { spot.bowl(game.places, study.glide) } else { none }
 }
 
 pub fn press(event: PointerEvent) {
   if event.button != 0 or @held is not none or playback.playing is not none { return }
-  grip = if bowl_under(event) is some(bowl) {
+  spot = spot_of(event)
+  grip = if bowl_under(spot) is some(bowl) {
     Grip.bowl(bowl)
   } else {
-    Grip.ruler(end_under(event, none))
+    Grip.ruler(spot.ruler_end(study.glide))
   }
 
-  @held = Press { id: event.id, origin: place_of(event), grip }
+  @held = Press { id: event.id, origin: spot.place, grip }
 }
 
 pub fn move(event: PointerEvent) {
-  @is_over_bowl = bowl_under(event) is not none
+  spot = spot_of(event)
+  @is_over_bowl = bowl_under(spot) is not none
   press = @held else return
   if press.id != event.id { return }
-  if not press.has_strayed and distance(press.origin, place_of(event)) <= slack_for(event) {
-    return
-  }
-
+  if not press.has_strayed and distance(press.origin, spot.place) <= spot.slack() { return }
   @held = Press { ..press, has_strayed: true }
   match press.grip {
-    :bowl(bowl) => pull(bowl, place_of(event))
-    :ruler(from) => study.lay_ruler(Measurement { from, to: end_under(event, from.dot?.stretch) })
+    :bowl(bowl) => pull(bowl, spot.place)
+    :ruler(from) => {
+      to = spot.ruler_end(study.glide, preferred: from.dot?.stretch)
+      study.lay_ruler(Measurement { from, to })
+    }
   }
 }
 
@@ -78,13 +70,13 @@ pub fn release(event: PointerEvent) {
   @held = none
   match ended.grip {
     :bowl(bowl) => if ended.has_strayed { aiming.launch() } else { aiming.pick(bowl) }
-    :ruler(end) => if not ended.has_strayed { tap_water(end, event) }
+    :ruler(end) => if not ended.has_strayed { tap_water(end, spot_of(event)) }
   }
 }
 
-fn tap_water(end: End, event: PointerEvent) {
+fn tap_water(end: End, spot: Spot) {
   tagged = study.slide_entries.first_where(
-    it => distance(it.tag_place, place_of(event)) <= 1.5 * slack_for(event)
+    it => distance(it.tag_place, spot.place) <= 1.5 * spot.slack()
   )
   if tagged is some(entry) { return study.choose_bump(entry.label) }
   if end.dot is some(dot) { study.measure(dot.stretch) } else { study.lay_ruler(none) }

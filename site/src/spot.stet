@@ -1,0 +1,22 @@
+// What a mouse or a finger is on, given that neither is exact.
+import ./aim { bowl_at }
+import ./bowls { Bowl }
+import ./glide { Glide }
+import ./measure { End, Stretch, snap }
+import ./plane { Point }
+
+// `pixel` is the size of one CSS pixel, in the pool's millimeters.
+pub data Spot { place: Point, pixel: F64, is_finger: Bool }
+
+// How far off a press may be, in the pool's millimeters.
+pub fn Spot.slack(self) -> F64 {
+  (if @is_finger { 12.0 } else { 6.0 }) * @pixel
+}
+
+pub fn Spot.bowl(self, places: [Point], _glide: Glide?) -> Bowl? {
+  bowl_at(places, @place, @slack() / 2.0)
+}
+
+pub fn Spot.ruler_end(self, glide: Glide?, preferred: Stretch? = none) -> End {
+  snap(glide, @place, 2.0 * @slack(), preferred: preferred)
+}
