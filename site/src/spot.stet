@@ -13,8 +13,11 @@ pub fn Spot.slack(self) -> F64 {
   (if @is_finger { 12.0 } else { 6.0 }) * @pixel
 }
 
-pub fn Spot.bowl(self, places: [Point], _glide: Glide?) -> Bowl? {
-  bowl_at(places, @place, @slack() / 2.0)
+// A near miss grabs a bowl too, unless it's on a dot. A slide can't be taken back, and a ruler can.
+pub fn Spot.bowl(self, places: [Point], glide: Glide?) -> Bowl? {
+  margin = @slack() / 2.0
+  is_on_dot = snap(glide, @place, margin).dot is not none
+  bowl_at(places, @place, if is_on_dot { 0.0 } else { margin })
 }
 
 pub fn Spot.ruler_end(self, glide: Glide?, preferred: Stretch? = none) -> End {
