@@ -70,3 +70,12 @@ test "a drag from a dot that lies just beside a bowl measures, and spends no sli
   expect tab.is_disabled("Show slide 2")
   expect advice(tab) == "The ruler reads 103 mm."
 }
+
+test "a tap on a trail between two dots lays the ruler along it" {
+  tab = open_pool()
+  slide(tab)
+
+  // This is halfway between Ash's dots at flashes 12 and 13, on its way from the rim to Damson.
+  tap_at(tab, point(213.7, 246.5))
+  expect advice(tab) == "Ash went 471 mm in 11 gaps: 42.8 mm a flash."
+}
