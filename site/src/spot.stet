@@ -23,3 +23,5 @@ pub fn Spot.bowl(self, places: [Point], glide: Glide?) -> Bowl? {
 pub fn Spot.ruler_end(self, glide: Glide?, preferred: Stretch? = none) -> End {
   snap(glide, @place, 2.0 * @slack(), preferred: preferred)
 }
+
+pub fn Spot.trail(self, glide: Glide) -> Stretch? { @ruler_end(glide).dot?.stretch }

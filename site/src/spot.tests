@@ -3,8 +3,10 @@ import ./aim { next_direct_hit }
 import ./bowls { deal }
 import ./glide { halt_time }
 import ./layout { scatter }
+import ./measure { Measurement, along }
 import ./plane { bowl_radius, distance, heading, point }
 import ./ruler { Speed }
+import ./scenes { chain, in_a_row }
 import ./slide { Slide }
 
 type PoolWidth = Int where 300 <= it <= 1200
@@ -70,4 +72,51 @@ test "a press that just misses a bowl grabs it, where there are no dots" (screen
   edge = places[Int(Bowl.cobalt)] - point(0.0, bowl_radius)
   expect screen.spot(edge - point(0.0, 2.5 * screen.pixel())).bowl(places, glide) == :cobalt
   expect screen.spot(edge - point(0.0, 7.0 * screen.pixel())).bowl(places, glide) is none
+}
+
+// Where the ruler could lie: from the first dot to the last, on each leg that has two.
+fn rulers_for(glide: Glide) -> List<Measurement> {
+  var rulers = List<Measurement>()
+  for bowl in Bowl.all {
+    for leg in 0..glide.path(bowl).size {
+      if along(glide, Stretch { bowl, leg }) is some(ruler) { rulers.push(ruler) }
+    }
+  }
+
+  rulers
+}
+
+// How much farther it is from end to end by way of a place. That's at most twice its distance.
+fn detour(ruler: Measurement, place: Point) -> F64 {
+  distance(ruler.from.place, place) + distance(place, ruler.to.place) - ruler.length()
+}
+
+test "a tap anywhere along a trail lays the ruler there" (shot: Shot, screen: Screen, part: u8) {
+  glide = shot.glide()
+  for ruler in rulers_for(glide) {
+    spot = screen.spot(ruler.from.place.mix(ruler.to.place, F64(part) / 255.0))
+    expect spot.trail(glide) is some(stretch)
+      and along(glide, stretch) is some(laid)
+      and detour(laid, spot.place) <= 4.0 * spot.slack()
+  }
+}
+
+test "a tap on a dot measures its own trail, even where the bowl goes back over it" (
+  screen: Screen,
+) {
+  // Ash's dots are at -396, -336 and -276 on its way out, and from -264 by 36 on its way back.
+  expect [-276.0, -264.0].map(x => screen.spot(point(x, 0.0)).trail(chain()))
+    == [Stretch { bowl: :ash, leg: 0 }, Stretch { bowl: :ash, leg: 1 }]
+}
+
+test "a tap beside a trail, or in line with it but past its end, measures nothing" {
+  screen = Screen { pool_width: 1100, is_touch: false }
+
+  // Ash goes right from -396, and meets nothing but the rim. It leaves dots at 4 and 44.
+  var places = in_a_row()
+  (places[1], places[2]) = (point(0.0, 200.0), point(0.0, -200.0))
+  glide = Glide(deal(1), places, Slide { bowl: :ash, bearing: 0, speed: 40 })
+  tapped = [point(24.0, 11.0), point(24.0, 13.0), point(-410.0, 0.0)]
+  expect tapped.map(place => screen.spot(place).trail(glide))
+    == [Stretch { bowl: :ash, leg: 0 }, none, none]
 }

@@ -13,7 +13,7 @@ import ./study
 type Grip = bowl(Bowl) | ruler(End)
 
 // A press is a tap until it has strayed from where it began.
-data Press { id: Int, origin: Point, grip: Grip, has_strayed: Bool = false }
+data Press { id: Int, origin: Spot, grip: Grip, has_strayed: Bool = false }
 
 var held: Press? = none
 var is_over_bowl = false
@@ -39,7 +39,7 @@ pub fn press(event: PointerEvent) {
     Grip.ruler(spot.ruler_end(study.glide))
   }
 
-  @held = Press { id: event.id, origin: spot.place, grip }
+  @held = Press { id: event.id, origin: spot, grip }
 }
 
 pub fn move(event: PointerEvent) {
@@ -47,7 +47,7 @@ pub fn move(event: PointerEvent) {
   @is_over_bowl = bowl_under(spot) is not none
   press = @held else return
   if press.id != event.id { return }
-  if not press.has_strayed and distance(press.origin, spot.place) <= spot.slack() { return }
+  if not press.has_strayed and distance(press.origin.place, spot.place) <= spot.slack() { return }
   @held = Press { ..press, has_strayed: true }
   match press.grip {
     :bowl(bowl) => pull(bowl, spot.place)
@@ -70,16 +70,20 @@ pub fn release(event: PointerEvent) {
   @held = none
   match ended.grip {
     :bowl(bowl) => if ended.has_strayed { aiming.launch() } else { aiming.pick(bowl) }
-    :ruler(end) => if not ended.has_strayed { tap_water(end, spot_of(event)) }
+    :ruler(_) => if not ended.has_strayed { tap_water(ended.origin) }
   }
 }
 
-fn tap_water(end: End, spot: Spot) {
+fn tap_water(spot: Spot) {
   tagged = study.slide_entries.first_where(
     it => distance(it.tag_place, spot.place) <= 1.5 * spot.slack()
   )
   if tagged is some(entry) { return study.choose_bump(entry.label) }
-  if end.dot is some(dot) { study.measure(dot.stretch) } else { study.lay_ruler(none) }
+  if study.glide is some(glide) and spot.trail(glide) is some(stretch) {
+    study.measure(stretch)
+  } else {
+    study.lay_ruler(none)
+  }
 }
 
 pub fn cancel() {
