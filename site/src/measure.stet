@@ -1,6 +1,6 @@
 // Laying the ruler on the trails.
 import ./bowls { Bowl }
-import ./glide { Glide }
+import ./glide { Glide, last_flash }
 import ./plane { Point, distance, pool_radius }
 
 // One leg of one bowl's path.
@@ -48,6 +48,35 @@ pub fn along(glide: Glide, stretch: Stretch) -> Measurement? {
   dots = dots_on(glide, stretch)
   if dots.size < 2 { return none }
   Measurement { from: dots[0], to: dots[dots.size - 1] }
+}
+
+// The stretches that the ruler can be laid along, a bowl at a time.
+fn measurable(glide: Glide) -> List<Stretch> {
+  Bowl.all
+    .flat_map(bowl => List.filled_by(glide.path(bowl).size, leg => Stretch { bowl, leg }))
+    .filter(stretch => along(glide, stretch) is not none)
+}
+
+// Which of those is within `slack` of a place. A dot counts before a line does, since a bowl often
+// goes back along the same line.
+pub fn stretch_near(glide: Glide, place: Point, slack: F64) -> Stretch? {
+  stretches = measurable(glide)
+  by_dot = stretches
+    .flat_map(stretch => dots_on(glide, stretch))
+    .filter(end => distance(end.place, place) <= slack)
+    .min_by(end => distance(end.place, place))
+  if by_dot?.dot is some(dot) { return dot.stretch }
+  stretches
+    .filter(stretch => distance_from_line(glide, stretch, place) <= slack)
+    .min_by(stretch => distance_from_line(glide, stretch, place))
+}
+
+// A stretch's line is drawn from turn to turn, or as far as the last flash.
+fn distance_from_line(glide: Glide, stretch: Stretch, place: Point) -> F64 {
+  leg = glide.path(stretch.bowl)[stretch.leg]
+  step = leg.velocity.step()
+  passing = leg.start + (place - leg.from).dot(step) / step.length_squared()
+  distance(place, leg.place_at(passing.clamp(leg.start, min(leg.end, F64(last_flash)))))
 }
 
 pub fn Measurement.length(self) -> F64 { distance(@from.place, @to.place) }

@@ -2,7 +2,7 @@
 import ./aim { bowl_at }
 import ./bowls { Bowl }
 import ./glide { Glide }
-import ./measure { End, Stretch, snap }
+import ./measure { End, Stretch, snap, stretch_near }
 import ./plane { Point }
 
 // `pixel` is the size of one CSS pixel, in the pool's millimeters.
@@ -24,4 +24,4 @@ pub fn Spot.ruler_end(self, glide: Glide?, preferred: Stretch? = none) -> End {
   snap(glide, @place, 2.0 * @slack(), preferred: preferred)
 }
 
-pub fn Spot.trail(self, glide: Glide) -> Stretch? { @ruler_end(glide).dot?.stretch }
+pub fn Spot.trail(self, glide: Glide) -> Stretch? { stretch_near(glide, @place, 2.0 * @slack()) }
