@@ -1,11 +1,14 @@
 // The notebook's entries, one for each bump that the lamp caught.
 import ./clues { Clue, clue_from, lit_bumps }
 import ./glide { Bump, Glide }
-import ./plane { Point }
+import ./plane { Point, point }
 import ./sheet { Sheet }
 
 // `label` is like "2c", for the second slide's third bump. `tag_place` is where that's painted.
 pub data Entry { slide: Int, label: Text, tag_place: Point, bump: Bump, clue: Clue? }
+
+// A tag is this many pixels wide and high. They're painted in order, so a later one lies on top.
+pub const tag_size = point(24.0, 16.0)
 
 pub fn entries_for(glides: [Glide]) -> List<Entry> {
   var entries = List<Entry>()

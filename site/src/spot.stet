@@ -3,7 +3,8 @@ import ./aim { bowl_at }
 import ./bowls { Bowl }
 import ./glide { Glide }
 import ./measure { End, Stretch, snap, stretch_near }
-import ./plane { Point }
+import ./notes { Entry }
+import ./plane { Point, distance }
 
 // `pixel` is the size of one CSS pixel, in the pool's millimeters.
 pub data Spot { place: Point, pixel: F64, is_finger: Bool }
@@ -25,3 +26,7 @@ pub fn Spot.ruler_end(self, glide: Glide?, preferred: Stretch? = none) -> End {
 }
 
 pub fn Spot.trail(self, glide: Glide) -> Stretch? { stretch_near(glide, @place, 2.0 * @slack()) }
+
+pub fn Spot.tag(self, entries: [Entry]) -> Entry? {
+  entries.first_where(it => distance(it.tag_place, @place) <= 1.5 * @slack())
+}

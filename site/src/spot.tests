@@ -4,6 +4,7 @@ import ./bowls { deal }
 import ./glide { halt_time }
 import ./layout { scatter }
 import ./measure { Measurement, along }
+import ./notes { entries_for, tag_size }
 import ./plane { bowl_radius, distance, heading, point }
 import ./ruler { Speed }
 import ./scenes { chain, in_a_row }
@@ -119,4 +120,30 @@ test "a tap beside a trail, or in line with it but past its end, measures nothin
   tapped = [point(24.0, 11.0), point(24.0, 13.0), point(-410.0, 0.0)]
   expect tapped.map(place => screen.spot(place).trail(glide))
     == [Stretch { bowl: :ash, leg: 0 }, none, none]
+}
+
+fn covers(entry: Entry, spot: Spot) -> Bool {
+  offset = (spot.place - entry.tag_place) / spot.pixel
+  offset.x.abs() <= tag_size.x / 2.0 and offset.y.abs() <= tag_size.y / 2.0
+}
+
+test "a tap on any part of a tag chooses the tag that shows there" (
+  shot: Shot,
+  screen: Screen,
+  across: i8,
+  down: i8,
+) {
+  entries = entries_for([shot.glide()])
+  for entry in entries {
+    offset = tag_size.times(point(F64(across), F64(down))) / 260.0
+    spot = screen.spot(entry.tag_place + offset * screen.pixel())
+    expect spot.tag(entries)?.label == entries.last_where(it => covers(it, spot))?.label
+  }
+}
+
+test "a tap that just misses a tag chooses it, and one that's well clear doesn't" (screen: Screen) {
+  entries = entries_for([chain()])[..1]
+  spots =
+    [10.0, 19.0].map(down => screen.spot(entries[0].tag_place + point(0.0, down * screen.pixel())))
+  expect spots.map(spot => spot.tag(entries) is not none) == [true, false]
 }

@@ -2,7 +2,7 @@
 import browser
 import /site/src/bowls { Bowl }
 import /site/src/glide { Bump, Glide, Leg, halt_time, last_flash }
-import /site/src/notes { Entry }
+import /site/src/notes { Entry, tag_size }
 import /site/src/plane { Point, bowl_radius, point }
 import ./pen { Pen, serif }
 
@@ -66,10 +66,10 @@ pub fn paint_meeting(pen: Pen, glide: Glide, bump: Bump) {
 }
 
 pub fn paint_tag(pen: Pen, entry: Entry, is_chosen: Bool) {
-  (width, height) = (24.0 * pen.pixel, 16.0 * pen.pixel)
-  corner = entry.tag_place - point(width, height) / 2.0
+  size = tag_size * pen.pixel
+  corner = entry.tag_place - size / 2.0
   pen.context.begin_path()
-  pen.context.round_rect(corner.x, corner.y, width, height, 4.0 * pen.pixel)
+  pen.context.round_rect(corner.x, corner.y, size.x, size.y, 4.0 * pen.pixel)
   pen.context.fill_style = if is_chosen { "#ffe9b0" } else { "rgb(4 24 32 / 0.8)" }
   pen.context.fill()
   pen.write(

@@ -75,10 +75,7 @@ pub fn release(event: PointerEvent) {
 }
 
 fn tap_water(spot: Spot) {
-  tagged = study.slide_entries.first_where(
-    it => distance(it.tag_place, spot.place) <= 1.5 * spot.slack()
-  )
-  if tagged is some(entry) { return study.choose_bump(entry.label) }
+  if spot.tag(study.slide_entries) is some(entry) { return study.choose_bump(entry.label) }
   if study.glide is some(glide) and spot.trail(glide) is some(stretch) {
     study.measure(stretch)
   } else {
