@@ -3,8 +3,8 @@ import ./aim { bowl_at }
 import ./bowls { Bowl }
 import ./glide { Glide }
 import ./measure { End, Stretch, snap, stretch_near }
-import ./notes { Entry }
-import ./plane { Point, distance }
+import ./notes { Entry, tag_size }
+import ./plane { Point, middle }
 
 // `pixel` is the size of one CSS pixel, in the pool's millimeters.
 pub data Spot { place: Point, pixel: F64, is_finger: Bool }
@@ -27,6 +27,12 @@ pub fn Spot.ruler_end(self, glide: Glide?, preferred: Stretch? = none) -> End {
 
 pub fn Spot.trail(self, glide: Glide) -> Stretch? { stretch_near(glide, @place, 2.0 * @slack()) }
 
+// The nearest tag in reach. Where they overlap, it's the one on top.
 pub fn Spot.tag(self, entries: [Entry]) -> Entry? {
-  entries.first_where(it => distance(it.tag_place, @place) <= 1.5 * @slack())
+  nearest = try entries.reversed().min_by(entry => @distance_from_tag(entry))
+  if @distance_from_tag(nearest) <= @slack() / 2.0 { nearest } else { none }
+}
+
+fn Spot.distance_from_tag(self, entry: Entry) -> F64 {
+  ((@place - entry.tag_place).abs() - tag_size * (@pixel / 2.0)).max(middle).length()
 }
