@@ -83,3 +83,12 @@ test "the guide shows which way the struck bowl will go" {
   tab.click("Aim Ash")
   expect not shows_color(tab, :brick, past_brick(100.0))
 }
+
+test "turning the aim after measuring says where the slide will now go" {
+  tab = open_pool()
+  slide(tab)
+  tab.click("Aim Gold")
+  tab.click("Brick after: 17. Measure it")
+  tab.click("Turn left")
+  expect advice(tab) == "Gold will glance off Ember at 2°."
+}
