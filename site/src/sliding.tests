@@ -1,6 +1,13 @@
+import json
 import test_tabs { wait }
+import ./aim { forecast }
+import ./bowls { deal }
+import ./glide { play_all, resting_places }
+import ./layout { scatter }
+import ./logbook { Logbook }
 import ./player {
-  advice, ash_place, brick_place, open_pool, past_brick, shows_color, shows_lid, slide,
+  advice, ash_place, brick_place, open_pool, past_brick, shows_color, shows_lid, slide, tap_at,
+  wait_for_halt,
 }
 
 with test_tabs
@@ -91,4 +98,30 @@ test "turning the aim after measuring says where the slide will now go" {
   tab.click("Brick after: 17. Measure it")
   tab.click("Turn left")
   expect advice(tab) == "Gold will glance off Ember at 2°."
+}
+
+type Distraction = ruler | replay
+
+test "a slide goes where the page last said that it would, whatever came between" {
+  set_time_limit(2m)
+  (distraction, key) = (each(Distraction.ruler, Distraction.replay), each(",", ".", "k", "g", "f"))
+  tab = open_pool()
+  slide(tab)
+  tab.press("g")
+  var promised = advice(tab)
+  match distraction {
+    :ruler => tap_at(tab, past_brick(150.0))
+    :replay => tab.press("r")
+  }
+
+  expect advice(tab) != promised
+  tab.press(key)
+  if advice(tab).contains(" will ") { promised = advice(tab) }
+  wait_for_halt()
+  tab.press("s")
+
+  saved = tab.stored(:local, "covered-bowls") else panic("nothing is saved")
+  slides = json.decode<Logbook>(saved).sheet_for(1).slides
+  places = resting_places(scatter(1), play_all(deal(1), scatter(1), slides[..1]))
+  expect forecast(places, slides[1]).describe() == promised
 }
