@@ -17,7 +17,6 @@ pub live plan = if @can_aim { @planned.map(slide => forecast(game.places, slide)
 
 // Picks up a bowl, and aims it straight at its nearest neighbor. Picking it again aims at the next.
 pub fn pick(bowl: Bowl) {
-  if not @can_aim { return }
   current = if @plan is some(plan) and plan.slide.bowl == bowl { plan.struck } else { none }
   line_up(next_direct_hit(game.places, Slide { bowl, bearing: 0, speed: @speed }, current))
 }
@@ -26,8 +25,10 @@ pub fn point_toward(bowl: Bowl, place: Point) {
   line_up(toward(game.places, Slide { bowl, bearing: 0, speed: @speed }, place))
 }
 
-// The ruler is taken off the water, where it would be in the way.
+// The aim changes only while the player can see it. So the ruler is taken off the water, since its
+// reading would be shown in place of the forecast.
 fn line_up(slide: Slide) {
+  if not @can_aim { return }
   @planned = slide
   study.lay_ruler(none)
 }
@@ -35,7 +36,9 @@ fn line_up(slide: Slide) {
 pub fn put_down() { @planned = none }
 
 pub fn turn(amount: i32) {
-  if edit @planned is some(slide) { slide.turn(amount) }
+  var slide = copy (@planned else return)
+  slide.turn(amount)
+  line_up(slide)
 }
 
 pub fn set_speed(chosen: Speed) {
