@@ -79,3 +79,10 @@ test "a tap on a trail between two dots lays the ruler along it" {
   tap_at(tab, point(213.7, 246.5))
   expect advice(tab) == "Ash went 471 mm in 11 gaps: 42.8 mm a flash."
 }
+
+test "the keys can measure a trail that runs from the rim, which no bump's close-up has" {
+  tab = open_pool()
+  slide(tab)
+  for _ in 0..6 { tab.press("m") }
+  expect advice(tab) == "Brick went 34 mm in 2 gaps: 17.0 mm a flash."
+}
