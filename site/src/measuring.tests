@@ -1,6 +1,12 @@
 import test_tabs
+import ./aim { next_direct_hit }
+import ./bowls { Bowl, deal }
+import ./glide { Glide }
+import ./layout { scatter }
+import ./measure { Stretch, along }
 import ./plane { Point, point }
 import ./player { advice, color_at, open_pool, past_brick, pull, slide, tap_at, wait_for_halt }
+import ./slide as sliding { Slide }
 
 with test_tabs
 
@@ -85,4 +91,28 @@ test "the keys can measure a trail that runs from the rim, which no bump's close
   slide(tab)
   for _ in 0..6 { tab.press("m") }
   expect advice(tab) == "Brick went 34 mm in 2 gaps: 17.0 mm a flash."
+}
+
+test "the keys go round every trail that a tap can measure" {
+  set_time_limit(2m)
+  (number, bowl) = (each(12, 223), each(Bowl.ash, Bowl.fern))
+  tab = open_pool("/?pool={number}")
+  for key in ["escape", bowl.initial.lower_ascii()] { tab.press(key) }
+  tab.click("Slide")
+  wait_for_halt()
+  made = next_direct_hit(scatter(number), Slide { bowl, bearing: 0, speed: 60 }, none)
+  glide = Glide(deal(number), scatter(number), made)
+  var readings = List<Text>()
+  for mover in Bowl.all {
+    for leg in 0..glide.path(mover).size {
+      if along(glide, Stretch { bowl: mover, leg }) is some(ruler) {
+        readings.push(ruler.describe())
+      }
+    }
+  }
+
+  for reading in readings + [readings[0]] {
+    tab.press("m")
+    expect advice(tab) == reading
+  }
 }
