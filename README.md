@@ -3,7 +3,7 @@
 A puzzle in a web page. Seven lidded bowls float on a round pool, and only Ash is known to be empty. Knock them together, measure their trails, and work out how many pearls each one hides.
 
 1. **Slide a bowl** by dragging it toward another, or with the buttons or the keys. You have seven slides.
-2. **Measure.** A lamp leaves a dot at every flash, so a gap is a speed. Tap a trail to lay the ruler along it, or drag from dot to dot.
+2. **Measure.** A lamp leaves a dot at every flash, so a gap is a speed. Tap a trail to lay the ruler along it, drag from dot to dot, or press M for each trail in turn.
 3. **Weigh.** A bowl weighs 1, plus 1 for each pearl. Its *kick* is how much a bump changes its velocity, and weight × kick is the same for both bowls. The notebook can do the sums, give only the readings, or leave you with the ruler.
 4. **Write your counts, and lift the lids.** A right answer earns three stars within two slides, two within four, and otherwise one.
 

@@ -57,6 +57,13 @@ fn measurable(glide: Glide) -> List<Stretch> {
     .filter(stretch => along(glide, stretch) is not none)
 }
 
+// The one of those that comes after `current`, or else the first.
+pub fn next_stretch(glide: Glide, current: Stretch?) -> Stretch? {
+  stretches = measurable(glide)
+  next = if stretches.find_where(stretch => stretch == current) is some(at) { at + 1 } else { 0 }
+  stretches.get(next) else try stretches.first()
+}
+
 // Which of those is within `slack` of a place. A dot counts before a line does, since a bowl often
 // goes back along the same line.
 pub fn stretch_near(glide: Glide, place: Point, slack: F64) -> Stretch? {

@@ -7,7 +7,7 @@ import ./aiming
 import ./pointer
 import ./study
 
-pub type Order = pick(Bowl) | turn(i32) | speed_up(i32) | slide | replay | put_away
+pub type Order = pick(Bowl) | turn(i32) | speed_up(i32) | slide | measure | replay | put_away
 
 pub const commands: List<Command<Order>> = [
   Command { id: :turn(-degree), label: "Turn left", keys: "," },
@@ -15,6 +15,7 @@ pub const commands: List<Command<Order>> = [
   Command { id: :speed_up(-1), label: "Slower", keys: "j" },
   Command { id: :speed_up(1), label: "Faster", keys: "k" },
   Command { id: :slide, label: "Slide", keys: "s" },
+  Command { id: :measure, label: "Measure the next trail", keys: "m" },
   Command { id: :replay, label: "Replay", keys: "r" },
   Command { id: :put_away, label: "Put away the aim and the ruler", keys: "escape" },
 ]
@@ -34,6 +35,7 @@ pub fn press(event: KeyEvent) {
     :turn(amount) => aiming.turn(amount)
     :speed_up(amount) => aiming.set_speed(Speed.of(aiming.speed + amount) else return)
     :slide => aiming.launch()
+    :measure => study.measure_next()
     :replay => study.replay()
     :put_away => {
       pointer.cancel()

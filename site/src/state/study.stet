@@ -1,7 +1,7 @@
 // The slide and the bump that the player is looking at, and the ruler that's laid on the trails.
 import /site/src/clues { ways_to_load }
 import /site/src/glide { Glide }
-import /site/src/measure { Measurement, Stretch, along }
+import /site/src/measure { Measurement, Stretch, along, next_stretch }
 import /site/src/notes { Entry, entries_for }
 import ./game
 import ./playback
@@ -49,6 +49,11 @@ pub fn replay() {
 pub fn lay_ruler(measurement: Measurement?) { @laid = measurement.map(it => (@glide, it)) }
 
 pub fn measure(stretch: Stretch) { lay_ruler(along(@glide else return, stretch)) }
+
+pub fn measure_next() {
+  current = @ruler?.from.dot?.stretch
+  if next_stretch(@glide else return, current) is some(stretch) { measure(stretch) }
+}
 
 task start_afresh {
   restart on game.places, @slide_count
