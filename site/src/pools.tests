@@ -61,3 +61,25 @@ test "a damaged save gives a fresh game" {
   tab.reload()
   expect tab.is_enabled("Slide")
 }
+
+test "one damaged sheet costs just its own pool, and the player is told" {
+  solved = `{"slides":[],"counts":[0,5,4,4,3,5,2],"is_lifted":true}`
+  damaged = `{"slides":[],"counts":[0,1],"is_lifted":false}`
+  save = `{"sheets":[[1,SOLVED],[2,DAMAGED]],"latest":2}`
+    .replace("SOLVED", solved)
+    .replace("DAMAGED", damaged)
+  notice = "Some saved progress couldn't be read, so those pools start afresh."
+  tab = open_pool()
+  tab.store(:local, "covered-bowls", save)
+  tab.reload()
+  expect tab.is_visible(role(:img, "3 stars won"))
+  expect pool_and_total(tab) == ["Pool 2", "18"] and tab.is_checked("Brick: ?")
+  expect tab.is_visible(notice)
+
+  // The next save mends it, and the damaged text is kept aside.
+  tab.click("Gold: 3")
+  tab.reload()
+  expect tab.is_visible(role(:img, "3 stars won")) and tab.is_checked("Gold: 3")
+  expect not tab.is_visible(notice)
+  expect tab.stored_keys(:local).any(key => tab.stored(:local, key) == save)
+}
