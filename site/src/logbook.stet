@@ -17,6 +17,8 @@ pub Logbook is Json
 
 pub fn Logbook.new() -> Logbook { Logbook {} }
 
+pub fn Logbook.from_save(text: Str) -> Logbook? { json.try_decode<Logbook>(text) }
+
 // No pool's sheet is lost or replaced, so the lids never go back on and no slide is taken back.
 pub spec fn Logbook.follows(self, earlier: Logbook) -> Bool {
   every number, sheet in earlier.sheets { @sheets.get(number) is some(now) and now.follows(sheet) }

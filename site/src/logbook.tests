@@ -49,3 +49,41 @@ test "the next pool after the last one is the first that's unfinished" {
   logbook.play(2, :write(:brick, 1))
   expect logbook.next_unfinished(last_pool) == 2
 }
+
+type Harm = count | speed | eighth_slide | bowl | shape | number
+
+// One pool's place in a save, with something wrong with it.
+fn harmed(entry: Str, harm: Harm) -> Text {
+  nudge = `{"bowl":"ash","bearing":0,"speed":40}`
+  added = match harm {
+    :count => return entry.replace(`"counts":[0`, `"counts":[7`)
+    :shape => return "null"
+    :number => return "[-{entry[1..]}"
+    :speed => nudge.replace("40", "39")
+    :bowl => nudge.replace("ash", "hazel")
+    :eighth_slide => List.filled(8, nudge).join(",")
+  }
+
+  entry.replace(`"slides":[`, "\"slides\":[{added},").replace(",]", "]")
+}
+
+test "a save gives back every sound sheet and no other, whatever is wrong with the rest" (
+  moves: List<(Pool, Move)>,
+  harms: [Harm?; 3],
+  latest: PoolNumber?,
+) {
+  var logbook = Logbook()
+  for (number, move) in moves { logbook.play(number, move) }
+  entries = logbook.sheets.map((number, sheet) => {
+    entry = json.encode((number, sheet))
+    if harms[number - 1] is some(harm) { harmed(entry, harm) } else { entry }
+  })
+
+  save = "\{\"sheets\":[{entries.join(",")}],\"latest\":{latest else 0}}"
+  found = Logbook.from_save(save) else panic("the whole save was refused")
+  expect found.latest == (latest else 1)
+  for number in 1..=3 {
+    is_sound = harms[number - 1] is none
+    expect found.sheet_for(number) == if is_sound { logbook.sheet_for(number) } else { Sheet() }
+  }
+}

@@ -7,7 +7,7 @@ import /site/src/layout { scatter }
 import /site/src/logbook { Logbook, Move, PoolNumber }
 import /site/src/slide { Slide }
 
-live saved = storage.slot("covered-bowls", Logbook())
+live saved = storage.slot("covered-bowls", Logbook(), from_text: Logbook.from_save)
 
 // This is read just once, so that playing in another tab doesn't move this one to another pool.
 var resumed = @saved.value.latest
