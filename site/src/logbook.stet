@@ -17,7 +17,20 @@ pub Logbook is Json
 
 pub fn Logbook.new() -> Logbook { Logbook {} }
 
-pub fn Logbook.from_save(text: Str) -> Logbook? { json.try_decode<Logbook>(text) }
+// A save's parts, before any has been checked.
+data Parts { sheets: List<json.RawJson>, latest: json.RawJson? = none }
+Parts is Json
+
+pub fn is_damaged(save: Str) -> Bool { json.try_decode<Logbook>(save) is none }
+
+// A sheet that breaks a rule is left out, so that it doesn't cost the player the others.
+pub fn Logbook.from_save(save: Str) -> Logbook? {
+  if json.try_decode<Logbook>(save) is some(whole) { return whole }
+  parts = try json.try_decode<Parts>(save)
+  sound = parts.sheets.filter_map(entry => json.try_decode<(PoolNumber, Sheet)>(entry.text()))
+  latest = json.try_decode<PoolNumber>(parts.latest?.text() else "") else 1
+  Logbook { sheets: Map.of(sound, entry => entry), latest }
+}
 
 // No pool's sheet is lost or replaced, so the lids never go back on and no slide is taken back.
 pub spec fn Logbook.follows(self, earlier: Logbook) -> Bool {

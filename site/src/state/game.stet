@@ -1,13 +1,23 @@
 // The pool that's being played. Only its sheet is saved, and the rest is worked out from that.
 import router
 import storage
+import widgets/toasts
 import /site/src/bowls { Bowl, Pearls, deal }
 import /site/src/glide { play_all, resting_places }
 import /site/src/layout { scatter }
-import /site/src/logbook { Logbook, Move, PoolNumber }
+import /site/src/logbook { Logbook, Move, PoolNumber, is_damaged }
 import /site/src/slide { Slide }
 
-live saved = storage.slot("covered-bowls", Logbook(), from_text: Logbook.from_save)
+const save_key = "covered-bowls"
+
+live saved = storage.slot(save_key, Logbook(), from_text: Logbook.from_save)
+
+task tell_of_damage {
+  if Storage.get(:local, save_key) is some(save) and is_damaged(save) {
+    notice = "Some saved progress couldn't be read, so those pools start afresh."
+    toasts.show(notice, kind: :warning, duration: 0s)
+  }
+}
 
 // This is read just once, so that playing in another tab doesn't move this one to another pool.
 var resumed = @saved.value.latest
