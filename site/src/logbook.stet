@@ -50,6 +50,12 @@ pub fn Logbook.play(edit self, number: PoolNumber, move: Move) {
   }
 
   claim if move != :lift_lids { @sheet_for(number).is_lifted == before.is_lifted }
+  claim if move is not :add(_) { @sheet_for(number).slides == before.slides }
+  claim every bowl: Bowl {
+    move is :write(written, _) and written == bowl
+      or @sheet_for(number).count_for(bowl) == before.count_for(bowl)
+  }
+
   claim every other: PoolNumber {
     other == number or @sheets.get(other) == (old @sheets).get(other)
   }
