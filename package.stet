@@ -11,6 +11,7 @@ limits site
   // and the sheet's view are given a load only once the lids are off.
   only site/src/state/game, site/src/logbook may use site/src/bowls.deal
   only site/src/glide may use site/src/bowls.Load.weight_of
+  only site/src/glide, site/src/clues may use site/src/glide.Glide.rebound_of
   only site/src/sheet, site/src/paint/scene, site/src/views/counts may use site/src/bowls.Load.pearls_in
   only site/src/wording, site/src/views/counts may use site/src/sheet.Sheet.is_right
 
