@@ -29,17 +29,17 @@ test "a logbook agrees with a plain sheet of paper for each pool" (moves: List<(
   }
 }
 
-test "a save that breaks one rule of the sheet is refused" {
+test "a save that breaks one rule of the sheet counts as damaged" {
   nudge = `{"bowl":"ash","bearing":0,"speed":40}`
   sheet = `{"slides":[SLIDES],"counts":[0,1,2,3,4,5,6],"is_lifted":false}`
   with_slides = `{"sheets":[[1,SHEET]],"latest":1}`.replace("SHEET", sheet)
   fair = with_slides.replace("SLIDES", List.filled(7, nudge).join(","))
-  expect json.try_decode<Logbook>(fair) is not none
+  expect not is_damaged(fair)
   for (from, to) in [
     (`"slides":[`, "\"slides\":[{nudge},"), ("[0,1,", "[1,1,"), ("5,6]", "5,7]"), ("5,6]", "5]"),
     (":40", ":39"), (":40", ":71"), ("[[1,", "[[0,"),
   ] {
-    expect json.try_decode<Logbook>(fair.replace(from, to)) is none
+    expect is_damaged(fair.replace(from, to))
   }
 }
 

@@ -55,11 +55,13 @@ test "the link that's copied names the pool" {
   expect link.starts_with("http") and link.ends_with("/?pool=3")
 }
 
-test "a damaged save gives a fresh game" {
+const notice = "Some saved progress couldn't be read, so those pools start afresh."
+
+test "a save that can't be read at all gives a fresh game, and the player is told" {
   tab = open_pool()
   tab.store(:local, "covered-bowls", `{"sheets":{"1":{"slides":[],"counts":[0],"is_lifted":true}}}`)
   tab.reload()
-  expect tab.is_enabled("Slide")
+  expect tab.is_enabled("Slide") and tab.is_visible(notice)
 }
 
 test "one damaged sheet costs just its own pool, and the player is told" {
@@ -68,7 +70,6 @@ test "one damaged sheet costs just its own pool, and the player is told" {
   save = `{"sheets":[[1,SOLVED],[2,DAMAGED]],"latest":2}`
     .replace("SOLVED", solved)
     .replace("DAMAGED", damaged)
-  notice = "Some saved progress couldn't be read, so those pools start afresh."
   tab = open_pool()
   tab.store(:local, "covered-bowls", save)
   tab.reload()
