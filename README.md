@@ -16,13 +16,19 @@ It's written in Stet, whose pages are experimental. It has only been tried in Ch
     stet test --thorough --scripts    # runs the tests, which need Node 22.15 and Chromium
     stet release                      # writes the site to site/dist
 
-## An open question
+## Open questions
 
-The brief says that one pearl shows in a direct hit, but about one direct hit in four leaves too few dots for a clue (see the third rule below). Is that acceptable? The page can't warn of just those hits, since which they are depends on the load. More room between the bowls would make them rarer, but would change every saved game.
+1. **Is it acceptable that some direct hits show nothing?** The brief says that one pearl shows in a direct hit. But at the speed that the page offers, about one in four leaves too few dots for a clue, and in one in sixteen neither bowl can be measured (see the third rule below). The page can't warn of just those hits, since which they are depends on the load. The choices are:
+   - Offer speed 40 in place of 60. That halves both figures, gives every opening slide a clue and changes no save, but a slide goes a third less far, so chains are shorter.
+   - Give the slide back after such a hit. That changes the rule that no slide is taken back.
+   - Leave more room between the bowls. That changes every saved game.
+2. **Should the player be told how counts are dealt?** No count is in more than two of the six hidden bowls, and at most one of them is empty. The page doesn't say so, and its "ways to share the pearls" include loads that are never dealt. So a player who knows can sometimes stop a slide sooner.
 
 ## Where the brief left a choice
 
 - A bowl holds from 0 to 6 pearls. Another bowl besides Ash may turn out to be empty.
+- A drag that starts on a bowl slides it, even where a dot lies under it. One that starts on a dot beside it measures.
+- The keys and buttons turn the aim a degree at a time, and lay the ruler along a whole trail. A pointer can aim more finely, and measure between any two places.
 - Bumps are elastic, and the water has no drag while the lamp flashes, so gaps are even. After 24 flashes the bowls coast to a halt, and the next slide starts from there. A bump while they coast leaves no dots and isn't noted.
 - The ruler reads to the millimeter, and a slide goes from 40 to 70 mm a flash.
 - A bowl that turns again before it has left two dots can't be measured, even after a direct hit. The notebook then says "too few dots", and takes no clue from that bump.
@@ -40,26 +46,26 @@ The brief says that one pearl shows in a direct hit, but about one direct hit in
 - Only tested: that bumps meet those two conditions. Also finding when bowls touch each other or the rim, that they stay apart and inside it, the rim's angle of rebound, that energy is kept, that each slide starts where the last one ended, and that the trails are drawn from those velocities. The rim and the final coasting do take momentum from the bowls.
 
 **A difference of one pearl shows on the ruler in a direct hit, if the bowls leave enough dots.**
-- Proved, for all loads and all allowed speeds: one pearl more or less, in either bowl, changes the ruler's reading of the change in both bowls' velocities. If the notebook takes a clue from a direct hit, then given either bowl's count, just the true count for the other fits it. And no clue from any bump rules out the true counts.
+- Proved, for all loads and all allowed speeds: one pearl more or less, in either bowl, changes both bowls' kicks, even when they're rounded to the ruler's millimeter. If the notebook takes a clue from a direct hit, then given either bowl's count, just the true count for the other fits it. And no clue from any bump rules out the true counts.
 - Only tested: that each hit which the page calls direct meets those proofs' conditions on speed and distance, and which bumps give a clue. In dealt pools, one pearl changes what the page's ruler reads on each of the two trails that has two dots.
 - **Where it stops:** a bowl that meets the rim or another bowl before it has left two dots can't be measured, and the notebook needs both bowls. Of 2,239 direct hits at speed 60 in twenty pools, 580 gave no clue, and in 148 neither bowl left two dots. At speed 40 it was 272 and 74, of 2,299. The opening slide, as it's offered at 60, gives no clue in about one pool in 700, of which the first is 223. At 40 it gives one in every pool. The tests try the first thousand, and the rest were tried once.
 
 **The sheet is fair.**
 - Proved: it has at most seven slides. It earns stars just when the lids are off and every count is right, and then as many as step 4 says.
-- Proved, for every method of a sheet or the logbook, including any that's added: no sheet is lost, no slide is taken back or changed, and nothing changes once the lids are off. A move changes no other pool's sheet.
+- Proved, for every method of a sheet or the logbook, including any that's added: no sheet is lost, no slide is taken back or changed, and nothing changes once the lids are off. A move changes only the count, the slide or the lids that it names, and no other pool's sheet.
 - Checked by the compiler: the page writes to storage only in `record`, in state/game.stet, and in the two functions that save the settings. That `record` just plays one move on the newest logbook is only tested.
-- Only tested: the notebook's count of the ways that still fit, which is compared with trying every load.
-- Where it stops: a player can edit or clear the browser's storage. A save that breaks a rule of any sheet is set aside whole, and every pool starts afresh. If two tabs save within a few milliseconds, one move may be lost.
+- Only tested: the notebook's count of the ways that still fit, which is compared with trying every load. Also reading a save back: a sheet that breaks a rule is left out, the others are kept, and the player is told.
+- Where it stops: a player can edit or clear the browser's storage. A pool whose sheet is damaged starts afresh, and so does every pool if the save can't be read at all. If two tabs save within a few milliseconds, one move may be lost.
 
 **While the lids are on, only the total and the bowls' motion give the counts away.**
 - Proved: what the player is told of a load, and the stars, are the same for any two loads with one total. Two bowls that meet in the same places at the same velocities ring the same notes, whatever they hold.
-- Checked by the compiler: only state/game and the logbook's count of stars can deal a load, and only the modules that package.stet lists can read its counts. The aiming guide and the sound aren't among them.
+- Checked by the compiler: only state/game and the logbook's count of stars can deal a load, and only the modules that package.stet lists can look up a bowl's count or weight in one. The aiming guide and the sound aren't among them.
 - Only tested: that state/game passes on just what the player is told, and the slides as they played out, so that the picture and the labels have no load to read. Two pools with one total and no hidden count in common have the same words, the same aiming guide and the same look of a closed bowl.
 
 **A saved game plays out as it did when it was saved.**
 - Only tested: one save of seven slides is pinned with its resting places and its clues, both in the rules and in the page. So is a digest of 300 more games, which notices a nanometer's change in the bumps.
 
-The proofs are about calls that return, and don't rule out a panic, or a slide that never finishes playing out. Page tests cover dragging, touch, the keys, saving, two tabs and a phone's screen, and read back the figures, the dots and the pearls. No test listens to the sound.
+The proofs are about calls that return, and don't rule out a panic, or a slide that never finishes playing out. Neither came up when a million random slides were tried once. What a press lands on is tested in generated games, on screens of all sizes. Page tests cover dragging, touch, the keys, saving, two tabs and a phone's screen, and read back the figures, the dots and the pearls. No test listens to the sound.
 
 ## The code
 
@@ -67,7 +73,7 @@ The proofs are about calls that return, and don't rule out a panic, or a slide t
 |-|-|
 | bowls, collision, glide, ruler | The loads, a bump, playing out a slide from touch to touch, and what the ruler can tell apart |
 | sheet, logbook | What the player has done, which is all that's saved of a game |
-| plane, layout, slide, aim | Places and aiming |
+| plane, layout, slide, aim, spot | Places, aiming, and what a press lands on |
 | measure, clues, notes, wording, chime | What the trails show, and how a bump sounds |
 | proofs/ | The lemmas about a bump's rounding |
 | state/ | The page's vars, and what changes them |
