@@ -22,7 +22,7 @@ It's written in Stet, whose pages are experimental. It has only been tried in Ch
    - Offer speed 40 in place of 60. That halves both figures, gives every opening slide a clue and changes no save, but a slide goes a third less far, so chains are shorter.
    - Give the slide back after such a hit. That changes the rule that no slide is taken back.
    - Leave more room between the bowls. That changes every saved game.
-2. **Should the player be told how counts are dealt?** No count is in more than two of the six hidden bowls, and at most one of them is empty. The page doesn't say so, and its "ways to share the pearls" include loads that are never dealt. So a player who knows can sometimes stop a slide sooner.
+2. **Should the player be told how counts are dealt?** No count is in more than two of the six hidden bowls, and at most one of them is empty. The page doesn't say so, and its "ways to share the pearls" include loads that are never dealt. So a player who knows may need fewer slides.
 
 ## Where the brief left a choice
 
