@@ -25,10 +25,12 @@ pub fn forecast(places: [Point], slide: Slide) -> Forecast {
   Forecast { slide, from, contact, struck, cut_degrees: cut.round().to_int_clamped() }
 }
 
+pub fn Forecast.is_direct(self) -> Bool { @struck is not none and @cut_degrees == 0 }
+
 pub fn Forecast.describe(self) -> Text {
   mover = @slide.bowl.title
   target = @struck else return "{mover} will meet the rim first."
-  if @cut_degrees == 0 { return "{mover} will hit {target.title} directly." }
+  if @is_direct() { return "{mover} will hit {target.title} directly." }
   "{mover} will glance off {target.title} at {@cut_degrees}°."
 }
 

@@ -1,7 +1,9 @@
 // What the trails give away. No code here looks at a load, so it knows no more than the player.
+import ./aim { forecast }
 import ./collision { closing_speed }
 import ./bowls { Bowl, Load, Pearls, bowl_count, known_empty, most_pearls, weight_with }
 import ./glide { Bump, Glide, Party, last_flash }
+import ./plane { Point }
 import ./ruler {
   a_wrong_count_shows, is_balanced, reading, slowest_direct_hit, true_weights_balance,
 }
@@ -43,6 +45,14 @@ pub proof fn no_clue_rules_out_the_truth(glide: Glide, load: Load, index: Int) {
     rebound.one.weight,
     rebound.other.weight,
   )
+}
+
+// A slide that's announced as a direct hit gets a clue from its first bump, whatever comes after.
+pub proof fn a_direct_hit_gives_a_clue(glide: Glide, places: [Point]) {
+  require places.size == bowl_count, glide.sets_out(places, glide.slide)
+  require forecast(places, glide.slide).is_direct(), glide.bumps.size > 0
+
+  claim clue_from(glide, glide.bumps[0]) is not none
 }
 
 // If a direct hit gives a clue, then either bowl's true count leaves just one for the other.

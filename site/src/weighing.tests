@@ -5,9 +5,10 @@ import ./clues { clue_from, speeds_of }
 import ./collision { are_touching, closing_speed }
 import ./glide { Glide, Party, halt_time }
 import ./layout { scatter }
-import ./measure { Measurement, Stretch, along, snap }
+import ./measure { Measurement, along, next_stretch, snap }
+import ./notes { entries_for }
 import ./plane { Point }
-import ./ruler { Speed, slowest, slowest_direct_hit }
+import ./ruler { Speed, fastest, slowest, slowest_direct_hit }
 import ./slide { Slide }
 
 data Shot { load: Load, places: List<Point>, slide: Slide, target: Bowl }
@@ -42,21 +43,32 @@ fn party_of(glide: Glide, bowl: Bowl) -> Party {
   if bump.first.bowl == bowl { bump.first } else { bump.second }
 }
 
-// What the page's ruler says of a bowl's first gap after the hit, if the bowl left two dots. It's
-// negative if the bowl bounced back.
-fn Shot.first_gap(self, bowl: Bowl) -> Int? {
+// The ruler as the M key lays it on a bowl's course after the hit.
+fn ruler_after(glide: Glide, party: Party) -> Measurement? {
+  first = try next_stretch(glide, none)
+  var stretch = first
+  while stretch.bowl != party.bowl or stretch.leg != party.leg + 1 {
+    stretch = try next_stretch(glide, stretch)
+    if stretch == first { return none }
+  }
+
+  along(glide, stretch)
+}
+
+// What the page's ruler says of one gap after the hit. It's negative if the bowl bounced back.
+fn Shot.first_gap(self, bowl: Bowl) -> Int {
   glide = @glide()
   party = party_of(glide, bowl)
-  (stretch, leg) = (Stretch { bowl, leg: party.leg + 1 }, glide.after(party))
-  if leg.gap_count() == 0 { return none }
+  leg = glide.after(party)
 
   // A bowl that stops dead leaves no trail to lay the ruler on.
   if leg.velocity.speed() < 100_000 { return 0 }
-  from = (try along(glide, stretch)).from
-  to = snap(glide, leg.place_at(F64(leg.first_dot() + 1)), 1.0, preferred: stretch)
+  from = ruler_after(glide, party)?.from else panic("{bowl.title} can't be measured")
+  to = snap(glide, from.place + leg.velocity.step(), 1.0, preferred: from.dot?.stretch)
   words = Measurement { from, to }.describe()
-  expect words.starts_with("{bowl.title} went ") and words.contains(" mm in 1 gap")
-  length = words.words().list()[2].to_int() else panic("the ruler gave no number")
+  expect words.contains("{bowl.title} went ") and words.contains(" mm in 1 gap")
+  length = words.words().list().filter_map(word => word.to_int()).first()
+    else panic("the ruler gave no number")
 
   // The notebook's figure is the same, unless the length is just on half a mark.
   is_on_half = distance_from_half(leg.velocity.step().length()) < 0.001
@@ -66,27 +78,22 @@ fn Shot.first_gap(self, bowl: Bowl) -> Int? {
 
 fn distance_from_half(length: F64) -> F64 { (length - length.floor() - 0.5).abs() }
 
-test "in a direct hit, one more pearl changes the ruler's reading of each trail that has two dots" {
+test "in a direct hit, one more pearl changes the ruler's reading of both bowls" {
   (number, speed) = (each(1, 12, 223, 999_999), each(40, 57, 70))
-  var compared = 0
-  shots = shots_in(number, speed)
-  for shot in shots {
+  for shot in shots_in(number, speed) {
     for changed in [shot.slide.bowl, shot.target] {
       count = shot.load.pearls_in(changed)
       if changed == known_empty { continue }
       lower = min(count, most_pearls - 1)
       (light, heavy) = (shot.with_count(changed, lower), shot.with_count(changed, lower + 1))
       for bowl in [shot.slide.bowl, shot.target] {
-        (some(before), some(after)) = (light.first_gap(bowl), heavy.first_gap(bowl)) else continue
+        (before, after) = (light.first_gap(bowl), heavy.first_gap(bowl))
 
         // A heavier slider sends both bowls on faster, and a heavier target holds both back.
         expect if changed == shot.slide.bowl { after > before } else { after < before }
-        compared += 1
       }
     }
   }
-
-  expect compared > 2 * shots.size
 }
 
 // Turns a slide for as long as the page still calls it a direct hit.
@@ -117,23 +124,25 @@ test "each hit that the page calls direct is one that the proofs cover" {
   }
 }
 
-// Of the direct hits in twenty pools: how many there are, how many give the notebook no clue, and
-// in how many neither bowl leaves two dots.
-fn misses_at(speed: Speed) -> (Int, Int, Int) {
-  shots = List.filled_by(20, at => at + 1).flat_map(number => shots_in(number, speed))
-  glides = shots.map(shot => shot.glide())
-  (
-    shots.size,
-    glides.count(glide => clue_from(glide, glide.bumps[0]) is none),
-    shots.count(
-      shot => shot.first_gap(shot.slide.bowl) is none and shot.first_gap(shot.target) is none
-    ),
-  )
-}
+const counts: List<Pearls> = [0, 1, 2, 3, 4, 5, 6]
 
-// README.md quotes these, as where the rule stops.
-test "some direct hits leave too few dots, and fewer do at a low speed" {
-  expect [misses_at(60), misses_at(40)] == [(2239, 580, 148), (2299, 272, 74)]
+test "every hit that the page calls direct is written up, and can be measured" (
+  number: u16,
+  speed: Speed,
+) {
+  for aimed in shots_in(number, speed) {
+    for shot in [aimed, aimed.turned_to_the_edge(-1), aimed.turned_to_the_edge(1)] {
+      glide = shot.glide()
+      clue = entries_for([glide])[0].clue else panic("there's no clue")
+      (first, second) = (shot.load.pearls_in(clue.first), shot.load.pearls_in(clue.second))
+      expect counts.filter(guess => clue.allows(first, guess)) == [second]
+      expect counts.filter(guess => clue.allows(guess, second)) == [first]
+
+      // Between equal weights, the sliding bowl stops.
+      expect ruler_after(glide, party_of(glide, shot.target)) is not none
+      expect ruler_after(glide, party_of(glide, shot.slide.bowl)) is not none or first == second
+    }
+  }
 }
 
 fn opening(number: Int, speed: Speed) -> Glide {
@@ -141,18 +150,12 @@ fn opening(number: Int, speed: Speed) -> Glide {
   Glide(deal(number), scatter(number), slide)
 }
 
-test "at the slowest speed, the opening slide settles the count of the bowl that it hits" {
+test "the opening slide settles the count of the bowl that it hits" {
+  speed = each(slowest, 60, fastest)
   for number in 1..=1000 {
-    glide = opening(number, slowest)
+    glide = opening(number, speed)
     clue = clue_from(glide, glide.bumps[0]) else panic("pool {number} gives no clue")
-    fitting = [0, 1, 2, 3, 4, 5, 6].filter(count => clue.allows(0, count))
+    fitting = counts.filter(count => clue.allows(0, count))
     expect clue.first == known_empty and fitting == [deal(number).pearls_in(clue.second)]
   }
-}
-
-test "at the speed that the page offers, just one of the first thousand openings gives no clue" {
-  numbers = List.filled_by(1000, at => at + 1)
-  expect numbers.filter(
-    number => clue_from(opening(number, 60), opening(number, 60).bumps[0]) is none
-  ) == [223]
 }
