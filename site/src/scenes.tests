@@ -1,6 +1,8 @@
 // Pools that tests share, whose results are easy to work out by hand.
-import ./bowls { Load }
+import ./aim { bearing_between }
+import ./bowls { Bowl, Load, deal }
 import ./glide { Glide }
+import ./layout { scatter }
 import ./plane { Point, point }
 import ./slide { Slide }
 
@@ -16,4 +18,13 @@ pub fn in_a_row() -> List<Point> {
 // leaves at 24, to meet Cobalt (1 pearl) at time 7.5. Brick goes on at 8, and Cobalt leaves at 32.
 pub fn chain() -> Glide {
   Glide(Load([3, 1, 2, 2, 5, 6]), in_a_row(), Slide { bowl: :ash, bearing: 0, speed: 60 })
+}
+
+// One bowl straight at another, in a fresh pool and at the speed that the page offers.
+pub fn direct_slide(number: Int, bowl: Bowl, target: Bowl) -> Slide {
+  Slide { bowl, bearing: bearing_between(scatter(number), bowl, target), speed: 60 }
+}
+
+pub fn first_glide(number: Int, slide: Slide) -> Glide {
+  Glide(deal(number), scatter(number), slide)
 }
