@@ -1,10 +1,12 @@
 // Laying the ruler on the trails.
 import ./bowls { Bowl }
 import ./glide { Glide, last_flash }
-import ./plane { Point, distance, pool_radius }
+import ./pace { Pace, paces_of }
+import ./plane { Point, distance, distance_from_segment, pool_radius }
 
-// One leg of one bowl's path.
-pub data Stretch { bowl: Bowl, leg: Int }
+// One leg of one bowl's path. Its pace marks are a stretch of their own, since they aren't a whole
+// number of flashes from any dot that it has.
+pub data Stretch { bowl: Bowl, leg: Int, is_paced: Bool = false }
 
 pub data Dot { stretch: Stretch, flash: Int }
 
@@ -13,7 +15,17 @@ pub data End { place: Point, dot: Dot? = none }
 
 pub data Measurement { from: End, to: End }
 
+// The ruler takes pace marks for the two dots of a trail.
+pub fn ends_of(pace: Pace) -> List<End> {
+  stretch = Stretch { bowl: pace.bowl, leg: pace.leg, is_paced: true }
+  List.filled_by(2, flash => End { place: pace.marks[flash], dot: Dot { stretch, flash } })
+}
+
 fn dots_on(glide: Glide, stretch: Stretch) -> List<End> {
+  if stretch.is_paced {
+    return paces_of(glide).flat_map(ends_of).filter(end => end.dot?.stretch == stretch)
+  }
+
   leg = glide.path(stretch.bowl)[stretch.leg]
   var ends = List<End>()
   if leg.velocity.is_still() { return ends }
@@ -24,13 +36,24 @@ fn dots_on(glide: Glide, stretch: Stretch) -> List<End> {
   ends
 }
 
-fn all_dots(glide: Glide) -> List<End> {
-  var ends = List<End>()
+// A bowl at a time, and in the order of its path.
+fn all_stretches(glide: Glide) -> List<Stretch> {
+  paces = paces_of(glide)
+  var stretches = List<Stretch>()
   for bowl in Bowl.all {
-    for leg in 0..glide.path(bowl).size { ends.append(dots_on(glide, Stretch { bowl, leg })) }
+    for leg in 0..glide.path(bowl).size {
+      stretches.push(Stretch { bowl, leg })
+      if paces.any(pace => pace.bowl == bowl and pace.leg == leg) {
+        stretches.push(Stretch { bowl, leg, is_paced: true })
+      }
+    }
   }
 
-  ends
+  stretches
+}
+
+fn all_dots(glide: Glide) -> List<End> {
+  all_stretches(glide).flat_map(stretch => dots_on(glide, stretch))
 }
 
 // The nearest dot within `slack` of a place, or else the place itself. Where trails cross, a dot on
@@ -50,11 +73,9 @@ pub fn along(glide: Glide, stretch: Stretch) -> Measurement? {
   Measurement { from: dots[0], to: dots[dots.size - 1] }
 }
 
-// The stretches that the ruler can be laid along, a bowl at a time.
+// The stretches that the ruler can be laid along.
 fn measurable(glide: Glide) -> List<Stretch> {
-  Bowl.all
-    .flat_map(bowl => List.filled_by(glide.path(bowl).size, leg => Stretch { bowl, leg }))
-    .filter(stretch => along(glide, stretch) is not none)
+  all_stretches(glide).filter(stretch => along(glide, stretch) is not none)
 }
 
 // The one of those that comes after `current`, or else the first.
@@ -78,12 +99,14 @@ pub fn stretch_near(glide: Glide, place: Point, slack: F64) -> Stretch? {
     .min_by(stretch => distance_from_line(glide, stretch, place))
 }
 
-// A stretch's line is drawn from turn to turn, or as far as the last flash.
+// A stretch's line is drawn from mark to mark, from turn to turn, or as far as the last flash.
 fn distance_from_line(glide: Glide, stretch: Stretch, place: Point) -> F64 {
+  if stretch.is_paced and along(glide, stretch) is some(pair) {
+    return distance_from_segment(place, pair.from.place, pair.to.place)
+  }
+
   leg = glide.path(stretch.bowl)[stretch.leg]
-  step = leg.velocity.step()
-  passing = leg.start + (place - leg.from).dot(step) / step.length_squared()
-  distance(place, leg.place_at(passing.clamp(leg.start, min(leg.end, F64(last_flash)))))
+  distance_from_segment(place, leg.from, leg.place_at(min(leg.end, F64(last_flash))))
 }
 
 pub fn Measurement.length(self) -> F64 { distance(@from.place, @to.place) }
@@ -99,5 +122,11 @@ pub fn Measurement.describe(self) -> Text {
   whole = @length().round()
   (stretch, gaps) = @gaps() else return "The ruler reads {whole} mm."
   speed = (whole / F64(gaps)).to_fixed(1)
-  "{stretch.bowl.title} went {whole} mm in {gaps.with_noun("gap", "gaps")}: {speed} mm a flash."
+  mover = if stretch.is_paced {
+    "On pace marks, {stretch.bowl.title}"
+  } else {
+    "{stretch.bowl.title}"
+  }
+
+  "{mover} went {whole} mm in {gaps.with_noun("gap", "gaps")}: {speed} mm a flash."
 }

@@ -1,5 +1,7 @@
+import ./bowls { Load }
 import ./plane { point }
-import ./scenes { chain }
+import ./scenes { chain, in_a_row }
+import ./slide { Slide }
 
 fn measured(from: Point, to: Point) -> Text {
   start = snap(chain(), from, 10.0)
@@ -30,4 +32,30 @@ test "where a bowl goes back over its trail, the ruler keeps to the stretch that
   // Ash leaves a dot at -336 on its way out, and another at -336 on its way back.
   expect measured(point(-300.0, 0.0), point(-336.0, 0.0))
     == "Ash went 36 mm in 1 gap: 36.0 mm a flash."
+}
+
+// Brick leaves -150 at 60, and has left one dot, at -120, when Cobalt stops it at -100.
+fn cut_short() -> Glide {
+  var places = in_a_row()
+  places[2] = point(-4.0, 0.0)
+  Glide(Load([0, 0, 1, 1, 1, 1]), places, Slide { bowl: :ash, bearing: 0, speed: 60 })
+}
+
+fn dragged(glide: Glide, from: F64, to: F64) -> Text {
+  start = snap(glide, point(from, 0.0), 25.0)
+  end = snap(glide, point(to, 0.0), 25.0, preferred: start.dot?.stretch)
+  Measurement { from: start, to: end }.describe()
+}
+
+test "pace marks are a trail of one gap, which their leg's one dot is no part of" {
+  on_marks = "On pace marks, Brick went 60 mm in 1 gap: 60.0 mm a flash."
+  expect dragged(cut_short(), -150.0, -90.0) == on_marks
+  expect dragged(cut_short(), -90.0, -130.0) == on_marks
+  expect dragged(cut_short(), -120.0, -90.0) == "The ruler reads 30 mm."
+}
+
+test "the line between pace marks can be tapped, even past where the bowl turned" {
+  marks = Stretch { bowl: :brick, leg: 1, is_paced: true }
+  expect [-135.0, -96.0].all(x => stretch_near(cut_short(), point(x, 2.0), 3.0) == marks)
+  expect stretch_near(cut_short(), point(-135.0, 4.0), 3.0) is none
 }

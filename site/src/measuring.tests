@@ -105,7 +105,8 @@ test "the keys go round every trail that a tap can measure" {
   var readings = List<Text>()
   for mover in Bowl.all {
     for leg in 0..glide.path(mover).size {
-      if along(glide, Stretch { bowl: mover, leg }) is some(ruler) {
+      for is_paced in [false, true] {
+        ruler = along(glide, Stretch { bowl: mover, leg, is_paced }) else continue
         readings.push(ruler.describe())
       }
     }

@@ -15,6 +15,12 @@ pub fn point(x: F64, y: F64) -> Point { vectors.vec2(x, y) }
 
 pub fn distance(from: Point, to: Point) -> F64 { (to - from).length() }
 
+// The two ends mustn't be the same place.
+pub fn distance_from_segment(place: Point, from: Point, to: Point) -> F64 {
+  share = (place - from).dot(to - from) / (to - from).length_squared()
+  distance(place, from.mix(to, share.clamp(0.0, 1.0)))
+}
+
 // The direction that is `angle` radians clockwise from the right.
 pub fn heading(angle: F64) -> Point { point(angle.cos(), angle.sin()) }
 

@@ -75,12 +75,15 @@ test "a press that just misses a bowl grabs it, where there are no dots" (screen
   expect screen.spot(edge - point(0.0, 7.0 * screen.pixel())).bowl(places, glide) is none
 }
 
-// Where the ruler could lie: from the first dot to the last, on each leg that has two.
+// Where the ruler could lie: from the first dot to the last, on each leg that has two, and from
+// mark to mark.
 fn rulers_for(glide: Glide) -> List<Measurement> {
   var rulers = List<Measurement>()
   for bowl in Bowl.all {
     for leg in 0..glide.path(bowl).size {
-      if along(glide, Stretch { bowl, leg }) is some(ruler) { rulers.push(ruler) }
+      for is_paced in [false, true] {
+        if along(glide, Stretch { bowl, leg, is_paced }) is some(ruler) { rulers.push(ruler) }
+      }
     }
   }
 
