@@ -10,6 +10,14 @@ pub data Pace { bowl: Bowl, leg: Int, marks: [Point; 2] }
 
 pub fn Pace.course(self) -> Point { (@marks[1] - @marks[0]).normalize_or_zero() }
 
+// A mark is a bar across the course, with an arm of this length to each side.
+pub fn mark_arm(pixel: F64) -> F64 { max(13.0, 6.0 * pixel) }
+
+pub fn Pace.bar_at(self, mark: Point, pixel: F64) -> (Point, Point) {
+  arm = @course().perpendicular() * mark_arm(pixel)
+  (mark - arm, mark + arm)
+}
+
 // The first bump of a slide that was announced as direct.
 fn direct_hit(glide: Glide) -> Bump? {
   places = Bowl.all.map(bowl => glide.path(bowl)[0].from)

@@ -1,6 +1,16 @@
 // Direct hits whose bowls turn again too soon to leave two dots.
-import test_tabs { BrowserTab, css }
-import ./player { advice, open_pool, slide }
+import test_tabs { BrowserTab, css, wait }
+import ./aim { bearing_between, next_direct_hit }
+import ./bowls { Bowl, deal }
+import ./glide { Glide, halt_time }
+import ./layout { scatter }
+import ./pace { Pace, paces_of }
+import ./plane { bowl_radius, distance, pool_radius }
+import ./player {
+  advice, aim_at, color_at, difference, open_on_phone, open_pool, slide, wait_for_halt,
+}
+import ./scenes { direct_slide, first_glide }
+import ./slide as sliding { Slide }
 
 with test_tabs
 
@@ -15,4 +25,72 @@ test "a direct hit gives its clue, though the struck bowl turns again at once" {
   expect lines(tab) == ["A 60 : 60 G", "B – G", "A 29 : 29 G"]
   expect tab.texts(css(".fit")) == ["not written", "too few dots", "not written"]
   expect ways(tab) == "1,420 ways to share the pearls still fit."
+}
+
+fn paces_after(number: Int, bowl: Bowl, target: Bowl) -> List<Pace> {
+  paces_of(first_glide(number, direct_slide(number, bowl, target)))
+}
+
+// Looks at each mark's middle, and along both of its arms, farther out than a dot reaches.
+fn shows_marks(tab: BrowserTab, pace: Pace) -> Bool {
+  pace.marks.all(mark => [-11.0, 0.0, 11.0].all(aside => {
+    color = color_at(tab, mark + pace.course().perpendicular() * aside)
+    color.a == 255 and difference(color, pace.bowl.color) < 150
+  }))
+}
+
+test "pace marks appear once the slide has been watched, and go with its trails" {
+  set_time_limit(2m)
+  [pace] = paces_after(223, :ash, :gold)[..] else panic("only Gold should have marks")
+  tab = open_pool("/?pool=223")
+  expect not shows_marks(tab, pace)
+  tab.click("Slide")
+  wait(3s)
+  expect not shows_marks(tab, pace)
+  wait_for_halt()
+  expect shows_marks(tab, pace)
+  tab.click("Aim Fern")
+  slide(tab)
+  expect not shows_marks(tab, pace)
+  tab.click("Show slide 1")
+  expect shows_marks(tab, pace)
+}
+
+fn open_on(is_phone: Bool, address: Str) -> BrowserTab {
+  if is_phone { open_on_phone(address) } else { open_pool(address) }
+}
+
+test "pace marks show over a resting bowl, with its lid on or off" {
+  set_time_limit(2m)
+  glide = first_glide(42, direct_slide(42, :gold, :brick))
+  pace = paces_of(glide).first_where(it => it.bowl == :gold) else panic("Gold has no marks")
+  expect pace.marks.all(mark => distance(mark, glide.place_at(:brick, halt_time)) < bowl_radius)
+  tab = open_on(each(false, true), "/?pool=42")
+  tab.set_reduced_motion(true)
+  aim_at(tab, :gold, :brick)
+  slide(tab)
+  expect shows_marks(tab, pace)
+  tab.click("Lift the lids")
+  tab.click("Lift them")
+  expect shows_marks(tab, pace)
+}
+
+test "pace marks show at the rim" {
+  set_time_limit(2m)
+  opening = next_direct_hit(scatter(31), Slide { bowl: :ash, bearing: 0, speed: 60 }, none)
+  places = first_glide(31, opening).places_at(halt_time)
+  second = Slide { bowl: :fern, bearing: bearing_between(places, :fern, :ash), speed: 60 }
+  paces = paces_of(Glide(deal(31), places, second))
+  expect paces.size == 2 and paces[0].marks[1].length() > pool_radius
+  tab = open_on(each(false, true), "/?pool=31")
+  slide(tab)
+  aim_at(tab, :fern, :ash)
+  slide(tab)
+  expect paces.all(pace => shows_marks(tab, pace))
+}
+
+test "How to play explains the marks" {
+  tab = open_pool()
+  tab.click("How to play")
+  expect tab.is_visible("pace marks")
 }

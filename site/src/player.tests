@@ -16,11 +16,30 @@ pub fn open_pool(address: Str = "/", browser: Str = "tab") -> BrowserTab {
   tab
 }
 
+pub fn open_on_phone(address: Str) -> BrowserTab {
+  tab = open_blank_tab()
+  tab.add_touch_screen()
+  tab.resize(390, 844)
+  tab.set_frame_rate(5)
+  tab.visit(address)
+  tab
+}
+
 pub fn wait_for_halt() { wait(5s) }
 
 pub fn slide(tab: BrowserTab) {
   tab.click("Slide")
   wait_for_halt()
+}
+
+// Aims one bowl straight at another, by going round its targets.
+pub fn aim_at(tab: BrowserTab, bowl: Bowl, target: Bowl) {
+  for _ in Bowl.all {
+    tab.click("Aim {bowl.title}")
+    if advice(tab) == "{bowl.title} will hit {target.title} directly." { return }
+  }
+
+  panic("{bowl.title} can't hit {target.title}")
 }
 
 pub fn advice(tab: BrowserTab) -> Text { tab.texts(css(".advice")).join("") }

@@ -5,6 +5,7 @@ import /site/src/bowls { Bowl, Load, Pearls }
 import /site/src/glide { Glide, halt_time }
 import /site/src/measure { Measurement }
 import /site/src/notes { Entry }
+import /site/src/pace { Pace }
 import /site/src/plane { Point, middle, pool_radius }
 import ./china
 import ./guide
@@ -22,6 +23,7 @@ pub data Scene {
   time: F64 = halt_time,
   plan: Forecast? = none,
   ruler: Measurement? = none,
+  paces: List<Pace> = [],
   entries: List<Entry> = [],
   chosen: Entry? = none,
 }
@@ -38,12 +40,15 @@ pub fn Scene.paint(self, pen: Pen) {
   if @plan is some(plan) { guide.paint_guide(pen, plan, @places) }
   if @lifted == 0.0 { @paint_counts(pen) }
   if @ruler is some(ruler) { @paint_measurement(pen, ruler) }
+
+  // These come last, so that nothing hides them.
+  for pace in @paces { trails.paint_pace(pen, pace) }
 }
 
 // The dots that are being measured are painted again, in case a bowl has come to rest on them.
 fn Scene.paint_measurement(self, pen: Pen, ruler: Measurement) {
   rule.paint_ruler(pen, ruler)
-  if @glide is some(glide) and ruler.gaps() is some((stretch, _)) {
+  if @glide is some(glide) and ruler.gaps() is some((stretch, _)) and not stretch.is_paced {
     trails.paint_leg(pen, glide, stretch.bowl, stretch.leg, @time)
   }
 }

@@ -3,6 +3,7 @@ import browser
 import /site/src/bowls { Bowl }
 import /site/src/glide { Bump, Glide, Leg, halt_time, last_flash }
 import /site/src/notes { Entry, tag_size }
+import /site/src/pace { Pace, mark_arm }
 import /site/src/plane { Point, bowl_radius, point }
 import ./pen { Pen, serif }
 
@@ -47,6 +48,23 @@ pub fn paint_leg(pen: Pen, glide: Glide, bowl: Bowl, index: Int, time: F64) {
     pen.disc(dot, radius + 0.8 * pen.pixel, "rgb(4 24 32 / 0.7)")
     pen.disc(dot, radius, bowl.color)
     if is_hollow { pen.disc(dot, radius * 0.5, "#0a3340") }
+  }
+}
+
+// The dark edge keeps a mark in sight on a lid of its own color. Both edges are painted first,
+// since a slow bowl's marks overlap.
+pub fn paint_pace(pen: Pen, pace: Pace) {
+  pen.layer(0.8, () => {
+    pen.context.set_line_dash([2.0 * pen.pixel, 3.0 * pen.pixel])
+    pen.line(pace.marks[0], pace.marks[1], pace.bowl.color, pen.pixel)
+  })
+
+  width = mark_arm(pen.pixel) / 3.0
+  for (color, edge) in [("#041820", pen.pixel), (pace.bowl.color, 0.0)] {
+    for mark in pace.marks {
+      (from, to) = pace.bar_at(mark, pen.pixel)
+      pen.line(from, to, color, width + 2.0 * edge)
+    }
   }
 }
 

@@ -3,6 +3,7 @@ import /site/src/clues { ways_to_load }
 import /site/src/glide { Glide }
 import /site/src/measure { Measurement, Stretch, along, next_stretch }
 import /site/src/notes { Entry, entries_for }
+import /site/src/pace { Pace, paces_of }
 import ./game
 import ./playback
 
@@ -19,6 +20,7 @@ pub live ways = ways_to_load(game.total, @entries.filter_map(it => it.clue))
 
 pub live slide = @chosen_slide else (@slide_count - 1)
 pub live glide = game.glides.get(@slide)
+pub live paces: List<Pace> = @glide.map(it => paces_of(it)) else []
 pub live slide_entries = @entries.filter(it => it.slide == @slide)
 pub live entry: Entry? = @slide_entries.min_by(it => (it.label != @chosen_label, it.clue is none))
 

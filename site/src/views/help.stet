@@ -57,6 +57,11 @@ view Guide() {
     "Tap a trail to lay the ruler along it, or drag from one dot to another. A gap is a speed, in millimeters a flash. "
     "Dots change between solid and hollow at each turn. A bowl that turns twice in a moment leaves too few to measure, and a slower slide helps with that."
   </p>
+  <p>
+    "If that happens just after a direct hit, the bowl gets two "
+    <b>"pace marks"</b>
+    ": bars in its color, one flash apart, as if it had gone straight on. Measure them like any other gap."
+  </p>
   <h3>"Weighing"</h3>
   <p>
     "A bowl weighs 1, plus 1 for each pearl. Its "

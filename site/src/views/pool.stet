@@ -21,6 +21,7 @@ live still_scene = Scene {
   glide: study.glide,
   plan: aiming.plan,
   ruler: study.ruler,
+  paces: study.paces,
   entries: study.slide_entries,
   chosen: study.entry,
 }
