@@ -7,7 +7,8 @@ import ./layout { scatter }
 import ./pace { Pace, paces_of }
 import ./plane { bowl_radius, distance, pool_radius }
 import ./player {
-  advice, aim_at, color_at, difference, open_on_phone, open_pool, slide, wait_for_halt,
+  advice, aim_at, color_at, difference, open_on_phone, open_pool, pull, slide, tap_at,
+  wait_for_halt,
 }
 import ./scenes { direct_slide, first_glide }
 import ./slide as sliding { Slide }
@@ -73,6 +74,55 @@ test "pace marks show over a resting bowl, with its lid on or off" {
   tab.click("Lift the lids")
   tab.click("Lift them")
   expect shows_marks(tab, pace)
+}
+
+test "a drag from mark to mark over a resting bowl measures, and spends no slide" {
+  set_time_limit(2m)
+  tab = open_pool("/?pool=42")
+  aim_at(tab, :gold, :brick)
+  slide(tab)
+  [from, to] = paces_after(42, :gold, :brick)[1].marks
+  pull(tab, from, to)
+  tab.pointer_up()
+  wait_for_halt()
+
+  // Gold weighs 7 and Brick weighs 2, so Gold goes on at 60 * 5 / 9.
+  expect advice(tab) == "On pace marks, Gold went 33 mm in 1 gap: 33.0 mm a flash."
+  expect tab.is_disabled("Show slide 2")
+}
+
+const on_embers = "On pace marks, Ember went 43 mm in 1 gap: 43.0 mm a flash."
+const on_ashs = "On pace marks, Ash went 103 mm in 1 gap: 103.0 mm a flash."
+
+fn after_ember_hits_ash(help: Str) -> BrowserTab {
+  tab = open_pool("/?pool=2")
+  tab.type("How much help", help)
+  aim_at(tab, :ember, :ash)
+  slide(tab)
+  tab
+}
+
+test "a tap, a drag and the M key measure pace marks, at every level of help" {
+  set_time_limit(2m)
+  tab = after_ember_hits_ash(each("Ruler only", "Readings only", "Full help"))
+  for at, pace in paces_after(2, :ember, :ash) {
+    reading = [on_ashs, on_embers][at]
+    tap_at(tab, pace.marks[1])
+    expect advice(tab) == reading
+    tab.press("escape")
+    pull(tab, pace.marks[0], pace.marks[1])
+    tab.pointer_up()
+    expect advice(tab) == reading
+  }
+
+  tab.press("escape")
+  var readings = List<Text>()
+  for _ in 0..10 {
+    tab.press("m")
+    if advice(tab).contains("pace") { readings.push(advice(tab)) }
+  }
+
+  expect readings[..2] == [on_ashs, on_embers]
 }
 
 test "pace marks show at the rim" {

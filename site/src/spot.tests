@@ -5,6 +5,7 @@ import ./glide { halt_time }
 import ./layout { scatter }
 import ./measure { Measurement, along }
 import ./notes { entries_for, tag_size }
+import ./pace { mark_arm }
 import ./plane { bowl_radius, distance, heading, point }
 import ./ruler { Speed }
 import ./scenes { chain, in_a_row }
@@ -53,6 +54,16 @@ test "a press on a dot that no bowl covers starts the ruler there" (
   }
 }
 
+// Whether a press is within a near miss of a pace mark's bar.
+fn is_by_mark(glide: Glide, spot: Spot) -> Bool {
+  margin = spot.slack() / 2.0
+  paces_of(glide).any(pace => pace.marks.any(mark => {
+    offset = spot.place - mark
+    offset.dot(pace.course()).abs() <= margin
+      and offset.cross(pace.course()).abs() <= mark_arm(spot.pixel) + margin
+  }))
+}
+
 test "a press on a bowl grabs it, whatever dots lie under it" (
   shot: Shot,
   screen: Screen,
@@ -62,7 +73,30 @@ test "a press on a bowl grabs it, whatever dots lie under it" (
   places = glide.places_at(halt_time)
   for at, place in places {
     for length in [0.0, 25.0, 47.9] {
-      expect screen.spot(place + heading(F64(angle)) * length).bowl(places, glide) == Bowl.all[at]
+      spot = screen.spot(place + heading(F64(angle)) * length)
+      expect spot.bowl(places, glide) == Bowl.all[at] or is_by_mark(glide, spot)
+    }
+  }
+}
+
+test "a tap or a drag on any part of a pace mark measures its pair, even over a bowl" (
+  number: u16,
+  speed: Speed,
+  screen: Screen,
+  aside: i8,
+) {
+  for bowl in Bowl.all {
+    glide = Shot { pool: number, bowl, speed, miss: 0 }.glide()
+    for pace in paces_of(glide) {
+      pair = Stretch { bowl: pace.bowl, leg: pace.leg, is_paced: true }
+      offset = pace.course().perpendicular() * (mark_arm(screen.pixel()) * F64(aside) / 128.0)
+      [first, second] = pace.marks.map(mark => screen.spot(mark + offset))[..] else panic("a pair")
+      for (from, to) in [(first, second), (second, first)] {
+        expect from.bowl(List.filled(7, from.place), glide) is none and from.trail(glide) == pair
+        start = from.ruler_end(glide)
+        end = to.ruler_end(glide, preferred: start.dot?.stretch)
+        expect Measurement { from: start, to: end }.gaps() == (pair, 1)
+      }
     }
   }
 }
