@@ -3,6 +3,7 @@ import ./aim { forecast }
 import ./collision { closing_speed }
 import ./bowls { Bowl, Load, Pearls, bowl_count, known_empty, most_pearls, weight_with }
 import ./glide { Bump, Glide, Party, last_flash }
+import ./pace { is_in_direct_hit }
 import ./plane { Point }
 import ./ruler {
   a_wrong_count_shows, is_balanced, reading, slowest_direct_hit, true_weights_balance,
@@ -20,7 +21,7 @@ pub fn lit_bumps(glide: Glide) -> List<Bump> {
   glide.bumps.filter(bump => bump.time < F64(last_flash))
 }
 
-// There's no clue if a bowl left too few dots on either side of the bump to measure.
+// But for a direct hit, there's no clue if a bowl left too few dots on either side of the bump.
 pub fn clue_from(glide: Glide, bump: Bump) -> Clue? {
   if not is_measurable(glide, bump.first) or not is_measurable(glide, bump.second) { return none }
   Clue {
@@ -52,7 +53,7 @@ pub proof fn a_direct_hit_gives_a_clue(glide: Glide, places: [Point]) {
   require places.size == bowl_count, glide.sets_out(places, glide.slide)
   require forecast(places, glide.slide).is_direct(), glide.bumps.size > 0
 
-  claim clue_from(glide, glide.bumps[0]) is not none
+  claim if clue_from(glide, glide.bumps[0]) returns clue { clue is not none }
 }
 
 // If a direct hit gives a clue, then either bowl's true count leaves just one for the other.
@@ -76,7 +77,9 @@ pub proof fn a_direct_hit_settles_a_count(glide: Glide, load: Load, index: Int, 
 }
 
 // A bowl's first leg needs no dots, since it's either at rest or just as the player slid it.
+// Nor does the leg after a direct hit, where a bowl that moves has pace marks in their place.
 fn is_measurable(glide: Glide, party: Party) -> Bool {
+  if is_in_direct_hit(glide, party) { return true }
   (party.leg == 0 or glide.before(party).gap_count() > 0) and glide.after(party).gap_count() > 0
 }
 

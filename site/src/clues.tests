@@ -15,11 +15,15 @@ test "a chain gives a clue for each bump" {
   ]
 }
 
-test "a bowl that's bumped twice between flashes gives no clue" {
+test "a bowl that's bumped twice between flashes gives no clue, but for a direct hit's" {
   var places = in_a_row()
   places[2] = point(-50.0, 0.0)
-  glide = Glide(Load([3, 1, 2, 2, 5, 6]), places, Slide { bowl: :ash, bearing: 0, speed: 60 })
-  expect clue_from(glide, glide.bumps[0]) is none and clue_from(glide, glide.bumps[1]) is none
+
+  // The page calls the first of these bearings direct, and the second a glance at 1°.
+  (bearing, has_clue) = each((190, true), (200, false))
+  glide = Glide(Load([3, 1, 2, 2, 5, 6]), places, Slide { bowl: :ash, bearing, speed: 60 })
+  expect (clue_from(glide, glide.bumps[0]) is not none) == has_clue
+  expect clue_from(glide, glide.bumps[1]) is none
 }
 
 test "with no clues, only the total counts" {

@@ -1,6 +1,6 @@
 // Laying the ruler on the trails.
 import ./bowls { Bowl }
-import ./glide { Glide, last_flash }
+import ./glide { Glide, Party, last_flash }
 import ./pace { Pace, paces_of }
 import ./plane { Point, distance, distance_from_segment, pool_radius }
 
@@ -36,16 +36,23 @@ fn dots_on(glide: Glide, stretch: Stretch) -> List<End> {
   ends
 }
 
+// What there is to measure of a bowl as it leaves a bump.
+pub fn stretch_after(glide: Glide, party: Party) -> Stretch {
+  (bowl, leg) = (party.bowl, party.leg + 1)
+  Stretch { bowl, leg, is_paced: has_marks(glide, bowl, leg) }
+}
+
+fn has_marks(glide: Glide, bowl: Bowl, leg: Int) -> Bool {
+  paces_of(glide).any(pace => pace.bowl == bowl and pace.leg == leg)
+}
+
 // A bowl at a time, and in the order of its path.
 fn all_stretches(glide: Glide) -> List<Stretch> {
-  paces = paces_of(glide)
   var stretches = List<Stretch>()
   for bowl in Bowl.all {
     for leg in 0..glide.path(bowl).size {
       stretches.push(Stretch { bowl, leg })
-      if paces.any(pace => pace.bowl == bowl and pace.leg == leg) {
-        stretches.push(Stretch { bowl, leg, is_paced: true })
-      }
+      if has_marks(glide, bowl, leg) { stretches.push(Stretch { bowl, leg, is_paced: true }) }
     }
   }
 

@@ -28,6 +28,34 @@ test "a direct hit gives its clue, though the struck bowl turns again at once" {
   expect ways(tab) == "1,420 ways to share the pearls still fit."
 }
 
+test "a direct hit's clue narrows the ways, and the later bumps of its chain still need dots" {
+  tab = open_pool()
+  aim_at(tab, :brick, :ember)
+  slide(tab)
+  expect lines(tab)[0] == "B 48 : 72 E" and ways(tab).starts_with("2 ways")
+  fits = tab.texts(css(".fit"))
+  expect tab.texts(css(".row-link"))
+      .filter(label => { fits[Int(label[1] - 'a')] == "too few dots" })
+    == ["1b", "1e", "1f"]
+}
+
+test "a direct hit can settle a pool" {
+  tab = open_pool()
+  aim_at(tab, :damson, :ash)
+  slide(tab)
+  expect lines(tab)[0] == "A 100 : 20 D" and ways(tab).starts_with("Only one way")
+}
+
+test "a glance still needs dots" {
+  set_time_limit(2m)
+  tab = open_pool("/?pool=2")
+  aim_at(tab, :ember, :ash)
+  tab.click(each("Turn left", "Turn right"))
+  expect advice(tab).starts_with("Ember will glance off Ash")
+  slide(tab)
+  expect lines(tab)[0] == "A – E" and tab.texts(css(".fit"))[0] == "too few dots"
+}
+
 fn paces_after(number: Int, bowl: Bowl, target: Bowl) -> List<Pace> {
   paces_of(first_glide(number, direct_slide(number, bowl, target)))
 }
@@ -123,6 +151,33 @@ test "a tap, a drag and the M key measure pace marks, at every level of help" {
   }
 
   expect readings[..2] == [on_ashs, on_embers]
+}
+
+test "the close-up measures pace marks as the speed after the hit, and for no later bump" {
+  set_time_limit(2m)
+  tab = after_ember_hits_ash("Full help")
+  expect lines(tab)[0] == "A 103 : 17 E" and ways(tab).starts_with("36 ways")
+  expect tab.texts(css(".readings b")) == ["0", "103", "103", "60", "43", "17"]
+  tab.click("Ash after: 103. Measure it")
+  expect advice(tab) == on_ashs
+  tab.type("How much help", "Ruler only")
+  tab.click("Ember after: ?. Measure it")
+  expect advice(tab) == on_embers
+
+  tab.visit("/?pool=223")
+  slide(tab)
+  tab.click("Bump 1b, Brick and Gold")
+  expect tab.texts(css(".before b")) == ["0", "–"]
+}
+
+test "the close-up gives 0 for a bowl that a direct hit stops dead, however soon it's bumped" {
+  set_time_limit(2m)
+  tab = open_pool("/?pool=9")
+  slide(tab)
+  aim_at(tab, :ash, :brick)
+  slide(tab)
+  expect tab.texts(css(".readings b")) == ["60", "0", "60", "0", "60", "60"]
+  expect tab.count(css("button.after")) == 1
 }
 
 test "pace marks show at the rim" {

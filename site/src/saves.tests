@@ -42,7 +42,7 @@ const notebook: List<List<Text>> = [
   ["C 43 : 37 D", "D – F", "E 32 : 55 F", "B – F", "D – F"],
   ["B 67 : 40 G", "F 21 : 16 G"],
   ["B 93 : 40 E", "E 26 : 46 F", "D – F"],
-  ["E – F"],
+  ["E 34 : 60 F"],
   [
     "C – D", "A – C", "B – C", "A 111 : 22 G", "B – F", "A 178 : 45 F", "E 15 : 21 G", "A – G",
     "C 27 : 40 F",
@@ -68,9 +68,17 @@ test "a saved game plays out to the same places and clues" {
   expect glides.map(glide => entries_for([glide]).map(line_for)) == notebook
 }
 
-// Seven slides in each pool, written out to a thousandth of a millimeter.
-fn digest_of_games(numbers: [Int]) -> Text {
-  var record = ""
+// Whether a bump is the first of its slide, and has a clue though a bowl left too few dots.
+fn has_clue_without_dots(glide: Glide, entry: Entry) -> Bool {
+  entry.bump == glide.bumps[0]
+    and entry.clue is not none
+    and [entry.bump.first, entry.bump.second].any(party => glide.after(party).gap_count() == 0)
+}
+
+// Seven slides in each pool, written out to a thousandth of a millimeter. The digest is older than
+// pace marks, so the clues that they gave are left out of it, and listed beside it.
+fn digest_of_games(numbers: [Int]) -> (Text, List<Text>) {
+  var record = "", gained = List<Text>()
   for number in numbers {
     slides = List.filled_by(7, turn => Slide {
       bowl: Bowl.all[(number + 3 * turn) % 7],
@@ -81,16 +89,23 @@ fn digest_of_games(numbers: [Int]) -> Text {
     glides = play_all(deal(number), scatter(number), slides)
     for bowl in Bowl.all { record.add("{deal(number).pearls_in(bowl)}") }
     for glide in glides { record.add(listed(glide.places_at(halt_time), 3)) }
-    for entry in entries_for(glides) { record.add("{entry.label}{line_for(entry)}") }
+    for entry in entries_for(glides) {
+      is_gained = has_clue_without_dots(glides[entry.slide], entry)
+      if is_gained { gained.push("{number} {entry.label} {line_for(entry)}") }
+      clue = if is_gained { none } else { entry.clue }
+      record.add("{entry.label}{line_for(Entry { ..entry, clue })}")
+    }
   }
 
-  codec.hex(sha256.sha256(record)[..8])
+  (codec.hex(sha256.sha256(record)[..8]), gained)
 }
 
 // Each bump magnifies an error, so these notice a velocity that's out by one nanometer.
 test "three hundred more games play out as they always have" {
   numbers = List.filled_by(200, at => at + 1) + List.filled_by(100, at => 999_999 - 9973 * at)
-  expect digest_of_games(numbers) == "ddeeb6cf569b4a50"
+  (digest, gained) = digest_of_games(numbers)
+  expect digest == "ddeeb6cf569b4a50"
+  expect gained == ["122375 5a F 37 : 43 G"]
 }
 
 test "the page resumes a saved game, with the same places and clues" with test_tabs {

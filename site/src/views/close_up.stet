@@ -1,8 +1,9 @@
 // The chosen bump: what the ruler reads on either side of it, and what that says about the weights.
 import /site/src/clues { speeds_of }
 import /site/src/glide { Glide, Party }
-import /site/src/measure { Stretch }
+import /site/src/measure { Stretch, stretch_after }
 import /site/src/notes { Entry }
+import /site/src/pace { is_in_direct_hit }
 import /site/src/paint/kicks { Change }
 import /site/src/state/settings
 import /site/src/state/study
@@ -67,12 +68,14 @@ view Readings(glide: Glide, party: Party, kick: Int?) {
       glide={glide}
       stretch={Stretch { bowl: party.bowl, leg: party.leg }}
       speed={@speeds.0}
+      needs_no_dots={party.leg == 0}
     />
     <Speed
       name="after"
       glide={glide}
-      stretch={Stretch { bowl: party.bowl, leg: party.leg + 1 }}
+      stretch={stretch_after(glide, party)}
       speed={@speeds.1}
+      needs_no_dots={is_in_direct_hit(glide, party)}
     />
     if kick is some(size) {
       <span class="reading" style.color={party.bowl.color}>
@@ -82,12 +85,12 @@ view Readings(glide: Glide, party: Party, kick: Int?) {
   </div>
 }
 
-// A speed that comes from the dots is a button, which lays the ruler along them.
-view Speed(name: Literal, glide: Glide, stretch: Stretch, speed: Int) {
+// A speed that comes from dots or pace marks is a button, which lays the ruler along them.
+view Speed(name: Literal, glide: Glide, stretch: Stretch, speed: Int, needs_no_dots: Bool) {
   leg = glide.path(stretch.bowl).get(stretch.leg) else return
   shown = if settings.gives_readings { "{speed}" } else { "?" }
 
-  if leg.gap_count() > 0 and not leg.velocity.is_still() {
+  if stretch.is_paced or (leg.gap_count() > 0 and not leg.velocity.is_still()) {
     <button
       class="plain reading {name}"
       aria-label="{stretch.bowl.title} {name}: {shown}. Measure it"
@@ -102,7 +105,7 @@ view Speed(name: Literal, glide: Glide, stretch: Stretch, speed: Int) {
     <span class="reading {name}">
       <small>{name}</small>
       <b>
-        if stretch.leg == 0 or leg.gap_count() > 0 { "{speed}" } else { "–" }
+        if needs_no_dots or leg.gap_count() > 0 { "{speed}" } else { "–" }
       </b>
     </span>
   }
