@@ -3,7 +3,7 @@
 A puzzle in a web page. Seven lidded bowls float on a round pool, and only Ash is known to be empty. Knock them together, measure their trails, and work out how many pearls each one hides.
 
 1. **Slide a bowl** by dragging it toward another, or with the buttons or the keys. You have seven slides.
-2. **Measure.** A lamp leaves a dot at every flash, so a gap is a speed. Tap a trail to lay the ruler along it, drag from dot to dot, or press M for each trail in turn.
+2. **Measure.** A lamp leaves a dot at every flash, so a gap is a speed. Tap a trail to lay the ruler along it, drag from dot to dot, or press M for each trail in turn. Where a direct hit leaves a bowl too few dots, measure its two *pace marks*.
 3. **Weigh.** A bowl weighs 1, plus 1 for each pearl. Its *kick* is how much a bump changes its velocity, and weight × kick is the same for both bowls. The notebook can do the sums, give only the readings, or leave you with the ruler.
 4. **Write your counts, and lift the lids.** A right answer earns three stars within two slides, two within four, and otherwise one.
 
@@ -16,22 +16,17 @@ It's written in Stet, whose pages are experimental. It has only been tried in Ch
     stet test --thorough --scripts    # runs the tests, which need Node 22.15 and Chromium
     stet release                      # writes the site to site/dist
 
-## Open questions
-
-1. **Is it acceptable that some direct hits show nothing?** The brief says that one pearl shows in a direct hit. But at the speed that the page offers, about one in four leaves too few dots for a clue, and in one in sixteen neither bowl can be measured (see the third rule below). The page can't warn of just those hits, since which they are depends on the load. The choices are:
-   - Offer speed 40 in place of 60. That halves both figures, gives every opening slide a clue and changes no save, but a slide goes a third less far, so chains are shorter.
-   - Give the slide back after such a hit. That changes the rule that no slide is taken back.
-   - Leave more room between the bowls. That changes every saved game.
-2. **Should the player be told how counts are dealt?** No count is in more than two of the six hidden bowls, and at most one of them is empty. The page doesn't say so, and its "ways to share the pearls" include loads that are never dealt. So a player who knows may need fewer slides.
-
 ## Where the brief left a choice
 
 - A bowl holds from 0 to 6 pearls. Another bowl besides Ash may turn out to be empty.
-- A drag that starts on a bowl slides it, even where a dot lies under it. One that starts on a dot beside it measures.
+- The player isn't told how counts are dealt: no count is in more than two of the six hidden bowls, and at most one of them is empty. The count of ways goes by the announced rules and the bumps alone, so it includes loads that are never dealt.
+- A drag that starts on a bowl slides it, even where a dot lies under it. One that starts on a dot beside it measures, and so does a tap or a drag on a pace mark that lies over it.
 - The keys and buttons turn the aim a degree at a time, and lay the ruler along a whole trail. A pointer can aim more finely, and measure between any two places.
 - Bumps are elastic, and the water has no drag while the lamp flashes, so gaps are even. After 24 flashes the bowls coast to a halt, and the next slide starts from there. A bump while they coast leaves no dots and isn't noted.
 - The ruler reads to the millimeter, and a slide goes from 40 to 70 mm a flash.
-- A bowl that turns again before it has left two dots can't be measured, even after a direct hit. The notebook then says "too few dots", and takes no clue from that bump.
+- A direct hit is the first bump of a slide that the page announced as "will hit … directly". It always gives its clue. If either bowl turns again before it has left two dots, it gets two pace marks: bars in its color, one flash apart, as if it had gone straight on. A bowl that the hit stops dead gets none, and that's one whose gap would read 0 mm.
+- The first pace mark is where the bowl was at the hit. If the second would then be out of the picture, the marks are set back along the same course. They appear once the slide has been watched, and like the tags they're put away during a replay.
+- After any other bump, a bowl that turns again before it has left two dots can't be measured. The notebook then says "too few dots", and takes no clue from that bump.
 - The answer is worked out in the browser, so nothing stops a player from digging it out.
 
 ## The rules, and how they're checked
@@ -45,10 +40,13 @@ It's written in Stet, whose pages are experimental. It has only been tried in Ch
 - Proved, for each bump: its kicks are those of an elastic bump at the speed that the bowls closed. Each bowl's velocity really changes by its kick, straight away from the other, to a thousandth of a millimeter. This part takes it that the centers are about 96 mm apart, and that neither bowl goes over 200 mm a flash.
 - Only tested: that bumps meet those two conditions. Also finding when bowls touch each other or the rim, that they stay apart and inside it, the rim's angle of rebound, that energy is kept, that each slide starts where the last one ended, and that the trails are drawn from those velocities. The rim and the final coasting do take momentum from the bowls.
 
-**A difference of one pearl shows on the ruler in a direct hit, if the bowls leave enough dots.**
-- Proved, for all loads and all allowed speeds: one pearl more or less, in either bowl, changes both bowls' kicks, even when they're rounded to the ruler's millimeter. If the notebook takes a clue from a direct hit, then given either bowl's count, just the true count for the other fits it. And no clue from any bump rules out the true counts.
-- Only tested: that each hit which the page calls direct meets those proofs' conditions on speed and distance, and which bumps give a clue. In dealt pools, one pearl changes what the page's ruler reads on each of the two trails that has two dots.
-- **Where it stops:** a bowl that meets the rim or another bowl before it has left two dots can't be measured, and the notebook needs both bowls. Of 2,239 direct hits at speed 60 in twenty pools, 580 gave no clue, and in 148 neither bowl left two dots. At speed 40 it was 272 and 74, of 2,299. The opening slide, as it's offered at 60, gives no clue in about one pool in 700, of which the first is 223. At 40 it gives one in every pool. The tests try the first thousand, and the rest were tried once.
+**In every direct hit, one pearl more or less in either bowl shows on the ruler.**
+- Proved, for all loads and all allowed speeds: one pearl more or less, in either bowl, changes both bowls' kicks, even when they're rounded to the ruler's millimeter. The first bump of a slide that's forecast as direct always gives a clue, and given either bowl's count, just the true count for the other fits it. And no clue from any bump rules out the true counts.
+- Only tested: that each hit which the page calls direct happens as forecast while the lamp flashes, and meets those proofs' conditions on speed and distance. Also which other bumps give a clue. In dealt pools, one pearl changes what the page's ruler reads of both bowls, on their dots or their pace marks.
+
+**Pace marks show only how a bowl really moved, and nothing before a slide tells whether it will need them.**
+- Checked by the compiler: neither the marks nor the forecast can look up a count or a weight.
+- Only tested: which bowls get marks, and that a pair is one flash of the bowl's real velocity, on its real course. Also that marks are in sight, that they appear only once the slide has been watched, and that the ruler reads them.
 
 **The sheet is fair.**
 - Proved: it has at most seven slides. It earns stars just when the lids are off and every count is right, and then as many as step 4 says.
@@ -63,7 +61,7 @@ It's written in Stet, whose pages are experimental. It has only been tried in Ch
 - Only tested: that state/game passes on just what the player is told, and the slides as they played out, so that the picture and the labels have no load to read. Two pools with one total and no hidden count in common have the same words, the same aiming guide and the same look of a closed bowl.
 
 **A saved game plays out as it did when it was saved.**
-- Only tested: one save of seven slides is pinned with its resting places and its clues, both in the rules and in the page. So is a digest of 300 more games, which notices a nanometer's change in the bumps.
+- Only tested: one save of seven slides is pinned with its resting places and its clues, both in the rules and in the page. So is a digest of 300 more games, which notices a nanometer's change in the bumps. A game that was saved before there were pace marks gains the clues of its direct hits, and nothing else.
 
 The proofs are about calls that return, and don't rule out a panic, or a slide that never finishes playing out. Neither came up when a million random slides were tried once. What a press lands on is tested in generated games, on screens of all sizes. Page tests cover dragging, touch, the keys, saving, two tabs and a phone's screen, and read back the figures, the dots and the pearls. No test listens to the sound.
 
@@ -74,7 +72,7 @@ The proofs are about calls that return, and don't rule out a panic, or a slide t
 | bowls, collision, glide, ruler | The loads, a bump, playing out a slide from touch to touch, and what the ruler can tell apart |
 | sheet, logbook | What the player has done, which is all that's saved of a game |
 | plane, layout, slide, aim, spot | Places, aiming, and what a press lands on |
-| measure, clues, notes, wording, chime | What the trails show, and how a bump sounds |
+| measure, pace, clues, notes, wording, chime | What the trails show, and how a bump sounds |
 | proofs/ | The lemmas about a bump's rounding |
 | state/ | The page's vars, and what changes them |
 | paint/ | The pictures on the canvases |
