@@ -59,7 +59,7 @@ fn all_stretches(glide: Glide) -> List<Stretch> {
   stretches
 }
 
-fn all_dots(glide: Glide) -> List<End> {
+pub fn all_dots(glide: Glide) -> List<End> {
   all_stretches(glide).flat_map(stretch => dots_on(glide, stretch))
 }
 

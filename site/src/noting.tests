@@ -61,16 +61,6 @@ test "a tap on a bump's tag chooses it" {
   expect chosen(tab) == ["1a"]
 }
 
-test "a tap on a tag that covers another chooses the one that shows" {
-  tab = open_pool("/?pool=223")
-  slide(tab)
-  tab.click("Bump 1b, Brick and Gold")
-
-  // This is the middle of 1c, which is painted over 1a.
-  tap_at(tab, point(-9.4, 99.6))
-  expect chosen(tab) == ["1c"]
-}
-
 test "a replay starts from where the bowls were, and uses no slide" {
   tab = after_two_slides()
   tab.click("Show slide 1")

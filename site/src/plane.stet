@@ -9,6 +9,16 @@ pub const bowl_radius = 48.0
 // How far from the middle a bowl's center can get.
 pub const reach = pool_radius - bowl_radius
 
+// The picture is round, and takes in the stones at the pool's edge.
+pub const picture_radius = 550.0
+
+// A lifted lid lies at its bowl's upper right, and the count that's written for it at its lower
+// right.
+pub const lifted_lid_offset = point(44.0, -44.0)
+pub const lifted_lid_scale = 0.58
+pub const count_offset = point(35.0, 35.0)
+pub fn count_radius(pixel: F64) -> F64 { max(15.0, 7.0 * pixel) }
+
 pub const middle = point(0.0, 0.0)
 
 pub fn point(x: F64, y: F64) -> Point { vectors.vec2(x, y) }

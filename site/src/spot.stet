@@ -3,9 +3,9 @@ import ./aim { bowl_at }
 import ./bowls { Bowl }
 import ./glide { Glide }
 import ./measure { End, Stretch, ends_of, snap, stretch_near }
-import ./notes { Entry, tag_size }
 import ./pace { paces_of }
-import ./plane { Point, distance_from_segment, middle }
+import ./plane { Point, distance_from_segment }
+import ./tags { Tag }
 
 // `pixel` is the size of one CSS pixel, in the pool's millimeters.
 pub data Spot { place: Point, pixel: F64, is_finger: Bool }
@@ -29,9 +29,9 @@ fn Spot.mark(self, glide: read Glide?) -> End? {
   nearest
 }
 
-// A near miss grabs a bowl too, unless it's on a dot. A slide can't be taken back, and a ruler can.
-pub fn Spot.bowl(self, places: [Point], glide: Glide?) -> Bowl? {
-  if @mark(glide) is not none { return none }
+// A near miss grabs a bowl too, unless it's on a dot or a tag, since a slide can't be taken back.
+pub fn Spot.bowl(self, places: [Point], glide: Glide?, tags: [Tag]) -> Bowl? {
+  if @mark(glide) is not none or tags.any(tag => tag.distance_to(@place) == 0.0) { return none }
   margin = @slack() / 2.0
   is_on_dot = snap(glide, @place, margin).dot is not none
   bowl_at(places, @place, if is_on_dot { 0.0 } else { margin })
@@ -48,12 +48,9 @@ pub fn Spot.trail(self, glide: Glide) -> Stretch? {
   stretch_near(glide, @place, 2.0 * @slack())
 }
 
-// The nearest tag in reach. Where they overlap, it's the one on top.
-pub fn Spot.tag(self, entries: [Entry]) -> Entry? {
-  nearest = try entries.reversed().min_by(entry => @distance_from_tag(entry))
-  if @distance_from_tag(nearest) <= @slack() / 2.0 { nearest } else { none }
-}
-
-fn Spot.distance_from_tag(self, entry: Entry) -> F64 {
-  ((@place - entry.tag_place).abs() - tag_size * (@pixel / 2.0)).max(middle).length()
+// The tag that's painted here, or else the nearest in reach, unless the press is on a pace mark.
+pub fn Spot.tag(self, tags: [Tag], glide: Glide?) -> Tag? {
+  nearest = try tags.min_by(tag => tag.distance_to(@place))
+  margin = if @mark(glide) is none { @slack() / 2.0 } else { 0.0 }
+  if nearest.distance_to(@place) <= margin { nearest } else { none }
 }

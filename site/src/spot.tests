@@ -4,12 +4,13 @@ import ./bowls { deal }
 import ./glide { halt_time }
 import ./layout { scatter }
 import ./measure { Measurement, along }
-import ./notes { entries_for, tag_size }
+import ./notes { entries_for }
 import ./pace { mark_arm }
 import ./plane { bowl_radius, distance, heading, point }
 import ./ruler { Speed }
 import ./scenes { chain, in_a_row }
 import ./slide { Slide }
+import ./tags { tags_for }
 
 type PoolWidth = Int where 300 <= it <= 1200
 
@@ -50,7 +51,7 @@ test "a press on a dot that no bowl covers starts the ruler there" (
   for dot in dots_of(glide) {
     spot = screen.spot(dot + heading(F64(angle)) * (2.0 * screen.pixel()))
     if places.any(place => distance(place, spot.place) <= bowl_radius) { continue }
-    expect spot.bowl(places, glide) is none and spot.ruler_end(glide).dot is not none
+    expect spot.bowl(places, glide, []) is none and spot.ruler_end(glide).dot is not none
   }
 }
 
@@ -74,7 +75,7 @@ test "a press on a bowl grabs it, whatever dots lie under it" (
   for at, place in places {
     for length in [0.0, 25.0, 47.9] {
       spot = screen.spot(place + heading(F64(angle)) * length)
-      expect spot.bowl(places, glide) == Bowl.all[at] or is_by_mark(glide, spot)
+      expect spot.bowl(places, glide, []) == Bowl.all[at] or is_by_mark(glide, spot)
     }
   }
 }
@@ -87,12 +88,15 @@ test "a tap or a drag on any part of a pace mark measures its pair, even over a 
 ) {
   for bowl in Bowl.all {
     glide = Shot { pool: number, bowl, speed, miss: 0 }.glide()
+    tags = screen.tags(glide)
     for pace in paces_of(glide) {
       pair = Stretch { bowl: pace.bowl, leg: pace.leg, is_paced: true }
       offset = pace.course().perpendicular() * (mark_arm(screen.pixel()) * F64(aside) / 128.0)
       [first, second] = pace.marks.map(mark => screen.spot(mark + offset))[..] else panic("a pair")
       for (from, to) in [(first, second), (second, first)] {
-        expect from.bowl(List.filled(7, from.place), glide) is none and from.trail(glide) == pair
+        expect from.bowl(List.filled(7, from.place), glide, []) is none
+          and from.trail(glide) == pair
+        expect from.tag(tags, glide) is none
         start = from.ruler_end(glide)
         end = to.ruler_end(glide, preferred: start.dot?.stretch)
         expect Measurement { from: start, to: end }.gaps() == (pair, 1)
@@ -105,8 +109,8 @@ test "a press that just misses a bowl grabs it, where there are no dots" (screen
   glide = Shot { pool: 1, bowl: :ash, speed: 60, miss: 0 }.glide()
   places = glide.places_at(halt_time)
   edge = places[Int(Bowl.cobalt)] - point(0.0, bowl_radius)
-  expect screen.spot(edge - point(0.0, 2.5 * screen.pixel())).bowl(places, glide) == :cobalt
-  expect screen.spot(edge - point(0.0, 7.0 * screen.pixel())).bowl(places, glide) is none
+  expect screen.spot(edge - point(0.0, 2.5 * screen.pixel())).bowl(places, glide, []) == :cobalt
+  expect screen.spot(edge - point(0.0, 7.0 * screen.pixel())).bowl(places, glide, []) is none
 }
 
 // Where the ruler could lie: from the first dot to the last, on each leg that has two, and from
@@ -159,9 +163,8 @@ test "a tap beside a trail, or in line with it but past its end, measures nothin
     == [Stretch { bowl: :ash, leg: 0 }, none, none]
 }
 
-fn covers(entry: Entry, spot: Spot) -> Bool {
-  offset = (spot.place - entry.tag_place) / spot.pixel
-  offset.x.abs() <= tag_size.x / 2.0 and offset.y.abs() <= tag_size.y / 2.0
+fn Screen.tags(self, glide: Glide) -> List<Tag> {
+  tags_for(glide, entries_for([glide]), glide.places_at(halt_time), @pixel())
 }
 
 test "a tap on any part of a tag chooses the tag that shows there" (
@@ -170,17 +173,17 @@ test "a tap on any part of a tag chooses the tag that shows there" (
   across: i8,
   down: i8,
 ) {
-  entries = entries_for([shot.glide()])
-  for entry in entries {
-    offset = tag_size.times(point(F64(across), F64(down))) / 260.0
-    spot = screen.spot(entry.tag_place + offset * screen.pixel())
-    expect spot.tag(entries)?.label == entries.last_where(it => covers(it, spot))?.label
+  glide = shot.glide()
+  tags = screen.tags(glide)
+  for tag in tags {
+    spot = screen.spot(tag.center + tag.size.times(point(F64(across), F64(down))) / 260.0)
+    expect spot.bowl(glide.places_at(halt_time), glide, tags) is none
+    expect spot.tag(tags, glide)?.label == tag.label
   }
 }
 
 test "a tap that just misses a tag chooses it, and one that's well clear doesn't" (screen: Screen) {
-  entries = entries_for([chain()])[..1]
-  spots =
-    [10.0, 19.0].map(down => screen.spot(entries[0].tag_place + point(0.0, down * screen.pixel())))
-  expect spots.map(spot => spot.tag(entries) is not none) == [true, false]
+  tags = screen.tags(chain())[..1]
+  spots = [10.0, 19.0].map(down => screen.spot(tags[0].center + point(0.0, down * screen.pixel())))
+  expect spots.map(spot => spot.tag(tags, none) is not none) == [true, false]
 }

@@ -1,7 +1,11 @@
 // The bumps' tags, as they're painted.
-import test_tabs { BrowserTab, css }
-import ./plane { Point, heading, point }
-import ./player { color_at, difference, open_pool, slide, tap_at }
+import test_tabs { BrowserTab, css, wait }
+import ./glide { Glide, halt_time }
+import ./notes { entries_for }
+import ./plane { heading, point }
+import ./player { color_at, difference, on_screen, open_on_phone, open_pool, slide, tap_at }
+import ./scenes { direct_slide, first_glide }
+import ./tags { Tag, tags_for }
 
 with test_tabs
 
@@ -26,5 +30,60 @@ test "both pearls show in a bowl that has come to rest beside a bump" {
   for side in [-11.5, 11.5] {
     pearl = point(-168.3, -198.0) + heading(-1.0) * side
     for angle in [0.0, 1.6, 3.2, 4.8] { expect color_at(tab, pearl + heading(angle) * 5.0).b > 190 }
+  }
+}
+
+fn tags_on(tab: BrowserTab, glide: Glide) -> List<Tag> {
+  pixel = 1100.0 / tab.bounding_box(css("#scene")).width
+  tags_for(glide, entries_for([glide]), glide.places_at(halt_time), pixel)
+}
+
+// The chosen tag is the color of lamplight, at both ends.
+fn is_lit(tab: BrowserTab, tag: Tag) -> Bool {
+  [-0.4, 0.4].all(share => {
+    difference(color_at(tab, tag.center + point(share * tag.size.x, 0.0)), "#ffe9b0") < 10
+  })
+}
+
+test "every tag shows whole, and a tap on it opens its own bump, on a desk or a phone" {
+  set_time_limit(2m)
+  is_phone = each(false, true)
+  tab = if is_phone { open_on_phone("/?pool=223") } else { open_pool("/?pool=223") }
+  slide(tab)
+  tags = tags_on(tab, first_glide(223, direct_slide(223, :ash, :gold)))
+  expect tags.map(tag => tag.label) == ["1a", "1b", "1c"] and tags[2].has_moved
+  for tag in tags.reversed() {
+    if is_phone {
+      pixel = on_screen(tab, tag.center)
+      tab.finger_down(css("#scene"), pixel.x, pixel.y)
+      tab.finger_up()
+    } else {
+      tap_at(tab, tag.center)
+    }
+
+    expect chosen(tab) == [tag.label]
+    expect tags.filter(it => is_lit(tab, it)) == [tag]
+  }
+}
+
+test "a tag that has moved is joined to its bump, and is laid out afresh for a new screen" {
+  set_time_limit(2m)
+  tab = open_pool("/?pool=7")
+  slide(tab)
+  expect tab.texts(css(".kicks"))[0] == "A 90 : 30 F"
+  expect tab.texts(css(".ways")) == ["826 ways to share the pearls still fit."]
+  tab.click("Bump 1b, Ember and Fern")
+  for (width, height) in [(1440, 900), (390, 844)] {
+    tab.resize(width, height)
+    wait(1s)
+    tags = tags_on(tab, first_glide(7, direct_slide(7, :ash, :fern)))
+    tag = tags.first_where(it => it.label == "1b") else panic("1b was left off")
+    expect tags.size == 4 and tag.has_moved and is_lit(tab, tag)
+  }
+
+  tab.click("Bump 1a, Ash and Fern")
+  for tag in tags_on(tab, first_glide(7, direct_slide(7, :ash, :fern))).filter(it => it.has_moved) {
+    halfway = tag.nearest_to(tag.contact).mix(tag.contact, 0.5)
+    expect color_at(tab, halfway).a > 100 and color_at(tab, halfway).r > 100
   }
 }

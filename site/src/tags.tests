@@ -1,12 +1,11 @@
 // Wherever a game leaves the bowls, and on any screen, the tags hide nothing.
 import ./aim { next_direct_hit }
 import ./bowls { Bowl, deal }
-import ./glide { Glide, halt_time }
+import ./glide { halt_time }
 import ./layout { scatter }
-import ./notes { entries_for, tag_size }
-import ./pace { paces_of }
-import ./plane { Point, distance, point }
+import ./notes { entries_for }
 import ./ruler { Speed }
+import ./scenes { chain, direct_slide, first_glide }
 import ./slide { Slide }
 
 type PoolWidth = Int where 260 <= it <= 2400
@@ -35,9 +34,9 @@ fn patch_at(center: Point, size: Point) -> Patch {
   Patch { low: center - size / 2.0, high: center + size / 2.0 }
 }
 
-fn Sight.patches(self) -> List<Patch> {
-  entries_for([@glide]).map(entry => patch_at(entry.tag_place, tag_size * @pixel))
-}
+fn Sight.tags(self) -> List<Tag> { tags_for(@glide, entries_for([@glide]), @places, @pixel) }
+
+fn Sight.patches(self) -> List<Patch> { @tags().map(tag => patch_at(tag.center, tag.size)) }
 
 fn Patch.gap_to(self, place: Point) -> F64 { distance(place, place.max(@low).min(@high)) }
 
@@ -83,4 +82,56 @@ test "each tag is wholly in the picture, and clear of all that the player has to
       expect things.all(((center, radius)) => patch.gap_to(center) > radius)
     }
   }
+}
+
+// Whether a patch has 20 mm and 3 pixels to spare all round, so that a search could hardly miss it.
+fn Sight.has_ample_room(self, center: Point, others: [Patch]) -> Bool {
+  patch = patch_at(center, point(30.0, 22.0) * @pixel + point(40.0, 40.0))
+  patch.is_in_picture()
+    and not others.any(other => patch.touches(other))
+    and @things().all(((place, radius)) => patch.gap_to(place) > radius)
+}
+
+fn Sight.expect_near_their_bumps(self, entries: [Entry]) {
+  tags = tags_for(@glide, entries, @places, @pixel)
+  for entry in entries {
+    (contact, usual) = (@glide.place_of(entry.bump), beside(@glide, entry.bump))
+    others = tags.filter(it => it.label != entry.label).map(it => patch_at(it.center, it.size))
+    if tags.first_where(it => it.label == entry.label) is some(tag) {
+      expect tag.contact == contact and tag.size == point(24.0, 16.0) * @pixel
+      expect distance(tag.center, contact) < 120.001 + 24.0 * @pixel
+      expect tag.has_moved == (tag.center != usual)
+      expect not (tag.has_moved and @has_ample_room(usual, others))
+    } else {
+      for degrees in 0..360 by 5 {
+        center = contact + heading(F64(degrees).to_radians()) * (110.0 + 20.0 * @pixel)
+        expect not @has_ample_room(center, others)
+      }
+    }
+  }
+}
+
+test "each tag is near its bump, and moves or is left off only for want of room" (
+  number: u16,
+  turns: [(Bowl, Speed, i16); 4],
+  width: PoolWidth,
+) {
+  for sight in sights_in(number, turns, width) {
+    sight.expect_near_their_bumps(entries_for([sight.glide]))
+  }
+}
+
+test "a crowd of bumps in one place gets as many tags as fit" {
+  sight = Sight { glide: chain(), places: chain().places_at(halt_time), pixel: 1100.0 / 374.0 }
+  entries = List.filled_by(60, at => Entry { ..entries_for([chain()])[0], label: "{at}" })
+  sight.expect_near_their_bumps(entries)
+  expect 12 <= tags_for(sight.glide, entries, sight.places, sight.pixel).size < 60
+}
+
+test "a tag that moves keeps off the dots, where there's room" {
+  glide = first_glide(223, direct_slide(223, :ash, :gold))
+  sight = Sight { glide, places: glide.places_at(halt_time), pixel: 1100.0 / each(374.0, 724.0) }
+  tag = sight.tags().first_where(it => it.label == "1c") else panic("1c was left off")
+  expect tag.has_moved
+  expect all_dots(glide).all(dot => patch_at(tag.center, tag.size).gap_to(dot.place) > 5.2)
 }

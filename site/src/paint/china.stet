@@ -2,7 +2,10 @@
 import browser
 import math { tau }
 import /site/src/bowls { Bowl, Pearls }
-import /site/src/plane { Point, bowl_radius, heading, middle, point }
+import /site/src/plane {
+  Point, bowl_radius, count_offset, count_radius, heading, lifted_lid_offset, lifted_lid_scale,
+  middle, point,
+}
 import ./pen { Pen, serif }
 
 const lid_radius = bowl_radius - 6.0
@@ -50,11 +53,13 @@ fn paint_knob(pen: Pen, bowl: Bowl, place: Point) {
   pen.write(bowl.initial, place, knob_radius * 1.4, "#2b2320", font: serif)
 }
 
-pub fn paint_pearls(pen: Pen, pearls: Pearls, place: Point) {
+pub fn paint_inside(pen: Pen, place: Point) {
   pen.shaded_disc(place, lid_radius - 1.0, place - toward_lamp * 12.0, [
     (0.0, "#4a1f1c"), (1.0, "#1c0b0c"),
   ])
+}
 
+pub fn paint_pearls(pen: Pen, pearls: Pearls, place: Point) {
   // The pearls lie in a ring that's just wide enough for them.
   ring_radius = if pearls < 2 { 0.0 } else { 11.5 / (tau / 2.0 / F64(pearls)).sin() }
   for pearl in 0..pearls {
@@ -69,8 +74,8 @@ pub fn paint_pearls(pen: Pen, pearls: Pearls, place: Point) {
 // `lifted` runs from 0 to 1. The lid rises and shrinks away, to end as a label beside its bowl.
 pub fn paint_lifted_lid(pen: Pen, bowl: Bowl, place: Point, lifted: F64) {
   eased = lifted * lifted * (3.0 - 2.0 * lifted)
-  size = 1.0 + 1.6 * eased * (1.0 - eased) - 0.42 * eased
-  center = place + point(44.0, -44.0) * eased
+  size = 1.0 + 1.6 * eased * (1.0 - eased) - (1.0 - lifted_lid_scale) * eased
+  center = place + lifted_lid_offset * eased
   pen.layer(1.0, () => {
     pen.context.translate(center.x, center.y)
     pen.context.scale(size, size)
@@ -80,7 +85,7 @@ pub fn paint_lifted_lid(pen: Pen, bowl: Bowl, place: Point, lifted: F64) {
 
 // The count that the player has written, pinned to the bowl's edge.
 pub fn paint_count(pen: Pen, count: Pearls, place: Point) {
-  (center, radius) = (place + point(35.0, 35.0), max(15.0, 7.0 * pen.pixel))
+  (center, radius) = (place + count_offset, count_radius(pen.pixel))
   pen.disc(center, radius, "#10252b")
   pen.ring(center, radius, "#e9cf8f", pen.pixel)
   pen.write("{count}", center, radius * 1.3, "#fff")

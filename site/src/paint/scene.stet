@@ -7,6 +7,7 @@ import /site/src/measure { Measurement }
 import /site/src/notes { Entry }
 import /site/src/pace { Pace }
 import /site/src/plane { Point, middle, pool_radius }
+import /site/src/tags { Tag }
 import ./china
 import ./guide
 import ./pen { Pen }
@@ -24,7 +25,7 @@ pub data Scene {
   plan: Forecast? = none,
   ruler: Measurement? = none,
   paces: List<Pace> = [],
-  entries: List<Entry> = [],
+  tags: List<Tag> = [],
   chosen: Entry? = none,
 }
 
@@ -35,8 +36,15 @@ pub fn Scene.paint(self, pen: Pen) {
     @paint_water(pen)
   })
 
+  // A tag's line may have to cross a bowl, but it passes under the pearls and a lid that's lifted.
   @paint_bowls(pen)
-  for entry in @entries { trails.paint_tag(pen, entry, entry == @chosen) }
+  if @lifted == 0.0 { @paint_lids(pen) }
+  trails.paint_tags(pen, @tags, @chosen?.label)
+  if @lifted > 0.0 {
+    @paint_pearls(pen)
+    @paint_lids(pen)
+  }
+
   if @plan is some(plan) { guide.paint_guide(pen, plan, @places) }
   if @lifted == 0.0 { @paint_counts(pen) }
   if @ruler is some(ruler) { @paint_measurement(pen, ruler) }
@@ -64,12 +72,19 @@ fn Scene.paint_water(self, pen: Pen) {
 fn Scene.paint_bowls(self, pen: Pen) {
   for bowl in Bowl.all {
     china.paint_bowl(pen, bowl, @places[Int(bowl)])
-    if @lifted > 0.0 and @uncovered is some(load) {
-      china.paint_pearls(pen, load.pearls_in(bowl), @places[Int(bowl)])
-    }
+    if @lifted > 0.0 { china.paint_inside(pen, @places[Int(bowl)]) }
   }
+}
 
-  // The lids come off one after another.
+fn Scene.paint_pearls(self, pen: Pen) {
+  load = @uncovered else return
+  for bowl in Bowl.all {
+    china.paint_pearls(pen, load.pearls_in(bowl), @places[Int(bowl)])
+  }
+}
+
+// The lids come off one after another.
+fn Scene.paint_lids(self, pen: Pen) {
   for at, bowl in Bowl.all {
     own_share = (@lifted * 2.5 - F64(at) * 0.25).clamp(0.0, 1.0)
     china.paint_lifted_lid(pen, bowl, @places[at], own_share)

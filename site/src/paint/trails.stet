@@ -2,9 +2,9 @@
 import browser
 import /site/src/bowls { Bowl }
 import /site/src/glide { Bump, Glide, Leg, halt_time, last_flash }
-import /site/src/notes { Entry, tag_size }
 import /site/src/pace { Pace, mark_arm }
 import /site/src/plane { Point, bowl_radius, point }
+import /site/src/tags { Tag }
 import ./pen { Pen, serif }
 
 // Paints as much of the trails as there is at `time`.
@@ -83,19 +83,23 @@ pub fn paint_meeting(pen: Pen, glide: Glide, bump: Bump) {
   ])
 }
 
-pub fn paint_tag(pen: Pen, entry: Entry, is_chosen: Bool) {
-  size = tag_size * pen.pixel
-  corner = entry.tag_place - size / 2.0
+// The lines come first, so that none runs across a tag.
+pub fn paint_tags(pen: Pen, tags: [Tag], chosen: Text?) {
+  for tag in tags.filter(it => it.has_moved) {
+    pen.line(tag.nearest_to(tag.contact), tag.contact, "rgb(4 24 32 / 0.45)", 2.5 * pen.pixel)
+    pen.line(tag.nearest_to(tag.contact), tag.contact, "#ffe9b0", pen.pixel)
+  }
+
+  for tag in tags { paint_tag(pen, tag, tag.label == chosen) }
+}
+
+fn paint_tag(pen: Pen, tag: Tag, is_chosen: Bool) {
+  corner = tag.center - tag.size / 2.0
   pen.context.begin_path()
-  pen.context.round_rect(corner.x, corner.y, size.x, size.y, 4.0 * pen.pixel)
+  pen.context.round_rect(corner.x, corner.y, tag.size.x, tag.size.y, 4.0 * pen.pixel)
   pen.context.fill_style = if is_chosen { "#ffe9b0" } else { "rgb(4 24 32 / 0.8)" }
   pen.context.fill()
-  pen.write(
-    entry.label,
-    entry.tag_place,
-    11.0 * pen.pixel,
-    if is_chosen { "#2b2320" } else { "#ffe9b0" },
-  )
+  pen.write(tag.label, tag.center, 11.0 * pen.pixel, if is_chosen { "#2b2320" } else { "#ffe9b0" })
 }
 
 const ripple_life = 7.0

@@ -2,11 +2,11 @@
 import browser
 import math { tau }
 import random
-import /site/src/plane { Point, heading, middle, point, pool_radius }
+import /site/src/plane { Point, heading, middle, picture_radius, point, pool_radius }
 import ./pen { Pen }
 
 // The width of the pool's picture, in millimeters.
-pub const span = 1100.0
+pub const span = 2.0 * picture_radius
 
 const stone_count = 36
 const outer_radius = 546.0

@@ -27,7 +27,7 @@ fn spot_of(event: PointerEvent) -> Spot {
 }
 
 fn bowl_under(spot: Spot) -> Bowl? {
-  if aiming.can_aim { spot.bowl(game.places, study.glide) } else { none }
+  if aiming.can_aim { spot.bowl(game.places, study.glide, study.tags) } else { none }
 }
 
 pub fn press(event: PointerEvent) {
@@ -75,7 +75,7 @@ pub fn release(event: PointerEvent) {
 }
 
 fn tap_water(spot: Spot) {
-  if spot.tag(study.slide_entries) is some(entry) { return study.choose_bump(entry.label) }
+  if spot.tag(study.tags, study.glide) is some(tag) { return study.choose_bump(tag.label) }
   if study.glide is some(glide) and spot.trail(glide) is some(stretch) {
     study.measure(stretch)
   } else {

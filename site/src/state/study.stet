@@ -4,6 +4,8 @@ import /site/src/glide { Glide }
 import /site/src/measure { Measurement, Stretch, along, next_stretch }
 import /site/src/notes { Entry, entries_for }
 import /site/src/pace { Pace, paces_of }
+import /site/src/paint/water { span }
+import /site/src/tags { Tag, tags_for }
 import ./game
 import ./playback
 
@@ -21,8 +23,19 @@ pub live ways = ways_to_load(game.total, @entries.filter_map(it => it.clue))
 pub live slide = @chosen_slide else (@slide_count - 1)
 pub live glide = game.glides.get(@slide)
 pub live paces: List<Pace> = @glide.map(it => paces_of(it)) else []
-pub live slide_entries = @entries.filter(it => it.slide == @slide)
+live slide_entries = @entries.filter(it => it.slide == @slide)
 pub live entry: Entry? = @slide_entries.min_by(it => (it.label != @chosen_label, it.clue is none))
+
+// The tags are laid out once, for both the picture and the pointer, so that the two agree.
+var pool_width = 0
+
+pub live tags: List<Tag> = if @glide is some(glide) and @pool_width > 0 {
+  tags_for(glide, @slide_entries, game.places, span / F64(@pool_width))
+} else {
+  []
+}
+
+pub fn set_pool_width(pixels: Int) { @pool_width = pixels }
 
 pub live ruler: Measurement? = if @laid is some((on, measurement)) and on == @glide {
   measurement

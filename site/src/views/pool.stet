@@ -1,4 +1,5 @@
 // The pool itself, as a stack of canvases.
+import browser
 import /site/src/paint/scene { Scene }
 import /site/src/state/aiming
 import /site/src/state/game
@@ -22,7 +23,7 @@ live still_scene = Scene {
   plan: aiming.plan,
   ruler: study.ruler,
   paces: study.paces,
-  entries: study.slide_entries,
+  tags: study.tags,
   chosen: study.entry,
 }
 
@@ -34,10 +35,15 @@ fn current_scene() -> Scene {
 }
 
 pub view Pool() {
+  fn watch(element: HTMLElement) {
+    ResizeObserver(_ => study.set_pool_width(element.client_width)).observe(element)
+  }
+
   <div
     class="pool"
     class.can-grab={pointer.can_grab}
     class.grabbing={pointer.is_grabbing}
+    on.mount={watch(element)}
     on.pointerdown={pointer.press(event)}
     on.pointermove={pointer.move(event)}
     on.pointerup={pointer.release(event)}
