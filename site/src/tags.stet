@@ -46,6 +46,9 @@ type Board { things: List<Disc>, gap: F64, tags: List<Tag> = [] }
   claim every later in 0..@tags.size {
     every earlier in 0..later { @tags[later].is_clear_of(@tags[earlier], @gap) }
   }
+  claim every method {
+    identical(@things, old @things) and identical(@gap, old @gap)
+  }
 
 // Returns false if there's no room for it there.
 fn Board.pin(edit self, tag: Tag) -> Bool {
@@ -59,6 +62,15 @@ fn Board.pin(edit self, tag: Tag) -> Bool {
 // The tags for one slide's entries, with the bowls resting at `places`. Those that fit in their
 // usual places are pinned first, so that none has to move for a tag that has itself moved.
 pub fn tags_for(glide: Glide, entries: [Entry], places: [Point], pixel: F64) -> List<Tag> {
+  spec gap = clearance * pixel
+  claim every tag in result {
+    tag.is_in_picture() and every place in places { tag.distance_to(place) > bowl_radius + gap }
+  }
+
+  claim every later in 0..result.size {
+    every earlier in 0..later { result[later].is_clear_of(result[earlier], gap) }
+  }
+
   var board = Board { things: things_to_see(glide, places, pixel), gap: clearance * pixel }
   var crowded_out = List<Tag>()
   for entry in entries {
@@ -85,9 +97,13 @@ fn beside(glide: Glide, bump: Bump) -> Point {
 
 // Room is always kept for a bowl's count and its lifted lid, so that no tag jumps when they appear.
 fn things_to_see(glide: Glide, places: [Point], pixel: F64) -> List<Disc> {
-  var things = List<Disc>()
+  claim result.size >= places.size
+  claim every at, place in places {
+    identical(result[at], Disc { center: place, radius: bowl_radius })
+  }
+
+  var things = places.map(center => Disc { center, radius: bowl_radius })
   for place in places {
-    things.push(Disc { center: place, radius: bowl_radius })
     things.push(Disc { center: place + count_offset, radius: count_radius(pixel) })
     things.push(Disc { center: place + lifted_lid_offset, radius: bowl_radius * lifted_lid_scale })
   }
