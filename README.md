@@ -27,6 +27,7 @@ It's written in Stet, whose pages are experimental. It has only been tried in Ch
 - A direct hit is the first bump of a slide that the page announced as "will hit … directly". It always gives its clue. If either bowl turns again before it has left two dots, it gets two pace marks: bars in its color, one flash apart, as if it had gone straight on. A bowl that the hit stops dead gets none, and that's one whose gap would read 0 mm.
 - The first pace mark is where the bowl was at the hit. If the second would then be out of the picture, the marks are set back along the same course. They appear once the slide has been watched, and like the tags they're put away during a replay.
 - After any other bump, a bowl that turns again before it has left two dots can't be measured. The notebook then says "too few dots", and takes no clue from that bump.
+- A bump's tag lies 50 mm to one side of it. One that would hide something there moves to the nearest clear place, off the dots if it can, and a thin line joins it to its bump. It goes no farther than 120 mm and its own width, and is left off if there's no room that near. Room is always kept for each bowl's written count and lifted lid, so that no tag jumps when they appear.
 - The answer is worked out in the browser, so nothing stops a player from digging it out.
 
 ## The rules, and how they're checked
@@ -47,6 +48,10 @@ It's written in Stet, whose pages are experimental. It has only been tried in Ch
 **Pace marks show only how a bowl really moved, and nothing before a slide tells whether it will need them.**
 - Checked by the compiler: neither the marks nor the forecast can look up a count or a weight.
 - Only tested: which bowls get marks, and that a pair is one flash of the bowl's real velocity, on its real course. Also that marks are in sight, that they appear only once the slide has been watched, and that the ruler reads them.
+
+**No tag hides another tag, a bowl or a pearl.**
+- Proved, for any size of screen: each tag that's laid out is wholly in the picture, and clear of every other tag and every resting bowl.
+- Only tested: that tags are also clear of pace marks, lifted lids and written counts, that each is near its bump, and that one moves or is left off only for want of room. Also that the page paints a tag where it was laid out, and that a tap there chooses it.
 
 **The sheet is fair.**
 - Proved: it has at most seven slides. It earns stars just when the lids are off and every count is right, and then as many as step 4 says.
@@ -71,7 +76,7 @@ The proofs are about calls that return, and don't rule out a panic, or a slide t
 |-|-|
 | bowls, collision, glide, ruler | The loads, a bump, playing out a slide from touch to touch, and what the ruler can tell apart |
 | sheet, logbook | What the player has done, which is all that's saved of a game |
-| plane, layout, slide, aim, spot | Places, aiming, and what a press lands on |
+| plane, layout, slide, aim, tags, spot | Places, aiming, where the tags go, and what a press lands on |
 | measure, pace, clues, notes, wording, chime | What the trails show, and how a bump sounds |
 | proofs/ | The lemmas about a bump's rounding |
 | state/ | The page's vars, and what changes them |
