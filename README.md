@@ -3,9 +3,9 @@
 A puzzle in a web page. Seven lidded bowls float on a round pool, and only Ash is known to be empty. Knock them together, measure their trails, and work out how many pearls each one hides.
 
 1. **Slide a bowl** by dragging it toward another, or with the buttons or the keys. You have seven slides.
-2. **Measure.** A lamp leaves a dot at every flash, so a gap is a speed. Tap a trail to lay the ruler along it, drag from dot to dot, or press M for each trail in turn. Where a direct hit leaves a bowl too few dots, measure its two *pace marks*.
-3. **Weigh.** A bowl weighs 1, plus 1 for each pearl. Its *kick* is how much a bump changes its velocity, and weight × kick is the same for both bowls. The notebook can do the sums, give only the readings, or leave you with the ruler.
-4. **Write your counts, and lift the lids.** A right answer earns three stars within two slides, two within four, and otherwise one.
+2. **Measure.** A lamp leaves a dot at every flash, so a gap is a speed. Tap a trail to lay the ruler along it, drag from dot to dot, or press M for each trail in turn. Where a direct hit leaves a bowl too few dots, measure its two *pace marks*. The ruler gives the bowl's *course* too, and each reading is kept.
+3. **Weigh.** A bowl weighs 1, plus 1 for each pearl. Its *kick* is how much a bump changes its velocity, and weight × kick is the same for both bowls. The notebook can do the sums, give only the readings, or leave you with the ruler, and work each kick from what you've measured.
+4. **Write your counts, and lift the lids.** A right answer earns three stars within two slides, two within four, and otherwise one. In a pool that's played by hand, it earns a seal as well.
 
 Pools are numbered, and `?pool=12` is the same puzzle for everyone. The browser keeps your progress in each.
 
@@ -29,6 +29,17 @@ It's written in Stet, whose pages are experimental. It has only been tried in Ch
 - After any other bump, a bowl that turns again before it has left two dots can't be measured. The notebook then says "too few dots", and takes no clue from that bump.
 - A bump's tag lies 50 mm to one side of it. One that would hide something there moves to the nearest clear place, off the dots if it can, and a thin line joins it to its bump. It goes no farther than 120 mm and its own width, and is left off if there's no room that near. Room is always kept for each bowl's written count and lifted lid, so that no tag jumps when they appear.
 - The answer is worked out in the browser, so nothing stops a player from digging it out.
+
+## Working by hand
+
+- On two dots of one trail, or on pace marks, the ruler gives the bowl's course: the way it moved, to the nearest degree clockwise from the top of the picture. A length of 0 mm has none.
+- At every level of help, such a reading is noted for its trail and saved with the pool, until the lids are off. A drag counts once it's let go, and not if it's called off. A trail keeps its reading over the most gaps, and the earlier of two over as many.
+- The slid bowl's first speed and course are given. So is the 0 of a bowl at rest or stopped dead, which is any bowl whose gap would read 0 mm. Measuring doesn't change those.
+- With "Ruler only", the close-up shows what's noted or given, "?" for what's still to measure, and "–" where there are too few dots. A trail between two bumps serves both, even if it was read on pace marks.
+- A bowl's arrows and kick come from its "before" and "after" as they're shown, and half a millimeter rounds up. The table gives a bump's kicks once both are worked. A bump with too few dots gets no kicks or arrows.
+- A pool whose first slide is made with "Ruler only" is played by hand, and stays at that level in every tab while its lids are on. Choosing more help in it asks first, and gives up its seal for good. If that can't be saved, the help waits until it can, since a reload would bring the seal back.
+- Lifting the lids leaves that tab at "Ruler only" until a level is chosen, or the pool is left or reloaded. Any level can then be chosen, and the seal stays.
+- A pool is begun by its first slide. So one that an older save has a slide in isn't by hand, while one with only counts still can be. A right answer with no slide earns no seal.
 
 ## The rules, and how they're checked
 
