@@ -3,6 +3,7 @@ import ./bowls { Bowl }
 import ./glide { Glide, Party, last_flash }
 import ./pace { Pace, paces_of }
 import ./plane { Point, distance, distance_from_segment, pool_radius }
+import ./readings { Reading }
 
 // One leg of one bowl's path. Its pace marks are a stretch of their own, since they aren't a whole
 // number of flashes from any dot that it has.
@@ -125,15 +126,23 @@ pub fn Measurement.gaps(self) -> (Stretch, Int)? {
   (first.stretch, (last.flash - first.flash).abs())
 }
 
+// What the ruler reads of that stretch. It's the same whichever way the ruler was drawn out.
+pub fn Measurement.reading(self) -> (Stretch, Reading)? {
+  (stretch, gaps) = try @gaps()
+  is_forward = (try @from.dot).flash < (try @to.dot).flash
+  step = if is_forward { @to.place - @from.place } else { @from.place - @to.place }
+  (stretch, Reading(step, gaps))
+}
+
 pub fn Measurement.describe(self) -> Text {
-  whole = @length().round()
-  (stretch, gaps) = @gaps() else return "The ruler reads {whole} mm."
-  speed = (whole / F64(gaps)).to_fixed(1)
+  (stretch, reading) = @reading() else return "The ruler reads {@length().round()} mm."
   mover = if stretch.is_paced {
     "On pace marks, {stretch.bowl.title}"
   } else {
     "{stretch.bowl.title}"
   }
 
-  "{mover} went {whole} mm in {gaps.with_noun("gap", "gaps")}: {speed} mm a flash."
+  gaps = reading.gaps.with_noun("gap", "gaps")
+  course = if reading.course is some(degrees) { ", on a course of {degrees}°" } else { "" }
+  "{mover} went {reading.length} mm in {gaps}: {reading.speed()} mm a flash{course}."
 }

@@ -10,13 +10,20 @@ fn measured(from: Point, to: Point) -> Text {
 
 test "the ruler along a stretch gives its speed" {
   measurement = along(chain(), Stretch { bowl: :brick, leg: 1 })
-  expect measurement?.describe() == "Brick went 96 mm in 4 gaps: 24.0 mm a flash."
+  expect measurement?.describe()
+    == "Brick went 96 mm in 4 gaps: 24.0 mm a flash, on a course of 90°."
   expect along(chain(), Stretch { bowl: :brick, leg: 0 }) is none
 }
 
 test "the ruler's ends snap to dots, in either direction" {
   expect measured(point(-111.0, 3.0), point(-140.0, -4.0))
-    == "Brick went 24 mm in 1 gap: 24.0 mm a flash."
+    == "Brick went 24 mm in 1 gap: 24.0 mm a flash, on a course of 90°."
+}
+
+test "a bowl that has all but stopped has no course" {
+  glide = Glide(Load([0, 1, 1, 1, 1, 1]), in_a_row(), Slide { bowl: :ash, bearing: 1, speed: 60 })
+  words = along(glide, Stretch { bowl: :ash, leg: 1 })?.describe() else panic("Ash is quite still")
+  expect words.starts_with("Ash went 0 mm in ") and words.ends_with(" gaps: 0.0 mm a flash.")
 }
 
 test "dots on either side of a bump give a length, but no speed" {
@@ -31,7 +38,7 @@ test "the ruler measures open water, and stops at the rim" {
 test "where a bowl goes back over its trail, the ruler keeps to the stretch that it began on" {
   // Ash leaves a dot at -336 on its way out, and another at -336 on its way back.
   expect measured(point(-300.0, 0.0), point(-336.0, 0.0))
-    == "Ash went 36 mm in 1 gap: 36.0 mm a flash."
+    == "Ash went 36 mm in 1 gap: 36.0 mm a flash, on a course of 270°."
 }
 
 // Brick leaves -150 at 60, and has left one dot, at -120, when Cobalt stops it at -100.
@@ -48,7 +55,7 @@ fn dragged(glide: Glide, from: F64, to: F64) -> Text {
 }
 
 test "pace marks are a trail of one gap, which their leg's one dot is no part of" {
-  on_marks = "On pace marks, Brick went 60 mm in 1 gap: 60.0 mm a flash."
+  on_marks = "On pace marks, Brick went 60 mm in 1 gap: 60.0 mm a flash, on a course of 90°."
   expect dragged(cut_short(), -150.0, -90.0) == on_marks
   expect dragged(cut_short(), -90.0, -130.0) == on_marks
   expect dragged(cut_short(), -120.0, -90.0) == "The ruler reads 30 mm."

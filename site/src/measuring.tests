@@ -19,7 +19,7 @@ test "a tap on a trail lays the ruler along it, and a tap on open water takes it
   beside_trail = brick_dot(10) + point(-0.525, 0.851) * 36.0
   expect color_at(tab, beside_trail).a == 0
   tap_at(tab, brick_dot(10))
-  expect advice(tab) == "Brick went 326 mm in 19 gaps: 17.2 mm a flash."
+  expect advice(tab) == "Brick went 326 mm in 19 gaps: 17.2 mm a flash, on a course of 302°."
   expect color_at(tab, beside_trail).a > 200
   tap_at(tab, point(0.0, -400.0))
   expect color_at(tab, beside_trail).a == 0 and not advice(tab).contains("mm")
@@ -30,7 +30,7 @@ test "a drag measures from dot to dot" {
   slide(tab)
   pull(tab, brick_dot(6) + point(2.0, 3.0), brick_dot(13) - point(2.0, 3.0))
   tab.pointer_up()
-  expect advice(tab) == "Brick went 120 mm in 7 gaps: 17.1 mm a flash."
+  expect advice(tab) == "Brick went 120 mm in 7 gaps: 17.1 mm a flash, on a course of 302°."
 }
 
 test "the ruler works before any slide, and comes off when the bowls are slid" {
@@ -83,14 +83,14 @@ test "a tap on a trail between two dots lays the ruler along it" {
 
   // This is halfway between Ash's dots at flashes 12 and 13, on its way from the rim to Damson.
   tap_at(tab, point(213.7, 246.5))
-  expect advice(tab) == "Ash went 471 mm in 11 gaps: 42.8 mm a flash."
+  expect advice(tab) == "Ash went 471 mm in 11 gaps: 42.8 mm a flash, on a course of 19°."
 }
 
 test "the keys can measure a trail that runs from the rim, which no bump's close-up has" {
   tab = open_pool()
   slide(tab)
   for _ in 0..6 { tab.press("m") }
-  expect advice(tab) == "Brick went 34 mm in 2 gaps: 17.0 mm a flash."
+  expect advice(tab) == "Brick went 34 mm in 2 gaps: 17.0 mm a flash, on a course of 45°."
 }
 
 test "the keys go round every trail that a tap can measure" {

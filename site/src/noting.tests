@@ -76,9 +76,9 @@ test "the close-up has each bowl's speeds, and a speed lays the ruler on its dot
   expect tab.texts(css(".readings b")) == ["60", "43", "103", "0", "17", "17"]
   expect tab.is_visible("Ash was kicked harder, so Brick weighs about 6.1 times as much.")
   tab.click("Ash before: 60. Measure it")
-  expect advice(tab) == "Ash went 60 mm in 1 gap: 60.0 mm a flash."
+  expect advice(tab) == "Ash went 60 mm in 1 gap: 60.0 mm a flash, on a course of 302°."
   tab.click("Brick after: 17. Measure it")
-  expect advice(tab) == "Brick went 326 mm in 19 gaps: 17.2 mm a flash."
+  expect advice(tab) == "Brick went 326 mm in 19 gaps: 17.2 mm a flash, on a course of 302°."
 }
 
 fn bar_length(tab: BrowserTab, side: Int) -> F64 {
@@ -112,7 +112,7 @@ test "less help takes away first the sums and then the readings, and is remember
   expect tab.texts(css(".ratio")) == ["–", "–"] and ways(tab) == ""
   expect tab.texts(css(".readings b")) == ["?", "?", "0", "?"]
   tab.click("Brick after: ?. Measure it")
-  expect advice(tab) == "Brick went 326 mm in 19 gaps: 17.2 mm a flash."
+  expect advice(tab) == "Brick went 326 mm in 19 gaps: 17.2 mm a flash, on a course of 302°."
 }
 
 // Whether a kick's arrow in the close-up passes `along` units from the middle of its bowl's half.

@@ -115,12 +115,13 @@ test "a drag from mark to mark over a resting bowl measures, and spends no slide
   wait_for_halt()
 
   // Gold weighs 7 and Brick weighs 2, so Gold goes on at 60 * 5 / 9.
-  expect advice(tab) == "On pace marks, Gold went 33 mm in 1 gap: 33.0 mm a flash."
+  expect advice(tab)
+    == "On pace marks, Gold went 33 mm in 1 gap: 33.0 mm a flash, on a course of 100°."
   expect tab.is_disabled("Show slide 2")
 }
 
-const on_embers = "On pace marks, Ember went 43 mm in 1 gap: 43.0 mm a flash."
-const on_ashs = "On pace marks, Ash went 103 mm in 1 gap: 103.0 mm a flash."
+const on_embers = "On pace marks, Ember went 43 mm in 1 gap: 43.0 mm a flash, on a course of 162°."
+const on_ashs = "On pace marks, Ash went 103 mm in 1 gap: 103.0 mm a flash, on a course of 162°."
 
 fn after_ember_hits_ash(help: Str) -> BrowserTab {
   tab = open_pool("/?pool=2")

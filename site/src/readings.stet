@@ -1,0 +1,23 @@
+// What the ruler says of a trail.
+import ./plane { Point, angle_of }
+
+// The way a bowl moved, in degrees clockwise from the top of the picture.
+pub type Course = Int where 0 <= it < 360
+
+pub fn course_of(direction: Point) -> Course {
+  (angle_of(direction).to_degrees() + 90.0).round_half_ceiling().to_int_clamped().floor_mod(360)
+}
+
+pub type Gaps = Int where it >= 1
+
+// `length` is in whole millimeters, and a length of 0 has no course.
+pub data Reading { length: Size, gaps: Gaps, course: Course? }
+
+// `step` runs from the earlier dot to the later.
+pub fn Reading.new(step: Point, gaps: Gaps) -> Reading {
+  length = step.length().round().to_int_clamped()
+  Reading { length, gaps, course: if length > 0 { course_of(step) } else { none } }
+}
+
+// In millimeters a flash, as it's written wherever it's shown.
+pub fn Reading.speed(self) -> Text { (F64(@length) / F64(@gaps)).to_fixed(1) }
