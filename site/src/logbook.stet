@@ -1,6 +1,7 @@
 // What the browser keeps: a sheet for each pool that has been played.
 import json { Json }
 import ./bowls { Bowl, Pearls, deal, known_empty }
+import ./readings { Reading, Trail }
 import ./sheet { Sheet }
 import ./slide { Slide }
 
@@ -8,7 +9,7 @@ pub const last_pool = 999_999
 pub type PoolNumber = Int where 1 <= it <= last_pool
 
 // All that a player can do to a sheet.
-pub type Move = add(Slide) | write(Bowl, Pearls?) | lift_lids
+pub type Move = add(Slide) | write(Bowl, Pearls?) | note(Trail, Reading) | lift_lids
 
 pub type Logbook { sheets: Map<PoolNumber, Sheet> = Map(), pub readonly latest: PoolNumber = 1 }
   claim every method { @follows(old self) }
@@ -46,6 +47,9 @@ pub fn Logbook.play(edit self, number: PoolNumber, move: Move) {
     :write(bowl, count) => if not before.is_lifted and bowl != known_empty {
       @sheet_for(number).count_for(bowl) == count
     }
+    :note(trail, reading) => if before.would_note(trail, reading) {
+      @sheet_for(number).readings.get(trail) == reading
+    }
     :lift_lids => @sheet_for(number).is_lifted
   }
 
@@ -54,6 +58,11 @@ pub fn Logbook.play(edit self, number: PoolNumber, move: Move) {
   claim every bowl: Bowl {
     move is :write(written, _) and written == bowl
       or @sheet_for(number).count_for(bowl) == before.count_for(bowl)
+  }
+
+  claim every trail: Trail {
+    move is :note(noted, _) and noted == trail
+      or @sheet_for(number).readings.get(trail) == before.readings.get(trail)
   }
 
   claim every other: PoolNumber {
@@ -67,6 +76,7 @@ pub fn Logbook.play(edit self, number: PoolNumber, move: Move) {
   match move {
     :add(slide) => _ = sheet.add(slide)
     :write(bowl, count) => sheet.write(bowl, count)
+    :note(trail, reading) => sheet.note(trail, reading)
     :lift_lids => sheet.lift_lids()
   }
 }

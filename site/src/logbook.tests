@@ -5,11 +5,37 @@ data Paper {
   slides: List<Slide> = [],
   counts: List<Pearls?> = [0, none, none, none, none, none, none],
   is_lifted: Bool = false,
+  measured: List<(Trail, Reading)> = [],
 }
 
-test "a logbook agrees with a plain sheet of paper for each pool" (moves: List<(Pool, Move)>) {
+// Every measurement is on the paper. The one that counts is a trail's first over the most gaps.
+fn Paper.readings(self) -> Map<Trail, Reading> {
+  var best = Map<Trail, Reading>()
+  for (trail, reading) in @measured.sorted_by(((_, it)) => -it.gaps) {
+    if not best.has(trail) { best[trail] = reading }
+  }
+
+  best
+}
+
+// Few enough trails and gaps that they come up again and again.
+type Few = Int where 0 <= it <= 1
+type Step = any_move(Move) | measure(slide: Few, leg: Few, length: u8, extra_gaps: Few)
+
+fn Step.move(self) -> Move {
+  match self {
+    :any_move(move) => move
+    :measure(slide, leg, length, extra_gaps) => :note(
+      Trail { slide, bowl: :fern, leg },
+      Reading { length: Int(length) + 1, gaps: 1 + extra_gaps, course: 310 },
+    )
+  }
+}
+
+test "a logbook agrees with a plain sheet of paper for each pool" (steps: List<(Pool, Step)>) {
   var logbook = Logbook(), papers = List.filled(4, Paper {})
-  for (number, move) in moves {
+  for (number, step) in steps {
+    move = step.move()
     logbook.play(number, move)
     logbook = json.decode<Logbook>(json.encode(logbook))
     edit paper = papers[number]
@@ -18,13 +44,17 @@ test "a logbook agrees with a plain sheet of paper for each pool" (moves: List<(
       :write(bowl, count) => if not paper.is_lifted and bowl != :ash {
         paper.counts[Int(bowl)] = count
       }
+      :note(trail, reading) => if not paper.is_lifted and 0 <= trail.slide < paper.slides.size {
+        paper.measured.push((trail, reading))
+      }
       :lift_lids => paper.is_lifted = true
     }
 
     for pool in 1..=3 {
       sheet = logbook.sheet_for(pool)
-      expect Paper { slides: sheet.slides, counts: sheet.counts, is_lifted: sheet.is_lifted }
-        == papers[pool]
+      expect (sheet.slides, sheet.counts, sheet.is_lifted)
+        == (papers[pool].slides, papers[pool].counts, papers[pool].is_lifted)
+      expect sheet.readings == papers[pool].readings()
     }
   }
 }
@@ -38,6 +68,22 @@ test "a save that breaks one rule of the sheet counts as damaged" {
   for (from, to) in [
     (`"slides":[`, "\"slides\":[{nudge},"), ("[0,1,", "[1,1,"), ("5,6]", "5,7]"), ("5,6]", "5]"),
     (":40", ":39"), (":40", ":71"), ("[[1,", "[[0,"),
+  ] {
+    expect is_damaged(fair.replace(from, to))
+  }
+}
+
+test "a save with a reading that no ruler gives counts as damaged" {
+  var logbook = Logbook()
+  logbook.play(1, :add(Slide { bowl: :ash, bearing: 0, speed: 40 }))
+  logbook.play(1, Step.measure(0, 1, 29, 1).move())
+  fair = json.encode(logbook)
+  expect not is_damaged(fair)
+  for (from, to) in [
+    (":310", ":360"),
+    (`"gaps":2`, `"gaps":0`),
+    (":30,", ":0,"),
+    (":30,", ":-1,"),
   ] {
     expect is_damaged(fair.replace(from, to))
   }

@@ -4,14 +4,11 @@ import ./bowls { Bowl, deal }
 import ./glide { Glide }
 import ./layout { scatter }
 import ./measure { Stretch, along }
-import ./plane { Point, point }
-import ./player { advice, color_at, open_pool, past_brick, pull, slide, tap_at, wait_for_halt }
+import ./plane { point }
+import ./player { advice, brick_dot, color_at, open_pool, pull, slide, tap_at, wait_for_halt }
 import ./slide as sliding { Slide }
 
 with test_tabs
-
-// After the opening slide, this is where Brick was at a flash.
-fn brick_dot(flash: Int) -> Point { past_brick((F64(flash) - 1.62) * 17.143) }
 
 test "a tap on a trail lays the ruler along it, and a tap on open water takes it off" {
   tab = open_pool()

@@ -47,6 +47,9 @@ pub fn advice(tab: BrowserTab) -> Text { tab.texts(css(".advice")).join("") }
 // A place on the line of the opening slide, at some distance beyond where Brick starts.
 pub fn past_brick(length: F64) -> Point { brick_place + point(-0.851, -0.5252) * length }
 
+// After the opening slide, this is where Brick was at a flash.
+pub fn brick_dot(flash: Int) -> Point { past_brick((F64(flash) - 1.62) * 17.143) }
+
 pub fn on_screen(tab: BrowserTab, place: Point) -> Point {
   (place / 1100.0 + 0.5) * tab.bounding_box(css("#scene")).width
 }

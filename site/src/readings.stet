@@ -1,4 +1,6 @@
 // What the ruler says of a trail.
+import json { Json }
+import ./bowls { Bowl }
 import ./plane { Point, angle_of }
 
 // The way a bowl moved, in degrees clockwise from the top of the picture.
@@ -12,6 +14,9 @@ pub type Gaps = Int where it >= 1
 
 // `length` is in whole millimeters, and a length of 0 has no course.
 pub data Reading { length: Size, gaps: Gaps, course: Course? }
+  where (course is none) == (length == 0)
+
+pub Reading is Json
 
 // `step` runs from the earlier dot to the later.
 pub fn Reading.new(step: Point, gaps: Gaps) -> Reading {
@@ -21,3 +26,7 @@ pub fn Reading.new(step: Point, gaps: Gaps) -> Reading {
 
 // In millimeters a flash, as it's written wherever it's shown.
 pub fn Reading.speed(self) -> Text { (F64(@length) / F64(@gaps)).to_fixed(1) }
+
+// One leg of one bowl's path in one slide, whether it's read on its dots or on its pace marks.
+pub data Trail { slide: Int, bowl: Bowl, leg: Int }
+pub Trail is Json

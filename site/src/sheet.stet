@@ -1,6 +1,7 @@
 // All that the player has done in one pool. The rest of a game is worked out from this.
 import json { Json }
 import ./bowls { Bowl, Load, Pearls, bowl_count, known_empty }
+import ./readings { Reading, Trail }
 import ./slide { Slide }
 
 pub const most_slides = 7
@@ -9,22 +10,27 @@ pub type Sheet {
   pub readonly slides: List<Slide>,
   pub readonly counts: List<Pearls?>,
   pub readonly is_lifted: Bool,
+  pub readonly readings: Map<Trail, Reading> = Map(),
 }
   claim @slides.size <= most_slides
   claim @counts.size == bowl_count and @counts[Int(known_empty)] == some(0)
   claim every method { @follows(old self) }
 
-pub Sheet is Json
+pub Sheet is Json { omits_defaults = true }
 
-// No slide is ever taken back or changed, and nothing at all changes once the lids are off.
+// No slide is ever taken back or changed, a reading gives way only to one over more gaps, and
+// nothing at all changes once the lids are off.
 pub spec fn Sheet.follows(self, earlier: Sheet) -> Bool {
   earlier.slides.size <= @slides.size
     and @slides[..earlier.slides.size] == earlier.slides
+    and (every trail, was in earlier.readings {
+      @readings.get(trail) is some(now) and (now == was or now.gaps > was.gaps)
+    })
     and if earlier.is_lifted { self == earlier }
 }
 
 pub fn Sheet.new() -> Sheet {
-  claim result.slides.is_empty() and not result.is_lifted
+  claim result.slides.is_empty() and not result.is_lifted and result.readings.is_empty()
   claim every bowl: Bowl { bowl == known_empty or result.count_for(bowl) is none }
 
   Sheet { slides: [], counts: [0, none, none, none, none, none, none], is_lifted: false }
@@ -54,9 +60,31 @@ pub fn Sheet.write(edit self, bowl: Bowl, count: Pearls?) {
   claim if old @is_lifted { identical(self, old self) }
   claim if not old @is_lifted and bowl != known_empty { @count_for(bowl) == count }
   claim every other: Bowl { other == bowl or @count_for(other) == old @count_for(other) }
-  claim @slides == old @slides and @is_lifted == old @is_lifted
+  claim identical(self, Sheet { ..old self, counts: @counts })
 
   if not @is_lifted and bowl != known_empty { @counts[Int(bowl)] = count }
+}
+
+pub fn Sheet.would_note(self, trail: Trail, reading: Reading) -> Bool {
+  claim result
+    == (not @is_lifted
+      and 0 <= trail.slide < @slides.size
+      and if @readings.get(trail) is some(kept) { kept.gaps < reading.gaps })
+
+  most_gaps = @readings.get(trail).map(kept => Int(kept.gaps)) else 0
+  not @is_lifted and 0 <= trail.slide < @slides.size and reading.gaps > most_gaps
+}
+
+pub fn Sheet.note(edit self, trail: Trail, reading: Reading) {
+  spec is_noted = (old self).would_note(trail, reading)
+  claim if is_noted { @readings.get(trail) == reading } else { identical(self, old self) }
+  claim every other: Trail {
+    other == trail or @readings.get(other) == (old @readings).get(other)
+  }
+
+  claim identical(self, Sheet { ..old self, readings: @readings })
+
+  if @would_note(trail, reading) { @readings[trail] = reading }
 }
 
 pub fn Sheet.lift_lids(edit self) {

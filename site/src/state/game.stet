@@ -6,6 +6,7 @@ import /site/src/bowls { Bowl, Pearls, deal }
 import /site/src/glide { play_all, resting_places }
 import /site/src/layout { scatter }
 import /site/src/logbook { Logbook, Move, PoolNumber, is_damaged }
+import /site/src/readings { Reading, Trail }
 import /site/src/slide { Slide }
 
 const save_key = "covered-bowls"
@@ -42,6 +43,11 @@ fn number_in(query: Text?) -> PoolNumber? { PoolNumber.of(try (try query).to_int
 pub fn add_slide(slide: Slide) { record(:add(slide)) }
 
 pub fn write(bowl: Bowl, count: Pearls?) { record(:write(bowl, count)) }
+
+// A measurement that adds nothing isn't a move, so it saves nothing.
+pub fn note(trail: Trail, reading: Reading) {
+  if @sheet.would_note(trail, reading) { record(:note(trail, reading)) }
+}
 
 pub fn lift_lids() { record(:lift_lids) }
 

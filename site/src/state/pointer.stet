@@ -70,7 +70,7 @@ pub fn release(event: PointerEvent) {
   @held = none
   match ended.grip {
     :bowl(bowl) => if ended.has_strayed { aiming.launch() } else { aiming.pick(bowl) }
-    :ruler(_) => if not ended.has_strayed { tap_water(ended.origin) }
+    :ruler(_) => if ended.has_strayed { study.note_reading() } else { tap_water(ended.origin) }
   }
 }
 
@@ -100,4 +100,11 @@ task let_go_when_bowls_move {
   restart on game.places
 
   @held = none
+}
+
+// A ruler that ran from one slide's dot to another's would note a reading of neither.
+task let_go_of_old_trails {
+  restart on study.slide
+
+  if not @is_grabbing { @held = none }
 }

@@ -5,6 +5,7 @@ import /site/src/measure { Measurement, Stretch, along, next_stretch }
 import /site/src/notes { Entry, entries_for }
 import /site/src/pace { Pace, paces_of }
 import /site/src/paint/water { span }
+import /site/src/readings { Trail }
 import /site/src/tags { Tag, tags_for }
 import ./game
 import ./playback
@@ -63,7 +64,16 @@ pub fn replay() {
 
 pub fn lay_ruler(measurement: Measurement?) { @laid = measurement.map(it => (@glide, it)) }
 
-pub fn measure(stretch: Stretch) { lay_ruler(along(@glide else return, stretch)) }
+// Notes what the ruler reads, if it's on two dots of one trail.
+pub fn note_reading() {
+  (stretch, reading) = @ruler?.reading() else return
+  game.note(Trail { slide: @slide, bowl: stretch.bowl, leg: stretch.leg }, reading)
+}
+
+pub fn measure(stretch: Stretch) {
+  lay_ruler(along(@glide else return, stretch))
+  note_reading()
+}
 
 pub fn measure_next() {
   current = @ruler?.from.dot?.stretch
