@@ -1,7 +1,7 @@
 // What the ruler says of a trail.
 import json { Json }
 import ./bowls { Bowl }
-import ./plane { Point, angle_of }
+import ./plane { Point, angle_of, heading }
 
 // The way a bowl moved, in degrees clockwise from the top of the picture.
 pub type Course = Int where 0 <= it < 360
@@ -9,6 +9,8 @@ pub type Course = Int where 0 <= it < 360
 pub fn course_of(direction: Point) -> Course {
   (angle_of(direction).to_degrees() + 90.0).round_half_ceiling().to_int_clamped().floor_mod(360)
 }
+
+pub fn direction_of(course: Course) -> Point { heading(F64(course - 90).to_radians()) }
 
 pub type Gaps = Int where it >= 1
 

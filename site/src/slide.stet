@@ -4,6 +4,7 @@ import math { tau }
 import ./bowls { Bowl }
 import ./collision { Velocity }
 import ./plane { Point, angle_of, heading }
+import ./readings { Course }
 import ./ruler { Speed }
 
 // A bearing is in thousandths of a degree, clockwise from the right.
@@ -19,6 +20,8 @@ pub data Slide { bowl: Bowl, bearing: Bearing, speed: Speed }
 pub Slide is Json
 
 pub fn Slide.direction(self) -> Point { heading(F64(@bearing) / F64(full_turn) * tau) }
+
+pub fn Slide.course(self) -> Course { ((@bearing + degree / 2) / degree + 90) % 360 }
 
 pub fn Slide.velocity(self) -> Velocity { Velocity.from_millimeters(@direction() * F64(@speed)) }
 

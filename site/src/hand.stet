@@ -1,0 +1,84 @@
+// Working a bump by hand, from nothing but what the player has measured or been given.
+import ./glide { Glide, Party }
+import ./notes { Entry }
+import ./plane { Point, middle }
+import ./readings { Course, Reading, Trail, direction_of }
+import ./ruler { reading }
+import ./sheet { Sheet }
+import ./slide { Slide }
+
+// What the player knows of a bowl's velocity on one trail.
+pub type Figure = still | slid(Slide) | measured(Reading)
+
+pub fn Figure.speed(self) -> Text {
+  match self {
+    :still => "0"
+    :slid(slide) => "{slide.speed}"
+    :measured(noted) => noted.speed()
+  }
+}
+
+pub fn Figure.course(self) -> Course? {
+  match self {
+    :still => none
+    :slid(slide) => slide.course()
+    :measured(noted) => noted.course
+  }
+}
+
+pub fn Figure.describe(self) -> Text {
+  if @course() is some(course) { "{@speed()} on {course}°" } else { @speed() }
+}
+
+// This reads the speed back as it's written, so that a pencil would get the same kick.
+pub fn Figure.step(self) -> Point {
+  speed = @speed().to_float() else panic("a speed isn't a number")
+  direction_of(@course() else return middle) * speed
+}
+
+// No aim is exact, so a bowl counts as stopped dead if the ruler would read 0 for a gap.
+fn given(glide: Glide, trail: Trail) -> Figure? {
+  if trail.leg == 0 and trail.bowl == glide.slide.bowl { return Figure.slid(glide.slide) }
+  if reading(glide.path(trail.bowl)[trail.leg].velocity.speed()) == 0 { Figure.still } else { none }
+}
+
+// `glide` is the trail's slide, as it played out.
+pub fn figure_for(sheet: Sheet, glide: Glide, trail: Trail) -> Figure? {
+  given(glide, trail) else Figure.measured(try sheet.readings.get(trail))
+}
+
+pub fn trail_before(entry: Entry, party: Party) -> Trail {
+  Trail { slide: entry.slide, bowl: party.bowl, leg: party.leg }
+}
+
+pub fn trail_after(entry: Entry, party: Party) -> Trail {
+  Trail { slide: entry.slide, bowl: party.bowl, leg: party.leg + 1 }
+}
+
+// One bowl's half of a bump, once both of its figures are known.
+pub data Working { before: Figure, after: Figure }
+
+// A kick is often just on half a millimeter, and has to round up whatever its course. If some such
+// kicks rounded down, two loads could share one.
+const float_error = 1e-9
+
+pub fn Working.kick(self) -> Int {
+  ((@after.step() - @before.step()).length() + float_error).round().to_int_clamped()
+}
+
+// A bump with too few dots is never worked, even if pace marks gave the figure that it lacks.
+pub fn working_for(sheet: Sheet, glide: Glide, entry: Entry, party: Party) -> Working? {
+  if entry.clue is none { return none }
+  Working {
+    before: try figure_for(sheet, glide, trail_before(entry, party)),
+    after: try figure_for(sheet, glide, trail_after(entry, party)),
+  }
+}
+
+// What the table says of a bump's kicks.
+pub fn worked_kicks(sheet: Sheet, glide: Glide, entry: Entry) -> Text {
+  if entry.clue is none { return "too few dots" }
+  first = working_for(sheet, glide, entry, entry.bump.first) else return "to measure"
+  second = working_for(sheet, glide, entry, entry.bump.second) else return "to measure"
+  "{first.kick()} : {second.kick()}"
+}
