@@ -26,10 +26,6 @@ pub fn Figure.course(self) -> Course? {
   }
 }
 
-pub fn Figure.describe(self) -> Text {
-  if @course() is some(course) { "{@speed()} on {course}°" } else { @speed() }
-}
-
 // This reads the speed back as it's written, so that a pencil would get the same kick.
 pub fn Figure.step(self) -> Point {
   speed = @speed().to_float() else panic("a speed isn't a number")

@@ -29,10 +29,10 @@ test "half a millimeter rounds up, on every course" {
 
 test "the slid bowl's course is to the nearest degree, and is never 360" {
   courses = [0, 499, 500, 269_499, 269_500].map(bearing => {
-    Figure.slid(Slide { bowl: :ash, bearing, speed: 60 }).describe()
+    Figure.slid(Slide { bowl: :ash, bearing, speed: 60 }).course()
   })
 
-  expect courses == [90, 90, 91, 359, 0].map(course => "60 on {course}°")
+  expect courses == [90, 90, 91, 359, 0]
 }
 
 fn unmeasured(glide: Glide) -> Sheet {

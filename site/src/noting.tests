@@ -2,7 +2,8 @@ import test_tabs { BrowserTab, css, wait }
 import ./bowls { Bowl }
 import ./plane { point }
 import ./player {
-  advice, ash_place, difference, open_pool, past_brick, shows_color, shows_lid, slide, tap_at,
+  advice, ash_place, difference, open_pool, open_with_ruler, past_brick, shows_color, shows_lid,
+  slide, tap_at,
 }
 
 with test_tabs
@@ -109,8 +110,8 @@ test "less help takes away first the sums and then the readings, and is remember
   expect tab.texts(css(".ratio")) == ["103 : 17", "53 : 11"] and ways(tab).starts_with("206")
   tab.type("How much help", "Ruler only")
   tab.reload()
-  expect tab.texts(css(".ratio")) == ["–", "–"] and ways(tab) == ""
-  expect tab.texts(css(".readings b")) == ["?", "?", "0", "?"]
+  expect tab.texts(css(".ratio")) == ["to measure", "to measure"] and ways(tab) == ""
+  expect tab.texts(css(".readings b")) == ["60", "?", "0", "?"]
   tab.click("Brick after: ?. Measure it")
   expect advice(tab) == "Brick went 326 mm in 19 gaps: 17.2 mm a flash, on a course of 302°."
 }
@@ -126,6 +127,19 @@ fn has_kick_at(tab: BrowserTab, bowl: Bowl, along: F64) -> Bool {
     color = tab.color_at(css(".plate canvas"), pixel.x, pixel.y)
     color.a > 200 and difference(color, bowl.color) < 20
   })
+}
+
+test "with the ruler only, a bowl has no arrows until it's worked" {
+  tab = open_with_ruler(1)
+  slide(tab)
+  expect tab.count(css(".plate canvas")) == 0
+  tab.click("Brick after: ?. Measure it")
+
+  // Brick's kick fills the picture's height, since nothing is known of Ash's to scale it by.
+  expect [-60.0, 0.0, 60.0].all(along => has_kick_at(tab, :brick, along))
+  expect not has_kick_at(tab, :ash, 0.0)
+  tab.click("Ash after: ?. Measure it")
+  expect has_kick_at(tab, :ash, 0.0) and not has_kick_at(tab, :brick, 60.0)
 }
 
 test "the close-up draws both kicks to one scale" {

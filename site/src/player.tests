@@ -25,6 +25,19 @@ pub fn open_on_phone(address: Str) -> BrowserTab {
   tab
 }
 
+pub fn choose_help(tab: BrowserTab, level: Str) { tab.type("How much help", level) }
+
+pub fn open_with_ruler(number: Int, browser: Str = "tab") -> BrowserTab {
+  tab = open_pool("/?pool={number}", browser: browser)
+  choose_help(tab, "Ruler only")
+  tab
+}
+
+// The table's kicks, and each speed and kick in the close-up.
+pub fn kicks(tab: BrowserTab) -> List<Text> { tab.texts(css(".kicks")) }
+
+pub fn figures(tab: BrowserTab) -> Text { tab.texts(css(".reading")).join(", ") }
+
 pub fn wait_for_halt() { wait(5s) }
 
 pub fn slide(tab: BrowserTab) {

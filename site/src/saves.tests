@@ -10,7 +10,7 @@ import ./layout { scatter }
 import ./logbook { Logbook }
 import ./notes { Entry, entries_for }
 import ./plane { Point, point }
-import ./player { advice, open_pool, shows_lid }
+import ./player { advice, choose_help, kicks, open_pool, open_with_ruler, shows_lid }
 import ./slide { Slide }
 
 // Pool 12 has had all seven slides, with direct hits, glances, a miss and a bump while coasting.
@@ -120,4 +120,20 @@ test "the page resumes a saved game, with the same places and clues" with test_t
     [x, y] = place.words().list().filter_map(word => word.to_float())[..] else panic("not a place")
     expect shows_lid(tab, Bowl.all[at], point(x, y))
   }
+}
+
+test "a save from before there were readings has none, and is all still to measure" with test_tabs {
+  set_time_limit(2m)
+  tab = open_with_ruler(12)
+  tab.store(:local, "covered-bowls", saved_game)
+  tab.reload()
+  lines = notebook.reversed().flat_map(it => it)
+  expect kicks(tab) == lines.map(line => {
+    words = if line.contains("–") { "too few dots" } else { "to measure" }
+    "{line[..1]} {words} {line[line.size - 1..]}"
+  })
+
+  expect not tab.screen().contains("couldn't be read")
+  choose_help(tab, "Full help")
+  expect kicks(tab) == lines
 }

@@ -15,13 +15,16 @@ pub data Change { bowl: Bowl, before: Point, after: Point }
 fn Change.low(self) -> Point { middle.min(@before).min(@after) }
 fn Change.high(self) -> Point { middle.max(@before).max(@after) }
 
-// Both bowls are drawn to one scale, so that their kicks can be compared by eye.
-pub fn paint_changes(pen: Pen, first: Change, second: Change) {
-  size = (first.high() - first.low()).max(second.high() - second.low()).max(point(1.0, 1.0))
+fn size_of(change: Change?) -> Point { change.map(it => it.high() - it.low()) else middle }
+
+// Both bowls are drawn to one scale, so that their kicks can be compared by eye. A bowl's half is
+// left empty until its kick is known.
+pub fn paint_changes(pen: Pen, first: Change?, second: Change?) {
+  size = size_of(first).max(size_of(second)).max(point(1.0, 1.0))
   scale = min(room.x / size.x, room.y / size.y)
   pen.line(point(0.0, -45.0), point(0.0, 45.0), "rgb(255 255 255 / 0.12)", 1.0)
-  paint_change(pen, first, point(-span / 4.0, 0.0), scale)
-  paint_change(pen, second, point(span / 4.0, 0.0), scale)
+  if first is some(change) { paint_change(pen, change, point(-span / 4.0, 0.0), scale) }
+  if second is some(change) { paint_change(pen, change, point(span / 4.0, 0.0), scale) }
 }
 
 fn paint_change(pen: Pen, change: Change, center: Point, scale: F64) {

@@ -6,3 +6,4 @@
 .kicks, .fit { display: flex; align-items: center; gap: 0.25rem; white-space: nowrap; }
 .kicks { --chip-size: 1.3rem; }
 .ratio { width: 4rem; text-align: center; font-variant-numeric: tabular-nums; }
+.ratio.wordy { width: 6.5rem; }

@@ -2,6 +2,7 @@
 import fields
 import icons { Icon }
 import extra/data_table
+import /site/src/hand { worked_kicks }
 import /site/src/notes { Entry, fit }
 import /site/src/state/game
 import /site/src/state/settings
@@ -11,21 +12,25 @@ import ./chip { Chip }
 data Line { label: Text, kicks: Text, fit: Text }
 Line is fields.Fields
 
+fn kicks_of(entry: Entry) -> Text {
+  if not settings.gives_readings {
+    return worked_kicks(game.sheet, game.glides[entry.slide], entry)
+  }
+
+  if entry.clue is some(clue) { "{clue.first_kick} : {clue.second_kick}" } else { "–" }
+}
+
 pub view Bumps() {
   live columns = [
     data_table.column("label", "Bump", sortable: false, width: 60),
-    data_table.column(
-      "kicks",
-      if settings.gives_readings { "Kicks" } else { "Bowls" },
-      sortable: false,
-    ),
+    data_table.column("kicks", "Kicks", sortable: false),
     data_table.column("fit", "Your counts", sortable: false),
   ].filter(column => column.field != "fit" or settings.checks_counts)
 
   // The latest slide comes first, so that its bumps are in view.
   live lines = study.entries
     .sorted_by(entry => -entry.slide)
-    .map(entry => Line { label: entry.label, kicks: "", fit: "" })
+    .map(entry => Line { label: entry.label, kicks: kicks_of(entry), fit: "" })
   live table = data_table.table(@lines, line => line.label, @columns, is_paged: false)
 
   <data_table.Table table={@table} label="Bumps" cards={false} class="bumps">
@@ -33,7 +38,7 @@ pub view Bumps() {
       entry = study.entries.first_where(it => it.label == line.label) else return
       match field {
         "label" => <Label entry={entry}/>
-        "kicks" => <Kicks entry={entry}/>
+        "kicks" => <Kicks entry={entry} kicks={line.kicks}/>
         else => <Agreement entry={entry}/>
       }
     }
@@ -51,16 +56,10 @@ view Label(entry: Entry) {
   </button>
 }
 
-view Kicks(entry: Entry) {
+view Kicks(entry: Entry, kicks: Str) {
   <span class="kicks">
     <Chip bowl={entry.bump.first.bowl}/>
-    <span class="ratio">
-      if settings.gives_readings and entry.clue is some(clue) {
-        "{clue.first_kick} : {clue.second_kick}"
-      } else {
-        "–"
-      }
-    </span>
+    <span class="ratio" class.wordy={not settings.gives_readings}>{kicks}</span>
     <Chip bowl={entry.bump.second.bowl}/>
   </span>
 }

@@ -5,7 +5,7 @@ import /site/src/paint/pen { Pen }
 import /site/src/paint/scene { Scene }
 import /site/src/paint/water
 
-pub type Picture = basin | caustics | scene(Scene) | kicks(Change, Change)
+pub type Picture = basin | caustics | scene(Scene) | kicks(Change?, Change?)
 
 fn Picture.paint(self, canvas: HTMLCanvasElement) {
   span = if self is :kicks(_, _) { kicks.span } else { water.span }

@@ -28,6 +28,13 @@
 .before small { border-bottom: 1px dashed; margin-bottom: 2px; }
 .after small { border-bottom: 1px solid; margin-bottom: 2px; }
 
+/* There's room for each course and kick from the start, so that the buttons keep their places. */
+.with-courses { column-gap: 2%; padding-inline: 1.5%; --chip-size: min(1.45rem, 6vw); }
+.with-courses .readings { display: grid; grid-template-columns: auto 1fr 1fr 1.7rem; gap: 1.5%; }
+.with-courses .reading { grid-template-rows: auto auto 0.9rem; padding-inline: 0; }
+.with-courses b { font-size: min(1em, 4vw); }
+.course { font-size: 0.68rem; font-weight: 400; white-space: nowrap; }
+
 button.reading { background: rgb(255 255 255 / 0.1); }
 button.reading:hover { background: rgb(255 255 255 / 0.25); }
 

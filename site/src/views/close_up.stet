@@ -1,10 +1,13 @@
 // The chosen bump: what the ruler reads on either side of it, and what that says about the weights.
 import /site/src/clues { speeds_of }
 import /site/src/glide { Glide, Party }
+import /site/src/hand { figure_for, trail_after, trail_before, working_for }
 import /site/src/measure { Stretch, stretch_after }
 import /site/src/notes { Entry }
 import /site/src/pace { is_in_direct_hit }
 import /site/src/paint/kicks { Change }
+import /site/src/readings { Trail }
+import /site/src/state/game
 import /site/src/state/settings
 import /site/src/state/study
 import /site/src/wording
@@ -12,28 +15,40 @@ import ./balance { Balance }
 import ./canvas { Canvas }
 import ./chip { Chip }
 
-fn change_of(glide: Glide, party: Party) -> Change {
-  (before, after) = (glide.before(party), glide.after(party))
-  Change { bowl: party.bowl, before: before.velocity.step(), after: after.velocity.step() }
+// A bowl's arrows, and the figure that's written under them.
+data Kick { change: Change, size: Int }
+
+// `size` is what the bump's clue has for this bowl.
+fn kick_of(glide: Glide, entry: Entry, party: Party, size: Int?) -> Kick? {
+  bowl = party.bowl
+  if settings.gives_readings {
+    (before, after) = (glide.before(party).velocity.step(), glide.after(party).velocity.step())
+    return Kick { change: Change { bowl, before, after }, size: try size }
+  }
+
+  working = try working_for(game.sheet, glide, entry, party)
+  (before, after) = (working.before.step(), working.after.step())
+  Kick { change: Change { bowl, before, after }, size: working.kick() }
 }
 
 pub view CloseUp(glide: Glide, entry: Entry) {
   live first = entry.bump.first
   live second = entry.bump.second
-  live clue = if settings.gives_readings { entry.clue } else { none }
+  live first_kick = kick_of(glide, entry, @first, entry.clue?.first_kick)
+  live second_kick = kick_of(glide, entry, @second, entry.clue?.second_kick)
 
   <div class="close-up">
     <h3>"{entry.label} · {@first.bowl.title} and {@second.bowl.title}"</h3>
-    <div class="plate">
-      if @clue is not none {
+    <div class="plate" class.with-courses={not settings.gives_readings}>
+      if @first_kick is not none or @second_kick is not none {
         <Canvas
-          picture={:kicks(change_of(glide, @first), change_of(glide, @second))}
+          picture={:kicks(@first_kick?.change, @second_kick?.change)}
           role="img"
           aria-label="Each bowl's velocity before and after, and the kick between them"
         />
       }
-      <Readings glide={glide} party={@first} kick={@clue?.first_kick}/>
-      <Readings glide={glide} party={@second} kick={@clue?.second_kick}/>
+      <Readings glide={glide} entry={entry} party={@first} kick={@first_kick?.size}/>
+      <Readings glide={glide} entry={entry} party={@second} kick={@second_kick?.size}/>
     </div>
     <Lesson entry={entry}/>
   </div>
@@ -49,7 +64,7 @@ view Lesson(entry: Entry) {
       :readings => <p class="lesson">"(1 + pearls) × kick is the same for both bowls."</p>
       :ruler => {
         <p class="lesson">
-          "Press a speed to measure it. What one bowl loses of (1 + pearls) × speed², the other gains."
+          "Press a speed to measure it. A bowl weighs 1 + its pearls, and weight × kick is the same for both."
         </p>
       }
     }
@@ -58,7 +73,7 @@ view Lesson(entry: Entry) {
   }
 }
 
-view Readings(glide: Glide, party: Party, kick: Int?) {
+view Readings(glide: Glide, entry: Entry, party: Party, kick: Int?) {
   live speeds = speeds_of(glide, party)
 
   <div class="readings">
@@ -66,6 +81,7 @@ view Readings(glide: Glide, party: Party, kick: Int?) {
     <Speed
       name="before"
       glide={glide}
+      trail={trail_before(entry, party)}
       stretch={Stretch { bowl: party.bowl, leg: party.leg }}
       speed={@speeds.0}
       needs_no_dots={party.leg == 0}
@@ -73,6 +89,7 @@ view Readings(glide: Glide, party: Party, kick: Int?) {
     <Speed
       name="after"
       glide={glide}
+      trail={trail_after(entry, party)}
       stretch={stretch_after(glide, party)}
       speed={@speeds.1}
       needs_no_dots={is_in_direct_hit(glide, party)}
@@ -86,27 +103,39 @@ view Readings(glide: Glide, party: Party, kick: Int?) {
 }
 
 // A speed that comes from dots or pace marks is a button, which lays the ruler along them.
-view Speed(name: Literal, glide: Glide, stretch: Stretch, speed: Int, needs_no_dots: Bool) {
+// `speed` is the notebook's own figure, which isn't shown with "Ruler only".
+view Speed(
+  name: Literal,
+  glide: Glide,
+  trail: Trail,
+  stretch: Stretch,
+  speed: Int,
+  needs_no_dots: Bool,
+) {
   leg = glide.path(stretch.bowl).get(stretch.leg) else return
-  shown = if settings.gives_readings { "{speed}" } else { "?" }
+  can_measure = stretch.is_paced or (leg.gap_count() > 0 and not leg.velocity.is_still())
+  (shown, course) = if settings.gives_readings {
+    (if needs_no_dots or leg.gap_count() > 0 { "{speed}" } else { "–" }, "")
+  } else if figure_for(game.sheet, glide, trail) is some(figure) {
+    (figure.speed(), figure.course().map(degrees => " on {degrees}°") else "")
+  } else {
+    (if can_measure { "?" } else { "–" }, "")
+  }
 
-  if stretch.is_paced or (leg.gap_count() > 0 and not leg.velocity.is_still()) {
+  if can_measure {
     <button
       class="plain reading {name}"
-      aria-label="{stretch.bowl.title} {name}: {shown}. Measure it"
+      aria-label="{stretch.bowl.title} {name}: {shown}{course}. Measure it"
       on.click={
         study.measure(stretch)
         Window.scroll_into_view("stage")
       }
     >
-      <small>{name}</small><b>{shown}</b>
+      <small>{name}</small><b>{shown}</b><span class="course">{course}</span>
     </button>
   } else {
     <span class="reading {name}">
-      <small>{name}</small>
-      <b>
-        if needs_no_dots or leg.gap_count() > 0 { "{speed}" } else { "–" }
-      </b>
+      <small>{name}</small><b>{shown}</b><span class="course">{course}</span>
     </span>
   }
 }
