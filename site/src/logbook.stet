@@ -9,7 +9,12 @@ pub const last_pool = 999_999
 pub type PoolNumber = Int where 1 <= it <= last_pool
 
 // All that a player can do to a sheet.
-pub type Move = add(Slide) | write(Bowl, Pearls?) | note(Trail, Reading) | lift_lids
+pub type Move =
+  | add(Slide, is_ruler_only: Bool)
+  | write(Bowl, Pearls?)
+  | note(Trail, Reading)
+  | give_up_seal
+  | lift_lids
 
 pub type Logbook { sheets: Map<PoolNumber, Sheet> = Map(), pub readonly latest: PoolNumber = 1 }
   claim every method { @follows(old self) }
@@ -43,18 +48,25 @@ pub fn Logbook.sheet_for(self, number: PoolNumber) -> Sheet { @sheets.get(number
 pub fn Logbook.play(edit self, number: PoolNumber, move: Move) {
   spec before = (old self).sheet_for(number)
   claim match move {
-    :add(slide) => if before.can_slide() { @sheet_for(number).slides == before.slides + [slide] }
+    :add(slide, _) => if before.can_slide() { @sheet_for(number).slides == before.slides + [slide] }
     :write(bowl, count) => if not before.is_lifted and bowl != known_empty {
       @sheet_for(number).count_for(bowl) == count
     }
     :note(trail, reading) => if before.would_note(trail, reading) {
       @sheet_for(number).readings.get(trail) == reading
     }
+    :give_up_seal => not @sheet_for(number).is_held_to_ruler()
     :lift_lids => @sheet_for(number).is_lifted
   }
 
   claim if move != :lift_lids { @sheet_for(number).is_lifted == before.is_lifted }
-  claim if move is not :add(_) { @sheet_for(number).slides == before.slides }
+  claim if move is not :add(_, _) { @sheet_for(number).slides == before.slides }
+  claim @sheet_for(number).is_by_hand == match move {
+    :add(_, is_ruler_only) if before.slides.is_empty() and not before.is_lifted => is_ruler_only
+    :give_up_seal if not before.is_lifted => false
+    else => before.is_by_hand
+  }
+
   claim every bowl: Bowl {
     move is :write(written, _) and written == bowl
       or @sheet_for(number).count_for(bowl) == before.count_for(bowl)
@@ -74,15 +86,20 @@ pub fn Logbook.play(edit self, number: PoolNumber, move: Move) {
   @latest = number
   edit sheet = @sheets.get_or_insert(number, Sheet())
   match move {
-    :add(slide) => _ = sheet.add(slide)
+    :add(slide, is_ruler_only) => _ = sheet.add(slide, is_ruler_only: is_ruler_only)
     :write(bowl, count) => sheet.write(bowl, count)
     :note(trail, reading) => sheet.note(trail, reading)
+    :give_up_seal => sheet.give_up_seal()
     :lift_lids => sheet.lift_lids()
   }
 }
 
 pub fn Logbook.stars_won(self) -> Int {
   @sheets.map((number, sheet) => Int(sheet.stars(deal(number)))).sum()
+}
+
+pub fn Logbook.seals_won(self) -> Int {
+  @sheets.count((number, sheet) => sheet.has_seal(deal(number)))
 }
 
 // The first pool after `number` whose lids are still on. After the last pool comes the first.

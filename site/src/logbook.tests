@@ -6,6 +6,8 @@ data Paper {
   counts: List<Pearls?> = [0, none, none, none, none, none, none],
   is_lifted: Bool = false,
   measured: List<(Trail, Reading)> = [],
+  began_with_ruler: Bool = false,
+  has_taken_help: Bool = false,
 }
 
 // Every measurement is on the paper. The one that counts is a trail's first over the most gaps.
@@ -40,7 +42,13 @@ test "a logbook agrees with a plain sheet of paper for each pool" (steps: List<(
     logbook = json.decode<Logbook>(json.encode(logbook))
     edit paper = papers[number]
     match move {
-      :add(slide) => if not paper.is_lifted and paper.slides.size < 7 { paper.slides.push(slide) }
+      :add(slide, is_ruler_only) => if not paper.is_lifted and paper.slides.size < 7 {
+        paper.slides.push(slide)
+        if paper.slides.size == 1 and is_ruler_only { paper.began_with_ruler = true }
+      }
+      :give_up_seal => if not paper.is_lifted and paper.slides.size > 0 {
+        paper.has_taken_help = true
+      }
       :write(bowl, count) => if not paper.is_lifted and bowl != :ash {
         paper.counts[Int(bowl)] = count
       }
@@ -55,6 +63,7 @@ test "a logbook agrees with a plain sheet of paper for each pool" (steps: List<(
       expect (sheet.slides, sheet.counts, sheet.is_lifted)
         == (papers[pool].slides, papers[pool].counts, papers[pool].is_lifted)
       expect sheet.readings == papers[pool].readings()
+      expect sheet.is_by_hand == (papers[pool].began_with_ruler and not papers[pool].has_taken_help)
     }
   }
 }
@@ -75,7 +84,7 @@ test "a save that breaks one rule of the sheet counts as damaged" {
 
 test "a save with a reading that no ruler gives counts as damaged" {
   var logbook = Logbook()
-  logbook.play(1, :add(Slide { bowl: :ash, bearing: 0, speed: 40 }))
+  logbook.play(1, :add(Slide { bowl: :ash, bearing: 0, speed: 40 }, false))
   logbook.play(1, Step.measure(0, 1, 29, 1).move())
   fair = json.encode(logbook)
   expect not is_damaged(fair)
@@ -87,6 +96,22 @@ test "a save with a reading that no ruler gives counts as damaged" {
   ] {
     expect is_damaged(fair.replace(from, to))
   }
+}
+
+test "a seal is counted for each right answer by hand, and for nothing else" {
+  var logbook = Logbook()
+  for number in 1..=6 {
+    logbook.play(number, :add(Slide { bowl: :ash, bearing: 0, speed: 40 }, number != 1))
+    for bowl in Bowl.all {
+      logbook.play(number, :write(bowl, deal(number).pearls_in(bowl)))
+    }
+  }
+
+  logbook.play(2, :give_up_seal)
+  logbook.play(3, :write(:gold, none))
+  for number in 1..=5 { logbook.play(number, :lift_lids) }
+  logbook.play(4, :give_up_seal)
+  expect (logbook.seals_won(), logbook.stars_won()) == (2, 12)
 }
 
 test "the next pool after the last one is the first that's unfinished" {

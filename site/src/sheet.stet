@@ -11,21 +11,24 @@ pub type Sheet {
   pub readonly counts: List<Pearls?>,
   pub readonly is_lifted: Bool,
   pub readonly readings: Map<Trail, Reading> = Map(),
+  pub readonly is_by_hand: Bool = false,
 }
+  claim if @is_by_hand { @slides.size > 0 }
   claim @slides.size <= most_slides
   claim @counts.size == bowl_count and @counts[Int(known_empty)] == some(0)
   claim every method { @follows(old self) }
 
 pub Sheet is Json { omits_defaults = true }
 
-// No slide is ever taken back or changed, a reading gives way only to one over more gaps, and
-// nothing at all changes once the lids are off.
+// No slide is ever taken back or changed, a reading gives way only to one over more gaps, a pool
+// that's begun never comes to be by hand, and nothing at all changes once the lids are off.
 pub spec fn Sheet.follows(self, earlier: Sheet) -> Bool {
   earlier.slides.size <= @slides.size
     and @slides[..earlier.slides.size] == earlier.slides
     and (every trail, was in earlier.readings {
       @readings.get(trail) is some(now) and (now == was or now.gaps > was.gaps)
     })
+    and (if @is_by_hand { earlier.is_by_hand or earlier.slides.is_empty() })
     and if earlier.is_lifted { self == earlier }
 }
 
@@ -45,12 +48,18 @@ pub fn Sheet.blank_count(self) -> Int { @counts.count(count => count is none) }
 
 pub fn Sheet.can_slide(self) -> Bool { not @is_lifted and @slides.size < most_slides }
 
-pub fn Sheet.add(edit self, slide: Slide) -> Bool {
+// A pool is played by hand if its first slide is made with "Ruler only".
+pub fn Sheet.add(edit self, slide: Slide, is_ruler_only: Bool = false) -> Bool {
   claim result == (not old @is_lifted and old @slides.size < most_slides)
-  claim if result { identical(self, Sheet { ..old self, slides: @slides }) }
+  claim if result {
+    identical(self, Sheet { ..old self, slides: @slides, is_by_hand: @is_by_hand })
+  }
+
+  claim @is_by_hand == if result and @slides.size == 1 { is_ruler_only } else { old @is_by_hand }
   claim if result { @slides == old @slides + [slide] } else { identical(self, old self) }
 
   if not @can_slide() { return false }
+  if @slides.is_empty() { @is_by_hand = is_ruler_only }
   @slides.push(slide)
   true
 }
@@ -87,6 +96,15 @@ pub fn Sheet.note(edit self, trail: Trail, reading: Reading) {
   if @would_note(trail, reading) { @readings[trail] = reading }
 }
 
+// Whether the notebook has to stay at "Ruler only", whatever level is chosen for other pools.
+pub fn Sheet.is_held_to_ruler(self) -> Bool { @is_by_hand and not @is_lifted }
+
+pub fn Sheet.give_up_seal(edit self) {
+  claim identical(self, Sheet { ..old self, is_by_hand: old @is_by_hand and old @is_lifted })
+
+  if not @is_lifted { @is_by_hand = false }
+}
+
 pub fn Sheet.lift_lids(edit self) {
   claim identical(self, Sheet { ..old self, is_lifted: true })
 
@@ -113,6 +131,7 @@ pub proof fn lids_hide_the_counts(sheet: Sheet, load: Load, other: Load) {
 
   claim sheet.told_of(load) == sheet.told_of(other)
   claim sheet.stars(load) == sheet.stars(other)
+  claim sheet.has_seal(load) == sheet.has_seal(other)
 }
 
 pub const slides_for_three_stars = 2
@@ -134,4 +153,25 @@ pub fn Sheet.stars(self, load: Load) -> Stars {
 pub fn stars_for(slide_count: Size) -> Stars {
   if slide_count <= slides_for_three_stars { return 3 }
   if slide_count <= slides_for_two_stars { 2 } else { 1 }
+}
+
+pub fn Sheet.has_seal(self, load: Load) -> Bool {
+  claim result
+    == (@is_by_hand
+      and @is_lifted
+      and every bowl: Bowl { @count_for(bowl) == some(load.pearls_in(bowl)) })
+
+  @is_by_hand and @stars(load) > 0
+}
+
+// If a pool was ever free of "Ruler only", with a slide to see and its lids on, it never gets the
+// seal. `history` is its sheet from then on, after each move.
+pub proof fn more_help_costs_the_seal(history: [Sheet], load: Load) {
+  require history.size > 0, every at in 1..history.size { history[at].follows(history[at - 1]) }
+  require history[0].slides.size > 0, not history[0].is_lifted, not history[0].is_held_to_ruler()
+
+  spec last = history[history.size - 1]
+  claim not last.has_seal(load) and not last.is_by_hand and last.slides.size > 0
+
+  if history.size > 1 { more_help_costs_the_seal(history[..history.size - 1], load) }
 }

@@ -49,7 +49,7 @@ pub fn set_speed(chosen: Speed) {
 pub fn launch() {
   slide = @plan?.slide else return
   @planned = none
-  game.add_slide(slide)
+  game.add_slide(slide, settings.help == :ruler)
   if not settings.wants_less_motion() { playback.play(game.glides.size - 1) }
 }
 

@@ -40,7 +40,7 @@ pub live places = resting_places(scatter(@number), @glides)
 
 fn number_in(query: Text?) -> PoolNumber? { PoolNumber.of(try (try query).to_int()) }
 
-pub fn add_slide(slide: Slide) { record(:add(slide)) }
+pub fn add_slide(slide: Slide, is_ruler_only: Bool) { record(:add(slide, is_ruler_only)) }
 
 pub fn write(bowl: Bowl, count: Pearls?) { record(:write(bowl, count)) }
 
