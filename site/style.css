@@ -9,6 +9,7 @@
   --lamplight: #ecd29a;
   --water: #0f4a56;
   --paper-line: #ddd2b8;
+  --wax: #a3302a;
   background: var(--night);
 }
 

@@ -17,6 +17,9 @@ const config = site.Config { base: "./" }
 // No handler can save a logbook but by making a move in it. The settings have a slot of their own.
 claim never uses Storage.set except [game.record, settings.set_help, settings.toggle_sound]
 
+// A seal is never given up without asking.
+claim before game.give_up_seal() { dialog.confirm returned true }
+
 view Page() {
   <div class="page dark" on.keydown={keys.press(event)}>
     <Masthead/>

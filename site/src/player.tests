@@ -33,6 +33,10 @@ pub fn open_with_ruler(number: Int, browser: Str = "tab") -> BrowserTab {
   tab
 }
 
+pub fn is_by_hand(tab: BrowserTab) -> Bool {
+  tab.is_visible("This pool is played by hand, for its seal.")
+}
+
 // The table's kicks, and each speed and kick in the close-up.
 pub fn kicks(tab: BrowserTab) -> List<Text> { tab.texts(css(".kicks")) }
 

@@ -10,7 +10,7 @@ import ./layout { scatter }
 import ./logbook { Logbook }
 import ./notes { Entry, entries_for }
 import ./plane { Point, point }
-import ./player { advice, choose_help, kicks, open_pool, open_with_ruler, shows_lid }
+import ./player { advice, choose_help, is_by_hand, kicks, open_pool, open_with_ruler, shows_lid }
 import ./slide { Slide }
 
 // Pool 12 has had all seven slides, with direct hits, glances, a miss and a bump while coasting.
@@ -133,7 +133,7 @@ test "a save from before there were readings has none, and is all still to measu
     "{line[..1]} {words} {line[line.size - 1..]}"
   })
 
-  expect not tab.screen().contains("couldn't be read")
+  expect not tab.screen().contains("couldn't be read") and not is_by_hand(tab)
   choose_help(tab, "Full help")
   expect kicks(tab) == lines
 }

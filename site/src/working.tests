@@ -70,6 +70,7 @@ test "pace marks work a direct hit, but none of the bumps with too few dots" {
   tab.click(css(".row-link", text: "1b"))
   expect not figures(tab).contains("kick") and tab.count(css(".plate canvas")) == 0
   choose_help(tab, "Full help")
+  tab.click("Give it up")
   expect kicks(tab)[6] == "A 110 : 37 D"
 }
 
@@ -89,6 +90,7 @@ test "a trail between two bumps serves both" {
   expect tab.is_visible("Ember before: 39.0 on 351°. Measure it")
   expect kicks(tab)[3].contains("to measure") and kicks(tab)[6].contains("to measure")
   choose_help(tab, "Full help")
+  tab.click("Give it up")
   expect kicks(tab)[4] == "B 26 : 39 E"
 }
 

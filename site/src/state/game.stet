@@ -26,7 +26,14 @@ var resumed = @saved.value.latest
 pub live number: PoolNumber = number_in(router.query("pool")) else @resumed
 pub live sheet = @saved.value.sheet_for(@number)
 pub live stars_won = @saved.value.stars_won()
+pub live seals_won = @saved.value.seals_won()
 pub live next_number = @saved.value.next_unfinished(@number)
+
+// If giving up a seal couldn't be saved, a reload would bring it back. So more help has to wait.
+var still_sealed = Set<PoolNumber>()
+
+pub live is_held_to_ruler =
+  @sheet.is_held_to_ruler() or (@still_sealed.has(@number) and not @sheet.is_lifted)
 
 // The rest of the page learns of this only from what the player is told, and from the glides.
 live load = deal(@number)
@@ -49,10 +56,17 @@ pub fn note(trail: Trail, reading: Reading) {
   if @sheet.would_note(trail, reading) { record(:note(trail, reading)) }
 }
 
+pub fn give_up_seal() {
+  record(:give_up_seal)
+  kept = Logbook.from_save(Storage.get(:local, save_key) else return) else return
+  if kept.sheet_for(@number).is_held_to_ruler() { @still_sealed.add(@number) }
+}
+
 pub fn lift_lids() { record(:lift_lids) }
 
 // This is the only way to change the logbook, as app.stet claims.
 fn record(move: Move) {
   pool = @number
   @saved.change(it => it.play(pool, move))
+  if not @saved.has_failed { @still_sealed.clear() }
 }

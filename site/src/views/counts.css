@@ -73,10 +73,29 @@ button:not(.primary) { border: 1px solid #a99c80; background: none; }
 .stars .won:nth-child(2) { animation-delay: 0.25s; }
 .stars .won:nth-child(3) { animation-delay: 0.5s; }
 
+.prizes { display: flex; align-items: center; justify-content: center; gap: 0.8rem; }
+
+.seal {
+  display: grid;
+  place-items: center;
+  width: 3.5rem;
+  height: 3.5rem;
+  margin-block: 0.2rem 0.4rem;
+  padding: 0.6rem;
+  border-radius: 50%;
+  outline: 1px solid rgb(255 240 220 / 0.6);
+  outline-offset: -4px;
+  background: var(--wax);
+  color: #fff6e6;
+  font: 700 0.8rem/1.05 var(--font-heading);
+  rotate: -10deg;
+  animation: arrive 0.5s 0.75s backwards;
+}
+
 @keyframes arrive {
   from { opacity: 0; scale: 2.2; }
 }
 
 @media (prefers-reduced-motion: reduce) {
-  .stars .won { animation: none; }
+  .stars .won, .seal { animation: none; }
 }

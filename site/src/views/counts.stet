@@ -82,8 +82,11 @@ view Verdict(load: Load) {
   live stars = game.sheet.stars(load)
 
   <div class="verdict" role="status">
-    <div class="stars" role="img" aria-label="{@stars} of 3 stars">
-      for star in 1..=3 { <span class.won={star <= @stars}>"★"</span> }
+    <div class="prizes">
+      <div class="stars" role="img" aria-label="{@stars} of 3 stars">
+        for star in 1..=3 { <span class.won={star <= @stars}>"★"</span> }
+      </div>
+      if game.sheet.has_seal(load) { <span class="seal">"By hand"</span> }
     </div>
     <h3>{wording.verdict(game.sheet, load)}</h3>
   </div>

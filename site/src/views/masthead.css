@@ -17,7 +17,11 @@ h1 {
 nav { display: grid; justify-content: center; grid-template-columns: 2.4rem auto 2.4rem; align-items: center; }
 .current { grid-column: 2; padding-inline: 0.3rem; font: 1.1rem var(--font-heading); }
 .tools { display: flex; align-items: center; justify-content: end; }
+
+/* Where there's no room for both, the seals go under the stars. */
+.winnings { display: flex; flex-wrap: wrap; justify-content: end; }
 .won { margin-inline-end: 0.6rem; white-space: nowrap; color: var(--lamplight); }
+.seals { display: flex; align-items: center; gap: 0.25rem; }
 
 @media (max-width: 76rem) {
   header { grid-template-columns: 1fr auto 1fr; }

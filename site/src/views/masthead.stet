@@ -45,11 +45,22 @@ pub view Masthead() {
       }
     </nav>
     <div class="tools">
-      if game.stars_won > 0 {
-        <span class="won" role="img" aria-label="{game.stars_won.with_noun("star", "stars")} won">
-          "★ {game.stars_won}"
-        </span>
-      }
+      <div class="winnings">
+        if game.stars_won > 0 {
+          <span class="won" role="img" aria-label="{game.stars_won.with_noun("star", "stars")} won">
+            "★ {game.stars_won}"
+          </span>
+        }
+        if game.seals_won > 0 {
+          <span
+            class="won seals"
+            role="img"
+            aria-label="{game.seals_won.with_noun("seal", "seals")} won"
+          >
+            <Icon name={icons.stamp}/>"{game.seals_won}"
+          </span>
+        }
+      </div>
       <button
         class="icon ghost"
         aria-label="Copy a link to this pool"

@@ -16,3 +16,5 @@ header, .slides { display: flex; align-items: center; justify-content: space-bet
 
 .ways { font-size: 0.9rem; color: var(--muted-foreground); }
 .ways.settled { font-weight: 600; color: #1d6b3a; }
+
+.by-hand { display: flex; align-items: center; gap: 0.4rem; font-size: 0.9rem; color: var(--wax); }

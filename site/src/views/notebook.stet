@@ -1,6 +1,7 @@
 // What the slides have shown so far.
 import icons { Icon }
 import /site/src/sheet { most_slides }
+import /site/src/state/game
 import /site/src/state/playback
 import /site/src/state/settings { Help }
 import /site/src/state/study
@@ -13,10 +14,19 @@ pub view Notebook() {
   <section class="paper light notebook" aria-label="Notebook">
     <header>
       <h2>"Notebook"</h2>
-      <select aria-label="How much help" value={settings.help} on.change={settings.set_help(value)}>
+      <select
+        aria-label="How much help"
+        value={settings.help}
+        on.change={settings.choose_help(value)}
+      >
         for level in Help.all { <option value={level.name}>{level.title}</option> }
       </select>
     </header>
+    if game.sheet.is_held_to_ruler() {
+      <p class="by-hand" role="status">
+        <Icon name={icons.stamp}/>"This pool is played by hand, for its seal."
+      </p>
+    }
     <Slides/>
     if study.glide is some(glide) and study.entry is some(entry) {
       <CloseUp glide={glide} entry={entry}/>
