@@ -1,5 +1,6 @@
 import test_tabs { BrowserTab, css, wait }
 import ./bowls { Bowl }
+import ./paint/kicks { kick_color }
 import ./plane { point }
 import ./player {
   advice, ash_place, difference, open_pool, open_with_ruler, past_brick, shows_color, shows_lid,
@@ -125,7 +126,7 @@ fn has_kick_at(tab: BrowserTab, bowl: Bowl, along: F64) -> Bool {
     pixel = (center + point(-0.525, 0.851) * aside) * (box.width / 340.0)
       + point(box.width, box.height) / 2.0
     color = tab.color_at(css(".plate canvas"), pixel.x, pixel.y)
-    color.a > 200 and difference(color, bowl.color) < 20
+    color.a > 200 and difference(color, kick_color(bowl)) < 20
   })
 }
 
@@ -151,4 +152,13 @@ test "the close-up draws both kicks to one scale" {
     == [true, true, true, false]
   expect [-18.0, -8.0, 8.0, 18.0].map(along => has_kick_at(tab, :brick, along))
     == [false, true, true, false]
+}
+
+test "Ash's kick is far from the white of its other arrows, and the rest keep their bowls' colors" {
+  tab = open_pool()
+  slide(tab)
+  box = tab.bounding_box(css(".plate canvas"))
+  column = List.filled_by(100, y => tab.color_at(css(".plate canvas"), box.width / 4.0, F64(y)))
+  expect column.any(color => color.a == 255 and difference(color, "#ffffff") > 250)
+  expect Bowl.all[1..].all(bowl => kick_color(bowl) == bowl.color)
 }

@@ -12,6 +12,9 @@ const room = point(132.0, 76.0)
 
 pub data Change { bowl: Bowl, before: Point, after: Point }
 
+// Ash's own color is too near the white of the other arrows, so its kick has one that no bowl has.
+pub fn kick_color(bowl: Bowl) -> Literal { if bowl == :ash { "#19e0d2" } else { bowl.color } }
+
 fn Change.low(self) -> Point { middle.min(@before).min(@after) }
 fn Change.high(self) -> Point { middle.max(@before).max(@after) }
 
@@ -45,5 +48,5 @@ fn paint_change(pen: Pen, change: Change, center: Point, scale: F64) {
   pen.disc(origin, 2.5, "#fff")
   pen.line(before + back, before + aside, "rgb(255 255 255 / 0.2)", 1.0)
   pen.line(after, after + aside, "rgb(255 255 255 / 0.2)", 1.0)
-  pen.arrow(before + aside, after + aside, change.bowl.color, 3.0)
+  pen.arrow(before + aside, after + aside, kick_color(change.bowl), 3.0)
 }

@@ -5,7 +5,7 @@ import /site/src/hand { figure_for, trail_after, trail_before, working_for }
 import /site/src/measure { Stretch, stretch_after }
 import /site/src/notes { Entry }
 import /site/src/pace { is_in_direct_hit }
-import /site/src/paint/kicks { Change }
+import /site/src/paint/kicks { Change, kick_color }
 import /site/src/readings { Trail }
 import /site/src/state/game
 import /site/src/state/settings
@@ -95,7 +95,7 @@ view Readings(glide: Glide, entry: Entry, party: Party, kick: Int?) {
       needs_no_dots={is_in_direct_hit(glide, party)}
     />
     if kick is some(size) {
-      <span class="reading" style.color={party.bowl.color}>
+      <span class="reading" style.color={kick_color(party.bowl)}>
         <small>"kick"</small><b>"{size}"</b>
       </span>
     }
