@@ -1,11 +1,12 @@
-import test_tabs
+import test_tabs { BrowserTab }
 import ./aim { next_direct_hit }
 import ./bowls { Bowl, deal }
 import ./glide { Glide }
 import ./layout { scatter }
 import ./measure { Stretch, along }
-import ./plane { point }
+import ./plane { Point, point }
 import ./player { advice, brick_dot, color_at, open_pool, pull, slide, tap_at, wait_for_halt }
+import ./scenes { direct_slide, first_glide }
 import ./slide as sliding { Slide }
 
 with test_tabs
@@ -112,5 +113,27 @@ test "the keys go round every trail that a tap can measure" {
   for reading in readings + [readings[0]] {
     tab.press("m")
     expect advice(tab) == reading
+  }
+}
+
+// The water has next to no red, so this is how much of Gold's color is seen over it.
+fn red_at(tab: BrowserTab, place: Point) -> Int {
+  color = color_at(tab, place)
+  Int(color.r) * color.a / 255
+}
+
+test "a slow bowl's dots can be counted on a desk's screen" {
+  set_time_limit(2m)
+  leg = first_glide(223, direct_slide(223, :ash, :gold)).path(:gold)[3]
+  expect leg.velocity.step().length().is_near(8.3, 0.1)
+  tab = open_pool("/?pool=223")
+  (width, height) = each((1440, 900), (1366, 768), (1920, 1080))
+  tab.resize(width, height)
+  slide(tab)
+
+  // These dots are clear of the pace marks and of Gold itself.
+  for flash in leg.first_dot() + 3..leg.first_dot() + 10 {
+    (dot, between) = (leg.place_at(F64(flash)), leg.place_at(F64(flash) + 0.5))
+    expect red_at(tab, dot) > 220 and red_at(tab, between) < 130
   }
 }

@@ -34,6 +34,13 @@ fn paint_starting_place(pen: Pen, bowl: Bowl, place: Point) {
   })
 }
 
+// A slow bowl's dots are smaller, so that they stay apart. One that has stopped dead leaves all of
+// its dots in one place, where there's nothing to count.
+fn dot_radius(leg: Leg, pixel: F64) -> F64 {
+  (usual, gap) = (max(5.2, 2.2 * pixel), leg.velocity.step().length())
+  if gap < 0.5 { usual } else { min(usual, max(0.32 * gap, pixel)) }
+}
+
 // Dots change between solid and hollow at each turn, since a bowl often goes back over its trail.
 pub fn paint_leg(pen: Pen, glide: Glide, bowl: Bowl, index: Int, time: F64) {
   leg = glide.path(bowl)[index]
@@ -41,13 +48,16 @@ pub fn paint_leg(pen: Pen, glide: Glide, bowl: Bowl, index: Int, time: F64) {
   if end < leg.start or leg.velocity.is_still() { return }
   pen.layer(0.4, () => pen.line(leg.from, leg.place_at(end), bowl.color, pen.pixel))
   is_hollow = (index % 2 == 0) != (bowl == glide.slide.bowl)
-  radius = max(5.2, 2.2 * pen.pixel)
+  radius = dot_radius(leg, pen.pixel)
+
+  // A ring that's thinner than a pixel is too faint to count.
+  hole = min(radius * 0.5, radius - pen.pixel)
   for flash in leg.first_dot()..=leg.last_dot() {
     if F64(flash) > time { break }
     dot = leg.place_at(F64(flash))
     pen.disc(dot, radius + 0.8 * pen.pixel, "rgb(4 24 32 / 0.7)")
     pen.disc(dot, radius, bowl.color)
-    if is_hollow { pen.disc(dot, radius * 0.5, "#0a3340") }
+    if is_hollow { pen.disc(dot, hole, "#0a3340") }
   }
 }
 
