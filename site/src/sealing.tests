@@ -164,3 +164,9 @@ test "the seal and its count fit a small phone" {
   solve(tab)
   expect seals(tab) == ["By hand", "1"] and not tab.overflows_horizontally(css("html"))
 }
+
+test "How to play explains courses and the seal" {
+  tab = open_pool()
+  tab.click("How to play")
+  expect tab.is_visible("course") and tab.is_visible("seal")
+}

@@ -62,6 +62,12 @@ view Guide() {
     <b>"pace marks"</b>
     ": bars in its color, one flash apart, as if it had gone straight on. Measure them like any other gap."
   </p>
+  <p>
+    "The ruler also gives a bowl's "
+    <b>"course"</b>
+    ": the way it moved, in degrees clockwise from the top of the picture. So 90° is to the right, and 180° is straight down. "
+    "While the lids are on, each trail keeps its reading over the most gaps."
+  </p>
   <h3>"Weighing"</h3>
   <p>
     "A bowl weighs 1, plus 1 for each pearl. Its "
@@ -75,6 +81,16 @@ view Guide() {
   </p>
   <p>
     "A bump between two unknown bowls still gives their ratio, and the total settles the last one."
+  </p>
+  <h3>"Working by hand"</h3>
+  <p>
+    "With “Ruler only”, the notebook has just what you measure, and what's given: your slide, and the 0 of a bowl that's still. "
+    "Once a bowl has a speed and a course before and after a bump, its kick is the arrow from one to the other."
+  </p>
+  <p>
+    "Make a pool's first slide with “Ruler only”, and it's played by hand. A right answer then earns a "
+    <b>"seal"</b>
+    " beside its stars. Taking more help in that pool before the lids are off gives up its seal for good."
   </p>
   <h3>"Keys"</h3>
   <p>"A bowl's letter aims it at its nearest neighbor. Press it again for the next."</p>
