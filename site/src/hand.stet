@@ -1,4 +1,5 @@
 // Working a bump by hand, from nothing but what the player has measured or been given.
+import ./collision { millimeter }
 import ./glide { Glide, Party }
 import ./notes { Entry }
 import ./plane { Point, middle }
@@ -40,6 +41,21 @@ fn given(glide: Glide, trail: Trail) -> Figure? {
 
 // `glide` is the trail's slide, as it played out.
 pub fn figure_for(sheet: Sheet, glide: Glide, trail: Trail) -> Figure? {
+  spec is_slid = trail.leg == 0 and trail.bowl == glide.slide.bowl
+  spec is_still = 2 * glide.path(trail.bowl)[trail.leg].velocity.speed().abs() < millimeter
+
+  // Measuring changes nothing that's given.
+  claim if is_slid { result == Figure.slid(glide.slide) }
+  claim if not is_slid and is_still { result == Figure.still }
+
+  // Of any other trail, the player learns just what has been noted.
+  claim if not is_slid and not is_still {
+    match sheet.readings.get(trail) {
+      some(noted) => result == Figure.measured(noted)
+      none => result is none
+    }
+  }
+
   given(glide, trail) else Figure.measured(try sheet.readings.get(trail))
 }
 
@@ -64,6 +80,17 @@ pub fn Working.kick(self) -> Int {
 
 // A bump with too few dots is never worked, even if pace marks gave the figure that it lacks.
 pub fn working_for(sheet: Sheet, glide: Glide, entry: Entry, party: Party) -> Working? {
+  claim if result is some(working) {
+    entry.clue is not none
+      and figure_for(sheet, glide, trail_before(entry, party)) == working.before
+      and figure_for(sheet, glide, trail_after(entry, party)) == working.after
+  }
+
+  claim if result is none and entry.clue is not none {
+    figure_for(sheet, glide, trail_before(entry, party)) is none
+      or figure_for(sheet, glide, trail_after(entry, party)) is none
+  }
+
   if entry.clue is none { return none }
   Working {
     before: try figure_for(sheet, glide, trail_before(entry, party)),

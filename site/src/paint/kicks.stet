@@ -13,7 +13,9 @@ const room = point(132.0, 76.0)
 pub data Change { bowl: Bowl, before: Point, after: Point }
 
 // Ash's own color is too near the white of the other arrows, so its kick has one that no bowl has.
-pub fn kick_color(bowl: Bowl) -> Literal { if bowl == :ash { "#19e0d2" } else { bowl.color } }
+pub fn kick_color(bowl: Bowl) -> Literal {
+  if bowl == :ash { "#19e0d2" } else { bowl.color }
+}
 
 fn Change.low(self) -> Point { middle.min(@before).min(@after) }
 fn Change.high(self) -> Point { middle.max(@before).max(@after) }
