@@ -70,8 +70,7 @@ pub fn trail_after(entry: Entry, party: Party) -> Trail {
 // One bowl's half of a bump, once both of its figures are known.
 pub data Working { before: Figure, after: Figure }
 
-// A kick is often just on half a millimeter, and has to round up whatever its course. If some such
-// kicks rounded down, two loads could share one.
+// A kick is often just on half a millimeter. Without this, it would round down on some courses.
 const float_error = 1e-9
 
 pub fn Working.kick(self) -> Int {

@@ -170,3 +170,11 @@ test "How to play explains courses and the seal" {
   tab.click("How to play")
   expect tab.is_visible("course") and tab.is_visible("seal")
 }
+
+test "random play by hand never panics" {
+  set_time_limit(2m)
+  tab = begun_by_hand()
+  tab.set_reduced_motion(true)
+  for _ in 0..6 { tab.press("m") }
+  tab.run_random_steps(60)
+}
