@@ -27,6 +27,8 @@ It's written in Stet, whose pages are experimental. It has only been tried in Ch
 - A direct hit is the first bump of a slide that the page announced as "will hit … directly". It always gives its clue. If either bowl turns again before it has left two dots, it gets two pace marks: bars in its color, one flash apart, as if it had gone straight on. A bowl that the hit stops dead gets none, and that's one whose gap would read 0 mm.
 - The first pace mark is where the bowl was at the hit. If the second would then be out of the picture, the marks are set back along the same course. They appear once the slide has been watched, and like the tags they're put away during a replay.
 - After any other bump, a bowl that turns again before it has left two dots can't be measured. The notebook then says "too few dots", and takes no clue from that bump.
+- A slow bowl's dots are smaller, so that on a desk's screen they can be counted at 8 mm a flash. Much slower ones still run together, but the ruler counts their gaps.
+- In the close-up a kick is in its bowl's color. Ash's is turquoise, since the other arrows are white.
 - A bump's tag lies 50 mm to one side of it. One that would hide something there moves to the nearest clear place, off the dots if it can, and a thin line joins it to its bump. It goes no farther than 120 mm and its own width, and is left off if there's no room that near. Room is always kept for each bowl's written count and lifted lid, so that no tag jumps when they appear.
 - The answer is worked out in the browser, so nothing stops a player from digging it out.
 
@@ -60,24 +62,37 @@ It's written in Stet, whose pages are experimental. It has only been tried in Ch
 - Checked by the compiler: neither the marks nor the forecast can look up a count or a weight.
 - Only tested: which bowls get marks, and that a pair is one flash of the bowl's real velocity, on its real course. Also that marks are in sight, that they appear only once the slide has been watched, and that the ruler reads them.
 
+**With "Ruler only", the notebook has just what the player has measured or been given.**
+- Proved: a trail's figure is the slide for the slid bowl's first leg, and 0 for a bowl whose gap would read 0 mm, whatever has been measured. Any other trail has the reading that's noted for it, or no figure. A bowl's part in a bump is worked just when the bump gives a clue and both of its figures are known, and it's made of those two.
+- Proved: while the lids are on, a reading of a slide on the sheet is noted just if it's the trail's first, or is over more gaps. None is ever lost or changed otherwise.
+- Only tested: the ruler's lengths and courses, which presses note them and for which trail, and the sums that make a kick of two figures. Also that the close-up, its arrows and the table show those and no more.
+
+**Every bump that gives a clue can be worked by hand, and in a direct hit one pearl still changes both kicks.**
+- Only tested. In generated games, going round the trails as M does works every such bump, to nearly its true kicks. Direct hits are tried for every two counts and every speed, on four bearings, dead on and at both edges of the aim, and read over each number of gaps from 1 to 24.
+
+**A pool has the seal only if its notebook never gave more than "Ruler only" while the lids were on.**
+- Proved: a sheet has the seal just when it's by hand, the lids are off and every count is right. It comes to be by hand only at its first slide. If it's ever free of "Ruler only" with a slide made and its lids on, no later moves bring it the seal. The page calls `game.give_up_seal` only after a yes to a question.
+- Only tested: that the page tells the sheet which level a slide was made with, and keeps the notebook at "Ruler only" while the sheet says so, in every tab and when a save fails. Also the top bar's count of seals.
+- Before the first slide any level may be shown, since there's then nothing to tell but the ways to share out the total.
+
 **No tag hides another tag, a bowl or a pearl.**
 - Proved, for any size of screen: each tag that's laid out is wholly in the picture, and clear of every other tag and every resting bowl.
 - Only tested: that tags are also clear of pace marks, lifted lids and written counts, that each is near its bump, and that one moves or is left off only for want of room. Also that the page paints a tag where it was laid out, and that a tap there chooses it.
 
 **The sheet is fair.**
 - Proved: it has at most seven slides. It earns stars just when the lids are off and every count is right, and then as many as step 4 says.
-- Proved, for every method of a sheet or the logbook, including any that's added: no sheet is lost, no slide is taken back or changed, and nothing changes once the lids are off. A move changes only the count, the slide or the lids that it names, and no other pool's sheet.
+- Proved, for every method of a sheet or the logbook, including any that's added: no sheet is lost, no slide is taken back or changed, and nothing changes once the lids are off. A move changes only the count, the reading, the slide, the seal or the lids that it names, and no other pool's sheet.
 - Checked by the compiler: the page writes to storage only in `record`, in state/game.stet, and in the two functions that save the settings. That `record` just plays one move on the newest logbook is only tested.
 - Only tested: the notebook's count of the ways that still fit, which is compared with trying every load. Also reading a save back: a sheet that breaks a rule is left out, the others are kept, and the player is told.
 - Where it stops: a player can edit or clear the browser's storage. A pool whose sheet is damaged starts afresh, and so does every pool if the save can't be read at all. If two tabs save within a few milliseconds, one move may be lost.
 
 **While the lids are on, only the total and the bowls' motion give the counts away.**
-- Proved: what the player is told of a load, and the stars, are the same for any two loads with one total. Two bowls that meet in the same places at the same velocities ring the same notes, whatever they hold.
-- Checked by the compiler: only state/game and the logbook's count of stars can deal a load, and only the modules that package.stet lists can look up a bowl's count or weight in one. The aiming guide and the sound aren't among them.
+- Proved: what the player is told of a load, the stars and the seal are the same for any two loads with one total. Two bowls that meet in the same places at the same velocities ring the same notes, whatever they hold.
+- Checked by the compiler: only state/game and the logbook's counts of stars and seals can deal a load, and only the modules that package.stet lists can look up a bowl's count or weight in one. The aiming guide and the sound aren't among them.
 - Only tested: that state/game passes on just what the player is told, and the slides as they played out, so that the picture and the labels have no load to read. Two pools with one total and no hidden count in common have the same words, the same aiming guide and the same look of a closed bowl.
 
 **A saved game plays out as it did when it was saved.**
-- Only tested: one save of seven slides is pinned with its resting places and its clues, both in the rules and in the page. So is a digest of 300 more games, which notices a nanometer's change in the bumps. A game that was saved before there were pace marks gains the clues of its direct hits, and nothing else.
+- Only tested: one save of seven slides is pinned with its resting places and its clues, both in the rules and in the page. So is a digest of 300 more games, which notices a nanometer's change in the bumps. A game that was saved before there were pace marks gains the clues of its direct hits, and nothing else. One from before there were readings has none, and isn't by hand.
 
 The proofs are about calls that return, and don't rule out a panic, or a slide that never finishes playing out. Neither came up when a million random slides were tried once. What a press lands on is tested in generated games, on screens of all sizes. Page tests cover dragging, touch, the keys, saving, two tabs and a phone's screen, and read back the figures, the dots and the pearls. No test listens to the sound.
 
@@ -89,12 +104,13 @@ The proofs are about calls that return, and don't rule out a panic, or a slide t
 | sheet, logbook | What the player has done, which is all that's saved of a game |
 | plane, layout, slide, aim, tags, spot | Places, aiming, where the tags go, and what a press lands on |
 | measure, pace, clues, notes, wording, chime | What the trails show, and how a bump sounds |
+| readings, hand | What the ruler says of a trail, and the kicks that are worked from that |
 | proofs/ | The lemmas about a bump's rounding |
 | state/ | The page's vars, and what changes them |
 | paint/ | The pictures on the canvases |
 | views/ | The markup and its styles |
 
-A save holds only the slides and the counts, and the rest is played out again from the pool's number. So a change to the deal, the layout or the physics changes the games that people have saved, and makes saves.tests fail.
+A save holds only the slides, the counts, the readings and whether a pool is by hand and finished. The rest is played out again from the pool's number. So a change to the deal, the layout or the physics changes the games that people have saved, and makes saves.tests fail.
 
 The page uses Stet's look, data table, dialog, toasts, tooltips, shortcuts and icons. It leaves three parts that might have fitted:
 - **Tabs.** The row of slides changes the pool and the close-up, while the table under it lists every slide, so there's no one panel. Before the first slide, none is selected.

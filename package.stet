@@ -7,8 +7,8 @@ limits site
   // Nothing else may open a slot, or write over one.
   only site/src/state/game, site/src/state/settings may use Storage
 
-  // The counts are a secret. The logbook deals a pool only to add up its stars, and the picture
-  // and the sheet's view are given a load only once the lids are off.
+  // The counts are a secret. The logbook deals a pool only to add up its stars and seals, and the
+  // picture and the sheet's view are given a load only once the lids are off.
   only site/src/state/game, site/src/logbook may use site/src/bowls.deal
   only site/src/glide may use site/src/bowls.Load.weight_of
   only site/src/glide, site/src/clues may use site/src/glide.Glide.rebound_of

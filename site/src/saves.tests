@@ -1,4 +1,4 @@
-// A save holds only slides and counts, so these pin how they play out. If one fails, the change has
+// A save holds slides but no paths, so these pin how they play out. If one fails, the change has
 // rewritten the games that people have saved. Undo the change, and leave the figures alone.
 import codec
 import json
