@@ -43,6 +43,13 @@ It's written in Stet, whose pages are experimental. It has only been tried in Ch
 - Lifting the lids leaves that tab at "Ruler only" until a level is chosen, or the pool is left or reloaded. Any level can then be chosen, and the seal stays.
 - A pool is begun by its first slide. So one that an older save has a slide in isn't by hand, while one with only counts still can be. A right answer with no slide earns no seal.
 
+## Copying the notebook
+
+- "Copy the notebook", beside the level of help, puts the notebook on the clipboard as plain text for a spreadsheet: the pool and its total, eight headings, two rows for each bump from the oldest on, and the sentence on the ways that still fit. It's disabled until the notebook has a bump. A slide that's still being watched for the first time isn't in the copy.
+- A row has the speeds and the kick that the close-up shows for its bowl, a course for each speed but 0, and the count that the player has written. Where the close-up has "–", "?" or no kick, the cell is empty.
+- **With "Ruler only", the copy gives no more than the notebook does,** or it would be a way round the seal. It has just the figures that are noted or given, written as the close-up writes them, and each bowl's kick once that's worked. It has no sentence on the ways. The copy goes by the level that's shown, with the lids on or off.
+- If the browser refuses the clipboard, a dialog shows the same text, selected.
+
 ## The rules, and how they're checked
 
 **Each bowl holds a fixed whole number of pearls, and the counts add up to the announced total.**
