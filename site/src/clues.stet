@@ -92,6 +92,14 @@ pub fn speeds_of(glide: Glide, party: Party) -> (Int, Int) {
   (reading(before.speed()), reading(after.speed()))
 }
 
+// Those two speeds as the notebook gives them. One that left too few dots is missing.
+pub fn readable_speeds(glide: Glide, party: Party) -> (Int?, Int?) {
+  (before, after) = speeds_of(glide, party)
+  has_before = party.leg == 0 or glide.before(party).gap_count() > 0
+  has_after = is_in_direct_hit(glide, party) or glide.after(party).gap_count() > 0
+  (if has_before { before } else { none }, if has_after { after } else { none })
+}
+
 // How many ways there are to share out `total` pearls that agree with every clue.
 pub fn ways_to_load(total: Int, clues: [Clue]) -> Int {
   var chosen = List<Pearls>()

@@ -1,7 +1,7 @@
 import ./bowls { Load, deal }
 import ./layout { scatter }
 import ./plane { point }
-import ./scenes { chain, in_a_row }
+import ./scenes { chain, direct_slide, first_glide, in_a_row }
 import ./slide { Slide }
 
 fn clues_in(glides: [Glide]) -> List<Clue> {
@@ -75,6 +75,13 @@ test "a bowl that was at rest leaves at just the speed of its kick, even on half
   bump = glide.bumps[0]
   expect speeds_of(glide, bump.second) == (0, reading(bump.second.kick))
   expect speeds_of(glide, bump.first).0 == 70
+}
+
+test "pace marks give a speed to the direct hit, but not to the bump after it" {
+  glide = first_glide(223, direct_slide(223, :ash, :gold))
+  expect readable_speeds(glide, glide.bumps[0].first) == (60, 0)
+  expect readable_speeds(glide, glide.bumps[0].second) == (0, 60)
+  expect readable_speeds(glide, glide.bumps[1].second) == (none, 30)
 }
 
 test "a bump after the last flash moves the bowls, but isn't noted" {

@@ -1,10 +1,9 @@
 // The chosen bump: what the ruler reads on either side of it, and what that says about the weights.
-import /site/src/clues { speeds_of }
+import /site/src/clues { readable_speeds }
 import /site/src/glide { Glide, Party }
 import /site/src/hand { figure_for, trail_after, trail_before, working_for }
 import /site/src/measure { Stretch, stretch_after }
 import /site/src/notes { Entry }
-import /site/src/pace { is_in_direct_hit }
 import /site/src/paint/kicks { Change, kick_color }
 import /site/src/readings { Trail }
 import /site/src/state/game
@@ -74,7 +73,7 @@ view Lesson(entry: Entry) {
 }
 
 view Readings(glide: Glide, entry: Entry, party: Party, kick: Int?) {
-  live speeds = speeds_of(glide, party)
+  live speeds = readable_speeds(glide, party)
 
   <div class="readings">
     <Chip bowl={party.bowl}/>
@@ -84,7 +83,6 @@ view Readings(glide: Glide, entry: Entry, party: Party, kick: Int?) {
       trail={trail_before(entry, party)}
       stretch={Stretch { bowl: party.bowl, leg: party.leg }}
       speed={@speeds.0}
-      needs_no_dots={party.leg == 0}
     />
     <Speed
       name="after"
@@ -92,7 +90,6 @@ view Readings(glide: Glide, entry: Entry, party: Party, kick: Int?) {
       trail={trail_after(entry, party)}
       stretch={stretch_after(glide, party)}
       speed={@speeds.1}
-      needs_no_dots={is_in_direct_hit(glide, party)}
     />
     if kick is some(size) {
       <span class="reading" style.color={kick_color(party.bowl)}>
@@ -104,18 +101,11 @@ view Readings(glide: Glide, entry: Entry, party: Party, kick: Int?) {
 
 // A speed that comes from dots or pace marks is a button, which lays the ruler along them.
 // `speed` is the notebook's own figure, which isn't shown with "Ruler only".
-view Speed(
-  name: Literal,
-  glide: Glide,
-  trail: Trail,
-  stretch: Stretch,
-  speed: Int,
-  needs_no_dots: Bool,
-) {
+view Speed(name: Literal, glide: Glide, trail: Trail, stretch: Stretch, speed: Int?) {
   leg = glide.path(stretch.bowl).get(stretch.leg) else return
   can_measure = stretch.is_paced or (leg.gap_count() > 0 and not leg.velocity.is_still())
   (shown, course) = if settings.gives_readings {
-    (if needs_no_dots or leg.gap_count() > 0 { "{speed}" } else { "–" }, "")
+    (speed.map(it => "{it}") else "–", "")
   } else if figure_for(game.sheet, glide, trail) is some(figure) {
     (figure.speed(), figure.course().map(degrees => " on {degrees}°") else "")
   } else {
