@@ -1,0 +1,114 @@
+// The notebook as plain text, to paste into a spreadsheet.
+import ./bowls { Bowl, Pearls }
+import ./clues { readable_speeds }
+import ./glide { Glide, Party }
+import ./hand { figure_for, trail_after, trail_before, working_for }
+import ./notes { Entry }
+import ./readings { Course, Trail, course_of }
+import ./sheet { Sheet }
+import ./wording
+
+// A bowl's speed as the close-up writes it, and its course.
+data Motion { speed: Text, course: Course? }
+
+// One bowl's part in one bump.
+data Row { label: Text, bowl: Bowl, before: Motion?, after: Motion?, kick: Int?, count: Pearls? }
+
+pub type Report { pool: Int, total: Int, rows: List<Row>, ways: Int? }
+
+// `entries` and `ways` are the notebook's. Unless it `gives_readings`, it's at "Ruler only".
+pub fn Report.new(
+  pool: Int,
+  total: Int,
+  sheet: Sheet,
+  glides: [Glide],
+  entries: [Entry],
+  ways: Int,
+  gives_readings: Bool,
+) -> Report {
+  var rows = List<Row>()
+  for entry in entries {
+    glide = glides[entry.slide]
+    (first, second) = (entry.bump.first, entry.bump.second)
+    if gives_readings {
+      rows.push(read_row(sheet, glide, entry, first, entry.clue?.first_kick))
+      rows.push(read_row(sheet, glide, entry, second, entry.clue?.second_kick))
+    } else {
+      rows.push(worked_row(sheet, glide, entry, first))
+      rows.push(worked_row(sheet, glide, entry, second))
+    }
+  }
+
+  Report { pool, total, rows, ways: if gives_readings { ways } else { none } }
+}
+
+// A row of the notebook's own readings. `kick` is what the bump's clue has for this bowl.
+fn read_row(sheet: Sheet, glide: Glide, entry: Entry, party: Party, kick: Int?) -> Row {
+  (before, after) = readable_speeds(glide, party)
+  Row {
+    label: entry.label,
+    bowl: party.bowl,
+    before: read_motion(glide, trail_before(entry, party), before),
+    after: read_motion(glide, trail_after(entry, party), after),
+    kick,
+    count: sheet.count_for(party.bowl),
+  }
+}
+
+fn read_motion(glide: Glide, trail: Trail, speed: Int?) -> Motion? {
+  if speed == 0 { return Motion { speed: "0", course: none } }
+
+  // On half a degree, the slide's course and its velocity's might be rounded different ways.
+  course = if trail.leg == 0 {
+    glide.slide.course()
+  } else {
+    course_of(glide.path(trail.bowl)[trail.leg].velocity.step())
+  }
+
+  Motion { speed: "{try speed}", course }
+}
+
+// A row of just what the player has measured or been given.
+fn worked_row(sheet: Sheet, glide: Glide, entry: Entry, party: Party) -> Row {
+  Row {
+    label: entry.label,
+    bowl: party.bowl,
+    before: known_motion(sheet, glide, trail_before(entry, party)),
+    after: known_motion(sheet, glide, trail_after(entry, party)),
+    kick: working_for(sheet, glide, entry, party)?.kick(),
+    count: sheet.count_for(party.bowl),
+  }
+}
+
+fn known_motion(sheet: Sheet, glide: Glide, trail: Trail) -> Motion? {
+  figure = try figure_for(sheet, glide, trail)
+  Motion { speed: figure.speed(), course: figure.course() }
+}
+
+type Cells = [Text; 8]
+
+const headings: Cells = [
+  "Bump", "Bowl", "Speed before", "Course before", "Speed after", "Course after", "Kick", "Count",
+]
+
+fn Row.cells(self) -> Cells {
+  [
+    @label,
+    @bowl.title,
+    @before?.speed else "",
+    cell(@before?.course),
+    @after?.speed else "",
+    cell(@after?.course),
+    cell(@kick),
+    cell(@count),
+  ]
+}
+
+fn cell(figure: Int?) -> Text { "{figure else return ""}" }
+
+pub fn Report.text(self) -> Text {
+  var text = "Pool {@pool}: {wording.pearls(@total)} in all\n{headings.join("\t")}\n"
+  for row in @rows { text.add("{row.cells().join("\t")}\n") }
+  if @ways is some(count) { text.add("{wording.ways(count)}\n") }
+  text
+}
