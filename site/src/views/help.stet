@@ -92,6 +92,12 @@ view Guide() {
     <b>"seal"</b>
     " beside its stars. Taking more help in that pool before the lids are off gives up its seal for good."
   </p>
+  <h3>"Writing it up"</h3>
+  <p>
+    <b>"Copy the notebook"</b>
+    ", the clipboard button at the notebook's top, copies every bump's speeds, courses and kicks with your counts, ready to paste into a spreadsheet. "
+    "With “Ruler only”, what you haven't measured is left empty."
+  </p>
   <h3>"Keys"</h3>
   <p>"A bowl's letter aims it at its nearest neighbor. Press it again for the next."</p>
   <shortcuts.Sheet commands={keys.commands}/>

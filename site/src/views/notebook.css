@@ -1,3 +1,5 @@
+header { gap: 0.4rem; }
+header h2 { flex: 1; }
 header select { width: auto; min-height: 2rem; height: 2rem; padding-block: 0; }
 
 header, .slides { display: flex; align-items: center; justify-content: space-between; }

@@ -8,12 +8,14 @@ import /site/src/state/study
 import /site/src/wording
 import ./bumps { Bumps }
 import ./close_up { CloseUp }
+import ./copy_button { CopyButton }
 import ./help { Introduction }
 
 pub view Notebook() {
   <section class="paper light notebook" aria-label="Notebook">
     <header>
       <h2>"Notebook"</h2>
+      <CopyButton/>
       <select
         aria-label="How much help"
         value={settings.help}
