@@ -2,6 +2,7 @@ import site
 import widgets/dialog
 import widgets/toasts
 import widgets/tooltips
+import ./copier { BrowserCopier, Copier }
 import ./state/game
 import ./state/keys
 import ./state/settings
@@ -10,6 +11,8 @@ import ./views/counts { Counts }
 import ./views/masthead { Masthead }
 import ./views/notebook { Notebook }
 import ./views/pool { Pool }
+
+with Copier = BrowserCopier {}
 
 // The built site works in any folder.
 const config = site.Config { base: "./" }

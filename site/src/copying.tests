@@ -1,5 +1,6 @@
 // Copying the notebook.
-import test_tabs { BrowserTab, css, wait }
+import test_tabs { BrowserTab, css, role, wait }
+import ./copier { Copier }
 import ./plane { point }
 import ./player {
   aim_at, ash_place, choose_help, is_by_hand, open_on_phone, open_pool, open_with_ruler, pull,
@@ -155,6 +156,51 @@ test "on a small phone, the button shares the heading's line, and a finger copie
   (box, level) = (tab.bounding_box(button), tab.bounding_box("How much help"))
   expect min(box.width, box.height) >= 32.0 and box.x + box.width < level.x
   expect (box.y + box.height / 2.0).is_near(level.y + level.height / 2.0, 1.0)
+}
+
+type RefusingCopier {}
+
+RefusingCopier is Copier {
+  fn write(self, _text: Str) -> Copier.write { :refused }
+}
+
+const field = "The notebook as text"
+
+fn is_on_screen(tab: BrowserTab, target: Str, width: Int, height: Int) -> Bool {
+  box = tab.bounding_box(target)
+  min(box.x, box.y) >= 0.0 and box.x + box.width <= F64(width) and box.y + box.height <= F64(height)
+}
+
+test "if a phone refuses the clipboard, a dialog has the text" with Copier = RefusingCopier {} {
+  tab = open_on_phone("/")
+  slide(tab)
+  tab.tap("Brick: 5")
+  saved = saves(tab)
+  for is_by_key in [false, true] {
+    tab.tap(button)
+    expect tab.value(field) == opening_text() and tab.is_focused(field)
+    expect tab.count(css(".toast")) == 0 and is_on_screen(tab, role(:dialog), 390, 844)
+    if is_by_key { tab.press("escape") } else { tab.tap("Close") }
+    expect not tab.is_visible(field) and tab.is_focused(button) and saves(tab) == saved
+  }
+}
+
+test "the dialog fits a small phone, either way up, after all seven slides"
+    with Copier = RefusingCopier {} {
+  set_time_limit(2m)
+  tab = open_on_phone("/")
+  tab.set_reduced_motion(true)
+  for bowl in ["a", "b", "c", "d", "e", "f", "g"] {
+    for key in [bowl, "s"] { tab.press(key) }
+  }
+
+  bumps = tab.count(css(".kicks"))
+  tab.tap(button)
+  expect bumps > 14 and tab.value(field).lines().size == 3 + 2 * bumps
+  for (width, height) in [(320, 568), (568, 320)] {
+    tab.resize(width, height)
+    expect [role(:dialog), field, "Close"].all(it => is_on_screen(tab, it, width, height))
+  }
 }
 
 test "How to play tells of the button" {
