@@ -102,6 +102,18 @@ test "the copy has every watched slide, oldest first, whichever is shown" {
   expect copy_of(tab) == both
 }
 
+test "a slide that's being watched stays out of the copy, though another tab makes the next" {
+  set_time_limit(2m)
+  (tab, other) = (open_pool(), open_pool())
+  slide(tab)
+  tab.click("Brick: 5")
+  for key in ["a", "s"] { tab.press(key) }
+  for key in ["b", "s"] { other.press(key) }
+  expect tab.is_disabled("Replay") and copy_of(tab) == opening_text()
+  wait_for_halt()
+  expect copy_of(tab) == copy_of(other) and copy_of(tab).contains("\n3a\t")
+}
+
 test "with the lids off, the copy still has the counts that were written" {
   tab = open_pool("/?pool=223")
   slide(tab)

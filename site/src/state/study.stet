@@ -16,8 +16,14 @@ var chosen_label: Text? = none
 // A measurement only means something on the trails that it was taken from.
 var laid: (Glide?, Measurement)? = none
 
-// A slide isn't written up until it has been watched to its end.
-pub live slide_count = max(0, game.glides.size - if playback.is_first_showing { 1 } else { 0 })
+// A slide isn't written up until it has been watched to its end, nor are any that another tab adds
+// meanwhile.
+pub live slide_count = if playback.playing is some(playing) and playback.is_first_showing {
+  playing.index.clamp(0, game.glides.size)
+} else {
+  game.glides.size
+}
+
 pub live entries = entries_for(game.glides[..@slide_count])
 pub live ways = ways_to_load(game.total, @entries.filter_map(it => it.clue))
 
