@@ -2,7 +2,7 @@
 import ./bowls { Bowl, Pearls }
 import ./clues { readable_speeds }
 import ./glide { Glide, Party }
-import ./hand { figure_for, trail_after, trail_before, working_for }
+import ./hand { Figure, figure_for, trail_after, trail_before, working_for }
 import ./notes { Entry }
 import ./readings { Course, Trail, course_of }
 import ./sheet { Sheet }
@@ -13,6 +13,28 @@ data Motion { speed: Text, course: Course? }
 
 // One bowl's part in one bump.
 data Row { label: Text, bowl: Bowl, before: Motion?, after: Motion?, kick: Int?, count: Pearls? }
+
+// Whether a row is that bowl's in that bump, with the player's count and nothing that's ruled out.
+spec fn Row.is_for(self, sheet: Sheet, entry: Entry, party: Party) -> Bool {
+  @label == entry.label
+    and @bowl == party.bowl
+    and @count == sheet.count_for(party.bowl)
+    and if entry.clue is none { @kick is none }
+}
+
+// Whether a row tells all that the player has measured or been given, and no more.
+spec fn Row.is_by_hand(self, sheet: Sheet, glide: Glide, entry: Entry, party: Party) -> Bool {
+  is_written_as(figure_for(sheet, glide, trail_before(entry, party)), @before)
+    and is_written_as(figure_for(sheet, glide, trail_after(entry, party)), @after)
+    and @kick == working_for(sheet, glide, entry, party)?.kick()
+}
+
+spec fn is_written_as(figure: Figure?, motion: Motion?) -> Bool {
+  match figure {
+    some(known) => motion is some(it) and it.speed == known.speed() and it.course == known.course()
+    none => motion is none
+  }
+}
 
 pub type Report { pool: Int, total: Int, rows: List<Row>, ways: Int? }
 
@@ -26,6 +48,22 @@ pub fn Report.new(
   ways: Int,
   gives_readings: Bool,
 ) -> Report {
+  // Each bump has its two rows, in its turn, and there are no others.
+  claim result.rows.size == 2 * entries.size
+  claim every at, entry in entries {
+    result.rows[2 * at].is_for(sheet, entry, entry.bump.first)
+      and result.rows[2 * at + 1].is_for(sheet, entry, entry.bump.second)
+  }
+
+  // A copy is no way round "Ruler only".
+  claim result.ways == if gives_readings { some(ways) } else { none }
+  claim if not gives_readings {
+    every at, entry in entries {
+      result.rows[2 * at].is_by_hand(sheet, glides[entry.slide], entry, entry.bump.first)
+        and result.rows[2 * at + 1].is_by_hand(sheet, glides[entry.slide], entry, entry.bump.second)
+    }
+  }
+
   var rows = List<Row>()
   for entry in entries {
     glide = glides[entry.slide]
@@ -56,6 +94,9 @@ fn read_row(sheet: Sheet, glide: Glide, entry: Entry, party: Party, kick: Int?) 
 }
 
 fn read_motion(glide: Glide, trail: Trail, speed: Int?) -> Motion? {
+  claim (result is none) == (speed is none)
+  claim if result is some(motion) { (motion.course is none) == (speed == 0) }
+
   if speed == 0 { return Motion { speed: "0", course: none } }
 
   // On half a degree, the slide's course and its velocity's might be rounded different ways.

@@ -15,14 +15,12 @@ var refused: Text? = none
 action copy_notebook() {
   skip if running
 
+  // Copying makes no move, and saves nothing.
+  claim never uses Storage.set
+
   bumps = study.entries.size.with_noun("bump", "bumps")
   text = Report(
-    game.number,
-    game.total,
-    game.sheet,
-    game.glides,
-    study.entries,
-    study.ways,
+    game.number, game.total, game.sheet, game.glides, study.entries, study.ways,
     settings.gives_readings,
   ).text()
 
@@ -57,7 +55,9 @@ view CopyDialog(text: Str) {
 
   <dialog.Dialog class="refused" aria-label="Copy it from here" on.close={close()}>
     <h2>"Copy it from here"</h2>
-    <p>"The browser wouldn't let the page use the clipboard. The text is selected, so that you can copy it."</p>
+    <p>
+      "The browser wouldn't let the page use the clipboard. The text is selected, so that you can copy it."
+    </p>
     <textarea
       aria-label="The notebook as text"
       readonly
