@@ -45,7 +45,7 @@ It's written in Stet, whose pages are experimental. It has only been tried in Ch
 
 ## Copying the notebook
 
-- "Copy the notebook", beside the level of help, puts the notebook on the clipboard as plain text for a spreadsheet: the pool and its total, eight headings, two rows for each bump from the oldest on, and the sentence on the ways that still fit. It's disabled until the notebook has a bump. A slide that's still being watched for the first time isn't in the copy.
+- "Copy the notebook", the clipboard button beside the level of help, puts the notebook on the clipboard as plain text for a spreadsheet: the pool and its total, eight headings, two rows for each bump from the oldest on, and the sentence on the ways that still fit. It's disabled until the notebook has a bump. A slide that's still being watched for the first time isn't in the notebook or the copy, nor is one that another tab adds meanwhile.
 - A row has the speeds and the kick that the close-up shows for its bowl, a course for each speed but 0, and the count that the player has written. Where the close-up has "–", "?" or no kick, the cell is empty.
 - **With "Ruler only", the copy gives no more than the notebook does,** or it would be a way round the seal. It has just the figures that are noted or given, written as the close-up writes them, and each bowl's kick once that's worked. It has no sentence on the ways. The copy goes by the level that's shown, with the lids on or off.
 - If the browser refuses the clipboard, a dialog shows the same text, selected.
@@ -82,6 +82,12 @@ It's written in Stet, whose pages are experimental. It has only been tried in Ch
 - Only tested: that the page tells the sheet which level a slide was made with, and keeps the notebook at "Ruler only" while the sheet says so, in every tab and when a save fails. Also the top bar's count of seals.
 - Before the first slide any level may be shown, since there's then nothing to tell but the ways to share out the total.
 
+**A copy has every bump of the notebook, once and in order, and changes nothing.**
+- Proved: given the notebook's list of bumps, a copy has two rows for each, in that order, and no others. Each row has its bump's label, its bowl and the written count, and no kick if the bump has too few dots. With "Ruler only", its speeds, courses and kicks are just those that are given, noted or worked, and there's no count of the ways.
+- Checked by the compiler: copying writes nothing to storage.
+- Only tested: that the list has each watched bump in the order that they happened, and that the page passes on the level that's shown. Also the figures at the other levels, which are compared with the ruler's, which cells are empty there, turning the rows into text, and that the page is as it was after a copy.
+- The tests refuse the clipboard through a fake. A refusal by the browser itself, and that the dialog's text is selected, were only tried by hand.
+
 **No tag hides another tag, a bowl or a pearl.**
 - Proved, for any size of screen: each tag that's laid out is wholly in the picture, and clear of every other tag and every resting bowl.
 - Only tested: that tags are also clear of pace marks, lifted lids and written counts, that each is near its bump, and that one moves or is left off only for want of room. Also that the page paints a tag where it was laid out, and that a tap there chooses it.
@@ -112,6 +118,7 @@ The proofs are about calls that return, and don't rule out a panic, or a slide t
 | plane, layout, slide, aim, tags, spot | Places, aiming, where the tags go, and what a press lands on |
 | measure, pace, clues, notes, wording, chime | What the trails show, and how a bump sounds |
 | readings, hand | What the ruler says of a trail, and the kicks that are worked from that |
+| report, copier | The notebook as text, and the clipboard that it goes to |
 | proofs/ | The lemmas about a bump's rounding |
 | state/ | The page's vars, and what changes them |
 | paint/ | The pictures on the canvases |
