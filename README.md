@@ -52,6 +52,13 @@ It's written in Stet, whose pages are experimental. It has only been tried in Ch
 
 ## The rules, and how they're checked
 
+A *load* is what a pool's bowls hold, and a *sheet* is all that the player has done in that pool. A *clue* is a bump's two kicks, to the millimeter. A trail's *figure* is its speed and course.
+
+The proofs about readings, stars and the seal cover the moves on a sheet, but not saving it:
+- If a save fails, the player is warned and the game goes on. A reload then takes back the unsaved moves, even a slide or lifting the lids, and until then that tab may miss what other tabs do. So stars or a seal can be won after seeing more help, or the answer.
+- A pool whose saved sheet is damaged starts afresh, and so does every pool if the save can't be read at all. A player can also edit or clear the browser's storage.
+- If two tabs save within a few milliseconds, one move may be lost.
+
 **Each bowl holds a fixed whole number of pearls, and the counts add up to the announced total.**
 - Proved: in every load each count is from 0 to 6, Ash's is 0, and they add up to its total. Every bump of every slide goes by that load's weights.
 - Only tested: a pool's number always deals the same load, and the page shows that load's total and its pearls.
@@ -63,14 +70,14 @@ It's written in Stet, whose pages are experimental. It has only been tried in Ch
 
 **In every direct hit, one pearl more or less in either bowl shows on the ruler.**
 - Proved, for all loads and all allowed speeds: one pearl more or less, in either bowl, changes both bowls' kicks, even when they're rounded to the ruler's millimeter. The first bump of a slide that's forecast as direct always gives a clue, and given either bowl's count, just the true count for the other fits it. And no clue from any bump rules out the true counts.
-- Only tested: that each hit which the page calls direct happens as forecast while the lamp flashes, and meets those proofs' conditions on speed and distance. Also which other bumps give a clue. In dealt pools, one pearl changes what the page's ruler reads of both bowls, on their dots or their pace marks.
+- Only tested: that each hit which the page calls direct happens as forecast while the lamp flashes, and meets those proofs' conditions on speed and distance. Also which other bumps give a clue, and that the notebook shows each clue and checks the written counts against it. In dealt pools, one pearl changes what the page's ruler reads of both bowls, on their dots or their pace marks.
 
 **Pace marks show only how a bowl really moved, and nothing before a slide tells whether it will need them.**
 - Checked by the compiler: neither the marks nor the forecast can look up a count or a weight.
 - Only tested: which bowls get marks, and that a pair is one flash of the bowl's real velocity, on its real course. Also that marks are in sight, that they appear only once the slide has been watched, and that the ruler reads them.
 
 **With "Ruler only", the notebook has just what the player has measured or been given.**
-- Proved: a trail's figure is the slide for the slid bowl's first leg, and 0 for a bowl whose gap would read 0 mm, whatever has been measured. Any other trail has the reading that's noted for it, or no figure. A bowl's part in a bump is worked just when the bump gives a clue and both of its figures are known, and it's made of those two.
+- Proved: whatever has been measured, the slid bowl's first trail has the slide's own figure, and a bowl whose gap would read 0 mm has 0. Any other trail has the reading that's noted for it, or no figure. A bowl's part in a bump is worked just when the bump gives a clue and both of its figures are known, and it's made of those two.
 - Proved: while the lids are on, a reading of a slide on the sheet is noted just if it's the trail's first, or is over more gaps. None is ever lost or changed otherwise.
 - Only tested: the ruler's lengths and courses, which presses note them and for which trail, and the sums that make a kick of two figures. Also that the close-up, its arrows and the table show those and no more.
 
@@ -78,8 +85,8 @@ It's written in Stet, whose pages are experimental. It has only been tried in Ch
 - Only tested. In generated games, going round the trails as M does works every such bump, to nearly its true kicks. Direct hits are tried for every two counts and every speed, on four bearings, dead on and at both edges of the aim, and read over each number of gaps from 1 to 24.
 
 **A pool has the seal only if its notebook never gave more than "Ruler only" while the lids were on.**
-- Proved: a sheet has the seal just when it's by hand, the lids are off and every count is right. It comes to be by hand only at its first slide. If it's ever free of "Ruler only" with a slide made and its lids on, no later moves bring it the seal. The page calls `game.give_up_seal` only after a yes to a question.
-- Only tested: that the page tells the sheet which level a slide was made with, and keeps the notebook at "Ruler only" while the sheet says so, in every tab and when a save fails. Also the top bar's count of seals.
+- Proved: a sheet has the seal just when it's by hand, the lids are off and every count is right. It comes to be by hand only at its first slide. If it's ever free of "Ruler only" with a slide made and its lids on, no later moves bring it the seal. The page's step that gives up a seal runs only after the player has said yes to a question.
+- Only tested: that the page tells the sheet which level a slide was made with, and keeps the notebook at "Ruler only" while the sheet says so, in every tab. Also that the question is about the seal, that more help waits if giving up the seal can't be saved, and the top bar's count of seals.
 - Before the first slide any level may be shown, since there's then nothing to tell but the ways to share out the total.
 
 **A copy has every bump of the notebook, once and in order, and changes nothing.**
@@ -89,18 +96,17 @@ It's written in Stet, whose pages are experimental. It has only been tried in Ch
 - The tests refuse the clipboard through a fake. A refusal by the browser itself, and that the dialog's text is selected, were only tried by hand.
 
 **No tag hides another tag, a bowl or a pearl.**
-- Proved, for any size of screen: each tag that's laid out is wholly in the picture, and clear of every other tag and every resting bowl.
+- Proved, for any size of screen: each tag that's laid out is wholly in the picture, and clear of every other tag and every resting bowl. That's checked each time a tag is placed, and one that finds no clear place is left off.
 - Only tested: that tags are also clear of pace marks, lifted lids and written counts, that each is near its bump, and that one moves or is left off only for want of room. Also that the page paints a tag where it was laid out, and that a tap there chooses it.
 
 **The sheet is fair.**
 - Proved: it has at most seven slides. It earns stars just when the lids are off and every count is right, and then as many as step 4 says.
-- Proved, for every method of a sheet or the logbook, including any that's added: no sheet is lost, no slide is taken back or changed, and nothing changes once the lids are off. A move changes only the count, the reading, the slide, the seal or the lids that it names, and no other pool's sheet.
-- Checked by the compiler: the page writes to storage only in `record`, in state/game.stet, and in the two functions that save the settings. That `record` just plays one move on the newest logbook is only tested.
+- Proved: no move loses a sheet, takes back or changes a slide, or changes a sheet whose lids are off. A move changes only the count, the reading, the slide, the seal or the lids that it names, and no other pool's sheet.
+- Checked by the compiler: one function saves the sheets, two save the settings, and nothing else writes to storage. That the first just makes one move on the newest save is only tested.
 - Only tested: the notebook's count of the ways that still fit, which is compared with trying every load. Also reading a save back: a sheet that breaks a rule is left out, the others are kept, and the player is told.
-- Where it stops: a player can edit or clear the browser's storage. A pool whose sheet is damaged starts afresh, and so does every pool if the save can't be read at all. If two tabs save within a few milliseconds, one move may be lost.
 
 **While the lids are on, only the total and the bowls' motion give the counts away.**
-- Proved: what the player is told of a load, the stars and the seal are the same for any two loads with one total. Two bowls that meet in the same places at the same velocities ring the same notes, whatever they hold.
+- Proved: until its lids are off, a sheet tells the page only the load's total, and earns no stars or seal, whatever counts are written. Two bowls that meet in the same places at the same velocities ring the same notes, whatever they hold.
 - Checked by the compiler: only state/game and the logbook's counts of stars and seals can deal a load, and only the modules that package.stet lists can look up a bowl's count or weight in one. The aiming guide and the sound aren't among them.
 - Only tested: that state/game passes on just what the player is told, and the slides as they played out, so that the picture and the labels have no load to read. Two pools with one total and no hidden count in common have the same words, the same aiming guide and the same look of a closed bowl.
 
