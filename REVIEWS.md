@@ -31,3 +31,33 @@ I also played 10,000 games of seven slides through the rules, and found nothing 
 - **Should a tab recover from a failed save?** By itself it does. But if another tab saves first, its next move isn't saved, though there's room again, and it doesn't see the other tab's moves. Its warning stays up, and the other tab's progress is safe.
 - **Should "Full help" give a ratio for a kick as small as 5?** After pool 6785's opening slide, 1b says that Fern "weighs about 7.6 times as much" as Ash, though no bowl weighs over 7. In pool 7638, 1b says 6.6 for Cobalt, which weighs 6, so a player who rounds it writes a pearl too many. About 3 in 1,000 of the ratios against Ash round to the wrong weight.
 - **Two gaps that README.md names are as it says.** Moves timed for the same instant in two tabs lost one of the two in 12 tries of 12, and 100 ms apart lost none, so a player is unlikely to meet that. A save that lacks just its last character starts every pool afresh, with a warning, and the page offers no way to get them back.
+
+## 2027-01-08, a second review, at bdf4ba8
+
+The code is as the first review had it, so I didn't try its bugs again. I played the released page in Chromium, with phones and high contrast emulated. I tried short and sideways screens, two fingers, a drag that's let go outside the pool, the keys behind a dialog and on the counts, the slider and the table, storage that the browser blocks, reduced motion, and going Back to a cached page after another tab had played.
+
+I also made 9,500 random presses, drags and keys in 62 visits, and compared the page with its save after each. They always agreed, with no panic and no slide lost. Through the rules, I tapped the dots of 4,000 first slides, wherever no bowl or tag was in the way. Each dot of a trail with two or more measured its own trail, or pace marks that lay there.
+
+### Bugs, worst first
+
+**1. On a phone, Slide jumps under a finger that's aiming Gold, and a slide is spent.**
+- Input: at 390 × 844, open pool 1, make the opening slide, and tap Brick's trail. Tap the G button under the pool, 5 px below its middle (it's 36 px high). Half a second later, tap the same place, to aim at the next bowl.
+- Right: "Gold will hit Cobalt directly", and no slide is made. That's what the same two taps do when no ruler is laid, and "How to play" says to press a bowl's letter again for the next.
+- Seen: at the first tap all the buttons move up 22 px. The second tap presses Slide, and sends Gold at Ember. That can't be taken back, and it's the last of the two slides that three stars allow. It's the same at widths of 360 and 412. A tap on the button's very middle is safe, but one 3 px lower isn't.
+
+**2. On a large phone that's held sideways, the speed and Slide stay off the screen until the page's very end.**
+- Input: at 915 × 412, open pool 1, and drag Ash at Brick. Scroll down to set the speed for the next slide.
+- Right: the controls under the pool come into view as the page scrolls. At 844 × 390 they do after 70 px.
+- Seen: the notebook scrolls, but the pool stays put, with the speed and Slide just below the screen's edge. Slide shows only in about the last 40 px of an 809 px scroll, and nothing hints that it will. It's the same at 896 × 414 and 932 × 430.
+- At 915 × 330, which allows for a browser's bars, the sentence under the pool is kept off the screen too. So neither "will hit … directly" nor the ruler's speed and course can be read until the page is scrolled to its end.
+
+**3. In high contrast, a wrong answer shows three stars.**
+- Input: with forced colors on, as Windows' contrast themes have them, open pool 7, make the opening slide, and lift the lids with no counts.
+- Right: no star looks won. README.md says that only a right answer earns any.
+- Seen: three solid black stars, over "0 of 6 counts right." In that light theme the close-up also loses its "before" and "after" arrows, and its two bars of weight × kick.
+
+### For the owner to decide
+
+- **Should a pinch or a swipe spend a slide?** At 390 × 844 in pool 1, put one finger on Ash and another on the water, and spread them. Nothing zooms, and Ash is slid at the rim. The pool fills the phone's width, and the counts are below it, so a player may also swipe there to scroll. Of 60 upward swipes from random places on the pool, 10 spent a slide. README.md does say that a drag from a bowl slides it.
+- **Should pace marks stay over the pearls once the lids are off?** On that phone, in pool 2329, slide Fern directly at Ash at 60, and lift the lids. One of Fern's marks covers about half of Brick's only pearl. The owner asked for marks to be always in sight, and this was 1 first slide in 3,000.
+- **More on the first review's question about small kicks.** After pool 2073's opening slide, 1c reads 6 : 6, and says "The kicks match, so the two weigh about the same." Brick holds 5 and Fern holds 6. That's said of unequal bowls after 5 of the first 20,000 opening slides.
