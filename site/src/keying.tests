@@ -1,8 +1,10 @@
 // The game's keys, while one of the page's lists has the focus.
-import test_tabs { css, role }
+import test_tabs { BrowserTab, css, role }
+import ./bowls { Bowl }
 import ./player {
   advice, ash_place, choose_help, is_by_hand, open_pool, shows_lid, slide, write_counts,
 }
+import ./state/keys
 
 with test_tabs
 
@@ -58,4 +60,46 @@ test "an open list keeps its keys" {
   expect advice(tab) == "Ash will hit Fern directly."
   tab.press("g")
   expect advice(tab).starts_with("Gold will hit")
+}
+
+fn after_opening(level: Str, browser: Str) -> BrowserTab {
+  tab = open_pool("/?pool=7", browser: browser)
+  tab.set_reduced_motion(true)
+  tab.click("Slide")
+  tab.click("Fern: 2")
+  choose_help(tab, level)
+  tab
+}
+
+// A player may hold a key down, or press it with Shift, since "How to play" shows capitals.
+fn strike(tab: BrowserTab, key: Str) {
+  if key[0] is 'a'..='z' { tab.press("shift+{key}") }
+  tab.key_down(key)
+  tab.key_repeat(key)
+  tab.key_up(key)
+}
+
+test "each of the game's keys does the same wherever the focus is, and changes no choice" {
+  set_time_limit(3m)
+  (level, control) = each(
+    ("Ruler only", levels),
+    ("Full help", ferns_count),
+    ("Full help", "Fern: 2"),
+    ("Full help", "Speed"),
+  )
+  (tab, plain) = (after_opening(level, "one"), after_opening(level, "other"))
+  chosen = tab.value(levels)
+  for key in Bowl.all.map(it => it.initial.lower_ascii()) + keys.commands.map(it => Text(it.keys)) {
+    tab.focus(control)
+    plain.focus("How to play")
+    for pressed in [tab, plain] { strike(pressed, key) }
+    expect tab.value(levels) == chosen and tab.is_checked("Fern: 2")
+    expect advice(tab) == advice(plain) and tab.value("Speed") == plain.value("Speed")
+    expect tab.stored(:local, "covered-bowls") == plain.stored(:local, "covered-bowls")
+
+    // A new slide takes Fern out of the close-up.
+    if key == "s" {
+      for pressed in [tab, plain] { pressed.click("Show slide 1") }
+    }
+  }
 }
