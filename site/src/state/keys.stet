@@ -1,4 +1,5 @@
-// The keyboard. The arrow keys are left to the sliders and the radio buttons.
+// The keyboard. The arrow keys are left to the lists, the sliders and the radio buttons.
+import browser
 import widgets/shortcuts { Command }
 import /site/src/bowls { Bowl }
 import /site/src/ruler { Speed }
@@ -28,8 +29,23 @@ live picks = Bowl.all.map(bowl => Command {
 
 var listener = shortcuts.Listener()
 
+// A list keeps its keys only while it's open.
+fn order_for(event: KeyEvent) -> Order? {
+  all = commands + @picks
+  list = browser.event_of(event.handle)?.target?.as<HTMLSelectElement>()
+    else return @listener.press(event, all)
+
+  // A browser that doesn't know this selector sends the page no keys from an open list.
+  if list.matches(":open") catch _ { false } { return none }
+
+  // A closed list would jump to the choice that begins with a letter, even with Shift held.
+  is_letter = event.key.size == 1 and event.key[0] is 'a'..='z' | 'A'..='Z'
+  if is_letter and not (event.ctrl or event.meta or event.alt) { event.prevent_default() }
+  @listener.press(KeyEvent { ..event, in_text_field: false }, all)
+}
+
 pub fn press(event: KeyEvent) {
-  order = @listener.press(event, commands + @picks) else return
+  order = order_for(event) else return
   match order {
     :pick(bowl) => aiming.pick(bowl)
     :turn(amount) => aiming.turn(amount)
