@@ -16,10 +16,10 @@ pub fn open_pool(address: Str = "/", browser: Str = "tab") -> BrowserTab {
   tab
 }
 
-pub fn open_on_phone(address: Str) -> BrowserTab {
+pub fn open_on_phone(address: Str, width: Int = 390, height: Int = 844) -> BrowserTab {
   tab = open_blank_tab()
   tab.add_touch_screen()
-  tab.resize(390, 844)
+  tab.resize(width, height)
   tab.set_frame_rate(5)
   tab.visit(address)
   tab
@@ -87,6 +87,11 @@ pub fn tap_at(tab: BrowserTab, place: Point) {
   point_at(tab, place)
   tab.pointer_down()
   tab.pointer_up()
+}
+
+pub fn touch(tab: BrowserTab, place: Point, finger: Int = 1) {
+  pixel = on_screen(tab, place)
+  tab.finger_down(css("#scene"), pixel.x, pixel.y, finger: finger)
 }
 
 pub fn color_at(tab: BrowserTab, place: Point) -> TestColor {
