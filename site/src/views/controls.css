@@ -1,4 +1,4 @@
-.advice {
+.caption {
   position: relative;
   min-height: 1.5em;
   margin: 0.6rem 0 0.4rem;
@@ -6,6 +6,14 @@
   font: italic 1.05rem/1.4 var(--font-heading);
   color: var(--lamplight);
 }
+
+/* Room is kept for the longest sentence, which is the ruler's, so that none moves the controls. */
+.caption::before {
+  content: "On pace marks, Damson went 000 mm in 1 gap: 000.0 mm a flash, on a course of 000°.";
+  visibility: hidden;
+}
+
+.advice { position: absolute; inset: 0; height: fit-content; margin: auto; }
 
 .controls {
   position: relative;

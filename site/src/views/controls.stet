@@ -29,7 +29,7 @@ fn advice() -> Text {
 pub view Controls() {
   live has_no_plan = aiming.plan is none
 
-  <p class="advice" role="status">{advice()}</p>
+  <div class="caption"><p class="advice" role="status">{advice()}</p></div>
   <div class="controls">
     <div class="picker" role="group" aria-label="Bowl to slide">
       for bowl in Bowl.all {
