@@ -23,7 +23,7 @@ It's written in Stet, whose pages are experimental. It has only been tried in Ch
 - A drag that starts on a bowl slides it, even where a dot lies under it. One that starts on a dot beside it measures, and so does a tap or a drag on a pace mark that lies over it.
 - The keys and buttons turn the aim a degree at a time, and lay the ruler along a whole trail. A pointer can aim more finely, and measure between any two places.
 - The game's keys work while a closed list has the focus, and no letter changes its choice. The arrow keys still do, and so does a digit in a list of counts. An open list or a dialog keeps its keys.
-- The sentence under the pool always has room for its longest form, so the controls don't move when it changes.
+- The sentence under the pool always has room for its longest form, so the controls don't move when it changes. If a press scrolls the page so that Slide comes under the finger, Slide is disabled for a second.
 - Bumps are elastic, and the water has no drag while the lamp flashes, so gaps are even. After 24 flashes the bowls coast to a halt, and the next slide starts from there. A bump while they coast leaves no dots and isn't noted.
 - The ruler reads to the millimeter, and a slide goes from 40 to 70 mm a flash.
 - A direct hit is the first bump of a slide that the page announced as "will hit … directly". It always gives its clue. If either bowl turns again before it has left two dots, it gets two pace marks: bars in its color, one flash apart, as if it had gone straight on. A bowl that the hit stops dead gets none, and that's one whose gap would read 0 mm.

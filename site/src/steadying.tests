@@ -80,9 +80,10 @@ test "at any width, no sentence moves the controls, and each has room to be read
 fn tap_twice_over_slide(tab: BrowserTab, button: Str, slide_box: BoundingBox) {
   box = tab.bounding_box(button)
   expect box.overlaps(slide_box)
-  low = point(max(box.x, slide_box.x), max(box.y, slide_box.y))
-  for _ in 0..2 { tap_screen(tab, low + point(4.0, 4.0)) }
+  place = point(max(box.x, slide_box.x), max(box.y, slide_box.y)) + point(4.0, 4.0)
+  tap_screen(tab, place)
   expect tab.bounding_box("Slide") == slide_box
+  tap_screen(tab, place)
 }
 
 test "a second tap spends no slide where a speed's button has scrolled Slide under it" {

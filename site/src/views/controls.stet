@@ -1,4 +1,5 @@
 // The buttons under the pool, which do all that a drag can.
+import browser
 import icons { Icon }
 import /site/src/bowls { Bowl }
 import /site/src/ruler { fastest, slowest }
@@ -73,6 +74,43 @@ pub view Controls() {
         on.input={aiming.set_speed(value)}
       />
     </label>
-    <button class="primary" disabled={@has_no_plan} on.click={aiming.launch()}>"Slide"</button>
+    <SlideButton/>
   </div>
+}
+
+// A press that scrolls the page can bring Slide under the finger, where a second tap would spend a
+// slide. So it's then disabled for a moment.
+view SlideButton() {
+  var has_just_arrived = false
+
+  fn watch(button: HTMLElement) {
+    document.on_click(click => if not is_near(button, click) { hold_off(button, click) }, capture: true)
+  }
+
+  action hold_off(button: HTMLElement, click: MouseEvent) {
+    restart if running
+
+    _ = await Window.next_frame()
+    @has_just_arrived = is_near(button, click)
+    await sleep(1s)
+    @has_just_arrived = false
+  }
+
+  <button
+    class="primary"
+    disabled={aiming.plan is none or @has_just_arrived}
+    on.mount={watch(element)}
+    on.click={aiming.launch()}
+  >
+    "Slide"
+  </button>
+}
+
+// Two taps that are meant for one place may be this many pixels apart.
+const tap_spread = 12.0
+
+fn is_near(button: HTMLElement, click: MouseEvent) -> Bool {
+  box = button.get_bounding_client_rect()
+  box.left - tap_spread <= click.client_x <= box.right + tap_spread
+    and box.top - tap_spread <= click.client_y <= box.bottom + tap_spread
 }
