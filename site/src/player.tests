@@ -94,6 +94,11 @@ pub fn touch(tab: BrowserTab, place: Point, finger: Int = 1) {
   tab.finger_down(css("#scene"), pixel.x, pixel.y, finger: finger)
 }
 
+pub fn drag_finger(tab: BrowserTab, place: Point, finger: Int = 1) {
+  pixel = on_screen(tab, place)
+  tab.finger_move(css("#scene"), pixel.x, pixel.y, finger: finger)
+}
+
 pub fn color_at(tab: BrowserTab, place: Point) -> TestColor {
   pixel = on_screen(tab, place)
   tab.color_at(css("#scene"), pixel.x, pixel.y)
