@@ -1,9 +1,13 @@
 // More than one finger at a time.
-import test_tabs { BrowserTab }
+import random
+import test_tabs { BrowserTab, css }
+import ./glide { halt_time }
 import ./plane { point }
 import ./player {
-  ash_place, brick_dot, brick_place, drag_finger, kicks, open_on_phone, slide, touch, wait_for_halt,
+  ash_place, brick_dot, brick_place, drag_finger, kicks, open_on_phone, pull, slide, touch,
+  wait_for_halt,
 }
+import ./scenes { direct_slide, first_glide }
 
 with test_tabs
 
@@ -50,4 +54,70 @@ test "a drag along a trail notes a reading only if no second finger is down" {
   tab.finger_up()
   if has_company { tab.finger_up(finger: 2) }
   expect (saved(tab) == unmeasured) == has_company
+}
+
+test "however fingers come and go, nothing is slid or noted from a second's landing until all lift" {
+  set_time_limit(3m)
+  var rng = random.new(each(1, 2, 3))
+  tab = open_on_phone("/")
+  slide(tab)
+  before = saved(tab)
+  bowls = first_glide(1, direct_slide(1, :ash, :brick)).places_at(halt_time)
+  places = bowls[..3] + [brick_dot(6), brick_dot(10), brick_dot(13), open_water]
+  for _ in 0..8 {
+    var down = List<Int>()
+    for _step in 0..10 {
+      (finger, place) = (1 + rng.below(3), places[rng.below(places.size)])
+      if not down.has(finger) {
+        touch(tab, place, finger: finger)
+        down.push(finger)
+      } else if down.size > 1 and rng.below(2) == 0 {
+        tab.finger_up(finger: finger)
+        down.retain(it => it != finger)
+      } else {
+        drag_finger(tab, place, finger: finger)
+      }
+    }
+
+    rng.shuffle(edit down)
+    for finger in down { tab.finger_up(finger: finger) }
+    expect saved(tab) == before and tab.is_disabled("Slide")
+  }
+
+  touch(tab, bowls[0])
+  drag_finger(tab, bowls[1])
+  tab.finger_up()
+  wait_for_halt()
+  expect tab.is_enabled("Show slide 2")
+}
+
+test "a pinch with just one finger on the pool slides nothing, whichever lands first" {
+  set_time_limit(2m)
+  tab = open_on_phone("/")
+  for finger in each([1, 2], [2, 1]) {
+    if finger == 1 {
+      touch(tab, ash_place)
+    } else {
+      tab.finger_down(css(".advice"), 100.0, 10.0, finger: 2)
+    }
+  }
+
+  drag_finger(tab, brick_place)
+  for finger in [1, 2] { tab.finger_up(finger: finger) }
+  expect saved(tab) is none
+}
+
+test "the mouse can't slide a bowl while a finger is on the pool" {
+  set_time_limit(2m)
+  tab = open_on_phone("/")
+  is_finger_first = each(true, false)
+  if is_finger_first { touch(tab, open_water) }
+  for _ in 0..2 {
+    pull(tab, ash_place, brick_place)
+    if not is_finger_first { touch(tab, open_water) }
+    tab.pointer_up()
+    if not is_finger_first { tab.finger_up() }
+  }
+
+  expect saved(tab) is none
 }
