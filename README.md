@@ -21,6 +21,7 @@ It's written in Stet, whose pages are experimental. It has only been tried in Ch
 - A bowl holds from 0 to 6 pearls. Another bowl besides Ash may turn out to be empty.
 - The player isn't told how counts are dealt: no count is in more than two of the six hidden bowls, and at most one of them is empty. The count of ways goes by the announced rules and the bumps alone, so it includes loads that are never dealt.
 - A drag that starts on a bowl slides it, even where a dot lies under it. One that starts on a dot beside it measures, and so does a tap or a drag on a pace mark that lies over it.
+- A second finger calls a press off, so that nothing is slid or noted, and the pool takes no new press until every finger has lifted. A finger beside the pool counts too, since a pinch may have just one on it.
 - The keys and buttons turn the aim a degree at a time, and lay the ruler along a whole trail. A pointer can aim more finely, and measure between any two places.
 - The game's keys work while a closed list has the focus, and no letter changes its choice. The arrow keys still do, and so does a digit in a list of counts. An open list or a dialog keeps its keys.
 - The sentence under the pool always has room for its longest form, so the controls don't move when it changes. If a press scrolls the page so that Slide comes under the finger, Slide is disabled for a second.

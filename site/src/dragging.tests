@@ -44,7 +44,7 @@ test "a bowl can't be grabbed while the others are moving" {
     and shows_lid(tab, :gold, gold_place)
 }
 
-test "a second finger doesn't steer or slide, and a touch that's interrupted slides nothing" {
+test "a second finger calls the aim off, and a touch that's interrupted slides nothing" {
   tab = open_blank_tab()
   tab.add_touch_screen()
   tab.resize(390, 800)
@@ -56,6 +56,11 @@ test "a second finger doesn't steer or slide, and a touch that's interrupted sli
   tab.finger_down(css("#scene"), brick.x, brick.y, finger: 2)
   tab.finger_move(css("#scene"), 50.0, 150.0, finger: 2)
   tab.finger_up(finger: 2)
+  expect advice(tab) == at_rest
+  tab.cancel_touch()
+
+  tab.finger_down(css("#scene"), ash.x, ash.y)
+  tab.finger_move(css("#scene"), gold.x, gold.y)
   expect advice(tab) == "Ash will hit Gold directly."
   tab.cancel_touch()
   expect advice(tab) == at_rest

@@ -37,6 +37,7 @@ fn current_scene() -> Scene {
 pub view Pool() {
   fn watch(element: HTMLElement) {
     ResizeObserver(_ => study.set_pool_width(element.client_width)).observe(element)
+    pointer.watch_fingers()
   }
 
   <div
