@@ -5,8 +5,10 @@ import ./aim { next_direct_hit }
 import ./bowls { Bowl, deal }
 import ./glide { Glide, halt_time }
 import ./layout { scatter }
-import ./plane { Point, heading }
-import ./player { advice, aim_at, color_at, open_on_phone, open_pool }
+import ./measure { Measurement, all_dots, along }
+import ./pace { paces_of }
+import ./plane { Point, distance, heading }
+import ./player { advice, aim_at, color_at, open_on_phone, open_pool, pull }
 import ./scenes { direct_slide, first_glide }
 import ./slide { Slide }
 
@@ -25,10 +27,12 @@ fn lift(tab: BrowserTab) {
   tab.click("Lift them")
 }
 
-fn opening(number: Int) -> Glide {
-  slide = next_direct_hit(scatter(number), Slide { bowl: :ash, bearing: 0, speed: 60 }, none)
+fn first_slide(number: Int, bowl: Bowl) -> Glide {
+  slide = next_direct_hit(scatter(number), Slide { bowl, bearing: 0, speed: 60 }, none)
   first_glide(number, slide)
 }
+
+fn opening(number: Int) -> Glide { first_slide(number, :ash) }
 
 // A pearl shades from white to lilac. Ash and the knobs are cream, which has less blue than green.
 fn is_pearly(color: TestColor) -> Bool {
@@ -40,12 +44,14 @@ fn pearl_places(place: Point, count: Int) -> List<Point> {
   List.filled_by(count, at => place + heading(tau * F64(at) / F64(count) - 1.0) * radius)
 }
 
+fn shows_whole(tab: BrowserTab, pearl: Point) -> Bool {
+  samples = List.filled_by(6, at => pearl + heading(F64(at) * tau / 6.0) * 8.0) + [pearl]
+  samples.all(sample => is_pearly(color_at(tab, sample)))
+}
+
 // How many of the pearls that a bowl holds show whole.
 fn whole_pearls(tab: BrowserTab, number: Int, bowl: Bowl, place: Point) -> Int {
-  pearl_places(place, deal(number).pearls_in(bowl)).count(pearl => {
-    samples = List.filled_by(6, at => pearl + heading(F64(at) * tau / 6.0) * 8.0) + [pearl]
-    samples.all(sample => is_pearly(color_at(tab, sample)))
-  })
+  pearl_places(place, deal(number).pearls_in(bowl)).count(pearl => shows_whole(tab, pearl))
 }
 
 test "no lifted lid hides a pearl in the next bowl" {
@@ -69,4 +75,84 @@ test "a pearl comes before a pace mark, which can still be measured" {
   expect whole_pearls(tab, 2329, :brick, brick) == 1
   tab.click("Fern after: 40. Measure it")
   expect advice(tab).starts_with("On pace marks, Fern went 40 mm in 1 gap")
+}
+
+fn all_pearls(number: Int, places: [Point]) -> List<Point> {
+  Bowl.all.flat_map(bowl => pearl_places(places[Int(bowl)], deal(number).pearls_in(bowl)))
+}
+
+// A slide after which some pearls have a neighbor, with those pearls.
+data Crowd { number: Int, mover: Bowl, pearls: List<Point> }
+
+// Looks through the pools from `first` on, sliding each bowl at its nearest neighbor.
+fn find_crowd(first: Int, is_crowded: fn(Glide, Point) -> Bool) -> Crowd {
+  var number = first
+  loop {
+    for mover in Bowl.all {
+      glide = first_slide(number, mover)
+      pearls = all_pearls(number, glide.places_at(halt_time)).filter(it => is_crowded(glide, it))
+      if not pearls.is_empty() { return Crowd { number, mover, pearls } }
+    }
+
+    number += 1
+  }
+}
+
+fn expect_whole(tab: BrowserTab, crowd: Crowd) {
+  tab.visit("/?pool={crowd.number}")
+  tab.press("escape")
+  tab.click("Aim {crowd.mover.title}")
+  tab.click("Slide")
+  lift(tab)
+  for pearl in crowd.pearls { expect shows_whole(tab, pearl) }
+}
+
+test "a pearl shows whole, on whichever side another bowl has come to rest" {
+  set_time_limit(3m)
+  tab = open_on(each(false, true), 1)
+  for side in 0..8 {
+    beside = heading(tau * F64(side) / 8.0) * 75.0
+    crowd = find_crowd(1000 * (side + 1), (glide, pearl) => {
+      glide.places_at(halt_time).any(place => distance(place, pearl + beside) < 10.0)
+    })
+
+    expect_whole(tab, crowd)
+  }
+}
+
+test "a pearl shows whole, wherever a pace mark lies on it" {
+  set_time_limit(3m)
+  tab = open_on(each(false, true), 1)
+  for first in [5000, 10_000, 15_000] {
+    crowd = find_crowd(first, (glide, pearl) => {
+      paces_of(glide).any(pace => pace.marks.any(mark => distance(mark, pearl) < 10.0))
+    })
+
+    expect_whole(tab, crowd)
+  }
+}
+
+// A pearl that lies on one of the trails' dots, with the ruler that runs through it.
+fn pearl_on_trail(number: Int) -> (Point, Measurement)? {
+  glide = opening(number)
+  for pearl in all_pearls(number, glide.places_at(halt_time)) {
+    end = all_dots(glide).first_where(it => distance(it.place, pearl) < 3.0) else continue
+    ruler = along(glide, (end.dot else continue).stretch) else continue
+    if [ruler.from, ruler.to].all(it => distance(it.place, pearl) > 40.0) { return (pearl, ruler) }
+  }
+
+  none
+}
+
+test "the dots that are being measured don't show over a pearl" {
+  set_time_limit(2m)
+  var number = 1
+  while pearl_on_trail(number) is none { number += 1 }
+  (pearl, ruler) = pearl_on_trail(number) else panic("it was just found")
+  tab = open_on(false, number)
+  tab.click("Slide")
+  lift(tab)
+  pull(tab, ruler.from.place, ruler.to.place)
+  tab.pointer_up()
+  expect advice(tab) == ruler.describe() and shows_whole(tab, pearl)
 }
