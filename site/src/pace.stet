@@ -13,6 +13,9 @@ pub fn Pace.course(self) -> Point { (@marks[1] - @marks[0]).normalize_or_zero() 
 // A mark is a bar across the course, with an arm of this length to each side.
 pub fn mark_arm(pixel: F64) -> F64 { max(13.0, 6.0 * pixel) }
 
+// A bar's round ends take it a little beyond its arms.
+pub fn mark_radius(pixel: F64) -> F64 { 1.2 * mark_arm(pixel) }
+
 pub fn Pace.bar_at(self, mark: Point, pixel: F64) -> (Point, Point) {
   arm = @course().perpendicular() * mark_arm(pixel)
   (mark - arm, mark + arm)

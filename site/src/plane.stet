@@ -3,6 +3,8 @@ import vectors { Vec2 }
 
 pub type Point = Vec2<F64>
 
+pub data Disc { center: Point, radius: F64 }
+
 pub const pool_radius = 500.0
 pub const bowl_radius = 48.0
 
@@ -12,10 +14,7 @@ pub const reach = pool_radius - bowl_radius
 // The picture is round, and takes in the stones at the pool's edge.
 pub const picture_radius = 550.0
 
-// A lifted lid lies at its bowl's upper right, and the count that's written for it at its lower
-// right.
-pub const lifted_lid_offset = point(44.0, -44.0)
-pub const lifted_lid_scale = 0.58
+// The count that's written for a bowl lies at its lower right.
 pub const count_offset = point(35.0, 35.0)
 pub fn count_radius(pixel: F64) -> F64 { max(15.0, 7.0 * pixel) }
 

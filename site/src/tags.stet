@@ -2,12 +2,13 @@
 // which is the size of one CSS pixel in the pool's millimeters.
 import math { pi }
 import ./glide { Bump, Glide }
+import ./lid_layout { lid_places, lifted_lid_radius }
 import ./measure { all_dots }
 import ./notes { Entry }
-import ./pace { mark_arm, paces_of }
+import ./pace { mark_radius, paces_of }
 import ./plane {
-  Point, angle_of, bowl_radius, count_offset, count_radius, distance, heading, lifted_lid_offset,
-  lifted_lid_scale, picture_radius, point,
+  Disc, Point, angle_of, bowl_radius, count_offset, count_radius, distance, heading, picture_radius,
+  point,
 }
 
 // These three are in pixels. A tag that has moved leaves room for some of its line to show.
@@ -34,8 +35,6 @@ fn Tag.is_clear_of(self, other: Tag, gap: F64) -> Bool {
   apart = (@center - other.center).abs() - (@size + other.size) / 2.0
   apart.x > gap or apart.y > gap
 }
-
-data Disc { center: Point, radius: F64 }
 
 // The tags that have been given a place, and the things that they have to leave in sight.
 type Board { things: List<Disc>, gap: F64, tags: List<Tag> = [] }
@@ -105,12 +104,15 @@ fn things_to_see(glide: Glide, places: [Point], pixel: F64) -> List<Disc> {
   var things = places.map(center => Disc { center, radius: bowl_radius })
   for place in places {
     things.push(Disc { center: place + count_offset, radius: count_radius(pixel) })
-    things.push(Disc { center: place + lifted_lid_offset, radius: bowl_radius * lifted_lid_scale })
   }
 
-  // A bar's round ends take it a little beyond its arms.
-  for pace in paces_of(glide) {
-    for center in pace.marks { things.push(Disc { center, radius: 1.2 * mark_arm(pixel) }) }
+  paces = paces_of(glide)
+  for center in lid_places(places, paces, pixel) {
+    things.push(Disc { center, radius: lifted_lid_radius })
+  }
+
+  for pace in paces {
+    for center in pace.marks { things.push(Disc { center, radius: mark_radius(pixel) }) }
   }
 
   things

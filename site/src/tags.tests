@@ -54,10 +54,10 @@ fn Sight.things(self) -> List<(Point, F64)> {
   var things = List<(Point, F64)>()
   for place in @places {
     things.push((place, 48.0))
-    things.push((place + point(44.0, -44.0), 25.0))
     things.push((place + point(35.0, 35.0), max(15.0, 7.0 * @pixel)))
   }
 
+  for lid in lid_places(@places, paces_of(@glide), @pixel) { things.push((lid, 25.0)) }
   for pace in paces_of(@glide) {
     for mark in pace.marks {
       (from, to) = pace.bar_at(mark, @pixel)

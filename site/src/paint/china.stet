@@ -2,10 +2,8 @@
 import browser
 import math { tau }
 import /site/src/bowls { Bowl, Pearls }
-import /site/src/plane {
-  Point, bowl_radius, count_offset, count_radius, heading, lifted_lid_offset, lifted_lid_scale,
-  middle, point,
-}
+import /site/src/lid_layout { lifted_lid_scale }
+import /site/src/plane { Point, bowl_radius, count_offset, count_radius, heading, middle, point }
 import ./pen { Pen, serif }
 
 const lid_radius = bowl_radius - 6.0
@@ -71,11 +69,11 @@ pub fn paint_pearls(pen: Pen, pearls: Pearls, place: Point) {
   }
 }
 
-// `lifted` runs from 0 to 1. The lid rises and shrinks away, to end as a label beside its bowl.
-pub fn paint_lifted_lid(pen: Pen, bowl: Bowl, place: Point, lifted: F64) {
+// `lifted` runs from 0 to 1. The lid rises and shrinks away, to end as a label at `beside`.
+pub fn paint_lifted_lid(pen: Pen, bowl: Bowl, place: Point, beside: Point, lifted: F64) {
   eased = lifted * lifted * (3.0 - 2.0 * lifted)
   size = 1.0 + 1.6 * eased * (1.0 - eased) - (1.0 - lifted_lid_scale) * eased
-  center = place + lifted_lid_offset * eased
+  center = place.mix(beside, eased)
   pen.layer(1.0, () => {
     pen.context.translate(center.x, center.y)
     pen.context.scale(size, size)

@@ -3,6 +3,7 @@ import browser
 import /site/src/aim { Forecast }
 import /site/src/bowls { Bowl, Load, Pearls }
 import /site/src/glide { Glide, halt_time }
+import /site/src/lid_layout { lid_places }
 import /site/src/measure { Measurement }
 import /site/src/notes { Entry }
 import /site/src/pace { Pace }
@@ -85,9 +86,10 @@ fn Scene.paint_pearls(self, pen: Pen) {
 
 // The lids come off one after another.
 fn Scene.paint_lids(self, pen: Pen) {
+  lids = if @lifted > 0.0 { lid_places(@places, @paces, pen.pixel) } else { @places }
   for at, bowl in Bowl.all {
     own_share = (@lifted * 2.5 - F64(at) * 0.25).clamp(0.0, 1.0)
-    china.paint_lifted_lid(pen, bowl, @places[at], own_share)
+    china.paint_lifted_lid(pen, bowl, @places[at], lids[at], own_share)
   }
 }
 

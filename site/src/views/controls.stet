@@ -84,7 +84,10 @@ view SlideButton() {
   var has_just_arrived = false
 
   fn watch(button: HTMLElement) {
-    document.on_click(click => if not is_near(button, click) { hold_off(button, click) }, capture: true)
+    document.on_click(
+      click => if not is_near(button, click) { hold_off(button, click) },
+      capture: true,
+    )
   }
 
   action hold_off(button: HTMLElement, click: MouseEvent) {
