@@ -5,7 +5,7 @@ import ./bowls { Bowl, deal }
 import ./glide { Glide, halt_time }
 import ./layout { scatter }
 import ./pace { Pace, paces_of }
-import ./plane { bowl_radius, distance, pool_radius }
+import ./plane { Point, bowl_radius, distance, pool_radius }
 import ./player {
   advice, aim_at, color_at, difference, open_on_phone, open_pool, pull, slide, tap_at,
   wait_for_halt,
@@ -61,9 +61,11 @@ fn paces_after(number: Int, bowl: Bowl, target: Bowl) -> List<Pace> {
 }
 
 // Looks at each mark's middle, and along both of its arms, farther out than a dot reaches.
-fn shows_marks(tab: BrowserTab, pace: Pace) -> Bool {
+fn shows_marks(tab: BrowserTab, pace: Pace, under_pearl: Point? = none) -> Bool {
   pace.marks.all(mark => [-11.0, 0.0, 11.0].all(aside => {
-    color = color_at(tab, mark + pace.course().perpendicular() * aside)
+    place = mark + pace.course().perpendicular() * aside
+    if under_pearl is some(pearl) and distance(place, pearl) < 12.0 { return true }
+    color = color_at(tab, place)
     color.a == 255 and difference(color, pace.bowl.color) < 150
   }))
 }
@@ -101,7 +103,9 @@ test "pace marks show over a resting bowl, with its lid on or off" {
   expect shows_marks(tab, pace)
   tab.click("Lift the lids")
   tab.click("Lift them")
-  expect shows_marks(tab, pace)
+
+  // Brick's one pearl comes first.
+  expect shows_marks(tab, pace, under_pearl: glide.place_at(:brick, halt_time))
 }
 
 test "a drag from mark to mark over a resting bowl measures, and spends no slide" {

@@ -1,7 +1,10 @@
 // Steps and questions that the page tests share. Places are in the pool's millimeters.
 import test_tabs { BrowserTab, TestColor, css, open_blank_tab, wait }
 import ./bowls { Bowl }
+import ./glide { Glide, halt_time }
+import ./notes { entries_for }
 import ./plane { Point, point }
+import ./tags { Tag, tags_for }
 
 // Pool 1 holds 0, 5, 4, 4, 3, 5 and 2 pearls. Brick is Ash's nearest neighbor, 193.2 away.
 pub const ash_place = point(0.0, 330.0)
@@ -69,6 +72,13 @@ pub fn brick_dot(flash: Int) -> Point { past_brick((F64(flash) - 1.62) * 17.143)
 
 pub fn on_screen(tab: BrowserTab, place: Point) -> Point {
   (place / 1100.0 + 0.5) * tab.bounding_box(css("#scene")).width
+}
+
+// The size of one CSS pixel.
+pub fn pixel_on(tab: BrowserTab) -> F64 { 1100.0 / tab.bounding_box(css("#scene")).width }
+
+pub fn tags_on(tab: BrowserTab, glide: Glide) -> List<Tag> {
+  tags_for(glide, entries_for([glide]), glide.places_at(halt_time), pixel_on(tab))
 }
 
 pub fn point_at(tab: BrowserTab, place: Point) {

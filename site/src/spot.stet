@@ -15,7 +15,7 @@ pub fn Spot.slack(self) -> F64 {
   (if @is_finger { 12.0 } else { 6.0 }) * @pixel
 }
 
-// Pace marks are painted over all else, so a press on one is for it, whatever lies under it.
+// Pace marks are painted over the bowls, so a press on one is for it, whatever else lies there.
 fn Spot.mark(self, glide: read Glide?) -> End? {
   var nearest: End? = none, least = @slack() / 2.0
   for pace in paces_of(try glide) {

@@ -1,11 +1,11 @@
 // The bumps' tags, as they're painted.
 import test_tabs { BrowserTab, css, wait }
-import ./glide { Glide, halt_time }
-import ./notes { entries_for }
 import ./plane { heading, point }
-import ./player { color_at, difference, on_screen, open_on_phone, open_pool, slide, tap_at }
+import ./player {
+  color_at, difference, on_screen, open_on_phone, open_pool, slide, tags_on, tap_at,
+}
 import ./scenes { direct_slide, first_glide }
-import ./tags { Tag, tags_for }
+import ./tags { Tag }
 
 with test_tabs
 
@@ -31,11 +31,6 @@ test "both pearls show in a bowl that has come to rest beside a bump" {
     pearl = point(-168.3, -198.0) + heading(-1.0) * side
     for angle in [0.0, 1.6, 3.2, 4.8] { expect color_at(tab, pearl + heading(angle) * 5.0).b > 190 }
   }
-}
-
-fn tags_on(tab: BrowserTab, glide: Glide) -> List<Tag> {
-  pixel = 1100.0 / tab.bounding_box(css("#scene")).width
-  tags_for(glide, entries_for([glide]), glide.places_at(halt_time), pixel)
 }
 
 // The chosen tag is the color of lamplight, at both ends.

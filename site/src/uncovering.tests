@@ -1,14 +1,17 @@
 // What the picture shows once the lids are off.
 import math { tau }
-import test_tabs { BrowserTab, TestColor, css }
+import test_tabs { BrowserTab, TestColor }
 import ./aim { next_direct_hit }
 import ./bowls { Bowl, deal }
 import ./glide { Glide, halt_time }
 import ./layout { scatter }
+import ./lid_layout { lid_places }
 import ./measure { Measurement, all_dots, along }
 import ./pace { paces_of }
-import ./plane { Point, distance, heading }
-import ./player { advice, aim_at, color_at, open_on_phone, open_pool, pull }
+import ./plane { Point, distance, heading, point }
+import ./player {
+  advice, aim_at, color_at, difference, open_on_phone, open_pool, pixel_on, pull, tags_on,
+}
 import ./scenes { direct_slide, first_glide }
 import ./slide { Slide }
 
@@ -54,15 +57,40 @@ fn whole_pearls(tab: BrowserTab, number: Int, bowl: Bowl, place: Point) -> Int {
   pearl_places(place, deal(number).pearls_in(bowl)).count(pearl => shows_whole(tab, pearl))
 }
 
-test "no lifted lid hides a pearl in the next bowl" {
+// A lid of the bowl's color lies there, with a knob that has both cream and ink on it, and no more.
+fn expect_letter(tab: BrowserTab, bowl: Bowl, lid: Point) {
+  knob = List.filled_by(24, at => color_at(tab, lid + heading(2.4 * F64(at)) * (0.3 * F64(at))))
+  expect knob.filter(color => color.a < 255 or not (0 <= color.r - color.b <= 17)) == []
+  expect knob.any(color => color.r < 130) and knob.any(color => color.r > 240)
+
+  // A lid's edge is in the shade, so this is brightened before it's compared.
+  edge = color_at(tab, lid + point(16.5, -13.5))
+  most = max(edge.r, max(edge.g, edge.b))
+  lit = TestColor { r: edge.r * 245 / most, g: edge.g * 245 / most, b: edge.b * 245 / most }
+  expect Bowl.all.min_by(other => difference(lit, other.color)) == bowl
+}
+
+fn lids_on(tab: BrowserTab, glide: Glide) -> List<Point> {
+  lid_places(glide.places_at(halt_time), paces_of(glide), pixel_on(tab))
+}
+
+test "no lifted lid hides a pearl in the next bowl, each letter shows, and no tag moves" {
   set_time_limit(3m)
   (number, counts) = each((18, [0, 4, 5, 3, 6, 0, 1]), (535, [0, 5, 6, 3, 0, 4, 3]))
   tab = open_on(each(false, true), number)
   tab.click("Slide")
+  glide = opening(number)
+  (places, lids) = (glide.places_at(halt_time), lids_on(tab, glide))
+  on_tags = tags_on(tab, glide).flat_map(tag => [-0.4, 0.4].map(it => tag.center + tag.size * it))
+  tag_colors = on_tags.map(place => color_at(tab, place))
   lift(tab)
-  for at, place in opening(number).places_at(halt_time) {
-    expect whole_pearls(tab, number, Bowl.all[at], place) == counts[at]
+  for at, bowl in Bowl.all {
+    expect whole_pearls(tab, number, bowl, places[at]) == counts[at]
+    expect_letter(tab, bowl, lids[at])
   }
+
+  expect tag_colors.all(color => color.a > 200)
+  expect on_tags.map(place => color_at(tab, place)) == tag_colors
 }
 
 test "a pearl comes before a pace mark, which can still be measured" {
@@ -155,4 +183,15 @@ test "the dots that are being measured don't show over a pearl" {
   pull(tab, ruler.from.place, ruler.to.place)
   tab.pointer_up()
   expect advice(tab) == ruler.describe() and shows_whole(tab, pearl)
+}
+
+test "the pearls show whole while a slide is replayed" {
+  set_time_limit(2m)
+  tab = open_on(false, 18)
+  tab.click("Slide")
+  lift(tab)
+  tab.click("Replay")
+  for at, place in scatter(18) {
+    expect whole_pearls(tab, 18, Bowl.all[at], place) == deal(18).pearls_in(Bowl.all[at])
+  }
 }

@@ -7,6 +7,7 @@ import /site/src/plane { Point, bowl_radius, count_offset, count_radius, heading
 import ./pen { Pen, serif }
 
 const lid_radius = bowl_radius - 6.0
+pub const pearl_radius = 10.5
 const toward_lamp = point(-0.6, -0.8)
 
 pub fn paint_shadow(pen: Pen, place: Point) {
@@ -24,7 +25,7 @@ pub fn paint_bowl(pen: Pen, bowl: Bowl, place: Point) {
   pen.ring(place, bowl_radius - 1.0, "#e9cf8f", 2.0)
 }
 
-pub fn paint_lid(pen: Pen, bowl: Bowl, place: Point) {
+fn paint_lid(pen: Pen, bowl: Bowl, place: Point, knob_radius: F64) {
   pen.disc(place - toward_lamp * 2.0, lid_radius + 1.0, "rgb(0 0 0 / 0.35)")
   pen.disc(place, lid_radius, bowl.color)
 
@@ -40,11 +41,10 @@ pub fn paint_lid(pen: Pen, bowl: Bowl, place: Point) {
     (0.5, "rgb(255 255 255 / 0)"),
     (1.0, "rgb(20 10 30 / 0.3)"),
   ])
-  paint_knob(pen, bowl, place)
+  paint_knob(pen, bowl, place, knob_radius)
 }
 
-fn paint_knob(pen: Pen, bowl: Bowl, place: Point) {
-  knob_radius = max(18.0, 8.0 * pen.pixel)
+fn paint_knob(pen: Pen, bowl: Bowl, place: Point, knob_radius: F64) {
   pen.disc(place - toward_lamp * 3.0, knob_radius + 1.0, "rgb(0 0 0 / 0.28)")
   pen.disc(place, knob_radius, "#fffaf0")
   pen.ring(place, knob_radius, "#c9a45c", 1.6)
@@ -57,17 +57,28 @@ pub fn paint_inside(pen: Pen, place: Point) {
   ])
 }
 
-pub fn paint_pearls(pen: Pen, pearls: Pearls, place: Point) {
-  // The pearls lie in a ring that's just wide enough for them.
+// The pearls lie in a ring that's just wide enough for them.
+pub fn pearl_places(pearls: Pearls, place: Point) -> List<Point> {
   ring_radius = if pearls < 2 { 0.0 } else { 11.5 / (tau / 2.0 / F64(pearls)).sin() }
-  for pearl in 0..pearls {
-    center = place + heading(tau * F64(pearl) / F64(pearls) - 1.0) * ring_radius
+  List.filled_by(pearls, at => place + heading(tau * F64(at) / F64(pearls) - 1.0) * ring_radius)
+}
+
+pub fn paint_pearls(pen: Pen, centers: [Point]) {
+  for center in centers {
     pen.disc(center - toward_lamp * 2.5, 11.0, "rgb(0 0 0 / 0.5)")
-    pen.shaded_disc(center, 10.5, center + toward_lamp * 5.0, [
+  }
+
+  for center in centers {
+    pen.shaded_disc(center, pearl_radius, center + toward_lamp * 5.0, [
       (0.0, "#ffffff"), (0.5, "#f3e9ee"), (1.0, "#a9a6c4"),
     ])
   }
 }
+
+// On a small screen a knob shrinks less than its lid does, so that its letter can still be read.
+fn knob_radius_at(lifted: F64, pixel: F64) -> F64 { max(18.0, (8.0 + 2.5 * lifted) * pixel) }
+
+pub fn lifted_knob_radius(pixel: F64) -> F64 { lifted_lid_scale * knob_radius_at(1.0, pixel) }
 
 // `lifted` runs from 0 to 1. The lid rises and shrinks away, to end as a label at `beside`.
 pub fn paint_lifted_lid(pen: Pen, bowl: Bowl, place: Point, beside: Point, lifted: F64) {
@@ -77,7 +88,7 @@ pub fn paint_lifted_lid(pen: Pen, bowl: Bowl, place: Point, beside: Point, lifte
   pen.layer(1.0, () => {
     pen.context.translate(center.x, center.y)
     pen.context.scale(size, size)
-    paint_lid(pen, bowl, middle)
+    paint_lid(pen, bowl, middle, knob_radius_at(eased, pen.pixel))
   })
 }
 

@@ -40,6 +40,18 @@ pub fn Pen.layer(self, opacity: F64, paint: fn()) {
   @context.restore()
 }
 
+// Keeps the rest of this layer's paint off some discs, which mustn't overlap.
+pub fn Pen.spare(self, centers: [Point], radius: F64) {
+  @context.begin_path()
+  @context.rect(-1e4, -1e4, 2e4, 2e4)
+  for center in centers {
+    @context.move_to(center.x + radius, center.y)
+    @context.arc(center.x, center.y, radius, 0, tau)
+  }
+
+  @context.clip(:evenodd)
+}
+
 pub fn Pen.circle(self, center: Point, radius: F64) {
   @context.begin_path()
   @context.arc(center.x, center.y, radius, 0, tau)

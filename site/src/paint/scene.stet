@@ -38,26 +38,33 @@ pub fn Scene.paint(self, pen: Pen) {
   })
 
   // A tag's line may have to cross a bowl, but it passes under the pearls and a lid that's lifted.
+  // A lid is over the pearls only until it's off.
   @paint_bowls(pen)
   if @lifted == 0.0 { @paint_lids(pen) }
   trails.paint_tags(pen, @tags, @chosen?.label)
-  if @lifted > 0.0 {
-    @paint_pearls(pen)
-    @paint_lids(pen)
-  }
+  if @lifted == 1.0 { @paint_lids(pen) }
+  if @lifted > 0.0 { china.paint_pearls(pen, @pearls()) }
+  if 0.0 < @lifted < 1.0 { @paint_lids(pen) }
 
   if @plan is some(plan) { guide.paint_guide(pen, plan, @places) }
   if @lifted == 0.0 { @paint_counts(pen) }
-  if @ruler is some(ruler) { @paint_measurement(pen, ruler) }
+  if @ruler is some(ruler) { rule.paint_ruler(pen, ruler) }
 
-  // These come last, so that nothing hides them.
-  for pace in @paces { trails.paint_pace(pen, pace) }
+  // These come last, so that nothing hides them but the pearls and the lifted lids' letters.
+  pen.layer(1.0, () => {
+    if @lifted == 1.0 {
+      pen.spare(@pearls(), china.pearl_radius)
+      pen.spare(@lids(pen.pixel), china.lifted_knob_radius(pen.pixel))
+    }
+
+    @paint_measured_dots(pen)
+    for pace in @paces { trails.paint_pace(pen, pace) }
+  })
 }
 
 // The dots that are being measured are painted again, in case a bowl has come to rest on them.
-fn Scene.paint_measurement(self, pen: Pen, ruler: Measurement) {
-  rule.paint_ruler(pen, ruler)
-  if @glide is some(glide) and ruler.gaps() is some((stretch, _)) and not stretch.is_paced {
+fn Scene.paint_measured_dots(self, pen: Pen) {
+  if @glide is some(glide) and @ruler?.gaps() is some((stretch, _)) and not stretch.is_paced {
     trails.paint_leg(pen, glide, stretch.bowl, stretch.leg, @time)
   }
 }
@@ -77,16 +84,17 @@ fn Scene.paint_bowls(self, pen: Pen) {
   }
 }
 
-fn Scene.paint_pearls(self, pen: Pen) {
-  load = @uncovered else return
-  for bowl in Bowl.all {
-    china.paint_pearls(pen, load.pearls_in(bowl), @places[Int(bowl)])
-  }
+fn Scene.pearls(self) -> List<Point> {
+  load = @uncovered else return []
+  Bowl.all.flat_map(bowl => china.pearl_places(load.pearls_in(bowl), @places[Int(bowl)]))
 }
+
+// Where the lids will lie once they're off.
+fn Scene.lids(self, pixel: F64) -> List<Point> { lid_places(@places, @paces, pixel) }
 
 // The lids come off one after another.
 fn Scene.paint_lids(self, pen: Pen) {
-  lids = if @lifted > 0.0 { lid_places(@places, @paces, pen.pixel) } else { @places }
+  lids = @lids(pen.pixel)
   for at, bowl in Bowl.all {
     own_share = (@lifted * 2.5 - F64(at) * 0.25).clamp(0.0, 1.0)
     china.paint_lifted_lid(pen, bowl, @places[at], lids[at], own_share)
