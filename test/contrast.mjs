@@ -49,6 +49,71 @@ async function checkStars(tab, ground, won, expect) {
   expect(wholes.every(it => inked(it, ground) > 0.03), "all three stars show")
 }
 
+// Each piece of text on the page, but for those of disabled controls, which are meant to be faint.
+function findWords() {
+  const walker = document.createTreeWalker(document.querySelector(".page"), NodeFilter.SHOW_TEXT)
+  const found = []
+  while (walker.nextNode()) {
+    const { data, parentElement } = walker.currentNode
+    const range = new Range()
+    range.selectNode(walker.currentNode)
+    const box = range.getClientRects()[0]?.toJSON()
+    const isLeftOut = parentElement.closest(":disabled, select, .sr-only")
+    if (data.trim() && box?.width > 1 && !isLeftOut) found.push({ words: data, box })
+  }
+
+  return found
+}
+
+async function checkAllWords(tab, expect) {
+  const found = await tab.run(findWords)
+  const seen = await tab.brightness(found.map(it => it.box))
+  expect(found.length > 50, "the page has its words")
+  found.forEach(({ words }, at) => {
+    expect(inked(seen[at], median(seen[at]), 4.5) > 0, `"${words}" can be read`)
+  })
+}
+
+// How much ink each thing has that's drawn without words. A canvas may bring its own ground.
+async function inkOfPictures(tab) {
+  const paper = median((await tab.brightness(await tab.boxes(".counts h2")))[0])
+  const canvases = await tab.brightness(await tab.boxes(".paper canvas"))
+  const others = await tab.brightness(await tab.boxes(".paper :is(svg, span:empty:not(.course))"))
+  return [...canvases.map(it => inked(it, median(it), 2)), ...others.map(it => inked(it, paper, 2))]
+}
+
+async function checkAllPictures(tab, ordinary, expect) {
+  const [forced, usual] = [await inkOfPictures(tab), await inkOfPictures(ordinary)]
+  expect(forced.length > 0 && forced.length === usual.length, "the page has its pictures")
+  usual.forEach((share, at) => {
+    expect(forced[at] >= 0.7 * share, `picture ${at + 1} has about as much ink as in its own colors`)
+  })
+}
+
+// Whatever is chosen or won looks plainly different once that's taken from it.
+async function checkAllStates(tab, expect) {
+  const selector = "[aria-pressed=true], [aria-current=true], :checked + span, .stars .won"
+  const boxes = await tab.boxes(selector)
+  const before = await tab.brightness(boxes)
+  const names = await tab.run(selector => [...document.querySelectorAll(selector)].map(it => {
+    for (const name of ["aria-pressed", "aria-current"]) it.removeAttribute(name)
+    if (it.previousSibling?.checked) it.previousSibling.checked = false
+    it.classList.remove("won")
+    return it.ariaLabel ?? it.textContent
+  }), selector)
+
+  const after = await tab.brightness(boxes)
+  names.forEach((name, at) => {
+    const changed = before[at].filter((it, pixel) => contrast(it, after[at][pixel]) >= 1.5)
+    expect(changed.length > 0.08 * before[at].length, `"${name}" looks chosen or won`)
+  })
+}
+
+async function play(tab, labels) {
+  for (const label of labels) await tab.click(label)
+  return tab
+}
+
 await withChromium(async open => {
   for (const [theme, ground] of [["light", 1], ["dark", 0]]) {
     function expect(isTrue, rule) {
@@ -63,19 +128,24 @@ await withChromium(async open => {
       "prefers-reduced-motion": "reduce",
     }
 
-    const wrong = await open("/?pool=7", media)
-    await wrong.click("Slide")
+    const wrong = await play(await open("/?pool=7", media), ["Slide"])
     await checkCloseUp(wrong, ground, expect)
-    for (const label of ["Lift the lids", "Lift them"]) await wrong.click(label)
+    await play(wrong, ["Lift the lids", "Lift them"])
     await checkStars(wrong, ground, 0, expect)
 
-    const right = await open("/?pool=7", media)
-    for (const label of ["Slide", "Aim Gold", "Slide", "Aim Gold", "Slide"]) await right.click(label)
-    for (const label of ["Brick: 5", "Cobalt: 2", "Damson: 6", "Ember: 6", "Fern: 2", "Gold: 1"]) {
-      await right.click(label)
-    }
-
-    await right.click("Lift the lids")
+    const right = await play(await open("/?pool=7", media), [
+      "Slide", "Aim Gold", "Slide", "Aim Gold", "Slide",
+      "Brick: 5", "Cobalt: 2", "Damson: 6", "Ember: 6", "Fern: 2", "Gold: 1", "Lift the lids",
+    ])
     await checkStars(right, ground, 2, expect)
+
+    const moves = ["Slide", "Fern: 0", "Aim Gold"]
+    const midway = await play(await open("/?pool=7", media), moves)
+    const ordinary = await play(await open("/?pool=7", { ...media, "forced-colors": "none" }), moves)
+    await checkAllPictures(midway, ordinary, expect)
+    for (const tab of [midway, right]) {
+      await checkAllWords(tab, expect)
+      await checkAllStates(tab, expect)
+    }
   }
 })
