@@ -35,6 +35,7 @@ It's written in Stet, whose pages are experimental. It has only been tried in Ch
 - A bump's tag lies 50 mm to one side of it. One that would hide something there moves to the nearest clear place, off the dots if it can, and a thin line joins it to its bump. It goes no farther than 120 mm and its own width, and is left off if there's no room that near. Room is always kept for each bowl's written count and lifted lid, so that no tag jumps when they appear.
 - A lifted lid lies on its bowl's edge, at the upper right. If another bowl, a lid or a pace mark is there, it goes round to the nearest clear place, or else the clearest. So it may move when another slide is shown or replayed.
 - With the lids off, only the ruler lies over a pearl or a lid's letter. A pace mark or a measured dot passes under them, and can still be pressed there.
+- With forced colors, a star that isn't won is hollow and the chosen count is ringed. The bars take the text's color, and the close-up's arrows keep their own ground.
 - The answer is worked out in the browser, so nothing stops a player from digging it out.
 
 ## Working by hand

@@ -26,3 +26,11 @@
 
 .bar { display: flex; height: 1.1rem; }
 .bar span { flex: none; border-radius: 3px; box-shadow: inset 0 0 0 1px rgb(0 0 0 / 0.45); }
+
+@media (forced-colors: active) {
+  .bar span {
+    forced-color-adjust: none;
+    background-color: CanvasText !important;
+    box-shadow: inset -1px 0 Canvas;
+  }
+}

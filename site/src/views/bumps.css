@@ -7,3 +7,7 @@
 .kicks { --chip-size: 1.3rem; }
 .ratio { width: 4rem; text-align: center; font-variant-numeric: tabular-nums; }
 .ratio.wordy { width: 6.5rem; }
+
+@media (forced-colors: active) {
+  .row-link[aria-current="true"] { forced-color-adjust: none; background: CanvasText; color: Canvas; }
+}

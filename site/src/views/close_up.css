@@ -39,3 +39,8 @@ button.reading { background: rgb(255 255 255 / 0.1); }
 button.reading:hover { background: rgb(255 255 255 / 0.25); }
 
 .lesson { font-size: 0.9rem; line-height: 1.35; }
+
+/* The arrows keep their own colors, so they need their own ground. */
+@media (forced-colors: active) {
+  .plate :global(canvas) { forced-color-adjust: none; border-radius: 8px; background: var(--water); }
+}

@@ -99,3 +99,14 @@ button:not(.primary) { border: 1px solid #a99c80; background: none; }
 @media (prefers-reduced-motion: reduce) {
   .stars .won, .seal { animation: none; }
 }
+
+/* With no colors to tell them apart, the chosen count is ringed and a star that isn't won is hollow. */
+@media (forced-colors: active) {
+  .choices input:checked + span { border: 2px solid; }
+
+  .stars span:not(.won) {
+    forced-color-adjust: none;
+    color: Canvas;
+    -webkit-text-stroke: 1.5px CanvasText;
+  }
+}
