@@ -3,8 +3,8 @@ import test_tabs { BrowserTab, css, role, wait }
 import ./copier { Copier }
 import ./plane { point }
 import ./player {
-  aim_at, ash_place, choose_help, is_by_hand, open_on_phone, open_pool, open_with_ruler, pull,
-  slide, wait_for_halt,
+  advice, aim_at, ash_place, choose_help, figures, is_by_hand, open_on_phone, open_pool,
+  open_with_ruler, pull, slide, wait_for_halt,
 }
 
 with test_tabs
@@ -219,4 +219,18 @@ test "How to play tells of the button" {
   tab = open_pool()
   tab.click("How to play")
   expect tab.has_text(css("dialog"), button)
+}
+
+test "half a tenth rounds up on the ruler, in the close-up and in the copy, and after a reload" {
+  set_time_limit(2m)
+  tab = open_with_ruler(27)
+  aim_at(tab, :ash, :cobalt)
+  slide(tab)
+  tab.click("Cobalt after: ?. Measure it")
+  expect advice(tab) == "Cobalt went 343 mm in 20 gaps: 17.2 mm a flash, on a course of 330°."
+  for _ in 0..2 {
+    expect figures(tab).ends_with("after 17.2 on 330°, kick 17")
+    expect copy_of(tab).replace("\t", "|").lines().has("1a|Cobalt|0||17.2|330|17|")
+    tab.reload()
+  }
 }
