@@ -26,7 +26,7 @@ It's written in Stet, whose pages are experimental. It has only been tried in Ch
 - The game's keys work while a closed list has the focus, and no letter changes its choice. The arrow keys still do, and so does a digit in a list of counts. An open list or a dialog keeps its keys.
 - The sentence under the pool always has room for its longest form, so the controls don't move when it changes. If a press scrolls the page so that Slide comes under the finger, Slide is disabled for a second.
 - Bumps are elastic, and the water has no drag while the lamp flashes, so gaps are even. After 24 flashes the bowls coast to a halt, and the next slide starts from there. A bump while they coast leaves no dots and isn't noted.
-- The ruler reads to the millimeter, and a slide goes from 40 to 70 mm a flash.
+- The ruler reads to the millimeter, and a slide goes from 40 to 70 mm a flash. A measured speed is the shown length over the gaps, to the nearest tenth, and a half rounds up. So does a half in the close-up's ratio of two weights.
 - A direct hit is the first bump of a slide that the page announced as "will hit … directly". It always gives its clue. If either bowl turns again before it has left two dots, it gets two pace marks: bars in its color, one flash apart, as if it had gone straight on. A bowl that the hit stops dead gets none, and that's one whose gap would read 0 mm.
 - The first pace mark is where the bowl was at the hit. If the second would then be out of the picture, the marks are set back along the same course. They appear once the slide has been watched, and like the tags they're put away during a replay.
 - After any other bump, a bowl that turns again before it has left two dots can't be measured. The notebook then says "too few dots", and takes no clue from that bump.

@@ -27,7 +27,22 @@ pub fn Reading.new(step: Point, gaps: Gaps) -> Reading {
 }
 
 // In millimeters a flash, as it's written wherever it's shown.
-pub fn Reading.speed(self) -> Text { (F64(@length) / F64(@gaps)).to_fixed(1) }
+pub fn Reading.speed(self) -> Text { quotient(@length, @gaps) }
+
+// One whole number over another, written to a tenth. A float would hold some halves a little low.
+pub fn quotient(top: Size, bottom: Int) -> Text {
+  tenths = nearest_tenths(top, bottom)
+  "{tenths / 10}.{tenths % 10}"
+}
+
+fn nearest_tenths(top: Size, bottom: Int) -> Int {
+  require bottom >= 1
+
+  // It's within half a tenth of the true quotient, and a half rounds up.
+  claim -bottom < 2 * (result * bottom - 10 * top) <= bottom
+
+  (20 * Int(top) / bottom + 1) / 2
+}
 
 // One leg of one bowl's path in one slide, whether it's read on its dots or on its pace marks.
 pub data Trail { slide: Int, bowl: Bowl, leg: Int }

@@ -1,6 +1,7 @@
 // The sentences that sum up a sheet.
 import ./bowls { Bowl, Load }
 import ./clues { Clue }
+import ./readings { quotient }
 import ./sheet { Sheet }
 
 pub fn pearls(count: Int) -> Text { count.with_noun("pearl", "pearls") }
@@ -61,6 +62,6 @@ pub fn comparison(clue: Clue) -> Text {
     (second, first)
   }
 
-  ratio = F64(max(clue.first_kick, clue.second_kick)) / F64(min(clue.first_kick, clue.second_kick))
-  "{light} was kicked harder, so {heavy} weighs about {ratio.to_fixed(1)} times as much."
+  ratio = quotient(max(clue.first_kick, clue.second_kick), min(clue.first_kick, clue.second_kick))
+  "{light} was kicked harder, so {heavy} weighs about {ratio} times as much."
 }
