@@ -57,11 +57,15 @@ fn whole_pearls(tab: BrowserTab, number: Int, bowl: Bowl, place: Point) -> Int {
   pearl_places(place, deal(number).pearls_in(bowl)).count(pearl => shows_whole(tab, pearl))
 }
 
-// A lid of the bowl's color lies there, with a knob that has both cream and ink on it, and no more.
-fn expect_letter(tab: BrowserTab, bowl: Bowl, lid: Point) {
+// A knob lies there, with both cream and ink on it, and no other color.
+fn expect_knob(tab: BrowserTab, lid: Point) {
   knob = List.filled_by(24, at => color_at(tab, lid + heading(2.4 * F64(at)) * (0.3 * F64(at))))
   expect knob.filter(color => color.a < 255 or not (0 <= color.r - color.b <= 17)) == []
   expect knob.any(color => color.r < 130) and knob.any(color => color.r > 240)
+}
+
+fn expect_letter(tab: BrowserTab, bowl: Bowl, lid: Point) {
+  expect_knob(tab, lid)
 
   // A lid's edge is in the shade, so this is brightened before it's compared.
   edge = color_at(tab, lid + point(16.5, -13.5))
@@ -160,29 +164,43 @@ test "a pearl shows whole, wherever a pace mark lies on it" {
   }
 }
 
-// A pearl that lies on one of the trails' dots, with the ruler that runs through it.
-fn pearl_on_trail(number: Int) -> (Point, Measurement)? {
-  glide = opening(number)
-  for pearl in all_pearls(number, glide.places_at(halt_time)) {
-    end = all_dots(glide).first_where(it => distance(it.place, pearl) < 3.0) else continue
+// One of some places that lies on a trail's dot, with the ruler that runs through it.
+fn on_a_trail(glide: Glide, places: [Point]) -> (Int, Measurement)? {
+  for at, place in places {
+    end = all_dots(glide).first_where(it => distance(it.place, place) < 3.0) else continue
     ruler = along(glide, (end.dot else continue).stretch) else continue
-    if [ruler.from, ruler.to].all(it => distance(it.place, pearl) > 40.0) { return (pearl, ruler) }
+    if [ruler.from, ruler.to].all(it => distance(it.place, place) > 40.0) { return (at, ruler) }
   }
 
   none
 }
 
-test "the dots that are being measured don't show over a pearl" {
+test "the dots that are being measured don't show over a pearl or a lid's letter" {
   set_time_limit(2m)
-  var number = 1
-  while pearl_on_trail(number) is none { number += 1 }
-  (pearl, ruler) = pearl_on_trail(number) else panic("it was just found")
-  tab = open_on(false, number)
-  tab.click("Slide")
-  lift(tab)
-  pull(tab, ruler.from.place, ruler.to.place)
-  tab.pointer_up()
-  expect advice(tab) == ruler.describe() and shows_whole(tab, pearl)
+  is_pearl = each(true, false)
+  tab = open_on(false, 1)
+  pixel = pixel_on(tab)
+  for number in 1..10_000 {
+    glide = opening(number)
+    bowls = glide.places_at(halt_time)
+    places = if is_pearl {
+      all_pearls(number, bowls)
+    } else {
+      lid_places(bowls, paces_of(glide), pixel)
+    }
+
+    (at, ruler) = on_a_trail(glide, places) else continue
+    tab.visit("/?pool={number}")
+    tab.click("Slide")
+    lift(tab)
+    pull(tab, ruler.from.place, ruler.to.place)
+    tab.pointer_up()
+    expect advice(tab) == ruler.describe()
+    if is_pearl { expect shows_whole(tab, places[at]) } else { expect_knob(tab, places[at]) }
+    return
+  }
+
+  panic("no pool has one on a trail")
 }
 
 test "the pearls show whole while a slide is replayed" {
