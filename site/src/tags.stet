@@ -66,6 +66,12 @@ pub fn tags_for(glide: Glide, entries: [Entry], places: [Point], pixel: F64) -> 
     tag.is_in_picture() and every place in places { tag.distance_to(place) > bowl_radius + gap }
   }
 
+  claim every tag in result {
+    every lid in lid_places(places, paces_of(glide), pixel) {
+      tag.distance_to(lid) > lifted_lid_radius + gap
+    }
+  }
+
   claim every later in 0..result.size {
     every earlier in 0..later { result[later].is_clear_of(result[earlier], gap) }
   }
@@ -96,19 +102,21 @@ fn beside(glide: Glide, bump: Bump) -> Point {
 
 // Room is always kept for a bowl's count and its lifted lid, so that no tag jumps when they appear.
 fn things_to_see(glide: Glide, places: [Point], pixel: F64) -> List<Disc> {
-  claim result.size >= places.size
+  spec lids = lid_places(places, paces_of(glide), pixel)
+  claim result.size >= places.size + lids.size
   claim every at, place in places {
     identical(result[at], Disc { center: place, radius: bowl_radius })
   }
 
-  var things = places.map(center => Disc { center, radius: bowl_radius })
-  for place in places {
-    things.push(Disc { center: place + count_offset, radius: count_radius(pixel) })
+  claim every at, lid in lids {
+    identical(result[places.size + at], Disc { center: lid, radius: lifted_lid_radius })
   }
 
   paces = paces_of(glide)
-  for center in lid_places(places, paces, pixel) {
-    things.push(Disc { center, radius: lifted_lid_radius })
+  var things = places.map(center => Disc { center, radius: bowl_radius })
+    + lid_places(places, paces, pixel).map(center => Disc { center, radius: lifted_lid_radius })
+  for place in places {
+    things.push(Disc { center: place + count_offset, radius: count_radius(pixel) })
   }
 
   for pace in paces {
