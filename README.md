@@ -80,11 +80,12 @@ The proofs about readings, stars and the seal cover the moves on a sheet, but no
 
 **Pace marks show only how a bowl really moved, and nothing before a slide tells whether it will need them.**
 - Checked by the compiler: neither the marks nor the forecast can look up a count or a weight.
-- Only tested: which bowls get marks, and that a pair is one flash of the bowl's real velocity, on its real course. Also that marks are in sight, that they appear only once the slide has been watched, and that the ruler reads them.
+- Only tested: which bowls get marks, and that a pair is one flash of the bowl's real velocity, on its real course. Also that marks are in sight but for where a pearl lies, that they appear only once the slide has been watched, and that the ruler reads them.
 
 **With "Ruler only", the notebook has just what the player has measured or been given.**
 - Proved: whatever has been measured, the slid bowl's first trail has the slide's own figure, and a bowl whose gap would read 0 mm has 0. Any other trail has the reading that's noted for it, or no figure. A bowl's part in a bump is worked just when the bump gives a clue and both of its figures are known, and it's made of those two.
 - Proved: while the lids are on, a reading of a slide on the sheet is noted just if it's the trail's first, or is over more gaps. None is ever lost or changed otherwise.
+- Proved: a length over its gaps comes to the nearest number of tenths, and a half rounds up. Writing that out is tested for every length and number of gaps that a trail can have.
 - Only tested: the ruler's lengths and courses, which presses note them and for which trail, and the sums that make a kick of two figures. Also that the close-up, its arrows and the table show those and no more.
 
 **Every bump that gives a clue can be worked by hand, and in a direct hit one pearl still changes both kicks.**
@@ -102,8 +103,18 @@ The proofs about readings, stars and the seal cover the moves on a sheet, but no
 - The tests refuse the clipboard through a fake. A refusal by the browser itself, and that the dialog's text is selected, were only tried by hand.
 
 **No tag hides another tag, a bowl or a pearl.**
-- Proved, for any size of screen: each tag that's laid out is wholly in the picture, and clear of every other tag and every resting bowl. That's checked each time a tag is placed, and one that finds no clear place is left off.
-- Only tested: that tags are also clear of pace marks, lifted lids and written counts, that each is near its bump, and that one moves or is left off only for want of room. Also that the page paints a tag where it was laid out, and that a tap there chooses it.
+- Proved, for any size of screen: each tag that's laid out is wholly in the picture, and clear of every other tag, every resting bowl and every place that's laid out for a lifted lid. That's checked each time a tag is placed, and one that finds no clear place is left off.
+- Only tested: that tags are also clear of pace marks and written counts, that none jumps when the lids come off, that each is near its bump, and that one moves or is left off only for want of room. Also that the page paints a tag where it was laid out, and that a tap there chooses it.
+
+**With the lids off, the picture shows each bowl's true pearls, and only the stars that were won look won.**
+- Only tested. In generated games each lid is on its own bowl's edge and clear of the other bowls, the lids and the pace marks, and in generated huddles no letter is covered. The pearls are read back from the page with a bowl on each side of them, under pace marks and on a measured trail.
+- test/contrast.mjs reads the screen's pixels with forced colors, light and dark: the stars, the bars, the arrows, the words, and what's chosen.
+
+**A key that's meant for the game never changes the level of help or a count.**
+- Only tested: each key, also held and with Shift, with the focus on either kind of list, a count or the slider.
+
+**Neither a second finger nor a button that has moved ever spends a slide.**
+- Only tested: three fingers that come and go at random, the controls' places under each kind of sentence at 14 widths from 320 px, and a second tap after a speed or "Next pool" has scrolled the page. The fingers and the phones are emulated.
 
 **The sheet is fair.**
 - Proved: it has at most seven slides. It earns stars just when the lids are off and every count is right, and then as many as step 4 says.
@@ -127,7 +138,7 @@ The proofs are about calls that return, and don't rule out a panic, or a slide t
 |-|-|
 | bowls, collision, glide, ruler | The loads, a bump, playing out a slide from touch to touch, and what the ruler can tell apart |
 | sheet, logbook | What the player has done, which is all that's saved of a game |
-| plane, layout, slide, aim, tags, spot | Places, aiming, where the tags go, and what a press lands on |
+| plane, layout, slide, aim, tags, lid_layout, spot | Places, aiming, where the tags and the lifted lids go, and what a press lands on |
 | measure, pace, clues, notes, wording, chime | What the trails show, and how a bump sounds |
 | readings, hand | What the ruler says of a trail, and the kicks that are worked from that |
 | report, copier | The notebook as text, and the clipboard that it goes to |
