@@ -86,7 +86,7 @@ async function checkAllPictures(tab, ordinary, expect) {
   const [forced, usual] = [await inkOfPictures(tab), await inkOfPictures(ordinary)]
   expect(forced.length > 0 && forced.length === usual.length, "the page has its pictures")
   usual.forEach((share, at) => {
-    expect(forced[at] >= 0.7 * share, `picture ${at + 1} has about as much ink as in its own colors`)
+    expect(forced[at] >= 0.7 * share, `picture ${at + 1} has about as much ink as usual`)
   })
 }
 
@@ -141,7 +141,8 @@ await withChromium(async open => {
 
     const moves = ["Slide", "Fern: 0", "Aim Gold"]
     const midway = await play(await open("/?pool=7", media), moves)
-    const ordinary = await play(await open("/?pool=7", { ...media, "forced-colors": "none" }), moves)
+    const unforced = { ...media, "forced-colors": "none" }
+    const ordinary = await play(await open("/?pool=7", unforced), moves)
     await checkAllPictures(midway, ordinary, expect)
     for (const tab of [midway, right]) {
       await checkAllWords(tab, expect)

@@ -56,7 +56,7 @@ test "a drag along a trail notes a reading only if no second finger is down" {
   expect (saved(tab) == unmeasured) == has_company
 }
 
-test "however fingers come and go, nothing is slid or noted from a second's landing until all lift" {
+test "however several fingers come and go, nothing is slid or noted until all have lifted" {
   set_time_limit(3m)
   var rng = random.new(each(1, 2, 3))
   tab = open_on_phone("/")

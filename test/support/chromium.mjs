@@ -44,8 +44,9 @@ export async function withChromium(use) {
   const stdio = ["ignore", "ignore", "ignore", "pipe", "pipe"]
   const chromium = spawn(process.env.CHROME_PATH ?? "chromium", flags, { stdio, timeout: 300_000 })
   const send = connect(chromium)
+  const site = `http://127.0.0.1:${server.address().port}`
   try {
-    await use((address, media) => open(send, `http://127.0.0.1:${server.address().port}${address}`, media))
+    await use((address, media) => open(send, site + address, media))
   } finally {
     send("Browser.close")
     await once(chromium, "exit")
@@ -68,7 +69,8 @@ async function open(send, url, media) {
   // Runs a function in the page.
   async function run(code, ...args) {
     const expression = `(${code})(...${JSON.stringify(args)})`
-    const answer = await command("Runtime.evaluate", { expression, awaitPromise: true, returnByValue: true })
+    const options = { expression, awaitPromise: true, returnByValue: true }
+    const answer = await command("Runtime.evaluate", options)
     if (answer.exceptionDetails) throw new Error(answer.exceptionDetails.exception.description)
     return answer.result.value
   }
@@ -88,20 +90,22 @@ async function open(send, url, media) {
   async function brightness(boxes) {
     const { data } = await command("Page.captureScreenshot")
     return run(async (data, boxes) => {
-      const picture = await createImageBitmap(new Blob([Uint8Array.from(atob(data), it => it.charCodeAt(0))]))
+      const bytes = Uint8Array.from(atob(data), it => it.charCodeAt(0))
+      const picture = await createImageBitmap(new Blob([bytes]))
       const pen = new OffscreenCanvas(picture.width, picture.height).getContext("2d")
       pen.drawImage(picture, 0, 0)
       const linear = part => part <= 10 ? part / 3294 : ((part / 255 + 0.055) / 1.055) ** 2.4
       return boxes.map(({ x, y, width, height }) => {
-        const parts = pen.getImageData(...[x, y, width, height].map(it => it * devicePixelRatio)).data
+        const area = [x, y, width, height].map(it => it * devicePixelRatio)
+        const parts = Array.from(pen.getImageData(...area).data, linear)
         return Array.from({ length: parts.length / 4 }, (_, at) =>
-          0.2126 * linear(parts[4 * at]) + 0.7152 * linear(parts[4 * at + 1]) + 0.0722 * linear(parts[4 * at + 2]))
+          0.2126 * parts[4 * at] + 0.7152 * parts[4 * at + 1] + 0.0722 * parts[4 * at + 2])
       })
     }, data, boxes)
   }
 
   const boxes = selector => run(
-    selector => [...document.querySelectorAll(selector)].map(it => it.getBoundingClientRect().toJSON()),
+    css => [...document.querySelectorAll(css)].map(it => it.getBoundingClientRect().toJSON()),
     selector,
   )
 

@@ -9,5 +9,9 @@
 .ratio.wordy { width: 6.5rem; }
 
 @media (forced-colors: active) {
-  .row-link[aria-current="true"] { forced-color-adjust: none; background: CanvasText; color: Canvas; }
+  .row-link[aria-current="true"] {
+    forced-color-adjust: none;
+    background: CanvasText;
+    color: Canvas;
+  }
 }

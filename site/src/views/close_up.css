@@ -42,5 +42,9 @@ button.reading:hover { background: rgb(255 255 255 / 0.25); }
 
 /* The arrows keep their own colors, so they need their own ground. */
 @media (forced-colors: active) {
-  .plate :global(canvas) { forced-color-adjust: none; border-radius: 8px; background: var(--water); }
+  .plate :global(canvas) {
+    forced-color-adjust: none;
+    border-radius: 8px;
+    background: var(--water);
+  }
 }

@@ -100,7 +100,7 @@ button:not(.primary) { border: 1px solid #a99c80; background: none; }
   .stars .won, .seal { animation: none; }
 }
 
-/* With no colors to tell them apart, the chosen count is ringed and a star that isn't won is hollow. */
+/* With no colors to go by, the chosen count is ringed and a star that isn't won is hollow. */
 @media (forced-colors: active) {
   .choices input:checked + span { border: 2px solid; }
 
