@@ -2,7 +2,7 @@ import ./bowls { deal }
 import ./glide { Glide }
 import ./layout { scatter }
 import ./plane { point }
-import ./scenes { in_a_row }
+import ./sample_games { in_a_row }
 
 const rightward = Slide { bowl: :ash, bearing: 0, speed: 60 }
 

@@ -1,7 +1,8 @@
+// The page as a whole. Each of its topics has a file in page_tests/.
 import test_tabs { css, wait }
 import ./bowls { Bowl }
 import ./layout { scatter }
-import ./player {
+import ./page_tests/player {
   advice, ash_place, gold_place, open_pool, pull, shows_lid, wait_for_halt, slide, write_counts,
 }
 
@@ -12,36 +13,6 @@ test "each bowl is drawn in its place, in its own color" {
   expect tab.texts(css("h1")) == ["Covered Bowls Adrift"]
   for at, place in scatter(1) { expect shows_lid(tab, Bowl.all[at], place) }
   expect not shows_lid(tab, :brick, scatter(1)[0])
-}
-
-test "a slide can be aimed and made with the keys alone" {
-  tab = open_pool()
-  for key in ["a", ",", ","] { tab.press(key) }
-  expect advice(tab) == "Ash will glance off Gold at 7°."
-  for key in [".", ".", "j", "j", "k"] { tab.press(key) }
-  expect advice(tab) == "Ash will hit Gold directly." and tab.value("Speed") == "59"
-  for key in ["s", "s", "r", "b", "s"] { tab.press(key) }
-  wait_for_halt()
-  expect tab.is_enabled("Show slide 1") and tab.is_disabled("Show slide 2")
-  expect tab.texts(css(".readings b"))[0] == "59"
-}
-
-test "Escape in the middle of a drag calls the slide off" {
-  tab = open_pool()
-  pull(tab, ash_place, gold_place)
-  tab.press("escape")
-  tab.pointer_up()
-  wait(1s)
-  expect shows_lid(tab, :ash, ash_place) and tab.is_disabled("Slide") and tab.is_enabled("Aim Ash")
-}
-
-test "keys don't reach the pool while the guide is open" {
-  tab = open_pool()
-  tab.click("How to play")
-  expect tab.is_visible("Weighing")
-  tab.press("s")
-  tab.press("escape")
-  expect not tab.is_visible("Weighing") and advice(tab) == "Ash will hit Brick directly."
 }
 
 test "the sound stays off once it's turned off" {

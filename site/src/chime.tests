@@ -1,4 +1,4 @@
-import ./scenes { chain, in_a_row }
+import ./sample_games { chain, in_a_row }
 import ./slide { Slide }
 
 test "a bump rings both bowls, and a gentler one is quieter" {

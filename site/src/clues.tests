@@ -1,7 +1,7 @@
 import ./bowls { Load, deal }
 import ./layout { scatter }
 import ./plane { point }
-import ./scenes { chain, direct_slide, first_glide, in_a_row }
+import ./sample_games { chain, direct_slide, first_glide, in_a_row }
 import ./slide { Slide }
 
 fn clues_in(glides: [Glide]) -> List<Clue> {

@@ -4,7 +4,7 @@ import ./collision { are_touching }
 import ./layout { scatter }
 import ./plane { bowl_radius, distance, point, reach }
 import ./ruler { Speed, reading }
-import ./scenes { chain, in_a_row }
+import ./sample_games { chain, in_a_row }
 import ./slide { Bearing, bearing_of }
 
 test "a chain of two bumps goes as it does on paper" {

@@ -5,7 +5,7 @@ import ./layout { scatter }
 import ./measure { along, next_stretch }
 import ./notes { entries_for }
 import ./ruler { Speed }
-import ./scenes { direct_slide, first_glide }
+import ./sample_games { direct_slide, first_glide }
 
 fn measured(length: Size, gaps: Int, course: Course) -> Figure {
   :measured(Reading { length, gaps, course })

@@ -1,6 +1,6 @@
 import ./bowls { Load }
 import ./plane { point }
-import ./scenes { chain, in_a_row }
+import ./sample_games { chain, in_a_row }
 import ./slide { Slide }
 
 fn measured(from: Point, to: Point) -> Text {

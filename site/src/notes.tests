@@ -1,4 +1,4 @@
-import ./scenes { chain }
+import ./sample_games { chain }
 
 expect [0, 25, 26].map(letters) == ["a", "z", "aa"]
 

@@ -4,7 +4,7 @@ import ./glide { halt_time }
 import ./layout { scatter }
 import ./plane { distance, heading, point, reach }
 import ./ruler { Speed }
-import ./scenes { direct_slide, first_glide, in_a_row }
+import ./sample_games { direct_slide, first_glide, in_a_row }
 import ./slide { Slide, bearing_of }
 
 fn gaps(glide: Glide) -> List<(Bowl, F64)> {

@@ -6,7 +6,7 @@ import ./layout { scatter }
 import ./measure { along, next_stretch }
 import ./notes { entries_for }
 import ./ruler { Speed }
-import ./scenes { direct_slide }
+import ./sample_games { direct_slide }
 import ./slide { Slide }
 
 fn glides_of(pool: Int, sheet: Sheet) -> List<Glide> {

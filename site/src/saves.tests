@@ -10,7 +10,9 @@ import ./layout { scatter }
 import ./logbook { Logbook }
 import ./notes { Entry, entries_for }
 import ./plane { Point, point }
-import ./player { advice, choose_help, is_by_hand, kicks, open_pool, open_with_ruler, shows_lid }
+import ./page_tests/player {
+  advice, choose_help, is_by_hand, kicks, open_pool, open_with_ruler, shows_lid,
+}
 import ./slide { Slide }
 
 // Pool 12 has had all seven slides, with direct hits, glances, a miss and a bump while coasting.

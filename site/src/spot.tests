@@ -8,7 +8,7 @@ import ./notes { entries_for }
 import ./pace { mark_arm }
 import ./plane { bowl_radius, distance, heading, point }
 import ./ruler { Speed }
-import ./scenes { chain, in_a_row }
+import ./sample_games { chain, in_a_row }
 import ./slide { Slide }
 import ./tags { tags_for }
 

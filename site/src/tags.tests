@@ -5,7 +5,7 @@ import ./glide { halt_time }
 import ./layout { scatter }
 import ./notes { entries_for }
 import ./ruler { Speed }
-import ./scenes { chain, direct_slide, first_glide }
+import ./sample_games { chain, direct_slide, first_glide }
 import ./slide { Slide }
 
 type PoolWidth = Int where 260 <= it <= 2400

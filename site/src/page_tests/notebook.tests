@@ -1,7 +1,8 @@
+// The notebook's table and close-up.
 import test_tabs { BrowserTab, css, wait }
-import ./bowls { Bowl }
-import ./paint/kicks { kick_color }
-import ./plane { point }
+import /site/src/bowls { Bowl }
+import /site/src/paint/kicks { kick_color }
+import /site/src/plane { point }
 import ./player {
   advice, ash_place, difference, open_pool, open_with_ruler, past_brick, shows_color, shows_lid,
   slide, tap_at,

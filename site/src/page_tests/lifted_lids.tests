@@ -1,19 +1,19 @@
 // What the picture shows once the lids are off.
 import math { tau }
 import test_tabs { BrowserTab, TestColor }
-import ./aim { next_direct_hit }
-import ./bowls { Bowl, deal }
-import ./glide { Glide, halt_time }
-import ./layout { scatter }
-import ./lid_layout { lid_places }
-import ./measure { Measurement, all_dots, along }
-import ./pace { paces_of }
-import ./plane { Point, distance, heading, point }
+import /site/src/aim { next_direct_hit }
+import /site/src/bowls { Bowl, deal }
+import /site/src/glide { Glide, halt_time }
+import /site/src/layout { scatter }
+import /site/src/lid_layout { lid_places }
+import /site/src/measure { Measurement, all_dots, along }
+import /site/src/pace { paces_of }
+import /site/src/plane { Point, distance, heading, point }
 import ./player {
-  advice, aim_at, color_at, difference, open_on_phone, open_pool, pixel_on, pull, tags_on,
+  advice, aim_at, color_at, difference, open_on_phone, open_pool, pixel_on, pull, slide, tags_on,
 }
-import ./scenes { direct_slide, first_glide }
-import ./slide { Slide }
+import /site/src/sample_games { direct_slide, first_glide }
+import /site/src/slide as sliding { Slide }
 
 with test_tabs
 
@@ -95,6 +95,18 @@ test "no lifted lid hides a pearl in the next bowl, each letter shows, and no ta
 
   expect tag_colors.all(color => color.a > 200)
   expect on_tags.map(place => color_at(tab, place)) == tag_colors
+}
+
+test "both pearls show in a bowl that has come to rest beside a bump" {
+  tab = open_pool("/?pool=7")
+  tab.set_reduced_motion(true)
+  slide(tab)
+  tab.click("Lift the lids")
+  tab.click("Lift them")
+  for side in [-11.5, 11.5] {
+    pearl = point(-168.3, -198.0) + heading(-1.0) * side
+    for angle in [0.0, 1.6, 3.2, 4.8] { expect color_at(tab, pearl + heading(angle) * 5.0).b > 190 }
+  }
 }
 
 test "a pearl comes before a pace mark, which can still be measured" {

@@ -1,12 +1,12 @@
 // The notebook with "Ruler only".
 import test_tabs { BrowserTab, css }
-import ./measure { Stretch, along }
-import ./plane { point }
+import /site/src/measure { Stretch, along }
+import /site/src/plane { point }
 import ./player {
   advice, aim_at, brick_dot, choose_help, figures, kicks, open_on_phone, open_with_ruler, pull,
   slide, tap_at,
 }
-import ./scenes { direct_slide, first_glide }
+import /site/src/sample_games { direct_slide, first_glide }
 
 with test_tabs
 

@@ -1,6 +1,6 @@
 // The controls under the pool keep their places, so that no tap lands on Slide by surprise.
 import test_tabs { BoundingBox, BrowserTab, css, wait }
-import ./plane { Point, point }
+import /site/src/plane { Point, point }
 import ./player { advice, aim_at, brick_dot, open_on_phone, open_pool, slide, touch, wait_for_halt }
 
 with test_tabs

@@ -1,13 +1,13 @@
 // More than one finger at a time.
 import random
-import test_tabs { BrowserTab, css }
-import ./glide { halt_time }
-import ./plane { point }
+import test_tabs { BrowserTab, css, open_blank_tab }
+import /site/src/glide { halt_time }
+import /site/src/plane { point }
 import ./player {
-  ash_place, brick_dot, brick_place, drag_finger, kicks, open_on_phone, pull, slide, touch,
-  wait_for_halt,
+  advice, ash_place, brick_dot, brick_place, drag_finger, gold_place, idle_advice, kicks, on_screen,
+  open_on_phone, pull, slide, touch, wait_for_halt,
 }
-import ./scenes { direct_slide, first_glide }
+import /site/src/sample_games { direct_slide, first_glide }
 
 with test_tabs
 
@@ -40,6 +40,28 @@ test "a pinch slides nothing, and one finger then slides as usual" {
   tab.finger_up()
   wait_for_halt()
   expect kicks(tab)[0] == "A 103 : 17 B" and tab.is_disabled("Show slide 2")
+}
+
+test "a second finger calls the aim off, and a touch that's interrupted slides nothing" {
+  tab = open_blank_tab()
+  tab.add_touch_screen()
+  tab.resize(390, 800)
+  tab.visit("/")
+  (ash, gold, brick) =
+    (on_screen(tab, ash_place), on_screen(tab, gold_place), on_screen(tab, brick_place))
+  tab.finger_down(css("#scene"), ash.x, ash.y)
+  tab.finger_move(css("#scene"), gold.x, gold.y)
+  tab.finger_down(css("#scene"), brick.x, brick.y, finger: 2)
+  tab.finger_move(css("#scene"), 50.0, 150.0, finger: 2)
+  tab.finger_up(finger: 2)
+  expect advice(tab) == idle_advice
+  tab.cancel_touch()
+
+  tab.finger_down(css("#scene"), ash.x, ash.y)
+  tab.finger_move(css("#scene"), gold.x, gold.y)
+  expect advice(tab) == "Ash will hit Gold directly."
+  tab.cancel_touch()
+  expect advice(tab) == idle_advice
 }
 
 test "a drag along a trail notes a reading only if no second finger is down" {

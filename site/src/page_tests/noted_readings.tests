@@ -1,8 +1,8 @@
 // Which measurements are noted, going by what the page saves.
 import json
 import test_tabs { BrowserTab }
-import ./logbook { Logbook }
-import ./plane { point }
+import /site/src/logbook { Logbook }
+import /site/src/plane { point }
 import ./player { advice, brick_dot, open_pool, point_at, pull, slide, tap_at }
 
 with test_tabs

@@ -1,17 +1,17 @@
-// Direct hits whose bowls turn again too soon to leave two dots.
+// Pace marks, for direct hits whose bowls turn again too soon to leave two dots.
 import test_tabs { BrowserTab, css, wait }
-import ./aim { bearing_between, next_direct_hit }
-import ./bowls { Bowl, deal }
-import ./glide { Glide, halt_time }
-import ./layout { scatter }
-import ./pace { Pace, paces_of }
-import ./plane { Point, bowl_radius, distance, pool_radius }
+import /site/src/aim { bearing_between, next_direct_hit }
+import /site/src/bowls { Bowl, deal }
+import /site/src/glide { Glide, halt_time }
+import /site/src/layout { scatter }
+import /site/src/pace { Pace, paces_of }
+import /site/src/plane { Point, bowl_radius, distance, pool_radius }
 import ./player {
   advice, aim_at, color_at, difference, open_on_phone, open_pool, pull, slide, tap_at,
   wait_for_halt,
 }
-import ./scenes { direct_slide, first_glide }
-import ./slide as sliding { Slide }
+import /site/src/sample_games { direct_slide, first_glide }
+import /site/src/slide as sliding { Slide }
 
 with test_tabs
 

@@ -1,9 +1,10 @@
+// Writing the counts, and having them marked.
 import json
 import math { tau }
 import test_tabs { BrowserTab, css, role, wait }
-import ./logbook { Logbook }
-import ./sheet { Sheet }
-import ./plane { Point, heading, point }
+import /site/src/logbook { Logbook }
+import /site/src/sheet { Sheet }
+import /site/src/plane { Point, heading, point }
 import ./player {
   ash_place, brick_place, color_at, gold_place, open_pool, pull, shows_lid, slide, write_counts,
 }

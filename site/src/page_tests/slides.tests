@@ -1,13 +1,14 @@
+// Aiming with the buttons, and watching a slide.
 import json
 import test_tabs { wait }
-import ./aim { forecast }
-import ./bowls { deal }
-import ./glide { play_all, resting_places }
-import ./layout { scatter }
-import ./logbook { Logbook }
+import /site/src/aim { forecast }
+import /site/src/bowls { deal }
+import /site/src/glide { play_all, resting_places }
+import /site/src/layout { scatter }
+import /site/src/logbook { Logbook }
 import ./player {
-  advice, ash_place, brick_place, open_pool, past_brick, shows_color, shows_lid, slide, tap_at,
-  wait_for_halt,
+  advice, ash_place, brick_place, idle_advice, open_pool, past_brick, shows_color, shows_lid, slide,
+  tap_at, wait_for_halt,
 }
 
 with test_tabs
@@ -62,7 +63,7 @@ test "a reload in the middle of a slide keeps the slide" {
   wait(400ms)
   tab.reload()
   expect shows_color(tab, :brick, past_brick(16.38 * 17.143))
-  expect advice(tab) == "Drag a bowl to slide it, or tap a trail to measure it."
+  expect advice(tab) == idle_advice
 }
 
 test "there are seven slides and no more" {

@@ -1,10 +1,10 @@
 // Steps and questions that the page tests share. Places are in the pool's millimeters.
 import test_tabs { BrowserTab, TestColor, css, open_blank_tab, wait }
-import ./bowls { Bowl }
-import ./glide { Glide, halt_time }
-import ./notes { entries_for }
-import ./plane { Point, point }
-import ./tags { Tag, tags_for }
+import /site/src/bowls { Bowl }
+import /site/src/glide { Glide, halt_time }
+import /site/src/notes { entries_for }
+import /site/src/plane { Point, point }
+import /site/src/tags { Tag, tags_for }
 
 // Pool 1 holds 0, 5, 4, 4, 3, 5 and 2 pearls. Brick is Ash's nearest neighbor, 193.2 away.
 pub const ash_place = point(0.0, 330.0)
@@ -63,6 +63,8 @@ pub fn aim_at(tab: BrowserTab, bowl: Bowl, target: Bowl) {
 }
 
 pub fn advice(tab: BrowserTab) -> Text { tab.texts(css(".advice")).join("") }
+
+pub const idle_advice = "Drag a bowl to slide it, or tap a trail to measure it."
 
 // A place on the line of the opening slide, at some distance beyond where Brick starts.
 pub fn past_brick(length: F64) -> Point { brick_place + point(-0.851, -0.5252) * length }

@@ -1,13 +1,12 @@
+// Aiming and sliding a bowl with a pointer.
 import test_tabs { css, open_blank_tab }
-import ./plane { point }
+import /site/src/plane { point }
 import ./player {
-  advice, ash_place, brick_place, gold_place, on_screen, open_pool, point_at, pull, shows_lid,
-  tap_at, wait_for_halt,
+  advice, ash_place, brick_place, gold_place, idle_advice, on_screen, open_pool, point_at, pull,
+  shows_lid, tap_at, wait_for_halt,
 }
 
 with test_tabs
-
-const at_rest = "Drag a bowl to slide it, or tap a trail to measure it."
 
 test "a drag aims a bowl, and letting go slides it" {
   tab = open_pool()
@@ -30,7 +29,7 @@ test "dragging back to the bowl calls the slide off" {
   pull(tab, ash_place, gold_place)
   point_at(tab, ash_place)
   tab.pointer_up()
-  expect advice(tab) == at_rest
+  expect advice(tab) == idle_advice
 }
 
 test "a bowl can't be grabbed while the others are moving" {
@@ -42,28 +41,6 @@ test "a bowl can't be grabbed while the others are moving" {
   expect tab.is_enabled("Aim Gold")
     and tab.is_disabled("Slide")
     and shows_lid(tab, :gold, gold_place)
-}
-
-test "a second finger calls the aim off, and a touch that's interrupted slides nothing" {
-  tab = open_blank_tab()
-  tab.add_touch_screen()
-  tab.resize(390, 800)
-  tab.visit("/")
-  (ash, gold, brick) =
-    (on_screen(tab, ash_place), on_screen(tab, gold_place), on_screen(tab, brick_place))
-  tab.finger_down(css("#scene"), ash.x, ash.y)
-  tab.finger_move(css("#scene"), gold.x, gold.y)
-  tab.finger_down(css("#scene"), brick.x, brick.y, finger: 2)
-  tab.finger_move(css("#scene"), 50.0, 150.0, finger: 2)
-  tab.finger_up(finger: 2)
-  expect advice(tab) == at_rest
-  tab.cancel_touch()
-
-  tab.finger_down(css("#scene"), ash.x, ash.y)
-  tab.finger_move(css("#scene"), gold.x, gold.y)
-  expect advice(tab) == "Ash will hit Gold directly."
-  tab.cancel_touch()
-  expect advice(tab) == at_rest
 }
 
 test "only the main button picks a bowl" {

@@ -1,13 +1,14 @@
+// Laying the ruler, and what it reads.
 import test_tabs { BrowserTab }
-import ./aim { next_direct_hit }
-import ./bowls { Bowl, deal }
-import ./glide { Glide }
-import ./layout { scatter }
-import ./measure { Stretch, along }
-import ./plane { Point, point }
+import /site/src/aim { next_direct_hit }
+import /site/src/bowls { Bowl, deal }
+import /site/src/glide { Glide }
+import /site/src/layout { scatter }
+import /site/src/measure { Stretch, along }
+import /site/src/plane { Point, point }
 import ./player { advice, brick_dot, color_at, open_pool, pull, slide, tap_at, wait_for_halt }
-import ./scenes { direct_slide, first_glide }
-import ./slide as sliding { Slide }
+import /site/src/sample_games { direct_slide, first_glide }
+import /site/src/slide as sliding { Slide }
 
 with test_tabs
 

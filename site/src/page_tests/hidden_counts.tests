@@ -1,12 +1,13 @@
-// These two pools were found by a search. They have the same total, and in both the opening slide
-// is at Gold, whose places are within 0.005 mm. But no hidden count is the same.
+// Nothing on the page gives a count away while the lids are on.
 import test_tabs { BrowserTab, TestColor }
-import ./bowls { Bowl, deal }
-import ./plane { heading, point }
+import /site/src/bowls { Bowl, deal }
+import /site/src/plane { heading, point }
 import ./player { advice, ash_place, color_at, open_pool, write_counts }
 
 with test_tabs
 
+// These two pools were found by a search. They have the same total, and in both the opening slide
+// is at Gold, whose places are within 0.005 mm. But no hidden count is the same.
 const heavy_pool = 405_691
 const light_pool = 513_455
 const gold_place = point(-166.4, 166.7)

@@ -1,3 +1,4 @@
+// Going from pool to pool, and opening a damaged save.
 import test_tabs { BrowserTab, css, role, wait }
 import ./player { advice, ash_place, open_pool, shows_lid, slide, write_counts }
 

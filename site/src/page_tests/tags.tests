@@ -1,11 +1,11 @@
 // The bumps' tags, as they're painted.
 import test_tabs { BrowserTab, css, wait }
-import ./plane { heading, point }
+import /site/src/plane { heading, point }
 import ./player {
   color_at, difference, on_screen, open_on_phone, open_pool, slide, tags_on, tap_at,
 }
-import ./scenes { direct_slide, first_glide }
-import ./tags { Tag }
+import /site/src/sample_games { direct_slide, first_glide }
+import /site/src/tags { Tag }
 
 with test_tabs
 
@@ -19,18 +19,6 @@ test "a tap on a tag opens its bump, though a later bump was in the same place" 
   // This is the middle of 1a.
   tap_at(tab, point(-17.7, 94.1))
   expect chosen(tab) == ["1a"]
-}
-
-test "both pearls show in a bowl that has come to rest beside a bump" {
-  tab = open_pool("/?pool=7")
-  tab.set_reduced_motion(true)
-  slide(tab)
-  tab.click("Lift the lids")
-  tab.click("Lift them")
-  for side in [-11.5, 11.5] {
-    pearl = point(-168.3, -198.0) + heading(-1.0) * side
-    for angle in [0.0, 1.6, 3.2, 4.8] { expect color_at(tab, pearl + heading(angle) * 5.0).b > 190 }
-  }
 }
 
 // The chosen tag is the color of lamplight, at both ends.

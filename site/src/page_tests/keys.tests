@@ -1,16 +1,47 @@
-// The game's keys, while one of the page's lists has the focus.
-import test_tabs { BrowserTab, css, role }
-import ./bowls { Bowl }
+// The game's keys, wherever the focus is.
+import test_tabs { BrowserTab, css, role, wait }
+import /site/src/bowls { Bowl }
 import ./player {
-  advice, ash_place, choose_help, is_by_hand, open_pool, shows_lid, slide, write_counts,
+  advice, ash_place, choose_help, gold_place, is_by_hand, open_pool, pull, shows_lid, slide,
+  wait_for_halt, write_counts,
 }
-import ./state/keys
+import /site/src/state/keys
 
 with test_tabs
 
 const levels = "How much help"
 const ferns_count = "Try a count for Fern"
 const on_ashs_trail = "Ash went 120 mm in 2 gaps: 60.0 mm a flash, on a course of 310°."
+
+test "a slide can be aimed and made with the keys alone" {
+  tab = open_pool()
+  for key in ["a", ",", ","] { tab.press(key) }
+  expect advice(tab) == "Ash will glance off Gold at 7°."
+  for key in [".", ".", "j", "j", "k"] { tab.press(key) }
+  expect advice(tab) == "Ash will hit Gold directly." and tab.value("Speed") == "59"
+  for key in ["s", "s", "r", "b", "s"] { tab.press(key) }
+  wait_for_halt()
+  expect tab.is_enabled("Show slide 1") and tab.is_disabled("Show slide 2")
+  expect tab.texts(css(".readings b"))[0] == "59"
+}
+
+test "Escape in the middle of a drag calls the slide off" {
+  tab = open_pool()
+  pull(tab, ash_place, gold_place)
+  tab.press("escape")
+  tab.pointer_up()
+  wait(1s)
+  expect shows_lid(tab, :ash, ash_place) and tab.is_disabled("Slide") and tab.is_enabled("Aim Ash")
+}
+
+test "keys don't reach the pool while the guide is open" {
+  tab = open_pool()
+  tab.click("How to play")
+  expect tab.is_visible("Weighing")
+  tab.press("s")
+  tab.press("escape")
+  expect not tab.is_visible("Weighing") and advice(tab) == "Ash will hit Brick directly."
+}
 
 test "F aims Fern just after a level is chosen, and the pool keeps its seal" {
   set_time_limit(2m)

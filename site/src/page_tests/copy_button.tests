@@ -1,7 +1,7 @@
 // Copying the notebook.
 import test_tabs { BrowserTab, css, role, wait }
-import ./copier { Copier }
-import ./plane { point }
+import /site/src/copier { Copier }
+import /site/src/plane { point }
 import ./player {
   advice, aim_at, ash_place, choose_help, figures, is_by_hand, open_on_phone, open_pool,
   open_with_ruler, pull, slide, wait_for_halt,
