@@ -3,16 +3,17 @@
 import codec
 import json
 import sha256
-import test_tabs { css }
+import test_tabs
 import ./bowls { Bowl, deal }
 import ./glide { Glide, halt_time, play_all }
 import ./layout { scatter }
 import ./logbook { Logbook }
 import ./notes { Entry, entries_for }
-import ./plane { Point, point }
 import ./page_tests/player {
-  advice, choose_help, is_by_hand, kicks, open_pool, open_with_ruler, shows_lid,
+  advice, choose_help, is_by_hand, kicks, open_pool, open_with_ruler, pool_and_total, reload_with,
+  shows_lid,
 }
+import ./plane { Point, point }
 import ./slide { Slide }
 
 // Pool 12 has had all seven slides, with direct hits, glances, a miss and a bump while coasting.
@@ -113,11 +114,10 @@ test "three hundred more games play out as they always have" {
 test "the page resumes a saved game, with the same places and clues" with test_tabs {
   set_time_limit(2m)
   tab = open_pool()
-  tab.store(:local, "covered-bowls", saved_game)
-  tab.reload()
-  expect tab.texts(css(".current, .total")) == ["Pool 12", "26"] and tab.is_checked("Brick: 2")
+  reload_with(tab, saved_game)
+  expect pool_and_total(tab) == ["Pool 12", "26"] and tab.is_checked("Brick: 2")
   expect advice(tab) == "That was the last slide. Write your counts, and lift the lids."
-  expect tab.texts(css(".kicks")) == notebook.reversed().flat_map(lines => lines)
+  expect kicks(tab) == notebook.reversed().flat_map(lines => lines)
   for at, place in resting[7].split_text(", ").list() {
     [x, y] = place.words().list().filter_map(word => word.to_float())[..] else panic("not a place")
     expect shows_lid(tab, Bowl.all[at], point(x, y))
@@ -127,8 +127,7 @@ test "the page resumes a saved game, with the same places and clues" with test_t
 test "a save from before there were readings has none, and is all still to measure" with test_tabs {
   set_time_limit(2m)
   tab = open_with_ruler(12)
-  tab.store(:local, "covered-bowls", saved_game)
-  tab.reload()
+  reload_with(tab, saved_game)
   lines = notebook.reversed().flat_map(it => it)
   expect kicks(tab) == lines.map(line => {
     words = if line.contains("–") { "too few dots" } else { "to measure" }

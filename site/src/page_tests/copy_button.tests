@@ -3,8 +3,8 @@ import test_tabs { BrowserTab, css, role, wait }
 import /site/src/copier { Copier }
 import /site/src/plane { point }
 import ./player {
-  advice, aim_at, ash_place, choose_help, figures, is_by_hand, open_on_phone, open_pool,
-  open_with_ruler, pull, slide, wait_for_halt,
+  advice, aim_at, ash_place, choose_help, figures, is_by_hand, lift_anyway, open_on_phone,
+  open_pool, open_with_ruler, pull, slide, wait_for_halt,
 }
 
 with test_tabs
@@ -118,8 +118,7 @@ test "with the lids off, the copy still has the counts that were written" {
   tab = open_pool("/?pool=223")
   slide(tab)
   tab.click("Gold: 3")
-  tab.click("Lift the lids")
-  tab.click("Lift them")
+  lift_anyway(tab)
   expect copy_of(tab) == text_of("Pool 223: 14 pearls in all", [
     "1a|Ash|60|344|0||60|0",
     "1a|Gold|0||60|344|60|3",

@@ -1,12 +1,10 @@
 // Writing the counts, and having them marked.
-import json
 import math { tau }
 import test_tabs { BrowserTab, css, role, wait }
-import /site/src/logbook { Logbook }
-import /site/src/sheet { Sheet }
 import /site/src/plane { Point, heading, point }
 import ./player {
-  ash_place, brick_place, color_at, gold_place, open_pool, pull, shows_lid, slide, write_counts,
+  ash_place, brick_place, color_at, gold_place, lift_anyway, lift_with, open_pool, pull,
+  saved_sheet, shows_lid, slide, write_counts,
 }
 
 with test_tabs
@@ -44,8 +42,7 @@ test "the tally follows the counts, which outlast a reload" {
 test "the right counts win stars, and end the pool" {
   tab = open_pool()
   slide(tab)
-  write_counts(tab, [5, 4, 4, 3, 5, 2])
-  tab.click("Lift the lids")
+  lift_with(tab, [5, 4, 4, 3, 5, 2])
   expect tab.is_visible("Solved in 1 slide!") and tab.is_visible(role(:img, "3 of 3 stars"))
   expect tab.is_disabled("Aim Ash") and tab.count(role(:radio)) == 0
   tab.reload()
@@ -55,8 +52,7 @@ test "the right counts win stars, and end the pool" {
 test "wrong counts are marked, and the open bowls show the truth" {
   set_time_limit(2m)
   tab = open_pool()
-  write_counts(tab, [4, 5, 4, 3, 5, 2])
-  tab.click("Lift the lids")
+  lift_with(tab, [4, 5, 4, 3, 5, 2])
   wait(3s)
   expect tab.is_visible("4 of 6 counts right.") and tab.is_visible(role(:img, "0 of 3 stars"))
   expect tab.texts(css(".truth")) == [5, 4, 4, 3, 5, 2].map(count => "{count} pearls")
@@ -66,8 +62,7 @@ test "wrong counts are marked, and the open bowls show the truth" {
 
 test "lifting the lids on an unfinished sheet asks first" {
   tab = open_pool()
-  write_counts(tab, [5, 4, 4, 3, 5])
-  tab.click("Lift the lids")
+  lift_with(tab, [5, 4, 4, 3, 5])
   expect tab.has_text(css("dialog"), "1 bowl has no count yet.")
   tab.click("Not yet")
   wait(3s)
@@ -84,22 +79,15 @@ test "lids that are lifted in one tab end the game in another" {
   write_counts(first, [5, 4, 4])
   second.click("Ember: 3")
   expect tally(first) == "7 pearls left for 2 bowls."
-  second.click("Lift the lids")
-  second.click("Lift them")
+  lift_anyway(second)
   expect first.is_visible("4 of 6 counts right.") and first.is_disabled("Slide")
-}
-
-fn saved_sheet(tab: BrowserTab) -> Sheet {
-  json.decode<Logbook>(tab.stored(:local, "covered-bowls") else panic("nothing is saved"))
-    .sheet_for(1)
 }
 
 test "a drag that's under way when another tab lifts the lids adds no slide" {
   set_time_limit(2m)
   (first, second) = (open_pool(), open_pool())
   pull(first, ash_place, gold_place)
-  second.click("Lift the lids")
-  second.click("Lift them")
+  lift_anyway(second)
   lifted = saved_sheet(second)
   first.pointer_up()
   for key in ["a", "s"] { first.press(key) }

@@ -2,7 +2,7 @@
 import test_tabs { BrowserTab, TestColor }
 import /site/src/bowls { Bowl, deal }
 import /site/src/plane { heading, point }
-import ./player { advice, ash_place, color_at, open_pool, write_counts }
+import ./player { advice, ash_place, color_at, lift_anyway, open_pool, write_counts }
 
 with test_tabs
 
@@ -60,8 +60,7 @@ test "the guide and a closed bowl look the same for any load" {
   expect look_alike(heavy, light)
   for tab in [heavy, light] {
     tab.set_reduced_motion(true)
-    tab.click("Lift the lids")
-    tab.click("Lift them")
+    lift_anyway(tab)
   }
 
   expect not look_alike(heavy, light)

@@ -1,11 +1,11 @@
 // The game's keys, wherever the focus is.
 import test_tabs { BrowserTab, css, role, wait }
 import /site/src/bowls { Bowl }
-import ./player {
-  advice, ash_place, choose_help, gold_place, is_by_hand, open_pool, pull, shows_lid, slide,
-  wait_for_halt, write_counts,
-}
 import /site/src/state/keys
+import ./player {
+  advice, ash_place, choose_help, gold_place, is_by_hand, lift_with, open_pool, pull, saved_text,
+  shows_lid, slide, wait_for_halt,
+}
 
 with test_tabs
 
@@ -51,8 +51,7 @@ test "F aims Fern just after a level is chosen, and the pool keeps its seal" {
   expect tab.value(levels) == "ruler" and advice(tab) == "Fern will hit Ash directly."
   slide(tab)
   expect is_by_hand(tab)
-  write_counts(tab, [5, 2, 6, 6, 2, 1])
-  tab.click("Lift the lids")
+  lift_with(tab, [5, 2, 6, 6, 2, 1])
   expect tab.is_visible(role(:img, "3 of 3 stars")) and tab.texts(css(".seal")) == ["By hand"]
 }
 
@@ -126,7 +125,7 @@ test "each of the game's keys does the same wherever the focus is, and changes n
     for pressed in [tab, plain] { strike(pressed, key) }
     expect tab.value(levels) == chosen and tab.is_checked("Fern: 2")
     expect advice(tab) == advice(plain) and tab.value("Speed") == plain.value("Speed")
-    expect tab.stored(:local, "covered-bowls") == plain.stored(:local, "covered-bowls")
+    expect saved_text(tab) == saved_text(plain)
 
     // A new slide takes Fern out of the close-up.
     if key == "s" {

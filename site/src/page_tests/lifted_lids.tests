@@ -9,25 +9,21 @@ import /site/src/lid_layout { lid_places }
 import /site/src/measure { Measurement, all_dots, along }
 import /site/src/pace { paces_of }
 import /site/src/plane { Point, distance, heading, point }
-import ./player {
-  advice, aim_at, color_at, difference, open_on_phone, open_pool, pixel_on, pull, slide, tags_on,
-}
 import /site/src/sample_games { direct_slide, first_glide }
 import /site/src/slide as sliding { Slide }
+import ./player {
+  advice, aim_at, color_at, difference, lift_anyway, open_on, open_pool, pixel_on, pull, slide,
+  tags_on,
+}
 
 with test_tabs
 
 // The phone has a real one's fine pixels, so that a pearl can be looked at near its edge.
-fn open_on(is_phone: Bool, number: Int) -> BrowserTab {
-  tab = if is_phone { open_on_phone("/?pool={number}") } else { open_pool("/?pool={number}") }
+fn open_closely(is_phone: Bool, number: Int) -> BrowserTab {
+  tab = open_on(is_phone, "/?pool={number}")
   if is_phone { tab.resize(390, 844, pixel_ratio: 3.0) }
   tab.set_reduced_motion(true)
   tab
-}
-
-fn lift(tab: BrowserTab) {
-  tab.click("Lift the lids")
-  tab.click("Lift them")
 }
 
 fn first_slide(number: Int, bowl: Bowl) -> Glide {
@@ -81,13 +77,13 @@ fn lids_on(tab: BrowserTab, glide: Glide) -> List<Point> {
 test "no lifted lid hides a pearl in the next bowl, each letter shows, and no tag moves" {
   set_time_limit(3m)
   (number, counts) = each((18, [0, 4, 5, 3, 6, 0, 1]), (535, [0, 5, 6, 3, 0, 4, 3]))
-  tab = open_on(each(false, true), number)
+  tab = open_closely(each(false, true), number)
   tab.click("Slide")
   glide = opening(number)
   (places, lids) = (glide.places_at(halt_time), lids_on(tab, glide))
   on_tags = tags_on(tab, glide).flat_map(tag => [-0.4, 0.4].map(it => tag.center + tag.size * it))
   tag_colors = on_tags.map(place => color_at(tab, place))
-  lift(tab)
+  lift_anyway(tab)
   for at, bowl in Bowl.all {
     expect whole_pearls(tab, number, bowl, places[at]) == counts[at]
     expect_letter(tab, bowl, lids[at])
@@ -101,8 +97,7 @@ test "both pearls show in a bowl that has come to rest beside a bump" {
   tab = open_pool("/?pool=7")
   tab.set_reduced_motion(true)
   slide(tab)
-  tab.click("Lift the lids")
-  tab.click("Lift them")
+  lift_anyway(tab)
   for side in [-11.5, 11.5] {
     pearl = point(-168.3, -198.0) + heading(-1.0) * side
     for angle in [0.0, 1.6, 3.2, 4.8] { expect color_at(tab, pearl + heading(angle) * 5.0).b > 190 }
@@ -111,10 +106,10 @@ test "both pearls show in a bowl that has come to rest beside a bump" {
 
 test "a pearl comes before a pace mark, which can still be measured" {
   set_time_limit(2m)
-  tab = open_on(true, 2329)
+  tab = open_closely(true, 2329)
   aim_at(tab, :fern, :ash)
   tab.click("Slide")
-  lift(tab)
+  lift_anyway(tab)
   brick = first_glide(2329, direct_slide(2329, :fern, :ash)).place_at(:brick, halt_time)
   expect whole_pearls(tab, 2329, :brick, brick) == 1
   tab.click("Fern after: 40. Measure it")
@@ -147,13 +142,13 @@ fn expect_whole(tab: BrowserTab, crowd: Crowd) {
   tab.press("escape")
   tab.click("Aim {crowd.mover.title}")
   tab.click("Slide")
-  lift(tab)
+  lift_anyway(tab)
   for pearl in crowd.pearls { expect shows_whole(tab, pearl) }
 }
 
 test "a pearl shows whole, on whichever side another bowl has come to rest" {
   set_time_limit(3m)
-  tab = open_on(each(false, true), 1)
+  tab = open_closely(each(false, true), 1)
   for side in 0..8 {
     beside = heading(tau * F64(side) / 8.0) * 75.0
     crowd = find_crowd(1000 * (side + 1), (glide, pearl) => {
@@ -166,7 +161,7 @@ test "a pearl shows whole, on whichever side another bowl has come to rest" {
 
 test "a pearl shows whole, wherever a pace mark lies on it" {
   set_time_limit(3m)
-  tab = open_on(each(false, true), 1)
+  tab = open_closely(each(false, true), 1)
   for first in [5000, 10_000, 15_000] {
     crowd = find_crowd(first, (glide, pearl) => {
       paces_of(glide).any(pace => pace.marks.any(mark => distance(mark, pearl) < 10.0))
@@ -190,7 +185,7 @@ fn on_a_trail(glide: Glide, places: [Point]) -> (Int, Measurement)? {
 test "the dots that are being measured don't show over a pearl or a lid's letter" {
   set_time_limit(2m)
   is_pearl = each(true, false)
-  tab = open_on(false, 1)
+  tab = open_closely(false, 1)
   pixel = pixel_on(tab)
   for number in 1..10_000 {
     glide = opening(number)
@@ -204,7 +199,7 @@ test "the dots that are being measured don't show over a pearl or a lid's letter
     (at, ruler) = on_a_trail(glide, places) else continue
     tab.visit("/?pool={number}")
     tab.click("Slide")
-    lift(tab)
+    lift_anyway(tab)
     pull(tab, ruler.from.place, ruler.to.place)
     tab.pointer_up()
     expect advice(tab) == ruler.describe()
@@ -217,9 +212,9 @@ test "the dots that are being measured don't show over a pearl or a lid's letter
 
 test "the pearls show whole while a slide is replayed" {
   set_time_limit(2m)
-  tab = open_on(false, 18)
+  tab = open_closely(false, 18)
   tab.click("Slide")
-  lift(tab)
+  lift_anyway(tab)
   tab.click("Replay")
   for at, place in scatter(18) {
     expect whole_pearls(tab, 18, Bowl.all[at], place) == deal(18).pearls_in(Bowl.all[at])

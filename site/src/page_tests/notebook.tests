@@ -4,15 +4,11 @@ import /site/src/bowls { Bowl }
 import /site/src/paint/kicks { kick_color }
 import /site/src/plane { point }
 import ./player {
-  advice, ash_place, difference, open_pool, open_with_ruler, past_brick, shows_color, shows_lid,
-  slide, tap_at,
+  advice, ash_place, choose_help, chosen_bumps, difference, open_pool, open_with_ruler, past_brick,
+  shows_color, shows_lid, slide, tap_at, ways,
 }
 
 with test_tabs
-
-fn ways(tab: BrowserTab) -> Text { tab.texts(css(".ways")).join("") }
-
-fn chosen(tab: BrowserTab) -> List<Text> { tab.texts(css(".row-link[aria-current=true]")) }
 
 // After the opening slide, Gold is slid into Ember, which goes on into Brick.
 fn after_two_slides() -> BrowserTab {
@@ -48,12 +44,12 @@ test "each bump says whether the written counts fit it" {
 test "choosing an earlier bump brings back its slide's trails" {
   tab = after_two_slides()
   old_dot = past_brick(8.38 * 17.143)
-  expect chosen(tab) == ["2a"] and not shows_color(tab, :brick, old_dot)
+  expect chosen_bumps(tab) == ["2a"] and not shows_color(tab, :brick, old_dot)
   tab.click("Bump 1b, Ash and Damson")
-  expect chosen(tab) == ["1b"] and shows_color(tab, :brick, old_dot)
+  expect chosen_bumps(tab) == ["1b"] and shows_color(tab, :brick, old_dot)
   expect tab.attribute("Show slide 1", "aria-pressed") == "true"
   tab.click("Show slide 2")
-  expect chosen(tab) == ["2a"] and not shows_color(tab, :brick, old_dot)
+  expect chosen_bumps(tab) == ["2a"] and not shows_color(tab, :brick, old_dot)
 }
 
 test "a tap on a bump's tag chooses it" {
@@ -61,7 +57,7 @@ test "a tap on a bump's tag chooses it" {
   slide(tab)
   tab.click("Bump 1b, Ash and Damson")
   tap_at(tab, past_brick(-48.0) + point(0.525, -0.851) * 50.0)
-  expect chosen(tab) == ["1a"]
+  expect chosen_bumps(tab) == ["1a"]
 }
 
 test "a replay starts from where the bowls were, and uses no slide" {
@@ -107,10 +103,10 @@ test "less help takes away first the sums and then the readings, and is remember
   tab = open_pool()
   slide(tab)
   expect tab.count(css(".balance")) == 1 and tab.count(css(".fit")) == 2
-  tab.type("How much help", "Readings only")
+  choose_help(tab, "Readings only")
   expect tab.count(css(".balance")) == 0 and tab.count(css(".fit")) == 0
   expect tab.texts(css(".ratio")) == ["103 : 17", "53 : 11"] and ways(tab).starts_with("206")
-  tab.type("How much help", "Ruler only")
+  choose_help(tab, "Ruler only")
   tab.reload()
   expect tab.texts(css(".ratio")) == ["to measure", "to measure"] and ways(tab) == ""
   expect tab.texts(css(".readings b")) == ["60", "?", "0", "?"]

@@ -1,15 +1,15 @@
 // Which measurements are noted, going by what the page saves.
-import json
 import test_tabs { BrowserTab }
-import /site/src/logbook { Logbook }
 import /site/src/plane { point }
-import ./player { advice, brick_dot, open_pool, point_at, pull, slide, tap_at }
+import ./player {
+  advice, brick_dot, choose_help, lift_anyway, open_pool, point_at, pull, saved_sheet, slide,
+  tap_at,
+}
 
 with test_tabs
 
 fn noted(tab: BrowserTab) -> List<Text> {
-  save = tab.stored(:local, "covered-bowls") else panic("nothing is saved")
-  json.decode<Logbook>(save).sheet_for(1).readings.map((trail, it) => {
+  saved_sheet(tab).readings.map((trail, it) => {
     "{trail.slide} {trail.bowl.title} {trail.leg}: {it.length} in {it.gaps} on {it.course else -1}"
   })
 }
@@ -18,7 +18,7 @@ test "a tap, M and the close-up's buttons each note a reading, at every level of
   set_time_limit(2m)
   (help, shown) = each(("Full help", "43"), ("Readings only", "43"), ("Ruler only", "?"))
   tab = open_pool()
-  tab.type("How much help", help)
+  choose_help(tab, help)
   slide(tab)
   expect noted(tab) == []
   tab.click("Ash after: {shown}. Measure it")
@@ -71,8 +71,7 @@ test "with the lids off the ruler still reads, but nothing more is noted" {
   slide(tab)
   pull(tab, brick_dot(4), brick_dot(7))
   tab.pointer_up()
-  tab.click("Lift the lids")
-  tab.click("Lift them")
+  lift_anyway(tab)
   tab.click("Brick after: 17. Measure it")
   expect advice(tab) == "Brick went 326 mm in 19 gaps: 17.2 mm a flash, on a course of 302°."
   expect noted(tab) == ["0 Brick 1: 51 in 3 on 302"]

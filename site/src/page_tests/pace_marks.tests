@@ -6,24 +6,20 @@ import /site/src/glide { Glide, halt_time }
 import /site/src/layout { scatter }
 import /site/src/pace { Pace, paces_of }
 import /site/src/plane { Point, bowl_radius, distance, pool_radius }
-import ./player {
-  advice, aim_at, color_at, difference, open_on_phone, open_pool, pull, slide, tap_at,
-  wait_for_halt,
-}
 import /site/src/sample_games { direct_slide, first_glide }
 import /site/src/slide as sliding { Slide }
+import ./player {
+  advice, aim_at, choose_help, color_at, difference, kicks, lift_anyway, open_on, open_pool, pull,
+  slide, tap_at, wait_for_halt, ways,
+}
 
 with test_tabs
-
-fn lines(tab: BrowserTab) -> List<Text> { tab.texts(css(".kicks")) }
-
-fn ways(tab: BrowserTab) -> Text { tab.texts(css(".ways")).join("") }
 
 test "a direct hit gives its clue, though the struck bowl turns again at once" {
   tab = open_pool("/?pool=223")
   expect advice(tab) == "Ash will hit Gold directly."
   slide(tab)
-  expect lines(tab) == ["A 60 : 60 G", "B – G", "A 29 : 29 G"]
+  expect kicks(tab) == ["A 60 : 60 G", "B – G", "A 29 : 29 G"]
   expect tab.texts(css(".fit")) == ["not written", "too few dots", "not written"]
   expect ways(tab) == "1,420 ways to share the pearls still fit."
 }
@@ -32,7 +28,7 @@ test "a direct hit's clue narrows the ways, and the later bumps of its chain sti
   tab = open_pool()
   aim_at(tab, :brick, :ember)
   slide(tab)
-  expect lines(tab)[0] == "B 48 : 72 E" and ways(tab).starts_with("2 ways")
+  expect kicks(tab)[0] == "B 48 : 72 E" and ways(tab).starts_with("2 ways")
   fits = tab.texts(css(".fit"))
   expect tab.texts(css(".row-link"))
       .filter(label => { fits[Int(label[1] - 'a')] == "too few dots" })
@@ -43,7 +39,7 @@ test "a direct hit can settle a pool" {
   tab = open_pool()
   aim_at(tab, :damson, :ash)
   slide(tab)
-  expect lines(tab)[0] == "A 100 : 20 D" and ways(tab).starts_with("Only one way")
+  expect kicks(tab)[0] == "A 100 : 20 D" and ways(tab).starts_with("Only one way")
 }
 
 test "a glance still needs dots" {
@@ -53,7 +49,7 @@ test "a glance still needs dots" {
   tab.click(each("Turn left", "Turn right"))
   expect advice(tab).starts_with("Ember will glance off Ash")
   slide(tab)
-  expect lines(tab)[0] == "A – E" and tab.texts(css(".fit"))[0] == "too few dots"
+  expect kicks(tab)[0] == "A – E" and tab.texts(css(".fit"))[0] == "too few dots"
 }
 
 fn paces_after(number: Int, bowl: Bowl, target: Bowl) -> List<Pace> {
@@ -87,10 +83,6 @@ test "pace marks appear once the slide has been watched, and go with its trails"
   expect shows_marks(tab, pace)
 }
 
-fn open_on(is_phone: Bool, address: Str) -> BrowserTab {
-  if is_phone { open_on_phone(address) } else { open_pool(address) }
-}
-
 test "pace marks show over a resting bowl, with its lid on or off" {
   set_time_limit(2m)
   glide = first_glide(42, direct_slide(42, :gold, :brick))
@@ -101,8 +93,7 @@ test "pace marks show over a resting bowl, with its lid on or off" {
   aim_at(tab, :gold, :brick)
   slide(tab)
   expect shows_marks(tab, pace)
-  tab.click("Lift the lids")
-  tab.click("Lift them")
+  lift_anyway(tab)
 
   // Brick's one pearl comes first.
   expect shows_marks(tab, pace, under_pearl: glide.place_at(:brick, halt_time))
@@ -129,7 +120,7 @@ const on_ashs = "On pace marks, Ash went 103 mm in 1 gap: 103.0 mm a flash, on a
 
 fn after_ember_hits_ash(help: Str) -> BrowserTab {
   tab = open_pool("/?pool=2")
-  tab.type("How much help", help)
+  choose_help(tab, help)
   aim_at(tab, :ember, :ash)
   slide(tab)
   tab
@@ -161,11 +152,11 @@ test "a tap, a drag and the M key measure pace marks, at every level of help" {
 test "the close-up measures pace marks as the speed after the hit, and for no later bump" {
   set_time_limit(2m)
   tab = after_ember_hits_ash("Full help")
-  expect lines(tab)[0] == "A 103 : 17 E" and ways(tab).starts_with("36 ways")
+  expect kicks(tab)[0] == "A 103 : 17 E" and ways(tab).starts_with("36 ways")
   expect tab.texts(css(".readings b")) == ["0", "103", "103", "60", "43", "17"]
   tab.click("Ash after: 103. Measure it")
   expect advice(tab) == on_ashs
-  tab.type("How much help", "Ruler only")
+  choose_help(tab, "Ruler only")
   tab.click("Ember after: ?. Measure it")
   expect advice(tab) == on_embers
 

@@ -1,9 +1,12 @@
 // Steps and questions that the page tests share. Places are in the pool's millimeters.
+import json
 import test_tabs { BrowserTab, TestColor, css, open_blank_tab, wait }
 import /site/src/bowls { Bowl }
 import /site/src/glide { Glide, halt_time }
+import /site/src/logbook { Logbook }
 import /site/src/notes { entries_for }
 import /site/src/plane { Point, point }
+import /site/src/sheet { Sheet }
 import /site/src/tags { Tag, tags_for }
 
 // Pool 1 holds 0, 5, 4, 4, 3, 5 and 2 pearls. Brick is Ash's nearest neighbor, 193.2 away.
@@ -28,7 +31,15 @@ pub fn open_on_phone(address: Str, width: Int = 390, height: Int = 844) -> Brows
   tab
 }
 
-pub fn choose_help(tab: BrowserTab, level: Str) { tab.type("How much help", level) }
+pub fn open_on(is_phone: Bool, address: Str) -> BrowserTab {
+  if is_phone { open_on_phone(address) } else { open_pool(address) }
+}
+
+pub fn pool_and_total(tab: BrowserTab) -> List<Text> { tab.texts(css(".current, .total")) }
+
+pub fn choose_help(tab: BrowserTab, title: Str) { tab.type("How much help", title) }
+
+pub fn level(tab: BrowserTab) -> Text { tab.value("How much help") }
 
 pub fn open_with_ruler(number: Int, browser: Str = "tab") -> BrowserTab {
   tab = open_pool("/?pool={number}", browser: browser)
@@ -44,6 +55,12 @@ pub fn is_by_hand(tab: BrowserTab) -> Bool {
 pub fn kicks(tab: BrowserTab) -> List<Text> { tab.texts(css(".kicks")) }
 
 pub fn figures(tab: BrowserTab) -> Text { tab.texts(css(".reading")).join(", ") }
+
+pub fn chosen_bumps(tab: BrowserTab) -> List<Text> {
+  tab.texts(css(".row-link[aria-current=true]"))
+}
+
+pub fn ways(tab: BrowserTab) -> Text { tab.texts(css(".ways")).join("") }
 
 pub fn wait_for_halt() { wait(5s) }
 
@@ -141,4 +158,29 @@ pub fn shows_lid(tab: BrowserTab, bowl: Bowl, place: Point) -> Bool {
 // Writes a count for each bowl after Ash.
 pub fn write_counts(tab: BrowserTab, counts: [Int]) {
   for at, count in counts { tab.click("{Bowl.all[at + 1].title}: {count}") }
+}
+
+pub fn lift_with(tab: BrowserTab, counts: [Int]) {
+  write_counts(tab, counts)
+  tab.click("Lift the lids")
+}
+
+// The page asks first if a count is blank, or they don't add up.
+pub fn lift_anyway(tab: BrowserTab) {
+  tab.click("Lift the lids")
+  tab.click("Lift them")
+}
+
+const save_key = "covered-bowls"
+
+pub fn saved_text(tab: BrowserTab) -> Text? { tab.stored(:local, save_key) }
+
+// Pool 1's sheet, as it's saved.
+pub fn saved_sheet(tab: BrowserTab) -> Sheet {
+  json.decode<Logbook>(saved_text(tab) else panic("nothing is saved")).sheet_for(1)
+}
+
+pub fn reload_with(tab: BrowserTab, save: Str) {
+  tab.store(:local, save_key, save)
+  tab.reload()
 }

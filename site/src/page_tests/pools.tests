@@ -1,10 +1,10 @@
 // Going from pool to pool, and opening a damaged save.
-import test_tabs { BrowserTab, css, role, wait }
-import ./player { advice, ash_place, open_pool, shows_lid, slide, write_counts }
+import test_tabs { css, role, wait }
+import ./player {
+  advice, ash_place, lift_with, open_pool, pool_and_total, reload_with, shows_lid, slide,
+}
 
 with test_tabs
-
-fn pool_and_total(tab: BrowserTab) -> List<Text> { tab.texts(css(".current, .total")) }
 
 test "each pool keeps its own slides and counts" {
   tab = open_pool()
@@ -29,11 +29,9 @@ test "leaving in the middle of a slide doesn't carry it into the next pool" {
 test "stars add up over pools, and Next pool skips one that's finished" {
   set_time_limit(2m)
   tab = open_pool("/?pool=2")
-  write_counts(tab, [1, 5, 2, 5, 2, 3])
-  tab.click("Lift the lids")
+  lift_with(tab, [1, 5, 2, 5, 2, 3])
   tab.click("Pool 1")
-  write_counts(tab, [5, 4, 4, 3, 5, 2])
-  tab.click("Lift the lids")
+  lift_with(tab, [5, 4, 4, 3, 5, 2])
   expect tab.is_visible(role(:img, "6 stars won"))
   tab.click("Next pool")
   expect pool_and_total(tab) == ["Pool 3", "13"] and shows_lid(tab, :ash, ash_place)
@@ -60,8 +58,7 @@ const notice = "Some saved progress couldn't be read, so those pools start afres
 
 test "a save that can't be read at all gives a fresh game, and the player is told" {
   tab = open_pool()
-  tab.store(:local, "covered-bowls", `{"sheets":{"1":{"slides":[],"counts":[0],"is_lifted":true}}}`)
-  tab.reload()
+  reload_with(tab, `{"sheets":{"1":{"slides":[],"counts":[0],"is_lifted":true}}}`)
   expect tab.is_enabled("Slide") and tab.is_visible(notice)
 }
 
@@ -72,8 +69,7 @@ test "one damaged sheet costs just its own pool, and the player is told" {
     .replace("SOLVED", solved)
     .replace("DAMAGED", damaged)
   tab = open_pool()
-  tab.store(:local, "covered-bowls", save)
-  tab.reload()
+  reload_with(tab, save)
   expect tab.is_visible(role(:img, "3 stars won"))
   expect pool_and_total(tab) == ["Pool 2", "18"] and tab.is_checked("Brick: ?")
   expect tab.is_visible(notice)

@@ -2,11 +2,11 @@
 import test_tabs { BrowserTab, css }
 import /site/src/measure { Stretch, along }
 import /site/src/plane { point }
+import /site/src/sample_games { direct_slide, first_glide }
 import ./player {
   advice, aim_at, brick_dot, choose_help, figures, kicks, open_on_phone, open_with_ruler, pull,
-  slide, tap_at,
+  saved_text, slide, tap_at,
 }
-import /site/src/sample_games { direct_slide, first_glide }
 
 with test_tabs
 
@@ -103,11 +103,11 @@ test "a bowl that stops dead has its kick at once, and measuring changes nothing
 
   glide = first_glide(223, direct_slide(223, :ash, :gold))
   gold = along(glide, Stretch { bowl: :gold, leg: 3 }) else panic("Gold has no trail")
-  saved = tab.stored(:local, "covered-bowls")
+  saved = saved_text(tab)
   pull(tab, gold.from.place.mix(gold.to.place, 0.4), point(200.0, -50.0))
   tab.pointer_up()
   expect advice(tab).starts_with("The ruler reads ") and advice(tab).ends_with(" mm.")
-  expect tab.stored(:local, "covered-bowls") == saved
+  expect saved_text(tab) == saved
 
   for _ in 0..12 { tab.press("m") }
   expect kicks(tab) == ["A 60 : 60 G", "B too few dots G", "A 29 : 29 G"]

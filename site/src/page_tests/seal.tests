@@ -1,8 +1,8 @@
 // Pools that are played by hand. Pool 7 opens with Ash at Fern, which holds 2 pearls.
 import test_tabs { BrowserTab, css, role }
 import ./player {
-  advice, choose_help, figures, is_by_hand, kicks, open_on_phone, open_pool, open_with_ruler, slide,
-  write_counts,
+  advice, choose_help, figures, is_by_hand, kicks, level, lift_with, open_on_phone, open_pool,
+  open_with_ruler, saved_text, slide,
 }
 
 with test_tabs
@@ -10,8 +10,6 @@ with test_tabs
 const question = "Give up this pool's seal?"
 const unmeasured = "A to measure F"
 const worked = "A 90 : 30 F"
-
-fn level(tab: BrowserTab) -> Text { tab.value("How much help") }
 
 fn begun_by_hand(browser: Str = "tab") -> BrowserTab {
   tab = open_with_ruler(7, browser: browser)
@@ -24,8 +22,7 @@ fn is_held(tab: BrowserTab) -> Bool {
 }
 
 fn solve(tab: BrowserTab) {
-  write_counts(tab, [5, 2, 6, 6, 2, 1])
-  tab.click("Lift the lids")
+  lift_with(tab, [5, 2, 6, 6, 2, 1])
   expect tab.is_visible(role(:img, "3 of 3 stars"))
 }
 
@@ -41,11 +38,11 @@ test "a pool stays by hand whatever is chosen elsewhere, and a right answer earn
   tab.reload()
   expect is_held(tab)
 
-  saved = tab.stored(:local, "covered-bowls")
+  saved = saved_text(tab)
   choose_help(tab, "Readings only")
   expect tab.is_visible(question) and kicks(tab)[0] == unmeasured
   tab.click("Keep the seal")
-  expect is_held(tab) and level(other) == "balance" and tab.stored(:local, "covered-bowls") == saved
+  expect is_held(tab) and level(other) == "balance" and saved_text(tab) == saved
 
   solve(tab)
   expect seals(tab) == ["By hand", "1"] and other.is_visible(role(:img, "1 seal won"))
@@ -78,8 +75,7 @@ test "two tabs share their readings, and more help in either gives up the seal f
 test "a wrong answer by hand earns neither stars nor the seal" {
   set_time_limit(2m)
   tab = begun_by_hand()
-  write_counts(tab, [2, 5, 6, 6, 2, 1])
-  tab.click("Lift the lids")
+  lift_with(tab, [2, 5, 6, 6, 2, 1])
   expect tab.is_visible(role(:img, "0 of 3 stars")) and seals(tab) == [] and not is_by_hand(tab)
 }
 

@@ -1,19 +1,17 @@
 // More than one finger at a time.
 import random
-import test_tabs { BrowserTab, css, open_blank_tab }
+import test_tabs { css, open_blank_tab }
 import /site/src/glide { halt_time }
 import /site/src/plane { point }
+import /site/src/sample_games { direct_slide, first_glide }
 import ./player {
   advice, ash_place, brick_dot, brick_place, drag_finger, gold_place, idle_advice, kicks, on_screen,
-  open_on_phone, pull, slide, touch, wait_for_halt,
+  open_on_phone, pull, saved_text, slide, touch, wait_for_halt,
 }
-import /site/src/sample_games { direct_slide, first_glide }
 
 with test_tabs
 
 const open_water = point(250.0, 330.0)
-
-fn saved(tab: BrowserTab) -> Text? { tab.stored(:local, "covered-bowls") }
 
 type Pinch = spread | after_a_drag | first_drags_on
 
@@ -33,7 +31,7 @@ test "a pinch slides nothing, and one finger then slides as usual" {
   tab.finger_up(finger: lifted_first)
   if pinch == :first_drags_on { drag_finger(tab, brick_place) }
   tab.finger_up(finger: 3 - lifted_first)
-  expect saved(tab) is none
+  expect saved_text(tab) is none
 
   touch(tab, ash_place)
   drag_finger(tab, brick_place)
@@ -68,14 +66,14 @@ test "a drag along a trail notes a reading only if no second finger is down" {
   set_time_limit(2m)
   tab = open_on_phone("/")
   slide(tab)
-  unmeasured = saved(tab)
+  unmeasured = saved_text(tab)
   has_company = each(true, false)
   touch(tab, brick_dot(6))
   if has_company { touch(tab, open_water, finger: 2) }
   drag_finger(tab, brick_dot(13))
   tab.finger_up()
   if has_company { tab.finger_up(finger: 2) }
-  expect (saved(tab) == unmeasured) == has_company
+  expect (saved_text(tab) == unmeasured) == has_company
 }
 
 test "however several fingers come and go, nothing is slid or noted until all have lifted" {
@@ -83,7 +81,7 @@ test "however several fingers come and go, nothing is slid or noted until all ha
   var rng = random.new(each(1, 2, 3))
   tab = open_on_phone("/")
   slide(tab)
-  before = saved(tab)
+  before = saved_text(tab)
   bowls = first_glide(1, direct_slide(1, :ash, :brick)).places_at(halt_time)
   places = bowls[..3] + [brick_dot(6), brick_dot(10), brick_dot(13), open_water]
   for _ in 0..8 {
@@ -103,7 +101,7 @@ test "however several fingers come and go, nothing is slid or noted until all ha
 
     rng.shuffle(edit down)
     for finger in down { tab.finger_up(finger: finger) }
-    expect saved(tab) == before and tab.is_disabled("Slide")
+    expect saved_text(tab) == before and tab.is_disabled("Slide")
   }
 
   touch(tab, bowls[0])
@@ -126,7 +124,7 @@ test "a pinch with just one finger on the pool slides nothing, whichever lands f
 
   drag_finger(tab, brick_place)
   for finger in [1, 2] { tab.finger_up(finger: finger) }
-  expect saved(tab) is none
+  expect saved_text(tab) is none
 }
 
 test "the mouse can't slide a bowl while a finger is on the pool" {
@@ -141,5 +139,5 @@ test "the mouse can't slide a bowl while a finger is on the pool" {
     if not is_finger_first { tab.finger_up() }
   }
 
-  expect saved(tab) is none
+  expect saved_text(tab) is none
 }

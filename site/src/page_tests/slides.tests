@@ -1,14 +1,12 @@
 // Aiming with the buttons, and watching a slide.
-import json
 import test_tabs { wait }
 import /site/src/aim { forecast }
 import /site/src/bowls { deal }
 import /site/src/glide { play_all, resting_places }
 import /site/src/layout { scatter }
-import /site/src/logbook { Logbook }
 import ./player {
-  advice, ash_place, brick_place, idle_advice, open_pool, past_brick, shows_color, shows_lid, slide,
-  tap_at, wait_for_halt,
+  advice, ash_place, brick_place, idle_advice, open_pool, past_brick, saved_sheet, shows_color,
+  shows_lid, slide, tap_at, wait_for_halt,
 }
 
 with test_tabs
@@ -121,8 +119,7 @@ test "a slide goes where the page last said that it would, whatever came between
   wait_for_halt()
   tab.press("s")
 
-  saved = tab.stored(:local, "covered-bowls") else panic("nothing is saved")
-  slides = json.decode<Logbook>(saved).sheet_for(1).slides
+  slides = saved_sheet(tab).slides
   places = resting_places(scatter(1), play_all(deal(1), scatter(1), slides[..1]))
   expect forecast(places, slides[1]).describe() == promised
 }

@@ -1,7 +1,9 @@
 // The controls under the pool keep their places, so that no tap lands on Slide by surprise.
 import test_tabs { BoundingBox, BrowserTab, css, wait }
 import /site/src/plane { Point, point }
-import ./player { advice, aim_at, brick_dot, open_on_phone, open_pool, slide, touch, wait_for_halt }
+import ./player {
+  advice, aim_at, brick_dot, lift_anyway, open_on, open_on_phone, slide, touch, wait_for_halt,
+}
 
 with test_tabs
 
@@ -51,7 +53,7 @@ fn expect_steady(tab: BrowserTab, places: [BoundingBox]) {
 
 test "at any width, no sentence moves the controls, and each has room to be read" {
   set_time_limit(3m)
-  tab = if each(true, false) { open_on_phone("/?pool=2") } else { open_pool("/?pool=2") }
+  tab = open_on(each(true, false), "/?pool=2")
   tab.set_reduced_motion(true)
   aim_at(tab, :ember, :ash)
   tab.click("Slide")
@@ -71,8 +73,7 @@ test "at any width, no sentence moves the controls, and each has room to be read
   tab.press("r")
   expect_steady(tab, places)
   wait_for_halt()
-  tab.click("Lift the lids")
-  tab.click("Lift them")
+  lift_anyway(tab)
   expect_steady(tab, places)
 }
 
@@ -107,8 +108,7 @@ test "a second tap spends no slide where the next pool has brought Slide under i
   set_time_limit(2m)
   tab = open_on_phone("/", height: 640)
   slide_box = tab.bounding_box("Slide")
-  tab.click("Lift the lids")
-  tab.click("Lift them")
+  lift_anyway(tab)
   wait(3s)
   tab.scroll_by(css(".counts"), 0.0, 2000.0)
   tap_twice_over_slide(tab, "Next pool", slide_box)

@@ -1,15 +1,14 @@
 // The bumps' tags, as they're painted.
-import test_tabs { BrowserTab, css, wait }
-import /site/src/plane { heading, point }
-import ./player {
-  color_at, difference, on_screen, open_on_phone, open_pool, slide, tags_on, tap_at,
-}
+import test_tabs { BrowserTab, wait }
+import /site/src/plane { point }
 import /site/src/sample_games { direct_slide, first_glide }
 import /site/src/tags { Tag }
+import ./player {
+  chosen_bumps, color_at, difference, kicks, open_on, open_pool, slide, tags_on, tap_at, touch,
+  ways,
+}
 
 with test_tabs
-
-fn chosen(tab: BrowserTab) -> List<Text> { tab.texts(css(".row-link[aria-current=true]")) }
 
 test "a tap on a tag opens its bump, though a later bump was in the same place" {
   tab = open_pool("/?pool=223")
@@ -18,7 +17,7 @@ test "a tap on a tag opens its bump, though a later bump was in the same place" 
 
   // This is the middle of 1a.
   tap_at(tab, point(-17.7, 94.1))
-  expect chosen(tab) == ["1a"]
+  expect chosen_bumps(tab) == ["1a"]
 }
 
 // The chosen tag is the color of lamplight, at both ends.
@@ -31,20 +30,19 @@ fn is_lit(tab: BrowserTab, tag: Tag) -> Bool {
 test "every tag shows whole, and a tap on it opens its own bump, on a desk or a phone" {
   set_time_limit(2m)
   is_phone = each(false, true)
-  tab = if is_phone { open_on_phone("/?pool=223") } else { open_pool("/?pool=223") }
+  tab = open_on(is_phone, "/?pool=223")
   slide(tab)
   tags = tags_on(tab, first_glide(223, direct_slide(223, :ash, :gold)))
   expect tags.map(tag => tag.label) == ["1a", "1b", "1c"] and tags[2].has_moved
   for tag in tags.reversed() {
     if is_phone {
-      pixel = on_screen(tab, tag.center)
-      tab.finger_down(css("#scene"), pixel.x, pixel.y)
+      touch(tab, tag.center)
       tab.finger_up()
     } else {
       tap_at(tab, tag.center)
     }
 
-    expect chosen(tab) == [tag.label]
+    expect chosen_bumps(tab) == [tag.label]
     expect tags.filter(it => is_lit(tab, it)) == [tag]
   }
 }
@@ -53,8 +51,8 @@ test "a tag that has moved is joined to its bump, and is laid out afresh for a n
   set_time_limit(2m)
   tab = open_pool("/?pool=7")
   slide(tab)
-  expect tab.texts(css(".kicks"))[0] == "A 90 : 30 F"
-  expect tab.texts(css(".ways")) == ["826 ways to share the pearls still fit."]
+  expect kicks(tab)[0] == "A 90 : 30 F"
+  expect ways(tab) == "826 ways to share the pearls still fit."
   tab.click("Bump 1b, Ember and Fern")
   for (width, height) in [(1440, 900), (390, 844)] {
     tab.resize(width, height)
