@@ -1,10 +1,9 @@
-import ./aim { next_direct_hit }
 import ./bowls { Pearls, deal }
 import ./collision { are_touching }
 import ./layout { scatter }
 import ./plane { bowl_radius, distance, point, reach }
 import ./ruler { Speed, reading }
-import ./sample_games { chain, in_a_row }
+import ./sample_games { Turn, chain, game_of, in_a_row }
 import ./slide { Bearing, bearing_of }
 
 test "a chain of two bumps goes as it does on paper" {
@@ -77,18 +76,8 @@ test "bowls stay in the pool and apart, and each bump keeps its momentum" (
   }
 }
 
-test "a whole game of direct hits and near misses stays sound" (
-  number: u16,
-  turns: [(Bowl, Speed, i16); 7],
-) {
-  var places = scatter(number)
-  for (bowl, speed, miss) in turns {
-    var slide = next_direct_hit(places, Slide { bowl, bearing: 0, speed }, none)
-    slide.turn(miss)
-    glide = Glide(deal(number), places, slide)
-    expect_sound(glide, deal(number))
-    places = glide.places_at(halt_time)
-  }
+test "a whole game of direct hits and near misses stays sound" (number: u16, turns: [Turn; 7]) {
+  for glide in game_of(number, turns) { expect_sound(glide, deal(number)) }
 }
 
 test "a bowl that's slid along the rim stays inside it" {

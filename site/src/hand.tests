@@ -1,11 +1,7 @@
-import ./aim { forecast, next_direct_hit }
-import ./bowls { Bowl, Load, Pearls, deal }
-import ./glide { halt_time }
-import ./layout { scatter }
-import ./measure { along, next_stretch }
+import ./aim { forecast }
+import ./bowls { Load, Pearls }
 import ./notes { entries_for }
-import ./ruler { Speed }
-import ./sample_games { direct_slide, first_glide }
+import ./sample_games { CloseTurn, direct_slide, first_glide, game_of, measured_by_key, unmeasured }
 
 fn measured(length: Size, gaps: Int, course: Course) -> Figure {
   :measured(Reading { length, gaps, course })
@@ -35,33 +31,14 @@ test "the slid bowl's course is to the nearest degree, and is never 360" {
   expect courses == [90, 90, 91, 359, 0]
 }
 
-fn unmeasured(glide: Glide) -> Sheet {
-  var sheet = Sheet()
-  _ = sheet.add(glide.slide)
-  sheet
-}
-
-// The sheet after M has been pressed all the way round the trails.
-fn all_measured(glide: Glide) -> Sheet {
-  var sheet = unmeasured(glide)
-  first = next_stretch(glide, none) else return sheet
-  var stretch = first
-  loop {
-    (_, noted) = along(glide, stretch)?.reading() else panic("M laid the ruler on nothing")
-    sheet.note(Trail { slide: 0, bowl: stretch.bowl, leg: stretch.leg }, noted)
-    stretch = next_stretch(glide, stretch) else panic("the trails have gone")
-    if stretch == first { return sheet }
-  }
-}
-
 fn table_of(sheet: Sheet, glide: Glide) -> List<Text> {
   entries_for([glide]).map(entry => worked_kicks(sheet, glide, entry))
 }
 
 test "a bump with too few dots gets no kick, though pace marks gave the speed before it" {
   glide = first_glide(223, direct_slide(223, :ash, :gold))
-  expect table_of(unmeasured(glide), glide) == ["to measure", "too few dots", "to measure"]
-  sheet = all_measured(glide)
+  expect table_of(unmeasured([glide]), glide) == ["to measure", "too few dots", "to measure"]
+  sheet = measured_by_key([glide])
   expect table_of(sheet, glide) == ["60 : 60", "too few dots", "29 : 29"]
   entry = entries_for([glide])[1]
   expect figure_for(sheet, glide, trail_before(entry, entry.bump.second))?.speed() == "60.0"
@@ -77,24 +54,18 @@ fn most_error(glide: Glide, party: Party) -> F64 {
 
 test "every bump that gives a clue can be worked by hand, to nearly its true kicks" (
   number: u16,
-  turns: [(Bowl, Speed, i8, Bool); 7],
+  turns: [CloseTurn; 7],
 ) {
-  var places = scatter(number)
-  for (bowl, speed, miss, is_wide) in turns {
-    var slide = next_direct_hit(places, Slide { bowl, bearing: 0, speed }, none)
-    slide.turn(i32(miss) * if is_wide { 200 } else { 4 })
-    glide = Glide(deal(number), places, slide)
-    sheet = all_measured(glide)
-    for entry in entries_for([glide]) {
-      for party in [entry.bump.first, entry.bump.second] {
-        working = working_for(sheet, glide, entry, party)
-        expect (working is none) == (entry.clue is none)
-        kick = working?.kick() else continue
-        expect F64(kick).is_near(F64(party.kick) / 1e6, most_error(glide, party))
-      }
+  glides = game_of(number, turns.map(it => it.turn()))
+  sheet = measured_by_key(glides)
+  for entry in entries_for(glides) {
+    glide = glides[entry.slide]
+    for party in [entry.bump.first, entry.bump.second] {
+      working = working_for(sheet, glide, entry, party)
+      expect (working is none) == (entry.clue is none)
+      kick = working?.kick() else continue
+      expect F64(kick).is_near(F64(party.kick) / 1e6, most_error(glide, party))
     }
-
-    places = glide.places_at(halt_time)
   }
 }
 
@@ -112,7 +83,7 @@ fn direct_hit(sliding: Pearls, struck: Pearls, slide: Slide, miss: i32) -> Glide
 // The least and the most that a bowl's kick can come to, over any number of gaps.
 fn kick_range(glide: Glide, party: Party) -> (Int, Int) {
   entry = entries_for([glide])[0]
-  var sheet = unmeasured(glide)
+  var sheet = unmeasured([glide])
   var kicks = List.filled_by(24, at => {
     step = glide.after(party).velocity.step() * F64(at + 1)
     sheet.note(trail_after(entry, party), Reading(step, at + 1))

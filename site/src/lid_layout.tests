@@ -1,13 +1,9 @@
-import ./aim { next_direct_hit }
-import ./bowls { Bowl, deal }
-import ./glide { Glide, halt_time }
-import ./layout { scatter }
+import ./bowls { Bowl }
+import ./glide { halt_time }
 import ./pace { mark_arm, paces_of }
 import ./plane { middle }
 import ./ruler { Speed }
-import ./slide { Slide }
-
-type PoolWidth = Int where 260 <= it <= 2400
+import ./sample_games { PoolWidth, Turn, game_of }
 
 // With its shadow, a lifted lid is painted this far from its middle.
 const painted_radius = 26.0
@@ -17,10 +13,7 @@ test "each lid lies on its own bowl's edge, in the picture, and clear of all els
   turns: [(Bowl, Speed); 7],
   width: PoolWidth,
 ) {
-  var places = scatter(number)
-  for (bowl, speed) in turns {
-    slide = next_direct_hit(places, Slide { bowl, bearing: 0, speed }, none)
-    glide = Glide(deal(number), places, slide)
+  for glide in game_of(number, turns.map(((bowl, speed)) => Turn { bowl, speed })) {
     places = glide.places_at(halt_time)
     (paces, pixel) = (paces_of(glide), 1100.0 / F64(width))
     lids = lid_places(places, paces, pixel)

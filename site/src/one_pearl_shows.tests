@@ -1,14 +1,15 @@
 // "One pearl shows", tried as a player would: with the ruler, on the dots of dealt pools.
-import ./aim { bearing_between, forecast, next_direct_hit, open_targets }
+import ./aim { bearing_between, forecast, open_targets }
 import ./bowls { Bowl, Load, Pearls, deal, known_empty, most_pearls }
 import ./clues { clue_from, speeds_of }
 import ./collision { are_touching, closing_speed }
 import ./glide { Glide, Party, halt_time }
 import ./layout { scatter }
-import ./measure { Measurement, along, next_stretch, snap }
+import ./measure { Measurement, snap }
 import ./notes { entries_for }
 import ./plane { Point }
 import ./ruler { Speed, fastest, slowest, slowest_direct_hit }
+import ./sample_games { opening, round_of_trails }
 import ./slide { Slide }
 
 data Shot { load: Load, places: List<Point>, slide: Slide, target: Bowl }
@@ -45,14 +46,9 @@ fn party_of(glide: Glide, bowl: Bowl) -> Party {
 
 // The ruler as the M key lays it on a bowl's course after the hit.
 fn ruler_after(glide: Glide, party: Party) -> Measurement? {
-  first = try next_stretch(glide, none)
-  var stretch = first
-  while stretch.bowl != party.bowl or stretch.leg != party.leg + 1 {
-    stretch = try next_stretch(glide, stretch)
-    if stretch == first { return none }
-  }
-
-  along(glide, stretch)
+  round_of_trails(glide).first_where(ruler => {
+    ruler.from.dot?.stretch is some(it) and it.bowl == party.bowl and it.leg == party.leg + 1
+  })
 }
 
 // What the page's ruler says of one gap after the hit. It's negative if the bowl bounced back.
@@ -145,15 +141,10 @@ test "every hit that the page calls direct is written up, and can be measured" (
   }
 }
 
-fn opening(number: Int, speed: Speed) -> Glide {
-  slide = next_direct_hit(scatter(number), Slide { bowl: known_empty, bearing: 0, speed }, none)
-  Glide(deal(number), scatter(number), slide)
-}
-
 test "the opening slide settles the count of the bowl that it hits" {
   speed = each(slowest, 60, fastest)
   for number in 1..=1000 {
-    glide = opening(number, speed)
+    glide = opening(number, speed: speed)
     clue = clue_from(glide, glide.bumps[0]) else panic("pool {number} gives no clue")
     fitting = counts.filter(count => clue.allows(0, count))
     expect clue.first == known_empty and fitting == [deal(number).pearls_in(clue.second)]

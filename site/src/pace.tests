@@ -1,10 +1,8 @@
-import ./aim { next_direct_hit }
 import ./bowls { Load, Pearls, deal }
-import ./glide { halt_time }
+import ./glide { resting_places }
 import ./layout { scatter }
 import ./plane { distance, heading, point, reach }
-import ./ruler { Speed }
-import ./sample_games { direct_slide, first_glide, in_a_row }
+import ./sample_games { CloseTurn, direct_slide, first_glide, game_of, in_a_row }
 import ./slide { Slide, bearing_of }
 
 fn gaps(glide: Glide) -> List<(Bowl, F64)> {
@@ -74,15 +72,11 @@ fn expect_true_marks(glide: Glide, places: [Point]) {
 
 test "marks show how a direct hit's bowls really left it, in any game" (
   number: u16,
-  turns: [(Bowl, Speed, i8); 7],
+  turns: [CloseTurn; 7],
 ) {
-  var places = scatter(number)
-  for (bowl, speed, miss) in turns {
-    var slide = next_direct_hit(places, Slide { bowl, bearing: 0, speed }, none)
-    slide.turn(4 * i32(miss))
-    glide = Glide(deal(number), places, slide)
-    expect_true_marks(glide, places)
-    places = glide.places_at(halt_time)
+  glides = game_of(number, turns.map(it => CloseTurn { ..it, is_wide: false }.turn()))
+  for at, glide in glides {
+    expect_true_marks(glide, resting_places(scatter(number), glides[..at]))
   }
 }
 

@@ -1,12 +1,9 @@
-import ./aim { next_direct_hit }
 import ./bowls { deal }
 import ./clues { ways_to_load }
-import ./glide { last_flash, play_all, resting_places }
+import ./glide { last_flash, play_all }
 import ./layout { scatter }
-import ./measure { along, next_stretch }
 import ./notes { entries_for }
-import ./ruler { Speed }
-import ./sample_games { direct_slide }
+import ./sample_games { CloseTurn, direct_slide, first_glide, game_of, measured_by_key, unmeasured }
 import ./slide { Slide }
 
 fn glides_of(pool: Int, sheet: Sheet) -> List<Glide> {
@@ -23,27 +20,8 @@ fn copy_of(pool: Int, sheet: Sheet, gives_readings: Bool) -> List<Text> {
   text.lines().map(line => line.replace("\t", "|"))
 }
 
-fn after_slide(slide: Slide) -> Sheet {
-  var sheet = Sheet()
-  _ = sheet.add(slide)
-  sheet
-}
-
-// Presses M some times in each slide.
-fn measure_trails(pool: Int, edit sheet: Sheet, presses: Int) {
-  for slide, glide in glides_of(pool, copy sheet) {
-    var current = next_stretch(glide, none)
-    for _ in 0..presses {
-      stretch = current else break
-      (_, noted) = along(glide, stretch)?.reading() else panic("M laid the ruler on nothing")
-      sheet.note(Trail { slide, bowl: stretch.bowl, leg: stretch.leg }, noted)
-      current = next_stretch(glide, stretch)
-    }
-  }
-}
-
 test "too few dots leave a speed, its course and the kicks empty" {
-  expect copy_of(7, after_slide(direct_slide(7, :ash, :fern)), true) == [
+  expect copy_of(7, unmeasured([first_glide(7, direct_slide(7, :ash, :fern))]), true) == [
     "Pool 7: 22 pearls in all",
     "Bump|Bowl|Speed before|Course before|Speed after|Course after|Kick|Count",
     "1a|Ash|60|310|30|130|90|0",
@@ -59,8 +37,8 @@ test "too few dots leave a speed, its course and the kicks empty" {
 }
 
 test "by hand, a copy starts with what's given, and gains only what's measured" {
-  var sheet = after_slide(direct_slide(223, :ash, :gold))
-  expect copy_of(223, sheet, false)[2..] == [
+  glide = first_glide(223, direct_slide(223, :ash, :gold))
+  expect copy_of(223, unmeasured([glide]), false)[2..] == [
     "1a|Ash|60|344|0||60|0",
     "1a|Gold|0|||||",
     "1b|Brick|0|||||",
@@ -70,8 +48,7 @@ test "by hand, a copy starts with what's given, and gains only what's measured" 
   ]
 
   // Gold's pace marks serve 1b too, which still gets no kicks.
-  measure_trails(223, edit sheet, 12)
-  expect copy_of(223, sheet, false)[2..] == [
+  expect copy_of(223, measured_by_key([glide], presses: 12), false)[2..] == [
     "1a|Ash|60|344|0||60|0",
     "1a|Gold|0||60.0|344|60|",
     "1b|Brick|0||30.0|341||",
@@ -83,23 +60,9 @@ test "by hand, a copy starts with what's given, and gains only what's measured" 
 
 test "the slid bowl has one course at every level, even on half a degree" {
   bearing = direct_slide(1, :ash, :brick).bearing / 1000 * 1000 + each(-4..4) * 1000 + 500
-  sheet = after_slide(Slide { bowl: :ash, bearing, speed: each(40, 60, 70) })
+  sheet = unmeasured([first_glide(1, Slide { bowl: :ash, bearing, speed: each(40, 60, 70) })])
   given = "1a|Ash|{sheet.slides[0].speed}|{bearing / 1000 + 91}|"
   expect copy_of(1, sheet, each(true, false))[2].starts_with(given)
-}
-
-type Turn = (Bowl, Speed, i8, Bool)
-
-fn played(pool: Int, turns: [Turn]) -> Sheet {
-  var sheet = Sheet()
-  for (bowl, speed, miss, is_wide) in turns {
-    places = resting_places(scatter(pool), glides_of(pool, sheet))
-    var slide = next_direct_hit(places, Slide { bowl, bearing: 0, speed }, none)
-    slide.turn(i32(miss) * if is_wide { 200 } else { 4 })
-    _ = sheet.add(slide)
-  }
-
-  sheet
 }
 
 fn cells_of(lines: [Text]) -> List<List<Text>> {
@@ -108,12 +71,11 @@ fn cells_of(lines: [Text]) -> List<List<Text>> {
 
 test "every bump is copied once, in the order that it happened, as two rows of bare figures" (
   pool: u16,
-  turns: [Turn; 7],
+  turns: [CloseTurn; 7],
   gives_readings: Bool,
   presses: u8,
 ) {
-  var sheet = played(pool, turns)
-  measure_trails(pool, edit sheet, presses % 16)
+  sheet = measured_by_key(game_of(pool, turns.map(it => it.turn())), presses: Int(presses % 16))
   lines = copy_of(pool, sheet, gives_readings)
   rows = cells_of(lines[2..lines.size - if gives_readings { 1 } else { 0 }])
   var at = 0
@@ -138,12 +100,11 @@ test "every bump is copied once, in the order that it happened, as two rows of b
 // The notebook's own figures against the ruler's, which come from the dots.
 test "the speeds and courses that are copied are those that the ruler reads" (
   pool: u16,
-  turns: [Turn; 3],
+  turns: [CloseTurn; 3],
 ) {
-  var sheet = played(pool, turns)
-  read = cells_of(copy_of(pool, sheet, true)[2..])
-  measure_trails(pool, edit sheet, 100)
-  for at, worked in cells_of(copy_of(pool, sheet, false)[2..]) {
+  glides = game_of(pool, turns.map(it => it.turn()))
+  read = cells_of(copy_of(pool, unmeasured(glides), true)[2..])
+  for at, worked in cells_of(copy_of(pool, measured_by_key(glides), false)[2..]) {
     expect read[at][6].is_empty() == worked[6].is_empty()
     for column in [2, 4] {
       speed = read[at][column].to_float() else continue

@@ -1,10 +1,16 @@
-// Pools that tests share, whose results are easy to work out by hand.
-import ./aim { bearing_between }
+// Pools and games that the tests share, and the ways that a player measures them.
+import ./aim { bearing_between, next_direct_hit }
 import ./bowls { Bowl, Load, deal }
-import ./glide { Glide }
+import ./glide { Glide, halt_time, resting_places }
 import ./layout { scatter }
+import ./measure { Measurement, Stretch, along, next_stretch }
+import ./notes { entries_for }
 import ./plane { Point, point }
+import ./readings { Trail }
+import ./ruler { Speed }
+import ./sheet { Sheet }
 import ./slide { Slide }
+import ./tags { Tag, tags_for }
 
 // Ash, Brick and Cobalt lie in a row from left to right, and the others are out of the way.
 pub fn in_a_row() -> List<Point> {
@@ -27,4 +33,93 @@ pub fn direct_slide(number: Int, bowl: Bowl, target: Bowl) -> Slide {
 
 pub fn first_glide(number: Int, slide: Slide) -> Glide {
   Glide(deal(number), scatter(number), slide)
+}
+
+// A bowl that's aimed at its nearest neighbor, and then turned by `miss` thousandths of a degree.
+pub data Turn { bowl: Bowl, speed: Speed = 60, miss: i16 = 0 }
+
+pub fn Turn.slide(self, places: [Point]) -> Slide {
+  var slide = next_direct_hit(places, Slide { bowl: @bowl, bearing: 0, speed: @speed }, none)
+  slide.turn(@miss)
+  slide
+}
+
+// A turn as the first in a fresh pool.
+pub fn Turn.glide(self, number: Int) -> Glide { first_glide(number, @slide(scatter(number))) }
+
+// The slide that a fresh pool has lined up.
+pub fn opening(number: Int, speed: Speed = 60) -> Glide { Turn { bowl: :ash, speed }.glide(number) }
+
+// A Turn that's generated is seldom near the edge of a direct hit. Unless it's wide, this misses by
+// half a degree at most.
+pub data CloseTurn { bowl: Bowl, speed: Speed, miss: i8, is_wide: Bool }
+
+pub fn CloseTurn.turn(self) -> Turn {
+  Turn { bowl: @bowl, speed: @speed, miss: i16(@miss) * if @is_wide { 200 } else { 4 } }
+}
+
+// Plays turns in a pool, each from where the last one left the bowls.
+pub fn game_of(number: Int, turns: [Turn]) -> List<Glide> {
+  var glides = List<Glide>()
+  for turn in turns {
+    places = resting_places(scatter(number), glides)
+    glides.push(Glide(deal(number), places, turn.slide(places)))
+  }
+
+  glides
+}
+
+pub fn unmeasured(glides: [Glide]) -> Sheet {
+  var sheet = Sheet()
+  for glide in glides { _ = sheet.add(glide.slide) }
+  sheet
+}
+
+// The ruler as M lays it at each press, once round the trails.
+pub fn round_of_trails(glide: Glide) -> List<Measurement> {
+  var rulers = List<Measurement>()
+  first = next_stretch(glide, none) else return rulers
+  var stretch = first
+  loop {
+    rulers.push(along(glide, stretch) else panic("M laid the ruler on nothing"))
+    stretch = next_stretch(glide, stretch) else panic("the trails have gone")
+    if stretch == first { return rulers }
+  }
+}
+
+// The sheet after M has been pressed some times in each slide, or else all the way round.
+pub fn measured_by_key(glides: [Glide], presses: Int? = none) -> Sheet {
+  var sheet = unmeasured(glides)
+  for slide, glide in glides {
+    for at, laid in round_of_trails(glide) {
+      if at == presses { break }
+      (stretch, noted) = laid.reading() else panic("the ruler isn't on a trail")
+      sheet.note(Trail { slide, bowl: stretch.bowl, leg: stretch.leg }, noted)
+    }
+  }
+
+  sheet
+}
+
+// Where the ruler could lie: from the first dot to the last, on each leg that has two, and from
+// mark to mark. This tries every leg, and doesn't go by M's order.
+pub fn rulers_for(glide: Glide) -> List<Measurement> {
+  var rulers = List<Measurement>()
+  for bowl in Bowl.all {
+    for leg in 0..glide.path(bowl).size {
+      for is_paced in [false, true] {
+        if along(glide, Stretch { bowl, leg, is_paced }) is some(ruler) { rulers.push(ruler) }
+      }
+    }
+  }
+
+  rulers
+}
+
+// The pool's width in CSS pixels, from the smallest phone to the largest desk.
+pub type PoolWidth = Int where 260 <= it <= 2400
+
+// A first slide's tags, with the bowls where it left them.
+pub fn tags_after(glide: Glide, pixel: F64) -> List<Tag> {
+  tags_for(glide, entries_for([glide]), glide.places_at(halt_time), pixel)
 }

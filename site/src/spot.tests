@@ -1,33 +1,20 @@
 // Whatever the player can see on the water can be pressed, on any screen.
-import ./aim { next_direct_hit }
 import ./bowls { deal }
 import ./glide { halt_time }
-import ./layout { scatter }
 import ./measure { Measurement, along }
-import ./notes { entries_for }
 import ./pace { mark_arm }
 import ./plane { bowl_radius, distance, heading, point }
 import ./ruler { Speed }
-import ./sample_games { chain, in_a_row }
+import ./sample_games { Turn, chain, in_a_row, opening, rulers_for, tags_after }
 import ./slide { Slide }
-import ./tags { tags_for }
 
-type PoolWidth = Int where 300 <= it <= 1200
+type UsualWidth = Int where 300 <= it <= 1200
 
-data Screen { pool_width: PoolWidth, is_touch: Bool }
+data Screen { pool_width: UsualWidth, is_touch: Bool }
 
 fn Screen.pixel(self) -> F64 { 1100.0 / F64(@pool_width) }
 
 fn Screen.spot(self, place: Point) -> Spot { Spot { place, pixel: @pixel(), is_finger: @is_touch } }
-
-data Shot { pool: u16, bowl: Bowl, speed: Speed, miss: i16 }
-
-fn Shot.glide(self) -> Glide {
-  var slide =
-    next_direct_hit(scatter(@pool), Slide { bowl: @bowl, bearing: 0, speed: @speed }, none)
-  slide.turn(@miss)
-  Glide(deal(@pool), scatter(@pool), slide)
-}
 
 fn dots_of(glide: Glide) -> List<Point> {
   var dots = List<Point>()
@@ -42,11 +29,12 @@ fn dots_of(glide: Glide) -> List<Point> {
 }
 
 test "a press on a dot that no bowl covers starts the ruler there" (
-  shot: Shot,
+  number: u16,
+  turn: Turn,
   screen: Screen,
   angle: u8,
 ) {
-  glide = shot.glide()
+  glide = turn.glide(number)
   places = glide.places_at(halt_time)
   for dot in dots_of(glide) {
     spot = screen.spot(dot + heading(F64(angle)) * (2.0 * screen.pixel()))
@@ -66,11 +54,12 @@ fn is_by_mark(glide: Glide, spot: Spot) -> Bool {
 }
 
 test "a press on a bowl grabs it, whatever dots lie under it" (
-  shot: Shot,
+  number: u16,
+  turn: Turn,
   screen: Screen,
   angle: u8,
 ) {
-  glide = shot.glide()
+  glide = turn.glide(number)
   places = glide.places_at(halt_time)
   for at, place in places {
     for length in [0.0, 25.0, 47.9] {
@@ -87,8 +76,8 @@ test "a tap or a drag on any part of a pace mark measures its pair, even over a 
   aside: i8,
 ) {
   for bowl in Bowl.all {
-    glide = Shot { pool: number, bowl, speed, miss: 0 }.glide()
-    tags = screen.tags(glide)
+    glide = Turn { bowl, speed }.glide(number)
+    tags = tags_after(glide, screen.pixel())
     for pace in paces_of(glide) {
       pair = Stretch { bowl: pace.bowl, leg: pace.leg, is_paced: true }
       offset = pace.course().perpendicular() * (mark_arm(screen.pixel()) * F64(aside) / 128.0)
@@ -106,26 +95,11 @@ test "a tap or a drag on any part of a pace mark measures its pair, even over a 
 }
 
 test "a press that just misses a bowl grabs it, where there are no dots" (screen: Screen) {
-  glide = Shot { pool: 1, bowl: :ash, speed: 60, miss: 0 }.glide()
+  glide = opening(1)
   places = glide.places_at(halt_time)
   edge = places[Int(Bowl.cobalt)] - point(0.0, bowl_radius)
   expect screen.spot(edge - point(0.0, 2.5 * screen.pixel())).bowl(places, glide, []) == :cobalt
   expect screen.spot(edge - point(0.0, 7.0 * screen.pixel())).bowl(places, glide, []) is none
-}
-
-// Where the ruler could lie: from the first dot to the last, on each leg that has two, and from
-// mark to mark.
-fn rulers_for(glide: Glide) -> List<Measurement> {
-  var rulers = List<Measurement>()
-  for bowl in Bowl.all {
-    for leg in 0..glide.path(bowl).size {
-      for is_paced in [false, true] {
-        if along(glide, Stretch { bowl, leg, is_paced }) is some(ruler) { rulers.push(ruler) }
-      }
-    }
-  }
-
-  rulers
 }
 
 // How much farther it is from end to end by way of a place. That's at most twice its distance.
@@ -133,8 +107,13 @@ fn detour(ruler: Measurement, place: Point) -> F64 {
   distance(ruler.from.place, place) + distance(place, ruler.to.place) - ruler.length()
 }
 
-test "a tap anywhere along a trail lays the ruler there" (shot: Shot, screen: Screen, part: u8) {
-  glide = shot.glide()
+test "a tap anywhere along a trail lays the ruler there" (
+  number: u16,
+  turn: Turn,
+  screen: Screen,
+  part: u8,
+) {
+  glide = turn.glide(number)
   for ruler in rulers_for(glide) {
     spot = screen.spot(ruler.from.place.mix(ruler.to.place, F64(part) / 255.0))
     expect spot.trail(glide) is some(stretch)
@@ -163,18 +142,15 @@ test "a tap beside a trail, or in line with it but past its end, measures nothin
     == [Stretch { bowl: :ash, leg: 0 }, none, none]
 }
 
-fn Screen.tags(self, glide: Glide) -> List<Tag> {
-  tags_for(glide, entries_for([glide]), glide.places_at(halt_time), @pixel())
-}
-
 test "a tap on any part of a tag chooses the tag that shows there" (
-  shot: Shot,
+  number: u16,
+  turn: Turn,
   screen: Screen,
   across: i8,
   down: i8,
 ) {
-  glide = shot.glide()
-  tags = screen.tags(glide)
+  glide = turn.glide(number)
+  tags = tags_after(glide, screen.pixel())
   for tag in tags {
     spot = screen.spot(tag.center + tag.size.times(point(F64(across), F64(down))) / 260.0)
     expect spot.bowl(glide.places_at(halt_time), glide, tags) is none
@@ -183,7 +159,7 @@ test "a tap on any part of a tag chooses the tag that shows there" (
 }
 
 test "a tap that just misses a tag chooses it, and one that's well clear doesn't" (screen: Screen) {
-  tags = screen.tags(chain())[..1]
+  tags = tags_after(chain(), screen.pixel())[..1]
   spots = [10.0, 19.0].map(down => screen.spot(tags[0].center + point(0.0, down * screen.pixel())))
   expect spots.map(spot => spot.tag(tags, none) is not none) == [true, false]
 }

@@ -1,26 +1,19 @@
 // Wherever a game leaves the bowls, and on any screen, the tags hide nothing.
-import ./aim { next_direct_hit }
-import ./bowls { Bowl, deal }
 import ./glide { halt_time }
-import ./layout { scatter }
 import ./notes { entries_for }
-import ./ruler { Speed }
-import ./sample_games { chain, direct_slide, first_glide }
-import ./slide { Slide }
-
-type PoolWidth = Int where 260 <= it <= 2400
+import ./sample_games { PoolWidth, Turn, chain, direct_slide, first_glide, game_of }
 
 // One slide's trails, with the bowls where that slide or a later one has left them.
 data Sight { glide: Glide, places: List<Point>, pixel: F64 }
 
-fn sights_in(number: Int, turns: [(Bowl, Speed, i16)], width: PoolWidth) -> List<Sight> {
-  var glides = List<Glide>(), sights = List<Sight>(), places = scatter(number)
-  for (bowl, speed, miss) in turns {
-    var slide = next_direct_hit(places, Slide { bowl, bearing: 0, speed }, none)
-    if miss % 2 == 1 { slide.turn(miss) }
-    glides.push(Glide(deal(number), places, slide))
-    places = glides[glides.size - 1].places_at(halt_time)
-    for glide in glides {
+// Only a miss that's odd and above 0 is kept, so that pace marks come up often.
+fn sights_in(number: Int, turns: [Turn], width: PoolWidth) -> List<Sight> {
+  aimed = turns.map(it => if it.miss % 2 == 1 { it } else { Turn { ..it, miss: 0 } })
+  glides = game_of(number, aimed)
+  var sights = List<Sight>()
+  for at, latest in glides {
+    places = latest.places_at(halt_time)
+    for glide in glides[..at + 1] {
       sights.push(Sight { glide, places, pixel: 1100.0 / F64(width) })
     }
   }
@@ -71,7 +64,7 @@ fn Sight.things(self) -> List<(Point, F64)> {
 
 test "each tag is wholly in the picture, and clear of all that the player has to see" (
   number: u16,
-  turns: [(Bowl, Speed, i16); 4],
+  turns: [Turn; 4],
   width: PoolWidth,
 ) {
   for sight in sights_in(number, turns, width) {
@@ -113,7 +106,7 @@ fn Sight.expect_near_their_bumps(self, entries: [Entry]) {
 
 test "each tag is near its bump, and moves or is left off only for want of room" (
   number: u16,
-  turns: [(Bowl, Speed, i16); 4],
+  turns: [Turn; 4],
   width: PoolWidth,
 ) {
   for sight in sights_in(number, turns, width) {

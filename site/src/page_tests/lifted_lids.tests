@@ -1,7 +1,6 @@
 // What the picture shows once the lids are off.
 import math { tau }
 import test_tabs { BrowserTab, TestColor }
-import /site/src/aim { next_direct_hit }
 import /site/src/bowls { Bowl, deal }
 import /site/src/glide { Glide, halt_time }
 import /site/src/layout { scatter }
@@ -9,7 +8,7 @@ import /site/src/lid_layout { lid_places }
 import /site/src/measure { Measurement, all_dots, along }
 import /site/src/pace { paces_of }
 import /site/src/plane { Point, distance, heading, point }
-import /site/src/sample_games { direct_slide, first_glide }
+import /site/src/sample_games { Turn, direct_slide, first_glide, opening }
 import /site/src/slide as sliding { Slide }
 import ./player {
   advice, aim_at, color_at, difference, lift_anyway, open_on, open_pool, pixel_on, pull, slide,
@@ -25,13 +24,6 @@ fn open_closely(is_phone: Bool, number: Int) -> BrowserTab {
   tab.set_reduced_motion(true)
   tab
 }
-
-fn first_slide(number: Int, bowl: Bowl) -> Glide {
-  slide = next_direct_hit(scatter(number), Slide { bowl, bearing: 0, speed: 60 }, none)
-  first_glide(number, slide)
-}
-
-fn opening(number: Int) -> Glide { first_slide(number, :ash) }
 
 // A pearl shades from white to lilac. Ash and the knobs are cream, which has less blue than green.
 fn is_pearly(color: TestColor) -> Bool {
@@ -128,7 +120,7 @@ fn find_crowd(first: Int, is_crowded: fn(Glide, Point) -> Bool) -> Crowd {
   var number = first
   loop {
     for mover in Bowl.all {
-      glide = first_slide(number, mover)
+      glide = Turn { bowl: mover }.glide(number)
       pearls = all_pearls(number, glide.places_at(halt_time)).filter(it => is_crowded(glide, it))
       if not pearls.is_empty() { return Crowd { number, mover, pearls } }
     }

@@ -1,12 +1,11 @@
 // Pace marks, for direct hits whose bowls turn again too soon to leave two dots.
 import test_tabs { BrowserTab, css, wait }
-import /site/src/aim { bearing_between, next_direct_hit }
+import /site/src/aim { bearing_between }
 import /site/src/bowls { Bowl, deal }
 import /site/src/glide { Glide, halt_time }
-import /site/src/layout { scatter }
 import /site/src/pace { Pace, paces_of }
 import /site/src/plane { Point, bowl_radius, distance, pool_radius }
-import /site/src/sample_games { direct_slide, first_glide }
+import /site/src/sample_games { direct_slide, first_glide, opening }
 import /site/src/slide as sliding { Slide }
 import ./player {
   advice, aim_at, choose_help, color_at, difference, kicks, lift_anyway, open_on, open_pool, pull,
@@ -178,8 +177,7 @@ test "the close-up gives 0 for a bowl that a direct hit stops dead, however soon
 
 test "pace marks show at the rim" {
   set_time_limit(2m)
-  opening = next_direct_hit(scatter(31), Slide { bowl: :ash, bearing: 0, speed: 60 }, none)
-  places = first_glide(31, opening).places_at(halt_time)
+  places = opening(31).places_at(halt_time)
   second = Slide { bowl: :fern, bearing: bearing_between(places, :fern, :ash), speed: 60 }
   paces = paces_of(Glide(deal(31), places, second))
   expect paces.size == 2 and paces[0].marks[1].length() > pool_radius

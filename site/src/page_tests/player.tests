@@ -2,12 +2,12 @@
 import json
 import test_tabs { BrowserTab, TestColor, css, open_blank_tab, wait }
 import /site/src/bowls { Bowl }
-import /site/src/glide { Glide, halt_time }
+import /site/src/glide { Glide }
 import /site/src/logbook { Logbook }
-import /site/src/notes { entries_for }
 import /site/src/plane { Point, point }
+import /site/src/sample_games { tags_after }
 import /site/src/sheet { Sheet }
-import /site/src/tags { Tag, tags_for }
+import /site/src/tags { Tag }
 
 // Pool 1 holds 0, 5, 4, 4, 3, 5 and 2 pearls. Brick is Ash's nearest neighbor, 193.2 away.
 pub const ash_place = point(0.0, 330.0)
@@ -96,9 +96,7 @@ pub fn on_screen(tab: BrowserTab, place: Point) -> Point {
 // The size of one CSS pixel.
 pub fn pixel_on(tab: BrowserTab) -> F64 { 1100.0 / tab.bounding_box(css("#scene")).width }
 
-pub fn tags_on(tab: BrowserTab, glide: Glide) -> List<Tag> {
-  tags_for(glide, entries_for([glide]), glide.places_at(halt_time), pixel_on(tab))
-}
+pub fn tags_on(tab: BrowserTab, glide: Glide) -> List<Tag> { tags_after(glide, pixel_on(tab)) }
 
 pub fn point_at(tab: BrowserTab, place: Point) {
   pixel = on_screen(tab, place)

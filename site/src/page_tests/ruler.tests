@@ -1,14 +1,11 @@
 // Laying the ruler, and what it reads.
 import test_tabs { BrowserTab }
-import /site/src/aim { next_direct_hit }
-import /site/src/bowls { Bowl, deal }
-import /site/src/glide { Glide }
-import /site/src/layout { scatter }
-import /site/src/measure { Stretch, along }
+import /site/src/bowls { Bowl }
+import /site/src/measure { along }
 import /site/src/plane { Point, point }
-import ./player { advice, brick_dot, color_at, open_pool, pull, slide, tap_at, wait_for_halt }
-import /site/src/sample_games { direct_slide, first_glide }
+import /site/src/sample_games { Turn, direct_slide, first_glide, rulers_for }
 import /site/src/slide as sliding { Slide }
+import ./player { advice, brick_dot, color_at, open_pool, pull, slide, tap_at, wait_for_halt }
 
 with test_tabs
 
@@ -99,18 +96,7 @@ test "the keys go round every trail that a tap can measure" {
   for key in ["escape", bowl.initial.lower_ascii()] { tab.press(key) }
   tab.click("Slide")
   wait_for_halt()
-  made = next_direct_hit(scatter(number), Slide { bowl, bearing: 0, speed: 60 }, none)
-  glide = Glide(deal(number), scatter(number), made)
-  var readings = List<Text>()
-  for mover in Bowl.all {
-    for leg in 0..glide.path(mover).size {
-      for is_paced in [false, true] {
-        ruler = along(glide, Stretch { bowl: mover, leg, is_paced }) else continue
-        readings.push(ruler.describe())
-      }
-    }
-  }
-
+  readings = rulers_for(Turn { bowl }.glide(number)).map(ruler => ruler.describe())
   for reading in readings + [readings[0]] {
     tab.press("m")
     expect advice(tab) == reading
