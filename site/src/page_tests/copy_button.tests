@@ -3,8 +3,8 @@ import test_tabs { BrowserTab, css, role, wait }
 import /site/src/copier { Copier }
 import /site/src/plane { point }
 import ./player {
-  advice, aim_at, ash_place, choose_help, figures, is_by_hand, lift_anyway, open_on_phone,
-  open_pool, open_with_ruler, pull, slide, wait_for_halt,
+  advice, aim_at, all_stored, ash_place, choose_help, copy_of, figures, has_toast, is_by_hand,
+  lift_anyway, open_on_phone, open_pool, open_with_ruler, pull, slide, wait_for_halt,
 }
 
 with test_tabs
@@ -29,21 +29,6 @@ fn pool_one(lines: [Text]) -> Text { text_of("Pool 1: 23 pearls in all", lines) 
 fn opening_text() -> Text {
   pool_one(first_slide + ["206 ways to share the pearls still fit."])
 }
-
-fn saves(tab: BrowserTab) -> List<(Text, Text?)> {
-  tab.stored_keys(:local).map(key => (key, tab.stored(:local, key)))
-}
-
-// Presses the button, which must leave the saves as they were.
-fn copy_of(tab: BrowserTab) -> Text {
-  saved = saves(tab)
-  tab.set_clipboard("")
-  tab.click(button)
-  expect saves(tab) == saved
-  tab.copied() else panic("nothing was copied")
-}
-
-fn has_toast(tab: BrowserTab, text: Str) -> Bool { tab.is_visible(css(".toast *", text: text)) }
 
 test "the button waits for a bump that has been watched, and copying changes nothing" {
   tab = open_pool()
@@ -186,13 +171,13 @@ test "if a phone refuses the clipboard, a dialog has the text" with Copier = Ref
   tab = open_on_phone("/")
   slide(tab)
   tab.tap("Brick: 5")
-  saved = saves(tab)
+  saved = all_stored(tab)
   for is_by_key in [false, true] {
     tab.tap(button)
     expect tab.value(field) == opening_text() and tab.is_focused(field)
     expect tab.count(css(".toast")) == 0 and is_on_screen(tab, role(:dialog), 390, 844)
     if is_by_key { tab.press("escape") } else { tab.tap("Close") }
-    expect not tab.is_visible(field) and tab.is_focused(button) and saves(tab) == saved
+    expect not tab.is_visible(field) and tab.is_focused(button) and all_stored(tab) == saved
   }
 }
 

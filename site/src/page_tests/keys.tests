@@ -3,8 +3,8 @@ import test_tabs { BrowserTab, css, role, wait }
 import /site/src/bowls { Bowl }
 import /site/src/state/keys
 import ./player {
-  advice, ash_place, choose_help, gold_place, is_by_hand, lift_with, open_pool, pull, saved_text,
-  shows_lid, slide, wait_for_halt,
+  advice, ash_place, choose_help, gold_place, idle_advice, is_by_hand, lift_with, open_pool, pull,
+  saved_text, shows_lid, slide, wait_for_halt, ways,
 }
 
 with test_tabs
@@ -23,6 +23,31 @@ test "a slide can be aimed and made with the keys alone" {
   wait_for_halt()
   expect tab.is_enabled("Show slide 1") and tab.is_disabled("Show slide 2")
   expect tab.texts(css(".readings b"))[0] == "59"
+}
+
+test "the keys stop at the speed's ends, and do nothing where there's no trail or aim" {
+  set_time_limit(2m)
+  tab = open_pool()
+  tab.type("Speed", "69")
+  for _ in 0..3 { tab.press("k") }
+  expect tab.value("Speed") == "70"
+  for _ in 0..35 { tab.press("j") }
+  expect tab.value("Speed") == "40"
+
+  shown = tab.screen()
+  for key in ["m", "r"] {
+    tab.press(key)
+    expect tab.screen() == shown
+  }
+
+  for key in ["escape", ",", "s"] { tab.press(key) }
+  wait_for_halt()
+  expect advice(tab) == idle_advice and tab.is_disabled("Show slide 1") and saved_text(tab) is none
+
+  for key in ["a", "s"] { tab.press(key) }
+  wait_for_halt()
+  expect tab.texts(css(".ratio")) == ["69 : 11"]
+  expect ways(tab) == "1,190 ways to share the pearls still fit."
 }
 
 test "Escape in the middle of a drag calls the slide off" {

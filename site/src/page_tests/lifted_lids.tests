@@ -1,6 +1,6 @@
 // What the picture shows once the lids are off.
 import math { tau }
-import test_tabs { BrowserTab, TestColor }
+import test_tabs { BrowserTab, TestColor, wait }
 import /site/src/bowls { Bowl, deal }
 import /site/src/glide { Glide, halt_time }
 import /site/src/layout { scatter }
@@ -11,8 +11,8 @@ import /site/src/plane { Point, distance, heading, point }
 import /site/src/sample_games { Turn, direct_slide, first_glide, opening }
 import /site/src/slide as sliding { Slide }
 import ./player {
-  advice, aim_at, color_at, difference, lift_anyway, open_on, open_pool, pixel_on, pull, slide,
-  tags_on,
+  advice, aim_at, color_at, difference, gold_place, lift_anyway, lift_with, open_on, open_pool,
+  pixel_on, pull, shows_lid, slide, tags_on,
 }
 
 with test_tabs
@@ -35,9 +35,12 @@ fn pearl_places(place: Point, count: Int) -> List<Point> {
   List.filled_by(count, at => place + heading(tau * F64(at) / F64(count) - 1.0) * radius)
 }
 
+fn samples_of(pearl: Point) -> List<Point> {
+  List.filled_by(6, at => pearl + heading(F64(at) * tau / 6.0) * 8.0) + [pearl]
+}
+
 fn shows_whole(tab: BrowserTab, pearl: Point) -> Bool {
-  samples = List.filled_by(6, at => pearl + heading(F64(at) * tau / 6.0) * 8.0) + [pearl]
-  samples.all(sample => is_pearly(color_at(tab, sample)))
+  samples_of(pearl).all(sample => is_pearly(color_at(tab, sample)))
 }
 
 // How many of the pearls that a bowl holds show whole.
@@ -64,6 +67,28 @@ fn expect_letter(tab: BrowserTab, bowl: Bowl, lid: Point) {
 
 fn lids_on(tab: BrowserTab, glide: Glide) -> List<Point> {
   lid_places(glide.places_at(halt_time), paces_of(glide), pixel_on(tab))
+}
+
+test "the lids come off in turn, and Gold's pearls show only once its own is off" {
+  set_time_limit(3m)
+  tab = open_pool()
+  tab.set_frame_rate(20)
+  places = scatter(1)
+  pearls = pearl_places(gold_place, 2)
+  lift_with(tab, [5, 4, 4, 3, 5, 2])
+  var in_turn = List<Bowl>()
+  for tenths in 1..=20 {
+    wait(100ms)
+    gone = Bowl.all.filter(it => not in_turn.has(it) and not shows_lid(tab, it, places[Int(it)]))
+    expect gone.size <= 1
+    in_turn.extend(gone)
+    if tenths == 5 {
+      expect shows_lid(tab, :gold, gold_place)
+      expect not pearls.flat_map(samples_of).any(sample => is_pearly(color_at(tab, sample)))
+    }
+  }
+
+  expect in_turn == Bowl.all and pearls.all(pearl => shows_whole(tab, pearl))
 }
 
 test "no lifted lid hides a pearl in the next bowl, each letter shows, and no tag moves" {

@@ -4,8 +4,8 @@ import /site/src/bowls { Bowl }
 import /site/src/paint/kicks { kick_color }
 import /site/src/plane { point }
 import ./player {
-  advice, ash_place, choose_help, chosen_bumps, difference, open_pool, open_with_ruler, past_brick,
-  shows_color, shows_lid, slide, tap_at, ways,
+  advice, aim_at, ash_place, choose_help, chosen_bumps, copy_of, difference, figures, open_pool,
+  open_with_ruler, past_brick, shows_color, shows_lid, slide, tap_at, ways,
 }
 
 with test_tabs
@@ -158,4 +158,59 @@ test "Ash's kick is far from the white of its other arrows, and the rest keep th
   column = List.filled_by(100, y => tab.color_at(css(".plate canvas"), box.width / 4.0, F64(y)))
   expect column.any(color => color.a == 255 and difference(color, "#ffffff") > 250)
   expect Bowl.all[1..].all(bowl => kick_color(bowl) == bowl.color)
+}
+
+fn lesson(tab: BrowserTab) -> Text { tab.texts(css(".lesson")).join("") }
+
+fn choose_bump(tab: BrowserTab, label: Str) { tab.click(css(".row-link", text: label)) }
+
+test "the close-up opens on the first clue, and it and the copy agree where there are too few dots" {
+  set_time_limit(2m)
+  tab = open_pool("/?pool=2")
+  aim_at(tab, :ember, :ash)
+  tab.click("Turn left")
+  slide(tab)
+  expect chosen_bumps(tab) == ["1c"] and tab.texts(css(".ratio"))[..3] == ["–", "–", "205 : 68"]
+  expect tab.texts(css(".reading:not(.before, .after) b")) == ["205", "68"]
+  expect tab.count(css(".plate canvas")) == 1
+
+  choose_bump(tab, "1a")
+  expect tab.count(css(".plate canvas")) == 0
+  expect lesson(tab) == "A bowl left too few dots here to measure its kick."
+  expect figures(tab) == "before 0, after –, before 60, after –"
+  rows = copy_of(tab).replace("\t", "|").lines().map(line => "{line}")
+  expect rows.has("1a|Ember|60|161||||") and rows.has("1b|Ember|||6|183||")
+
+  choose_help(tab, "Ruler only")
+  expect figures(tab) == "before 0, after –, before 60 on 161°, after –"
+  choose_bump(tab, "1b")
+  expect tab.texts(css(".readings", showing: "E")) == ["E before – after ?"]
+}
+
+// Makes a pool's opening slide, and gives the table's kicks for the bump that it then chooses.
+fn opening_kicks(tab: BrowserTab, number: Int, label: Str) -> Text {
+  tab.visit("/?pool={number}")
+  slide(tab)
+  choose_bump(tab, label)
+  chosen_kicks(tab)
+}
+
+fn chosen_kicks(tab: BrowserTab) -> Text {
+  tab.texts(css("tr:has([aria-current=true]) .ratio")).join("")
+}
+
+test "the close-up gives a ratio from a kick of 5 up, and only with Full help" {
+  set_time_limit(2m)
+  tab = open_pool()
+  expect opening_kicks(tab, 35, "1b") == "4 : 11"
+  expect lesson(tab) == "This was too faint a touch to say much."
+  expect opening_kicks(tab, 118, "1d") == "5 : 19"
+  expect lesson(tab) == "Fern was kicked harder, so Ember weighs about 3.8 times as much."
+  choose_help(tab, "Readings only")
+  expect chosen_kicks(tab) == "5 : 19"
+  expect tab.texts(css(".reading:not(.before, .after) b")) == ["5", "19"]
+  expect lesson(tab) == "(1 + pearls) × kick is the same for both bowls."
+  choose_help(tab, "Full help")
+  expect opening_kicks(tab, 23, "1e") == "20 : 27"
+  expect lesson(tab) == "Damson was kicked harder, so Brick weighs about 1.4 times as much."
 }

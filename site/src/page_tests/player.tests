@@ -182,3 +182,18 @@ pub fn reload_with(tab: BrowserTab, save: Str) {
   tab.store(:local, save_key, save)
   tab.reload()
 }
+
+pub fn all_stored(tab: BrowserTab) -> List<(Text, Text?)> {
+  tab.stored_keys(:local).map(key => (key, tab.stored(:local, key)))
+}
+
+// Copies the notebook, which must leave the saves as they were.
+pub fn copy_of(tab: BrowserTab) -> Text {
+  saved = all_stored(tab)
+  tab.set_clipboard("")
+  tab.click("Copy the notebook")
+  expect all_stored(tab) == saved
+  tab.copied() else panic("nothing was copied")
+}
+
+pub fn has_toast(tab: BrowserTab, text: Str) -> Bool { tab.is_visible(css(".toast *", text: text)) }

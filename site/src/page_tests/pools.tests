@@ -1,7 +1,8 @@
 // Going from pool to pool, and opening a damaged save.
 import test_tabs { css, role, wait }
 import ./player {
-  advice, ash_place, lift_with, open_pool, pool_and_total, reload_with, shows_lid, slide,
+  advice, ash_place, has_toast, lift_anyway, lift_with, open_pool, pool_and_total, reload_with,
+  shows_lid, slide,
 }
 
 with test_tabs
@@ -52,6 +53,21 @@ test "the link that's copied names the pool" {
   tab.click("Copy a link to this pool")
   link = tab.copied() else panic("nothing was copied")
   expect link.starts_with("http") and link.ends_with("/?pool=3")
+}
+
+test "the pools end at 999999, and Next pool goes round from there to the first" {
+  set_time_limit(2m)
+  tab = open_pool("/?pool=999999")
+  expect pool_and_total(tab) == ["Pool 999999", "17"]
+  expect tab.count(css("nav a")) == 1 and tab.is_visible(role(:link, "Pool 999998"))
+  tab.click("Copy a link to this pool")
+  expect has_toast(tab, "Copied a link to pool 999999.")
+  lift_anyway(tab)
+  tab.click("Next pool")
+  expect pool_and_total(tab) == ["Pool 1", "23"]
+  expect tab.count(css("nav a")) == 1 and tab.is_visible(role(:link, "Pool 2"))
+  tab.visit("/?pool=1000000")
+  expect pool_and_total(tab) == ["Pool 999999", "17"]
 }
 
 const notice = "Some saved progress couldn't be read, so those pools start afresh."

@@ -2,7 +2,7 @@
 import test_tabs { BrowserTab, css, role }
 import ./player {
   advice, choose_help, figures, is_by_hand, kicks, level, lift_with, open_on_phone, open_pool,
-  open_with_ruler, saved_text, slide,
+  open_with_ruler, saved_text, slide, write_counts,
 }
 
 with test_tabs
@@ -53,6 +53,39 @@ test "a pool stays by hand whatever is chosen elsewhere, and a right answer earn
   expect not tab.is_visible(question) and kicks(tab)[0] == worked
   tab.reload()
   expect level(tab) == "balance" and seals(tab) == ["By hand", "1"]
+}
+
+test "after the lids are lifted, Ruler only lasts until the pool is left or reloaded" {
+  set_time_limit(2m)
+  tab = begun_by_hand()
+  choose_help(open_pool("/?pool=8"), "Full help")
+  solve(tab)
+  expect level(tab) == "ruler" and kicks(tab)[0] == unmeasured
+  if each(true, false) {
+    tab.reload()
+  } else {
+    tab.click("Pool 8")
+    tab.click("Pool 7")
+  }
+
+  expect level(tab) == "balance" and kicks(tab)[0] == worked and seals(tab) == ["By hand", "1"]
+}
+
+test "only a first slide makes a pool by hand, so an answer with none earns no seal" {
+  set_time_limit(2m)
+  tab = open_with_ruler(1)
+  lift_with(tab, [5, 4, 4, 3, 5, 2])
+  expect tab.is_visible("Solved in 0 slides!") and tab.is_visible(role(:img, "3 of 3 stars"))
+  expect seals(tab) == []
+
+  tab.visit("/?pool=7")
+  choose_help(tab, "Full help")
+  write_counts(tab, [5, 2, 6, 6, 2, 1])
+  choose_help(tab, "Ruler only")
+  slide(tab)
+  expect is_held(tab)
+  tab.click("Lift the lids")
+  expect tab.is_visible(role(:img, "6 stars won")) and tab.is_visible(role(:img, "1 seal won"))
 }
 
 test "two tabs share their readings, and more help in either gives up the seal for good" {
