@@ -1,11 +1,11 @@
-// The notes that the bowls ring. A bowl's note goes by its name, and its loudness by how fast the
+// The tones that the bowls ring. A bowl's tone goes by its name, and its loudness by how fast the
 // two met, so that the sound gives no weight away.
 import ./bowls { Bowl, Load }
 import ./collision { millimeter }
 import ./glide { Bump, Glide, Party }
 
 // `delay` is in seconds.
-pub data Note { pitch: F64, loudness: F64, delay: F64 = 0.0 }
+pub data Tone { pitch: F64, loudness: F64, delay: F64 = 0.0 }
 
 // These are on a pentatonic scale, so any two sound well together.
 table pitch_of(bowl: Bowl) -> F64 {
@@ -18,17 +18,17 @@ table pitch_of(bowl: Bowl) -> F64 {
   :gold   => 1174.66
 }
 
-pub fn clink(bump: Bump) -> [Note; 2] {
+pub fn clink(bump: Bump) -> [Tone; 2] {
   hardness = F64(bump.closing) / F64(60 * millimeter)
   loudness = 0.01 + 0.09 * min(hardness, 1.0)
   [
-    Note { pitch: pitch_of(bump.first.bowl), loudness },
-    Note { pitch: pitch_of(bump.second.bowl), loudness },
+    Tone { pitch: pitch_of(bump.first.bowl), loudness },
+    Tone { pitch: pitch_of(bump.second.bowl), loudness },
   ]
 }
 
-pub fn fanfare() -> List<Note> {
-  Bowl.all.map(bowl => Note { pitch: pitch_of(bowl), loudness: 0.07, delay: 0.18 * F64(Int(bowl)) })
+pub fn fanfare() -> List<Tone> {
+  Bowl.all.map(bowl => Tone { pitch: pitch_of(bowl), loudness: 0.07, delay: 0.18 * F64(Int(bowl)) })
 }
 
 // If the same two bowls meet in the same places at the same velocities, they sound the same, with

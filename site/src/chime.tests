@@ -3,9 +3,9 @@ import ./slide { Slide }
 
 test "a bump rings both bowls, and a gentler one is quieter" {
   // Ash meets Brick at 60, and Brick meets Cobalt at 24.
-  notes = chain().bumps[..2].flat_map(bump => clink(bump)[..])
-  expect notes.map(note => note.pitch) == [523.25, 587.33, 587.33, 659.26]
-  expect notes.map(note => note.loudness.to_fixed(3)) == ["0.100", "0.100", "0.046", "0.046"]
+  tones = chain().bumps[..2].flat_map(bump => clink(bump)[..])
+  expect tones.map(tone => tone.pitch) == [523.25, 587.33, 587.33, 659.26]
+  expect tones.map(tone => tone.loudness.to_fixed(3)) == ["0.100", "0.100", "0.046", "0.046"]
 }
 
 test "a slide's first bump sounds the same whatever the bowls hold" {

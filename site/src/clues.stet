@@ -1,15 +1,15 @@
 // What the trails give away. No code here looks at a load, so it knows no more than the player.
 import ./aim { forecast }
-import ./collision { closing_speed }
 import ./bowls { Bowl, Load, Pearls, bowl_count, known_empty, most_pearls, weight_with }
+import ./collision { closing_speed }
 import ./glide { Bump, Glide, Party, last_flash }
 import ./pace { is_in_direct_hit }
 import ./plane { Point }
-import ./ruler {
-  a_wrong_count_shows, is_balanced, reading, slowest_direct_hit, true_weights_balance,
+import ./precision {
+  a_wrong_count_shows, is_balanced, slowest_direct_hit, to_millimeters, true_weights_balance,
 }
 
-// The ruler's readings of the two kicks in one bump.
+// The two kicks of one bump, in whole millimeters.
 pub data Clue { first: Bowl, first_kick: Int, second: Bowl, second_kick: Int }
 
 pub fn Clue.allows(self, first: Pearls, second: Pearls) -> Bool {
@@ -26,9 +26,9 @@ pub fn clue_from(glide: Glide, bump: Bump) -> Clue? {
   if not is_measurable(glide, bump.first) or not is_measurable(glide, bump.second) { return none }
   Clue {
     first: bump.first.bowl,
-    first_kick: reading(bump.first.kick),
+    first_kick: to_millimeters(bump.first.kick),
     second: bump.second.bowl,
-    second_kick: reading(bump.second.kick),
+    second_kick: to_millimeters(bump.second.kick),
   }
 }
 
@@ -88,8 +88,8 @@ pub fn speeds_of(glide: Glide, party: Party) -> (Int, Int) {
   (before, after) = (glide.before(party).velocity, glide.after(party).velocity)
 
   // From rest the speed is the kick, and the two mustn't be rounded different ways.
-  if before.is_still() { return (0, reading(party.kick)) }
-  (reading(before.speed()), reading(after.speed()))
+  if before.is_still() { return (0, to_millimeters(party.kick)) }
+  (to_millimeters(before.speed()), to_millimeters(after.speed()))
 }
 
 // Those two speeds as the notebook gives them. One that left too few dots is missing.

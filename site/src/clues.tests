@@ -73,7 +73,7 @@ test "a bowl that was at rest leaves at just the speed of its kick, even on half
   (places[1], places[6]) = (slide.direction() * -130.0, slide.direction() * 60.0)
   glide = Glide(Load([4, 1, 1, 1, 1, 2]), places, slide)
   bump = glide.bumps[0]
-  expect speeds_of(glide, bump.second) == (0, reading(bump.second.kick))
+  expect speeds_of(glide, bump.second) == (0, to_millimeters(bump.second.kick))
   expect speeds_of(glide, bump.first).0 == 70
 }
 
@@ -84,7 +84,7 @@ test "pace marks give a speed to the direct hit, but not to the bump after it" {
   expect readable_speeds(glide, glide.bumps[1].second) == (none, 30)
 }
 
-test "a bump after the last flash moves the bowls, but isn't noted" {
+test "a bump after the last flash moves the bowls, but isn't written up" {
   // Ash goes 252 to the rim and 748 back, which takes 25 flashes.
   var places = in_a_row()
   (places[0], places[1], places[2]) = (point(-200.0, 0.0), point(392.0, 0.0), point(0.0, 200.0))

@@ -2,9 +2,9 @@ import ./bowls { Pearls, deal }
 import ./collision { are_touching }
 import ./layout { scatter }
 import ./plane { bowl_radius, distance, point, reach }
-import ./ruler { Speed, reading }
+import ./precision { to_millimeters }
 import ./sample_games { Turn, chain, game_of, in_a_row }
-import ./slide { Bearing, bearing_of }
+import ./slide { Bearing, Speed, bearing_of }
 
 test "a chain of two bumps goes as it does on paper" {
   glide = chain()
@@ -113,7 +113,7 @@ test "in a direct hit, each pearl shortens the struck bowl's gap on the ruler" (
     party = glide.bumps[0].second
     gap = glide.after(party).velocity.step().length().round().to_int_clamped()
     expect party.bowl == :cobalt and gap < longer
-    expect (gap - reading(party.kick)).abs() <= 1
+    expect (gap - to_millimeters(party.kick)).abs() <= 1
     longer = gap
   }
 }

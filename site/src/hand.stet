@@ -1,10 +1,10 @@
 // Working a bump by hand, from nothing but what the player has measured or been given.
 import ./collision { millimeter }
+import ./entries { Entry }
 import ./glide { Glide, Party }
-import ./notes { Entry }
 import ./plane { Point, middle }
+import ./precision { to_millimeters }
 import ./readings { Course, Reading, Trail, direction_of }
-import ./ruler { reading }
 import ./sheet { Sheet }
 import ./slide { Slide }
 
@@ -36,7 +36,11 @@ pub fn Figure.step(self) -> Point {
 // No aim is exact, so a bowl counts as stopped dead if the ruler would read 0 for a gap.
 fn given(glide: Glide, trail: Trail) -> Figure? {
   if trail.leg == 0 and trail.bowl == glide.slide.bowl { return Figure.slid(glide.slide) }
-  if reading(glide.path(trail.bowl)[trail.leg].velocity.speed()) == 0 { Figure.still } else { none }
+  if to_millimeters(glide.path(trail.bowl)[trail.leg].velocity.speed()) == 0 {
+    Figure.still
+  } else {
+    none
+  }
 }
 
 // `glide` is the trail's slide, as it played out.

@@ -1,6 +1,6 @@
 import ./aim { forecast }
 import ./bowls { Load, Pearls }
-import ./notes { entries_for }
+import ./entries { entries_for }
 import ./sample_games { CloseTurn, direct_slide, first_glide, game_of, measured_by_key, unmeasured }
 
 fn measured(length: Size, gaps: Int, course: Course) -> Figure {

@@ -2,8 +2,8 @@ import ./bowls { Bowl }
 import ./glide { halt_time }
 import ./pace { mark_arm, paces_of }
 import ./plane { middle }
-import ./ruler { Speed }
 import ./sample_games { PoolWidth, Turn, game_of }
+import ./slide { Speed }
 
 // With its shadow, a lifted lid is painted this far from its middle.
 const painted_radius = 26.0

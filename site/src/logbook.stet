@@ -86,7 +86,7 @@ pub fn Logbook.play(edit self, number: PoolNumber, move: Move) {
   @latest = number
   edit sheet = @sheets.get_or_insert(number, Sheet())
   match move {
-    :add(slide, is_ruler_only) => _ = sheet.add(slide, is_ruler_only: is_ruler_only)
+    :add(slide, is_ruler_only) => sheet.add(slide, is_ruler_only: is_ruler_only)
     :write(bowl, count) => sheet.write(bowl, count)
     :note(trail, reading) => sheet.note(trail, reading)
     :give_up_seal => sheet.give_up_seal()

@@ -3,14 +3,14 @@ import ./aim { bearing_between, forecast, open_targets }
 import ./bowls { Bowl, Load, Pearls, deal, known_empty, most_pearls }
 import ./clues { clue_from, speeds_of }
 import ./collision { are_touching, closing_speed }
+import ./entries { entries_for }
 import ./glide { Glide, Party, halt_time }
 import ./layout { scatter }
 import ./measure { Measurement, snap }
-import ./notes { entries_for }
 import ./plane { Point }
-import ./ruler { Speed, fastest, slowest, slowest_direct_hit }
+import ./precision { slowest_direct_hit }
 import ./sample_games { opening, round_of_trails }
-import ./slide { Slide }
+import ./slide { Slide, Speed, fastest, slowest }
 
 data Shot { load: Load, places: List<Point>, slide: Slide, target: Bowl }
 

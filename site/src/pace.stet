@@ -3,7 +3,7 @@ import ./aim { forecast }
 import ./bowls { Bowl }
 import ./glide { Bump, Glide, Leg, Party }
 import ./plane { Point, middle }
-import ./ruler { reading }
+import ./precision { to_millimeters }
 
 // Two marks, a flash apart, on the course of one leg of a bowl's path.
 pub data Pace { bowl: Bowl, leg: Int, marks: [Point; 2] }
@@ -32,7 +32,9 @@ pub fn is_in_direct_hit(glide: Glide, party: Party) -> Bool {
 }
 
 // No aim is exact, so a bowl counts as stopped dead if the ruler would read 0 for a gap.
-fn needs_marks(leg: Leg) -> Bool { leg.gap_count() == 0 and reading(leg.velocity.speed()) > 0 }
+fn needs_marks(leg: Leg) -> Bool {
+  leg.gap_count() == 0 and to_millimeters(leg.velocity.speed()) > 0
+}
 
 // A pair runs from where its bowl was at the hit, unless it has to be set back to stay in sight.
 // The sliding bowl's pair then goes back with the struck bowl's, so that neither hides the other.

@@ -1,9 +1,9 @@
 // The notebook as plain text, to paste into a spreadsheet.
 import ./bowls { Bowl, Pearls }
 import ./clues { readable_speeds }
+import ./entries as notes { Entry }
 import ./glide { Glide, Party }
 import ./hand { Figure, figure_for, trail_after, trail_before, working_for }
-import ./notes { Entry }
 import ./readings { Course, Trail, course_of }
 import ./sheet { Sheet }
 import ./wording

@@ -1,8 +1,8 @@
 import ./bowls { deal }
 import ./clues { ways_to_load }
+import ./entries as notes { entries_for }
 import ./glide { last_flash, play_all }
 import ./layout { scatter }
-import ./notes { entries_for }
 import ./sample_games { CloseTurn, direct_slide, first_glide, game_of, measured_by_key, unmeasured }
 import ./slide { Slide }
 

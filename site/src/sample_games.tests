@@ -1,15 +1,14 @@
 // Pools and games that the tests share, and the ways that a player measures them.
 import ./aim { bearing_between, next_direct_hit }
 import ./bowls { Bowl, Load, deal }
+import ./entries { entries_for }
 import ./glide { Glide, halt_time, resting_places }
 import ./layout { scatter }
 import ./measure { Measurement, Stretch, along, next_stretch }
-import ./notes { entries_for }
 import ./plane { Point, point }
 import ./readings { Trail }
-import ./ruler { Speed }
 import ./sheet { Sheet }
-import ./slide { Slide }
+import ./slide { Slide, Speed }
 import ./tags { Tag, tags_for }
 
 // Ash, Brick and Cobalt lie in a row from left to right, and the others are out of the way.
@@ -71,7 +70,7 @@ pub fn game_of(number: Int, turns: [Turn]) -> List<Glide> {
 
 pub fn unmeasured(glides: [Glide]) -> Sheet {
   var sheet = Sheet()
-  for glide in glides { _ = sheet.add(glide.slide) }
+  for glide in glides { sheet.add(glide.slide) }
   sheet
 }
 

@@ -5,10 +5,10 @@ import json
 import sha256
 import test_tabs
 import ./bowls { Bowl, deal }
+import ./entries { Entry, entries_for }
 import ./glide { Glide, halt_time, play_all }
 import ./layout { scatter }
 import ./logbook { Logbook }
-import ./notes { Entry, entries_for }
 import ./page_tests/player {
   advice, choose_help, is_by_hand, kicks, open_pool, open_with_ruler, pool_and_total, reload_with,
   shows_lid,

@@ -49,19 +49,18 @@ pub fn Sheet.blank_count(self) -> Int { @counts.count(count => count is none) }
 pub fn Sheet.can_slide(self) -> Bool { not @is_lifted and @slides.size < most_slides }
 
 // A pool is played by hand if its first slide is made with "Ruler only".
-pub fn Sheet.add(edit self, slide: Slide, is_ruler_only: Bool = false) -> Bool {
-  claim result == (not old @is_lifted and old @slides.size < most_slides)
-  claim if result {
+pub fn Sheet.add(edit self, slide: Slide, is_ruler_only: Bool = false) {
+  spec is_added = not old @is_lifted and old @slides.size < most_slides
+  claim if is_added {
     identical(self, Sheet { ..old self, slides: @slides, is_by_hand: @is_by_hand })
   }
 
-  claim @is_by_hand == if result and @slides.size == 1 { is_ruler_only } else { old @is_by_hand }
-  claim if result { @slides == old @slides + [slide] } else { identical(self, old self) }
+  claim @is_by_hand == if is_added and @slides.size == 1 { is_ruler_only } else { old @is_by_hand }
+  claim if is_added { @slides == old @slides + [slide] } else { identical(self, old self) }
 
-  if not @can_slide() { return false }
+  if not @can_slide() { return }
   if @slides.is_empty() { @is_by_hand = is_ruler_only }
   @slides.push(slide)
-  true
 }
 
 // Writing none rubs a count out.

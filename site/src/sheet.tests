@@ -2,7 +2,7 @@ const nudge = Slide { bowl: :ash, bearing: 0, speed: 50 }
 
 fn answered(load: Load, slide_count: Int) -> Sheet {
   var sheet = Sheet()
-  for _ in 0..slide_count { _ = sheet.add(nudge) }
+  for _ in 0..slide_count { sheet.add(nudge) }
   for bowl in Bowl.all { sheet.write(bowl, load.pearls_in(bowl)) }
   sheet
 }

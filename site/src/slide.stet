@@ -5,7 +5,6 @@ import ./bowls { Bowl }
 import ./collision { Velocity }
 import ./plane { Point, angle_of, heading }
 import ./readings { Course }
-import ./ruler { Speed }
 
 // A bearing is in thousandths of a degree, clockwise from the right.
 pub const degree = 1000
@@ -15,6 +14,11 @@ pub type Bearing = Int where 0 <= it < full_turn
 pub fn bearing_of(direction: Point) -> Bearing {
   (angle_of(direction) / tau * F64(full_turn)).round().to_int_clamped().floor_mod(full_turn)
 }
+
+// A slide's speed, in millimeters for each flash. A slower one couldn't show a single pearl.
+pub const slowest = 40
+pub const fastest = 70
+pub type Speed = Int where slowest <= it <= fastest
 
 pub data Slide { bowl: Bowl, bearing: Bearing, speed: Speed }
 pub Slide is Json

@@ -4,9 +4,8 @@ import ./glide { halt_time }
 import ./measure { Measurement, along }
 import ./pace { mark_arm }
 import ./plane { bowl_radius, distance, heading, point }
-import ./ruler { Speed }
 import ./sample_games { Turn, chain, in_a_row, opening, rulers_for, tags_after }
-import ./slide { Slide }
+import ./slide { Slide, Speed }
 
 type UsualWidth = Int where 300 <= it <= 1200
 

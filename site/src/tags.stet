@@ -1,10 +1,10 @@
 // Where the bumps' tags go. A tag is as many pixels wide on any screen, so this depends on `pixel`,
 // which is the size of one CSS pixel in the pool's millimeters.
 import math { pi }
+import ./entries as notes { Entry }
 import ./glide { Bump, Glide }
 import ./lid_layout { lid_places, lifted_lid_radius }
 import ./measure { all_dots }
-import ./notes { Entry }
 import ./pace { mark_radius, paces_of }
 import ./plane {
   Disc, Point, angle_of, bowl_radius, count_offset, count_radius, distance, heading, picture_radius,

@@ -1,6 +1,6 @@
 // Wherever a game leaves the bowls, and on any screen, the tags hide nothing.
+import ./entries as notes { entries_for }
 import ./glide { halt_time }
-import ./notes { entries_for }
 import ./sample_games { PoolWidth, Turn, chain, direct_slide, first_glide, game_of }
 
 // One slide's trails, with the bowls where that slide or a later one has left them.

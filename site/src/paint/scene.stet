@@ -2,10 +2,10 @@
 import browser
 import /site/src/aim { Forecast }
 import /site/src/bowls { Bowl, Load, Pearls }
+import /site/src/entries { Entry }
 import /site/src/glide { Glide, halt_time }
 import /site/src/lid_layout { lid_places }
 import /site/src/measure { Measurement }
-import /site/src/notes { Entry }
 import /site/src/pace { Pace }
 import /site/src/plane { Point, middle, pool_radius }
 import /site/src/tags { Tag }

@@ -2,8 +2,7 @@
 import /site/src/aim { forecast, next_direct_hit, toward }
 import /site/src/bowls { Bowl, known_empty }
 import /site/src/plane { Point }
-import /site/src/ruler { Speed }
-import /site/src/slide { Slide }
+import /site/src/slide { Slide, Speed }
 import ./game
 import ./playback
 import ./settings

@@ -2,8 +2,7 @@
 import browser
 import widgets/shortcuts { Command }
 import /site/src/bowls { Bowl }
-import /site/src/ruler { Speed }
-import /site/src/slide { degree }
+import /site/src/slide { Speed, degree }
 import ./aiming
 import ./pointer
 import ./study

@@ -1,8 +1,8 @@
 // The slide and the bump that the player is looking at, and the ruler that's laid on the trails.
 import /site/src/clues { ways_to_load }
+import /site/src/entries as notes { Entry, entries_for }
 import /site/src/glide { Glide }
 import /site/src/measure { Measurement, Stretch, along, next_stretch }
-import /site/src/notes { Entry, entries_for }
 import /site/src/pace { Pace, paces_of }
 import /site/src/paint/water { span }
 import /site/src/readings { Trail }

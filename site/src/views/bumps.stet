@@ -2,8 +2,8 @@
 import fields
 import icons { Icon }
 import extra/data_table
+import /site/src/entries { Entry, fit }
 import /site/src/hand { worked_kicks }
-import /site/src/notes { Entry, fit }
 import /site/src/state/game
 import /site/src/state/settings
 import /site/src/state/study

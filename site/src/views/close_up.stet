@@ -1,9 +1,9 @@
 // The chosen bump: what the ruler reads on either side of it, and what that says about the weights.
 import /site/src/clues { readable_speeds }
+import /site/src/entries { Entry }
 import /site/src/glide { Glide, Party }
 import /site/src/hand { figure_for, trail_after, trail_before, working_for }
 import /site/src/measure { Stretch, stretch_after }
-import /site/src/notes { Entry }
 import /site/src/paint/kicks { Change, kick_color }
 import /site/src/readings { Trail }
 import /site/src/state/game

@@ -2,9 +2,8 @@
 import browser
 import icons { Icon }
 import /site/src/bowls { Bowl }
-import /site/src/ruler { fastest, slowest }
 import /site/src/sheet { most_slides }
-import /site/src/slide { degree }
+import /site/src/slide { degree, fastest, slowest }
 import /site/src/state/aiming
 import /site/src/state/game
 import /site/src/state/playback

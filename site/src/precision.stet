@@ -3,21 +3,17 @@ import ./bowls { Weight }
 import ./collision {
   Body, Rebound, are_touching, closing_speed, kicks, kicks_are_the_changes, millimeter,
 }
+import ./slide { slowest }
 
-// A slide's speed, in millimeters for each flash. A slower one couldn't show a single pearl.
-pub const slowest = 40
-pub const fastest = 70
-pub type Speed = Int where slowest <= it <= fastest
-
-// The mark that is nearest to a length in nanometers.
-pub fn reading(length: Int) -> Int {
+// A length in nanometers, to the nearest millimeter.
+pub fn to_millimeters(length: Int) -> Int {
   claim 2 * (result * millimeter - length).abs() <= millimeter
 
   (length + millimeter / 2).floor_div(millimeter)
 }
 
-// Whether two weights could have given these readings of a bump's kicks. Weight times kick is the
-// same for both bowls, except that each reading may be off by half a mark.
+// Whether two weights could have given these kicks, in whole millimeters. Weight times kick is the
+// same for both bowls, except that each kick may be off by half a mark.
 pub fn is_balanced(first: Weight, first_kick: Int, second: Weight, second_kick: Int) -> Bool {
   2 * (first * first_kick - second * second_kick).abs() <= Int(first) + second
 }
@@ -25,7 +21,7 @@ pub fn is_balanced(first: Weight, first_kick: Int, second: Weight, second_kick: 
 // The ruler never speaks against the true weights, in any bump.
 pub proof fn true_weights_balance(closing: Size, first: Weight, second: Weight) {
   spec found = kicks(closing, first, second)
-  claim is_balanced(first, reading(found.first), second, reading(found.second))
+  claim is_balanced(first, to_millimeters(found.first), second, to_millimeters(found.second))
 }
 
 // In a direct hit the bowls close at the slide's whole speed. The page calls a hit direct if it's
@@ -37,8 +33,10 @@ pub const slowest_direct_hit = slowest * millimeter - 2000
 pub proof fn one_pearl_shows(closing: Size, other: Weight, light: Weight, heavy: Weight) {
   require closing >= slowest_direct_hit, light < heavy
 
-  claim reading(kicks(closing, other, heavy).second) < reading(kicks(closing, other, light).second)
-  claim reading(kicks(closing, heavy, other).second) > reading(kicks(closing, light, other).second)
+  claim to_millimeters(kicks(closing, other, heavy).second)
+    < to_millimeters(kicks(closing, other, light).second)
+  claim to_millimeters(kicks(closing, heavy, other).second)
+    > to_millimeters(kicks(closing, light, other).second)
 
   kicks_are_well_apart(closing, other, light, heavy)
 }
@@ -70,13 +68,13 @@ pub proof fn one_pearl_shows_in_the_velocities(light: Rebound, heavy: Rebound) {
   require identical(heavy.other, Body { ..light.other, weight: heavy.other.weight })
 
   claim if heavy.one.weight == light.one.weight and heavy.other.weight > light.other.weight {
-    reading(heavy.second_change()) < reading(light.second_change())
-      and reading(heavy.first_change()) > reading(light.first_change())
+    to_millimeters(heavy.second_change()) < to_millimeters(light.second_change())
+      and to_millimeters(heavy.first_change()) > to_millimeters(light.first_change())
   }
 
   claim if heavy.one.weight > light.one.weight and heavy.other.weight == light.other.weight {
-    reading(heavy.first_change()) < reading(light.first_change())
-      and reading(heavy.second_change()) > reading(light.second_change())
+    to_millimeters(heavy.first_change()) < to_millimeters(light.first_change())
+      and to_millimeters(heavy.second_change()) > to_millimeters(light.second_change())
   }
 
   spec closing = closing_speed(light.one, light.other)
@@ -96,11 +94,13 @@ pub proof fn a_wrong_count_shows(closing: Size, first: Weight, second: Weight, g
   require closing >= slowest_direct_hit
 
   spec found = kicks(closing, first, second)
-  claim is_balanced(first, reading(found.first), guess, reading(found.second)) == (guess == second)
-  claim is_balanced(guess, reading(found.first), second, reading(found.second)) == (guess == first)
+  claim is_balanced(first, to_millimeters(found.first), guess, to_millimeters(found.second))
+    == (guess == second)
+  claim is_balanced(guess, to_millimeters(found.first), second, to_millimeters(found.second))
+    == (guess == first)
 
-  spec first_kick = reading(found.first)
-  spec second_kick = reading(found.second)
+  spec first_kick = to_millimeters(found.first)
+  spec second_kick = to_millimeters(found.second)
   prove is_balanced(first, first_kick, guess, second_kick) == (guess == second) by { cases first }
 
   prove is_balanced(guess, first_kick, second, second_kick) == (guess == first)

@@ -1,9 +1,9 @@
-expect reading(11_499_999) == 11
-expect reading(11_500_000) == 12
+expect to_millimeters(11_499_999) == 11
+expect to_millimeters(11_500_000) == 12
 
 test "the slowest slide of the empty bowl gives each load its own mark" {
   struck = List.filled_by(7, pearls => kicks(slowest * millimeter, 1, pearls + 1).second)
-  expect struck.map(reading) == [40, 27, 20, 16, 13, 11, 10]
+  expect struck.map(to_millimeters) == [40, 27, 20, 16, 13, 11, 10]
 }
 
 test "a faint bump leaves several weights open" {
