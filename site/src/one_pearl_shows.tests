@@ -6,9 +6,9 @@ import ./collision { are_touching, closing_speed }
 import ./entries { entries_for }
 import ./glide { Glide, Party, halt_time }
 import ./layout { scatter }
-import ./measure { Measurement, snap }
 import ./plane { Point }
 import ./precision { slowest_direct_hit }
+import ./ruler { Measurement, snap }
 import ./sample_games { opening, round_of_trails }
 import ./slide { Slide, Speed, fastest, slowest }
 

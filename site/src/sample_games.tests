@@ -4,9 +4,9 @@ import ./bowls { Bowl, Load, deal }
 import ./entries { entries_for }
 import ./glide { Glide, halt_time, resting_places }
 import ./layout { scatter }
-import ./measure { Measurement, Stretch, along, next_stretch }
 import ./plane { Point, point }
 import ./readings { Trail }
+import ./ruler { Measurement, Stretch, along, next_stretch }
 import ./sheet { Sheet }
 import ./slide { Slide, Speed }
 import ./tags { Tag, tags_for }

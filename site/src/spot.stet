@@ -2,9 +2,9 @@
 import ./aim { bowl_at }
 import ./bowls { Bowl }
 import ./glide { Glide }
-import ./measure { End, Stretch, ends_of, snap, stretch_near }
 import ./pace { paces_of }
 import ./plane { Point, distance_from_segment }
+import ./ruler { End, Stretch, ends_of, snap, stretch_near }
 import ./tags { Tag }
 
 // `pixel` is the size of one CSS pixel, in the pool's millimeters.

@@ -1,9 +1,9 @@
 // Whatever the player can see on the water can be pressed, on any screen.
 import ./bowls { deal }
 import ./glide { halt_time }
-import ./measure { Measurement, along }
 import ./pace { mark_arm }
 import ./plane { bowl_radius, distance, heading, point }
+import ./ruler { Measurement, along }
 import ./sample_games { Turn, chain, in_a_row, opening, rulers_for, tags_after }
 import ./slide { Slide, Speed }
 

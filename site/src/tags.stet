@@ -4,12 +4,12 @@ import math { pi }
 import ./entries as notes { Entry }
 import ./glide { Bump, Glide }
 import ./lid_layout { lid_places, lifted_lid_radius }
-import ./measure { all_dots }
 import ./pace { mark_radius, paces_of }
 import ./plane {
   Disc, Point, angle_of, bowl_radius, count_offset, count_radius, distance, heading, picture_radius,
   point,
 }
+import ./ruler { all_dots }
 
 // These three are in pixels. A tag that has moved leaves room for some of its line to show.
 const tag_size = point(24.0, 16.0)

@@ -5,9 +5,9 @@ import /site/src/bowls { Bowl, deal }
 import /site/src/glide { Glide, halt_time }
 import /site/src/layout { scatter }
 import /site/src/lid_layout { lid_places }
-import /site/src/measure { Measurement, all_dots, along }
 import /site/src/pace { paces_of }
 import /site/src/plane { Point, distance, heading, point }
+import /site/src/ruler { Measurement, all_dots, along }
 import /site/src/sample_games { Turn, direct_slide, first_glide, opening }
 import /site/src/slide as sliding { Slide }
 import ./player {

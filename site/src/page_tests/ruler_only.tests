@@ -1,7 +1,7 @@
 // The notebook with "Ruler only".
 import test_tabs { BrowserTab, css }
-import /site/src/measure { Stretch, along }
 import /site/src/plane { point }
+import /site/src/ruler { Stretch, along }
 import /site/src/sample_games { direct_slide, first_glide }
 import ./player {
   advice, aim_at, brick_dot, choose_help, figures, kicks, open_on_phone, open_with_ruler, pull,

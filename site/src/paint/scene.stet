@@ -5,14 +5,14 @@ import /site/src/bowls { Bowl, Load, Pearls }
 import /site/src/entries { Entry }
 import /site/src/glide { Glide, halt_time }
 import /site/src/lid_layout { lid_places }
-import /site/src/measure { Measurement }
 import /site/src/pace { Pace }
 import /site/src/plane { Point, middle, pool_radius }
+import /site/src/ruler { Measurement }
 import /site/src/tags { Tag }
 import ./china
 import ./guide
+import ./laid_ruler
 import ./pen { Pen }
-import ./rule
 import ./trails
 
 // `glide` is the slide whose trails are shown, as far as `time`. `lifted` runs from 0 to 1.
@@ -48,7 +48,7 @@ pub fn Scene.paint(self, pen: Pen) {
 
   if @plan is some(plan) { guide.paint_guide(pen, plan, @places) }
   if @lifted == 0.0 { @paint_counts(pen) }
-  if @ruler is some(ruler) { rule.paint_ruler(pen, ruler) }
+  if @ruler is some(ruler) { laid_ruler.paint_ruler(pen, ruler) }
 
   // These come last, so that nothing hides them but the pearls and the lifted lids' letters.
   pen.layer(1.0, () => {

@@ -1,9 +1,9 @@
 // What a mouse or a finger does on the pool.
 import browser
 import /site/src/bowls { Bowl }
-import /site/src/measure { End, Measurement }
 import /site/src/paint/water { span }
 import /site/src/plane { Point, bowl_radius, distance, point }
+import /site/src/ruler { End, Measurement }
 import /site/src/spot { Spot }
 import ./aiming
 import ./game

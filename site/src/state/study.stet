@@ -2,10 +2,10 @@
 import /site/src/clues { ways_to_load }
 import /site/src/entries as notes { Entry, entries_for }
 import /site/src/glide { Glide }
-import /site/src/measure { Measurement, Stretch, along, next_stretch }
 import /site/src/pace { Pace, paces_of }
 import /site/src/paint/water { span }
 import /site/src/readings { Trail }
+import /site/src/ruler { Measurement, Stretch, along, next_stretch }
 import /site/src/tags { Tag, tags_for }
 import ./game
 import ./playback

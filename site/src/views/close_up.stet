@@ -3,9 +3,9 @@ import /site/src/clues { readable_speeds }
 import /site/src/entries { Entry }
 import /site/src/glide { Glide, Party }
 import /site/src/hand { figure_for, trail_after, trail_before, working_for }
-import /site/src/measure { Stretch, stretch_after }
 import /site/src/paint/kicks { Change, kick_color }
 import /site/src/readings { Trail }
+import /site/src/ruler { Stretch, stretch_after }
 import /site/src/state/game
 import /site/src/state/settings
 import /site/src/state/study

@@ -1,7 +1,7 @@
 // The ruler, as it lies on the water.
 import browser
-import /site/src/measure { Measurement }
 import /site/src/plane { angle_of, middle, point }
+import /site/src/ruler { Measurement }
 import ./pen { Pen }
 
 const ink = "#2b2320"
