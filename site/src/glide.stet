@@ -1,5 +1,6 @@
 // All that follows from one slide. The bowls go in straight lines from one touch to the next, so
 // there's no time step, and the result doesn't depend on the screen's frame rate.
+import json { Json }
 import ./bowls { Bowl, Load, bowl_count }
 import ./collision { Body, Kicks, Rebound, Velocity, closing_speed, collide, off_the_rim }
 import ./plane { Point }
@@ -25,18 +26,41 @@ pub fn Leg.last_dot(self) -> Int { min(@end.floor().to_int_clamped(), last_flash
 // How many whole gaps between dots there are to measure.
 pub fn Leg.gap_count(self) -> Int { max(0, @last_dot() - @first_dot()) }
 
+// Which leg: of what slide on the sheet, of what bowl, and where in its path. This is how the
+// ruler, the notebook and a save all name one, and `Glide.leg_of` gives the leg itself.
+pub data Trail { slide: Int, bowl: Bowl, leg: Int }
+pub Trail is Json
+
 // One bowl's part in a bump. `leg` is the place in its path of the leg that the bump ends.
 pub data Party { bowl: Bowl, leg: Int, kick: Int }
 
 // `closing` is how fast the two bowls were approaching each other.
 pub data Bump { time: F64, closing: Size, first: Party, second: Party }
 
-pub type Glide { pub readonly slide: Slide, paths: List<List<Leg>>, pub readonly bumps: List<Bump> }
+// `index` is the slide's place on the sheet.
+pub type Glide {
+  pub readonly index: Int,
+  pub readonly slide: Slide,
+  paths: List<List<Leg>>,
+  pub readonly bumps: List<Bump>,
+}
 
 pub fn Glide.path(self, bowl: Bowl) -> [Leg] { @paths[Int(bowl)] }
 
 pub fn Glide.before(self, party: Party) -> Leg { @path(party.bowl)[party.leg] }
 pub fn Glide.after(self, party: Party) -> Leg { @path(party.bowl)[party.leg + 1] }
+
+pub fn Glide.trail(self, bowl: Bowl, leg: Int) -> Trail { Trail { slide: @index, bowl, leg } }
+
+pub fn Glide.trail_before(self, party: Party) -> Trail { @trail(party.bowl, party.leg) }
+pub fn Glide.trail_after(self, party: Party) -> Trail { @trail(party.bowl, party.leg + 1) }
+
+// A bowl at a time, and in the order of its path.
+pub fn Glide.trails(self) -> List<Trail> {
+  Bowl.all.flat_map(bowl => List.filled_by(@path(bowl).size, leg => @trail(bowl, leg)))
+}
+
+pub fn Glide.leg_of(self, trail: Trail) -> Leg { @path(trail.bowl)[trail.leg] }
 
 pub fn Glide.place_at(self, bowl: Bowl, time: F64) -> Point {
   leg = @path(bowl).last_where(it => it.start <= time) else panic("the time is before the slide")
@@ -149,18 +173,19 @@ spec fn Glide.has_reached(self, bodies: [Body], load: Load) -> Bool {
 type Touch = rim(Int) | bowls(Int, Int)
 
 // Plays out a slide, with every bowl starting at rest in its place.
-pub fn Glide.new(load: Load, places: [Point], slide: Slide) -> Glide {
+pub fn Glide.new(load: Load, places: [Point], slide: Slide, index: Int = 0) -> Glide {
   claim result.is_true_to(load)
-  claim result.sets_out(places, slide)
+  claim result.sets_out(places, slide) and result.index == index
 
   var bodies =
     Bowl.all.map(bowl => Body { weight: load.weight_of(bowl), position: places[Int(bowl)] })
   bodies[Int(slide.bowl)].velocity = slide.velocity()
-  var glide = Glide { slide, paths: bodies.map(body => [leg_from(body, 0.0, :outset)]), bumps: [] }
+  paths: List<List<Leg>> = bodies.map(body => [leg_from(body, 0.0, :outset)])
+  var glide = Glide { index, slide, paths, bumps: [] }
   var time = 0.0
   loop {
     invariant glide.is_true_to(load) and glide.has_reached(bodies, load)
-    invariant glide.sets_out(places, slide)
+    invariant glide.sets_out(places, slide) and glide.index == index
 
     (wait, touch) = next_touch(bodies) else return glide
     time += wait
@@ -174,13 +199,15 @@ pub fn Glide.new(load: Load, places: [Point], slide: Slide) -> Glide {
 pub fn play_all(load: Load, places: [Point], slides: [Slide]) -> List<Glide> {
   claim result.size == slides.size
   claim every at, glide in result { glide.is_true_to(load) and glide.slide == slides[at] }
+  claim every at, glide in result { glide.index == at }
 
   var glides = List<Glide>()
   for done, slide in slides {
     invariant glides.size == done
     invariant every at, glide in glides { glide.is_true_to(load) and glide.slide == slides[at] }
+    invariant every at, glide in glides { glide.index == at }
 
-    glides.push(Glide(load, resting_places(places, glides), slide))
+    glides.push(Glide(load, resting_places(places, glides), slide, index: done))
   }
 
   glides
@@ -210,7 +237,7 @@ fn Glide.resolve(edit self, edit bodies: [Body], touch: Touch, time: F64, load: 
 
   claim @is_true_to(load)
   claim @has_reached(bodies, load)
-  claim @slide == old @slide and @paths.size == old @paths.size
+  claim @index == old @index and @slide == old @slide and @paths.size == old @paths.size
   claim every at, path in @paths {
     path.size >= 1
       and identical(path[0].from, (old @paths)[at][0].from)

@@ -1,10 +1,10 @@
 // Working a bump by hand, from nothing but what the player has measured or been given.
 import ./collision { millimeter }
 import ./entries { Entry }
-import ./glide { Glide, Party }
+import ./glide { Glide, Party, Trail }
 import ./plane { Point, middle }
 import ./precision { to_millimeters }
-import ./readings { Course, Reading, Trail, direction_of }
+import ./readings { Course, Reading, direction_of }
 import ./sheet { Sheet }
 import ./slide { Slide }
 
@@ -36,11 +36,7 @@ pub fn Figure.step(self) -> Point {
 // No aim is exact, so a bowl counts as stopped dead if the ruler would read 0 for a gap.
 fn given(glide: Glide, trail: Trail) -> Figure? {
   if trail.leg == 0 and trail.bowl == glide.slide.bowl { return Figure.slid(glide.slide) }
-  if to_millimeters(glide.path(trail.bowl)[trail.leg].velocity.speed()) == 0 {
-    Figure.still
-  } else {
-    none
-  }
+  if to_millimeters(glide.leg_of(trail).velocity.speed()) == 0 { Figure.still } else { none }
 }
 
 // `glide` is the trail's slide, as it played out.
@@ -63,14 +59,6 @@ pub fn figure_for(sheet: Sheet, glide: Glide, trail: Trail) -> Figure? {
   given(glide, trail) else Figure.measured(try sheet.readings.get(trail))
 }
 
-pub fn trail_before(entry: Entry, party: Party) -> Trail {
-  Trail { slide: entry.slide, bowl: party.bowl, leg: party.leg }
-}
-
-pub fn trail_after(entry: Entry, party: Party) -> Trail {
-  Trail { slide: entry.slide, bowl: party.bowl, leg: party.leg + 1 }
-}
-
 // One bowl's half of a bump, once both of its figures are known.
 pub data Working { before: Figure, after: Figure }
 
@@ -85,19 +73,19 @@ pub fn Working.kick(self) -> Int {
 pub fn working_for(sheet: Sheet, glide: Glide, entry: Entry, party: Party) -> Working? {
   claim if result is some(working) {
     entry.clue is not none
-      and figure_for(sheet, glide, trail_before(entry, party)) == working.before
-      and figure_for(sheet, glide, trail_after(entry, party)) == working.after
+      and figure_for(sheet, glide, glide.trail_before(party)) == working.before
+      and figure_for(sheet, glide, glide.trail_after(party)) == working.after
   }
 
   claim if result is none and entry.clue is not none {
-    figure_for(sheet, glide, trail_before(entry, party)) is none
-      or figure_for(sheet, glide, trail_after(entry, party)) is none
+    figure_for(sheet, glide, glide.trail_before(party)) is none
+      or figure_for(sheet, glide, glide.trail_after(party)) is none
   }
 
   if entry.clue is none { return none }
   Working {
-    before: try figure_for(sheet, glide, trail_before(entry, party)),
-    after: try figure_for(sheet, glide, trail_after(entry, party)),
+    before: try figure_for(sheet, glide, glide.trail_before(party)),
+    after: try figure_for(sheet, glide, glide.trail_after(party)),
   }
 }
 

@@ -41,7 +41,7 @@ test "a bump with too few dots gets no kick, though pace marks gave the speed be
   sheet = measured_by_key([glide])
   expect table_of(sheet, glide) == ["60 : 60", "too few dots", "29 : 29"]
   entry = entries_for([glide])[1]
-  expect figure_for(sheet, glide, trail_before(entry, entry.bump.second))?.speed() == "60.0"
+  expect figure_for(sheet, glide, glide.trail_before(entry.bump.second))?.speed() == "60.0"
   expect working_for(sheet, glide, entry, entry.bump.second) is none
 }
 
@@ -86,7 +86,7 @@ fn kick_range(glide: Glide, party: Party) -> (Int, Int) {
   var sheet = unmeasured([glide])
   var kicks = List.filled_by(24, at => {
     step = glide.after(party).velocity.step() * F64(at + 1)
-    sheet.note(trail_after(entry, party), Reading(step, at + 1))
+    sheet.note(glide.trail_after(party), Reading(step, at + 1))
     working_for(sheet, glide, entry, party)?.kick() else panic("the hit can't be worked")
   })
 

@@ -1,7 +1,8 @@
 // What the browser keeps: a sheet for each pool that has been played.
 import json { Json }
 import ./bowls { Bowl, Pearls, deal, known_empty }
-import ./readings { Reading, Trail }
+import ./glide { Trail }
+import ./readings { Reading }
 import ./sheet { Sheet }
 import ./slide { Slide }
 

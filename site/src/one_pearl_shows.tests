@@ -46,9 +46,7 @@ fn party_of(glide: Glide, bowl: Bowl) -> Party {
 
 // The ruler as the M key lays it on a bowl's course after the hit.
 fn ruler_after(glide: Glide, party: Party) -> Measurement? {
-  round_of_trails(glide).first_where(ruler => {
-    ruler.from.dot?.stretch is some(it) and it.bowl == party.bowl and it.leg == party.leg + 1
-  })
+  round_of_trails(glide).first_where(laid => laid.from.dot?.trail == glide.trail_after(party))
 }
 
 // What the page's ruler says of one gap after the hit. It's negative if the bowl bounced back.
@@ -60,7 +58,7 @@ fn Shot.first_gap(self, bowl: Bowl) -> Int {
   // A bowl that stops dead leaves no trail to lay the ruler on.
   if leg.velocity.speed() < 100_000 { return 0 }
   from = ruler_after(glide, party)?.from else panic("{bowl.title} can't be measured")
-  to = snap(glide, from.place + leg.velocity.step(), 1.0, preferred: from.dot?.stretch)
+  to = snap(glide, from.place + leg.velocity.step(), 1.0, from: from)
   words = Measurement { from, to }.describe()
   expect words.contains("{bowl.title} went ") and words.contains(" mm in 1 gap")
   length = words.words().list().filter_map(word => word.to_int()).first()

@@ -1,12 +1,12 @@
 // Pace marks, which stand in for dots where a bowl turns again too soon after a direct hit.
 import ./aim { forecast }
 import ./bowls { Bowl }
-import ./glide { Bump, Glide, Leg, Party }
+import ./glide { Bump, Glide, Leg, Party, Trail }
 import ./plane { Point, middle }
 import ./precision { to_millimeters }
 
-// Two marks, a flash apart, on the course of one leg of a bowl's path.
-pub data Pace { bowl: Bowl, leg: Int, marks: [Point; 2] }
+// Two marks, a flash apart, on the course of one trail.
+pub data Pace { trail: Trail, marks: [Point; 2] }
 
 pub fn Pace.course(self) -> Point { (@marks[1] - @marks[0]).normalize_or_zero() }
 
@@ -46,7 +46,7 @@ pub fn paces_of(glide: Glide) -> List<Pace> {
     step = glide.after(party).velocity.step()
     course = step.normalize_or_zero()
     from = glide.after(party).from - course * course.dot(excess)
-    Pace { bowl: party.bowl, leg: party.leg + 1, marks: [from, from + step] }
+    Pace { trail: glide.trail_after(party), marks: [from, from + step] }
   })
 }
 

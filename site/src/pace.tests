@@ -6,7 +6,7 @@ import ./sample_games { CloseTurn, direct_slide, first_glide, game_of, in_a_row 
 import ./slide { Slide, bearing_of }
 
 fn gaps(glide: Glide) -> List<(Bowl, F64)> {
-  paces_of(glide).map(pace => (pace.bowl, distance(pace.marks[0], pace.marks[1]).round()))
+  paces_of(glide).map(pace => (pace.trail.bowl, distance(pace.marks[0], pace.marks[1]).round()))
 }
 
 test "each bowl that leaves a direct hit without two dots has marks, a flash apart" {
@@ -48,16 +48,16 @@ fn expect_true_marks(glide: Glide, places: [Point]) {
   }
 
   met = [glide.bumps[0].first.bowl, glide.bumps[0].second.bowl]
-  expect paces.map(pace => pace.bowl) == met.filter(bowl => {
+  expect paces.map(pace => pace.trail.bowl) == met.filter(bowl => {
     leg = glide.path(bowl)[1]
     flashes = List.filled_by(25, flash => F64(flash)).count(it => leg.start <= it <= leg.end)
     flashes < 2 and leg.velocity.step().length() >= 0.5
   })
 
   for pace in paces {
-    leg = glide.path(pace.bowl)[1]
+    leg = glide.path(pace.trail.bowl)[1]
     [from, to] = pace.marks
-    expect pace.leg == 1 and distance(to - from, leg.velocity.step()) < 1e-6
+    expect pace.trail.leg == 1 and distance(to - from, leg.velocity.step()) < 1e-6
     expect (from - leg.from).cross(pace.course()).abs() < 1e-6
     expect distance(from, leg.from) < 65.0
 

@@ -1,6 +1,5 @@
 // What the ruler says of a trail.
 import json { Json }
-import ./bowls { Bowl }
 import ./plane { Point, angle_of, heading }
 
 // The way a bowl moved, in degrees clockwise from the top of the picture.
@@ -43,7 +42,3 @@ fn nearest_tenths(top: Size, bottom: Int) -> Int {
 
   (20 * Int(top) / bottom + 1) / 2
 }
-
-// One leg of one bowl's path in one slide, whether it's read on its dots or on its pace marks.
-pub data Trail { slide: Int, bowl: Bowl, leg: Int }
-pub Trail is Json

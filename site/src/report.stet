@@ -1,10 +1,10 @@
 // The notebook as plain text, to paste into a spreadsheet.
 import ./bowls { Bowl, Pearls }
 import ./clues { readable_speeds }
-import ./entries as notes { Entry }
-import ./glide { Glide, Party }
-import ./hand { Figure, figure_for, trail_after, trail_before, working_for }
-import ./readings { Course, Trail, course_of }
+import ./entries { Entry }
+import ./glide { Glide, Party, Trail }
+import ./hand { Figure, figure_for, working_for }
+import ./readings { Course, course_of }
 import ./sheet { Sheet }
 import ./wording
 
@@ -24,8 +24,8 @@ spec fn Row.is_for(self, sheet: Sheet, entry: Entry, party: Party) -> Bool {
 
 // Whether a row tells all that the player has measured or been given, and no more.
 spec fn Row.is_by_hand(self, sheet: Sheet, glide: Glide, entry: Entry, party: Party) -> Bool {
-  is_written_as(figure_for(sheet, glide, trail_before(entry, party)), @before)
-    and is_written_as(figure_for(sheet, glide, trail_after(entry, party)), @after)
+  is_written_as(figure_for(sheet, glide, glide.trail_before(party)), @before)
+    and is_written_as(figure_for(sheet, glide, glide.trail_after(party)), @after)
     and @kick == working_for(sheet, glide, entry, party)?.kick()
 }
 
@@ -86,8 +86,8 @@ fn read_row(sheet: Sheet, glide: Glide, entry: Entry, party: Party, kick: Int?) 
   Row {
     label: entry.label,
     bowl: party.bowl,
-    before: read_motion(glide, trail_before(entry, party), before),
-    after: read_motion(glide, trail_after(entry, party), after),
+    before: read_motion(glide, glide.trail_before(party), before),
+    after: read_motion(glide, glide.trail_after(party), after),
     kick,
     count: sheet.count_for(party.bowl),
   }
@@ -103,7 +103,7 @@ fn read_motion(glide: Glide, trail: Trail, speed: Int?) -> Motion? {
   course = if trail.leg == 0 {
     glide.slide.course()
   } else {
-    course_of(glide.path(trail.bowl)[trail.leg].velocity.step())
+    course_of(glide.leg_of(trail).velocity.step())
   }
 
   Motion { speed: "{try speed}", course }
@@ -114,8 +114,8 @@ fn worked_row(sheet: Sheet, glide: Glide, entry: Entry, party: Party) -> Row {
   Row {
     label: entry.label,
     bowl: party.bowl,
-    before: known_motion(sheet, glide, trail_before(entry, party)),
-    after: known_motion(sheet, glide, trail_after(entry, party)),
+    before: known_motion(sheet, glide, glide.trail_before(party)),
+    after: known_motion(sheet, glide, glide.trail_after(party)),
     kick: working_for(sheet, glide, entry, party)?.kick(),
     count: sheet.count_for(party.bowl),
   }

@@ -1,6 +1,6 @@
 import ./bowls { deal }
 import ./clues { ways_to_load }
-import ./entries as notes { entries_for }
+import ./entries { entries_for }
 import ./glide { last_flash, play_all }
 import ./layout { scatter }
 import ./sample_games { CloseTurn, direct_slide, first_glide, game_of, measured_by_key, unmeasured }

@@ -5,14 +5,14 @@ import ./slide { Slide }
 
 fn measured(from: Point, to: Point) -> Text {
   start = snap(chain(), from, 10.0)
-  Measurement { from: start, to: snap(chain(), to, 10.0, preferred: start.dot?.stretch) }.describe()
+  Measurement { from: start, to: snap(chain(), to, 10.0, from: start) }.describe()
 }
 
-test "the ruler along a stretch gives its speed" {
-  measurement = along(chain(), Stretch { bowl: :brick, leg: 1 })
+test "the ruler along a trail gives its speed" {
+  measurement = along(chain(), chain().trail(:brick, 1))
   expect measurement?.describe()
     == "Brick went 96 mm in 4 gaps: 24.0 mm a flash, on a course of 90°."
-  expect along(chain(), Stretch { bowl: :brick, leg: 0 }) is none
+  expect along(chain(), chain().trail(:brick, 0)) is none
 }
 
 test "the ruler's ends snap to dots, in either direction" {
@@ -22,7 +22,7 @@ test "the ruler's ends snap to dots, in either direction" {
 
 test "a bowl that has all but stopped has no course" {
   glide = Glide(Load([0, 1, 1, 1, 1, 1]), in_a_row(), Slide { bowl: :ash, bearing: 1, speed: 60 })
-  words = along(glide, Stretch { bowl: :ash, leg: 1 })?.describe() else panic("Ash is quite still")
+  words = along(glide, glide.trail(:ash, 1))?.describe() else panic("Ash is quite still")
   expect words.starts_with("Ash went 0 mm in ") and words.ends_with(" gaps: 0.0 mm a flash.")
 }
 
@@ -35,7 +35,7 @@ test "the ruler measures open water, and stops at the rim" {
   expect measured(point(0.0, 100.0), point(0.0, 900.0)) == "The ruler reads 400 mm."
 }
 
-test "where a bowl goes back over its trail, the ruler keeps to the stretch that it began on" {
+test "where a bowl goes back over its trail, the ruler keeps to the trail that it began on" {
   // Ash leaves a dot at -336 on its way out, and another at -336 on its way back.
   expect measured(point(-300.0, 0.0), point(-336.0, 0.0))
     == "Ash went 36 mm in 1 gap: 36.0 mm a flash, on a course of 270°."
@@ -50,7 +50,7 @@ fn cut_short() -> Glide {
 
 fn dragged(glide: Glide, from: F64, to: F64) -> Text {
   start = snap(glide, point(from, 0.0), 25.0)
-  end = snap(glide, point(to, 0.0), 25.0, preferred: start.dot?.stretch)
+  end = snap(glide, point(to, 0.0), 25.0, from: start)
   Measurement { from: start, to: end }.describe()
 }
 
@@ -62,7 +62,8 @@ test "pace marks are a trail of one gap, which their leg's one dot is no part of
 }
 
 test "the line between pace marks can be tapped, even past where the bowl turned" {
-  marks = Stretch { bowl: :brick, leg: 1, is_paced: true }
-  expect [-135.0, -96.0].all(x => stretch_near(cut_short(), point(x, 2.0), 3.0) == marks)
-  expect stretch_near(cut_short(), point(-135.0, 4.0), 3.0) is none
+  marks = cut_short().trail(:brick, 1)
+  expect along(cut_short(), marks)?.is_paced() == true
+  expect [-135.0, -96.0].all(x => trail_near(cut_short(), point(x, 2.0), 3.0) == marks)
+  expect trail_near(cut_short(), point(-135.0, 4.0), 3.0) is none
 }

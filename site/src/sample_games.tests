@@ -5,8 +5,7 @@ import ./entries { entries_for }
 import ./glide { Glide, halt_time, resting_places }
 import ./layout { scatter }
 import ./plane { Point, point }
-import ./readings { Trail }
-import ./ruler { Measurement, Stretch, along, next_stretch }
+import ./ruler { Measurement, along, along_next }
 import ./sheet { Sheet }
 import ./slide { Slide, Speed }
 import ./tags { Tag, tags_for }
@@ -62,7 +61,7 @@ pub fn game_of(number: Int, turns: [Turn]) -> List<Glide> {
   var glides = List<Glide>()
   for turn in turns {
     places = resting_places(scatter(number), glides)
-    glides.push(Glide(deal(number), places, turn.slide(places)))
+    glides.push(Glide(deal(number), places, turn.slide(places), index: glides.size))
   }
 
   glides
@@ -77,23 +76,21 @@ pub fn unmeasured(glides: [Glide]) -> Sheet {
 // The ruler as M lays it at each press, once round the trails.
 pub fn round_of_trails(glide: Glide) -> List<Measurement> {
   var rulers = List<Measurement>()
-  first = next_stretch(glide, none) else return rulers
-  var stretch = first
-  loop {
-    rulers.push(along(glide, stretch) else panic("M laid the ruler on nothing"))
-    stretch = next_stretch(glide, stretch) else panic("the trails have gone")
-    if stretch == first { return rulers }
+  while along_next(glide, rulers.last()) is some(laid) and laid != rulers.first() {
+    rulers.push(laid)
   }
+
+  rulers
 }
 
 // The sheet after M has been pressed some times in each slide, or else all the way round.
 pub fn measured_by_key(glides: [Glide], presses: Int? = none) -> Sheet {
   var sheet = unmeasured(glides)
-  for slide, glide in glides {
+  for glide in glides {
     for at, laid in round_of_trails(glide) {
       if at == presses { break }
-      (stretch, noted) = laid.reading() else panic("the ruler isn't on a trail")
-      sheet.note(Trail { slide, bowl: stretch.bowl, leg: stretch.leg }, noted)
+      (trail, noted) = laid.reading() else panic("the ruler isn't on a trail")
+      sheet.note(trail, noted)
     }
   }
 
@@ -106,9 +103,7 @@ pub fn rulers_for(glide: Glide) -> List<Measurement> {
   var rulers = List<Measurement>()
   for bowl in Bowl.all {
     for leg in 0..glide.path(bowl).size {
-      for is_paced in [false, true] {
-        if along(glide, Stretch { bowl, leg, is_paced }) is some(ruler) { rulers.push(ruler) }
-      }
+      if along(glide, glide.trail(bowl, leg)) is some(laid) { rulers.push(laid) }
     }
   }
 

@@ -1,7 +1,8 @@
 // All that the player has done in one pool. The rest of a game is worked out from this.
 import json { Json }
 import ./bowls { Bowl, Load, Pearls, bowl_count, known_empty }
-import ./readings { Reading, Trail }
+import ./glide { Trail }
+import ./readings { Reading }
 import ./slide { Slide }
 
 pub const most_slides = 7

@@ -1,10 +1,10 @@
 // What a mouse or a finger is on, given that neither is exact.
 import ./aim { bowl_at }
 import ./bowls { Bowl }
-import ./glide { Glide }
+import ./glide { Glide, Trail }
 import ./pace { paces_of }
 import ./plane { Point, distance_from_segment }
-import ./ruler { End, Stretch, ends_of, snap, stretch_near }
+import ./ruler { End, ends_of, snap, trail_near }
 import ./tags { Tag }
 
 // `pixel` is the size of one CSS pixel, in the pool's millimeters.
@@ -37,15 +37,15 @@ pub fn Spot.bowl(self, places: [Point], glide: Glide?, tags: [Tag]) -> Bowl? {
   bowl_at(places, @place, if is_on_dot { 0.0 } else { margin })
 }
 
-// A drag keeps to the `preferred` stretch, even where another's mark lies across it.
-pub fn Spot.ruler_end(self, glide: Glide?, preferred: Stretch? = none) -> End {
-  end = snap(glide, @place, 2.0 * @slack(), preferred: preferred)
-  if preferred is not none and end.dot?.stretch == preferred { end } else { @mark(glide) else end }
+// A drag keeps to the trail that it was drawn `from`, even where another's mark lies across it.
+pub fn Spot.ruler_end(self, glide: Glide?, from: End? = none) -> End {
+  end = snap(glide, @place, 2.0 * @slack(), from: from)
+  if end.is_in_step_with(from) { end } else { @mark(glide) else end }
 }
 
-pub fn Spot.trail(self, glide: Glide) -> Stretch? {
-  if @mark(glide)?.dot is some(dot) { return dot.stretch }
-  stretch_near(glide, @place, 2.0 * @slack())
+pub fn Spot.trail(self, glide: Glide) -> Trail? {
+  if @mark(glide)?.dot is some(dot) { return dot.trail }
+  trail_near(glide, @place, 2.0 * @slack())
 }
 
 // The tag that's painted here, or else the nearest in reach, unless the press is on a pace mark.

@@ -78,16 +78,17 @@ test "a tap or a drag on any part of a pace mark measures its pair, even over a 
     glide = Turn { bowl, speed }.glide(number)
     tags = tags_after(glide, screen.pixel())
     for pace in paces_of(glide) {
-      pair = Stretch { bowl: pace.bowl, leg: pace.leg, is_paced: true }
+      expect along(glide, pace.trail) is some(pair)
+        and [pair.from.place, pair.to.place] == pace.marks
       offset = pace.course().perpendicular() * (mark_arm(screen.pixel()) * F64(aside) / 128.0)
       [first, second] = pace.marks.map(mark => screen.spot(mark + offset))[..] else panic("a pair")
       for (from, to) in [(first, second), (second, first)] {
         expect from.bowl(List.filled(7, from.place), glide, []) is none
-          and from.trail(glide) == pair
+          and from.trail(glide) == pace.trail
         expect from.tag(tags, glide) is none
         start = from.ruler_end(glide)
-        end = to.ruler_end(glide, preferred: start.dot?.stretch)
-        expect Measurement { from: start, to: end }.gaps() == (pair, 1)
+        drawn = Measurement { from: start, to: to.ruler_end(glide, from: start) }
+        expect drawn.gaps() == (pace.trail, 1) and drawn.is_paced()
       }
     }
   }
@@ -115,8 +116,8 @@ test "a tap anywhere along a trail lays the ruler there" (
   glide = turn.glide(number)
   for ruler in rulers_for(glide) {
     spot = screen.spot(ruler.from.place.mix(ruler.to.place, F64(part) / 255.0))
-    expect spot.trail(glide) is some(stretch)
-      and along(glide, stretch) is some(laid)
+    expect spot.trail(glide) is some(trail)
+      and along(glide, trail) is some(laid)
       and detour(laid, spot.place) <= 4.0 * spot.slack()
   }
 }
@@ -126,7 +127,7 @@ test "a tap on a dot measures its own trail, even where the bowl goes back over 
 ) {
   // Ash's dots are at -396, -336 and -276 on its way out, and from -264 by 36 on its way back.
   expect [-276.0, -264.0].map(x => screen.spot(point(x, 0.0)).trail(chain()))
-    == [Stretch { bowl: :ash, leg: 0 }, Stretch { bowl: :ash, leg: 1 }]
+    == [Trail { slide: 0, bowl: :ash, leg: 0 }, Trail { slide: 0, bowl: :ash, leg: 1 }]
 }
 
 test "a tap beside a trail, or in line with it but past its end, measures nothing" {
@@ -138,7 +139,7 @@ test "a tap beside a trail, or in line with it but past its end, measures nothin
   glide = Glide(deal(1), places, Slide { bowl: :ash, bearing: 0, speed: 40 })
   tapped = [point(24.0, 11.0), point(24.0, 13.0), point(-410.0, 0.0)]
   expect tapped.map(place => screen.spot(place).trail(glide))
-    == [Stretch { bowl: :ash, leg: 0 }, none, none]
+    == [Trail { slide: 0, bowl: :ash, leg: 0 }, none, none]
 }
 
 test "a tap on any part of a tag chooses the tag that shows there" (

@@ -1,7 +1,7 @@
 // Where the bumps' tags go. A tag is as many pixels wide on any screen, so this depends on `pixel`,
 // which is the size of one CSS pixel in the pool's millimeters.
 import math { pi }
-import ./entries as notes { Entry }
+import ./entries { Entry }
 import ./glide { Bump, Glide }
 import ./lid_layout { lid_places, lifted_lid_radius }
 import ./pace { mark_radius, paces_of }

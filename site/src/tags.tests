@@ -1,5 +1,5 @@
 // Wherever a game leaves the bowls, and on any screen, the tags hide nothing.
-import ./entries as notes { entries_for }
+import ./entries { entries_for }
 import ./glide { halt_time }
 import ./sample_games { PoolWidth, Turn, chain, direct_slide, first_glide, game_of }
 

@@ -192,7 +192,8 @@ test "a pearl shows whole, wherever a pace mark lies on it" {
 fn on_a_trail(glide: Glide, places: [Point]) -> (Int, Measurement)? {
   for at, place in places {
     end = all_dots(glide).first_where(it => distance(it.place, place) < 3.0) else continue
-    ruler = along(glide, (end.dot else continue).stretch) else continue
+    ruler = along(glide, (end.dot else continue).trail) else continue
+    if not ruler.from.is_in_step_with(end) { continue }
     if [ruler.from, ruler.to].all(it => distance(it.place, place) > 40.0) { return (at, ruler) }
   }
 

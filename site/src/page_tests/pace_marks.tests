@@ -61,7 +61,7 @@ fn shows_marks(tab: BrowserTab, pace: Pace, under_pearl: Point? = none) -> Bool 
     place = mark + pace.course().perpendicular() * aside
     if under_pearl is some(pearl) and distance(place, pearl) < 12.0 { return true }
     color = color_at(tab, place)
-    color.a == 255 and difference(color, pace.bowl.color) < 150
+    color.a == 255 and difference(color, pace.trail.bowl.color) < 150
   }))
 }
 
@@ -85,7 +85,7 @@ test "pace marks appear once the slide has been watched, and go with its trails"
 test "pace marks show over a resting bowl, with its lid on or off" {
   set_time_limit(2m)
   glide = first_glide(42, direct_slide(42, :gold, :brick))
-  pace = paces_of(glide).first_where(it => it.bowl == :gold) else panic("Gold has no marks")
+  pace = paces_of(glide).first_where(it => it.trail.bowl == :gold) else panic("Gold has no marks")
   expect pace.marks.all(mark => distance(mark, glide.place_at(:brick, halt_time)) < bowl_radius)
   tab = open_on(each(false, true), "/?pool=42")
   tab.set_reduced_motion(true)

@@ -1,7 +1,7 @@
 // The notebook with "Ruler only".
 import test_tabs { BrowserTab, css }
 import /site/src/plane { point }
-import /site/src/ruler { Stretch, along }
+import /site/src/ruler { along }
 import /site/src/sample_games { direct_slide, first_glide }
 import ./player {
   advice, aim_at, brick_dot, choose_help, figures, kicks, open_on_phone, open_with_ruler, pull,
@@ -102,7 +102,7 @@ test "a bowl that stops dead has its kick at once, and measuring changes nothing
   expect figures(tab) == "{given}, after ?"
 
   glide = first_glide(223, direct_slide(223, :ash, :gold))
-  gold = along(glide, Stretch { bowl: :gold, leg: 3 }) else panic("Gold has no trail")
+  gold = along(glide, glide.trail(:gold, 3)) else panic("Gold has no trail")
   saved = saved_text(tab)
   pull(tab, gold.from.place.mix(gold.to.place, 0.4), point(200.0, -50.0))
   tab.pointer_up()

@@ -64,8 +64,9 @@ pub fn Scene.paint(self, pen: Pen) {
 
 // The dots that are being measured are painted again, in case a bowl has come to rest on them.
 fn Scene.paint_measured_dots(self, pen: Pen) {
-  if @glide is some(glide) and @ruler?.gaps() is some((stretch, _)) and not stretch.is_paced {
-    trails.paint_leg(pen, glide, stretch.bowl, stretch.leg, @time)
+  ruler = @ruler else return
+  if @glide is some(glide) and ruler.gaps() is some((trail, _)) and not ruler.is_paced() {
+    trails.paint_trail(pen, glide, trail, @time)
   }
 }
 

@@ -1,7 +1,7 @@
 // The dots that the lamp leaves behind each bowl.
 import browser
 import /site/src/bowls { Bowl }
-import /site/src/glide { Bump, Glide, Leg, halt_time, last_flash }
+import /site/src/glide { Bump, Glide, Leg, Trail, halt_time, last_flash }
 import /site/src/pace { Pace, mark_arm }
 import /site/src/plane { Point, bowl_radius, point }
 import /site/src/tags { Tag }
@@ -12,7 +12,7 @@ pub fn paint_trails(pen: Pen, glide: Glide, time: F64) {
   moved = Bowl.all.filter(bowl => has_moved(glide.path(bowl), time))
   for bowl in moved { paint_starting_place(pen, bowl, glide.path(bowl)[0].from) }
   for bowl in moved {
-    for index in 0..glide.path(bowl).size { paint_leg(pen, glide, bowl, index, time) }
+    for leg in 0..glide.path(bowl).size { paint_trail(pen, glide, glide.trail(bowl, leg), time) }
   }
 }
 
@@ -42,12 +42,12 @@ fn dot_radius(leg: Leg, pixel: F64) -> F64 {
 }
 
 // Dots change between solid and hollow at each turn, since a bowl often goes back over its trail.
-pub fn paint_leg(pen: Pen, glide: Glide, bowl: Bowl, index: Int, time: F64) {
-  leg = glide.path(bowl)[index]
+pub fn paint_trail(pen: Pen, glide: Glide, trail: Trail, time: F64) {
+  (bowl, leg) = (trail.bowl, glide.leg_of(trail))
   end = min(min(leg.end, time), F64(last_flash))
   if end < leg.start or leg.velocity.is_still() { return }
   pen.layer(0.4, () => pen.line(leg.from, leg.place_at(end), bowl.color, pen.pixel))
-  is_hollow = (index % 2 == 0) != (bowl == glide.slide.bowl)
+  is_hollow = (trail.leg % 2 == 0) != (bowl == glide.slide.bowl)
   radius = dot_radius(leg, pen.pixel)
 
   // A ring that's thinner than a pixel is too faint to count.
@@ -66,11 +66,11 @@ pub fn paint_leg(pen: Pen, glide: Glide, bowl: Bowl, index: Int, time: F64) {
 pub fn paint_pace(pen: Pen, pace: Pace) {
   pen.layer(0.8, () => {
     pen.context.set_line_dash([2.0 * pen.pixel, 3.0 * pen.pixel])
-    pen.line(pace.marks[0], pace.marks[1], pace.bowl.color, pen.pixel)
+    pen.line(pace.marks[0], pace.marks[1], pace.trail.bowl.color, pen.pixel)
   })
 
   width = mark_arm(pen.pixel) / 3.0
-  for (color, edge) in [("#041820", pen.pixel), (pace.bowl.color, 0.0)] {
+  for (color, edge) in [("#041820", pen.pixel), (pace.trail.bowl.color, 0.0)] {
     for mark in pace.marks {
       (from, to) = pace.bar_at(mark, pen.pixel)
       pen.line(from, to, color, width + 2.0 * edge)

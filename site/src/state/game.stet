@@ -3,10 +3,10 @@ import router
 import storage
 import widgets/toasts
 import /site/src/bowls { Bowl, Pearls, deal }
-import /site/src/glide { play_all, resting_places }
+import /site/src/glide { Trail, play_all, resting_places }
 import /site/src/layout { scatter }
 import /site/src/logbook { Logbook, Move, PoolNumber, is_damaged }
-import /site/src/readings { Reading, Trail }
+import /site/src/readings { Reading }
 import /site/src/slide { Slide }
 
 const save_key = "covered-bowls"

@@ -76,7 +76,7 @@ pub fn move(event: PointerEvent) {
   match press.grip {
     :bowl(bowl) => pull(bowl, spot.place)
     :ruler(from) => {
-      to = spot.ruler_end(study.glide, preferred: from.dot?.stretch)
+      to = spot.ruler_end(study.glide, from: from)
       study.lay_ruler(Measurement { from, to })
     }
   }
@@ -100,8 +100,8 @@ pub fn release(event: PointerEvent) {
 
 fn tap_water(spot: Spot) {
   if spot.tag(study.tags, study.glide) is some(tag) { return study.choose_bump(tag.label) }
-  if study.glide is some(glide) and spot.trail(glide) is some(stretch) {
-    study.measure(stretch)
+  if study.glide is some(glide) and spot.trail(glide) is some(trail) {
+    study.measure(trail)
   } else {
     study.lay_ruler(none)
   }

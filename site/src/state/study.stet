@@ -1,11 +1,10 @@
 // The slide and the bump that the player is looking at, and the ruler that's laid on the trails.
 import /site/src/clues { ways_to_load }
-import /site/src/entries as notes { Entry, entries_for }
-import /site/src/glide { Glide }
+import /site/src/entries { Entry, entries_for }
+import /site/src/glide { Glide, Trail }
 import /site/src/pace { Pace, paces_of }
 import /site/src/paint/water { span }
-import /site/src/readings { Trail }
-import /site/src/ruler { Measurement, Stretch, along, next_stretch }
+import /site/src/ruler { Measurement, along, along_next }
 import /site/src/tags { Tag, tags_for }
 import ./game
 import ./playback
@@ -72,18 +71,18 @@ pub fn lay_ruler(measurement: Measurement?) { @laid = measurement.map(it => (@gl
 
 // Notes what the ruler reads, if it's on two dots of one trail.
 pub fn note_reading() {
-  (stretch, reading) = @ruler?.reading() else return
-  game.note(Trail { slide: @slide, bowl: stretch.bowl, leg: stretch.leg }, reading)
+  (trail, reading) = @ruler?.reading() else return
+  game.note(trail, reading)
 }
 
-pub fn measure(stretch: Stretch) {
-  lay_ruler(along(@glide else return, stretch))
+pub fn measure(trail: Trail) {
+  lay_ruler(along(@glide else return, trail))
   note_reading()
 }
 
 pub fn measure_next() {
-  current = @ruler?.from.dot?.stretch
-  if next_stretch(@glide else return, current) is some(stretch) { measure(stretch) }
+  lay_ruler(along_next(@glide else return, @ruler) else return)
+  note_reading()
 }
 
 task start_afresh {

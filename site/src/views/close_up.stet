@@ -1,11 +1,10 @@
 // The chosen bump: what the ruler reads on either side of it, and what that says about the weights.
 import /site/src/clues { readable_speeds }
 import /site/src/entries { Entry }
-import /site/src/glide { Glide, Party }
-import /site/src/hand { figure_for, trail_after, trail_before, working_for }
+import /site/src/glide { Glide, Party, Trail }
+import /site/src/hand { figure_for, working_for }
 import /site/src/paint/kicks { Change, kick_color }
-import /site/src/readings { Trail }
-import /site/src/ruler { Stretch, stretch_after }
+import /site/src/ruler { along }
 import /site/src/state/game
 import /site/src/state/settings
 import /site/src/state/study
@@ -77,20 +76,8 @@ view Readings(glide: Glide, entry: Entry, party: Party, kick: Int?) {
 
   <div class="readings">
     <Chip bowl={party.bowl}/>
-    <Speed
-      name="before"
-      glide={glide}
-      trail={trail_before(entry, party)}
-      stretch={Stretch { bowl: party.bowl, leg: party.leg }}
-      speed={@speeds.0}
-    />
-    <Speed
-      name="after"
-      glide={glide}
-      trail={trail_after(entry, party)}
-      stretch={stretch_after(glide, party)}
-      speed={@speeds.1}
-    />
+    <Speed name="before" glide={glide} trail={glide.trail_before(party)} speed={@speeds.0}/>
+    <Speed name="after" glide={glide} trail={glide.trail_after(party)} speed={@speeds.1}/>
     if kick is some(size) {
       <span class="reading" style.color={kick_color(party.bowl)}>
         <small>"kick"</small><b>"{size}"</b>
@@ -101,9 +88,11 @@ view Readings(glide: Glide, entry: Entry, party: Party, kick: Int?) {
 
 // A speed that comes from dots or pace marks is a button, which lays the ruler along them.
 // `speed` is the notebook's own figure, which isn't shown with "Ruler only".
-view Speed(name: Literal, glide: Glide, trail: Trail, stretch: Stretch, speed: Int?) {
-  leg = glide.path(stretch.bowl).get(stretch.leg) else return
-  can_measure = stretch.is_paced or (leg.gap_count() > 0 and not leg.velocity.is_still())
+view Speed(name: Literal, glide: Glide, trail: Trail, speed: Int?) {
+  if trail.leg >= glide.path(trail.bowl).size { return }
+
+  // Pace marks give the speed after their hit, and not the one before the next bump.
+  can_measure = along(glide, trail) is some(laid) and (name == "after" or not laid.is_paced())
   (shown, course) = if settings.gives_readings {
     (speed.map(it => "{it}") else "–", "")
   } else if figure_for(game.sheet, glide, trail) is some(figure) {
@@ -115,9 +104,9 @@ view Speed(name: Literal, glide: Glide, trail: Trail, stretch: Stretch, speed: I
   if can_measure {
     <button
       class="plain reading {name}"
-      aria-label="{stretch.bowl.title} {name}: {shown}{course}. Measure it"
+      aria-label="{trail.bowl.title} {name}: {shown}{course}. Measure it"
       on.click={
-        study.measure(stretch)
+        study.measure(trail)
         Window.scroll_into_view("stage")
       }
     >
