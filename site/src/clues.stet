@@ -76,11 +76,16 @@ pub proof fn a_direct_hit_settles_a_count(glide: Glide, load: Load, index: Int, 
   )
 }
 
-// A bowl's first leg needs no dots, since it's either at rest or just as the player slid it.
-// Nor does the leg after a direct hit, where a bowl that moves has pace marks in their place.
+// Whether a bowl's speed can be read before a bump, and whether it can after. Its first leg needs
+// no dots, since it's either at rest or just as the player slid it. A direct hit ends a first leg,
+// and a bowl that leaves one without dots has pace marks in their place.
+fn has_enough_dots(glide: Glide, party: Party) -> (Bool, Bool) {
+  if is_in_direct_hit(glide, party) { return (true, true) }
+  (party.leg == 0 or glide.before(party).gap_count() > 0, glide.after(party).gap_count() > 0)
+}
+
 fn is_measurable(glide: Glide, party: Party) -> Bool {
-  if is_in_direct_hit(glide, party) { return true }
-  (party.leg == 0 or glide.before(party).gap_count() > 0) and glide.after(party).gap_count() > 0
+  has_enough_dots(glide, party) == (true, true)
 }
 
 // What the ruler reads for one gap before a bump, and for one after it.
@@ -95,8 +100,7 @@ pub fn speeds_of(glide: Glide, party: Party) -> (Int, Int) {
 // Those two speeds as the notebook gives them. One that left too few dots is missing.
 pub fn readable_speeds(glide: Glide, party: Party) -> (Int?, Int?) {
   (before, after) = speeds_of(glide, party)
-  has_before = party.leg == 0 or glide.before(party).gap_count() > 0
-  has_after = is_in_direct_hit(glide, party) or glide.after(party).gap_count() > 0
+  (has_before, has_after) = has_enough_dots(glide, party)
   (if has_before { before } else { none }, if has_after { after } else { none })
 }
 

@@ -88,11 +88,3 @@ pub fn working_for(sheet: Sheet, glide: Glide, entry: Entry, party: Party) -> Wo
     after: try figure_for(sheet, glide, glide.trail_after(party)),
   }
 }
-
-// What the table says of a bump's kicks.
-pub fn worked_kicks(sheet: Sheet, glide: Glide, entry: Entry) -> Text {
-  if entry.clue is none { return "too few dots" }
-  first = working_for(sheet, glide, entry, entry.bump.first) else return "to measure"
-  second = working_for(sheet, glide, entry, entry.bump.second) else return "to measure"
-  "{first.kick()} : {second.kick()}"
-}

@@ -1,6 +1,7 @@
 import ./aim { forecast }
 import ./bowls { Load, Pearls }
 import ./entries { entries_for }
+import ./figures { kicks_text }
 import ./sample_games { CloseTurn, direct_slide, first_glide, game_of, measured_by_key, unmeasured }
 
 fn measured(length: Size, gaps: Int, course: Course) -> Figure {
@@ -32,7 +33,7 @@ test "the slid bowl's course is to the nearest degree, and is never 360" {
 }
 
 fn table_of(sheet: Sheet, glide: Glide) -> List<Text> {
-  entries_for([glide]).map(entry => worked_kicks(sheet, glide, entry))
+  entries_for([glide]).map(entry => kicks_text(sheet, glide, entry, false))
 }
 
 test "a bump with too few dots gets no kick, though pace marks gave the speed before it" {

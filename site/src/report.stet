@@ -1,15 +1,11 @@
 // The notebook as plain text, to paste into a spreadsheet.
 import ./bowls { Bowl, Pearls }
-import ./clues { readable_speeds }
 import ./entries { Entry }
-import ./glide { Glide, Party, Trail }
+import ./figures { Motion, figures_for }
+import ./glide { Glide, Party }
 import ./hand { Figure, figure_for, working_for }
-import ./readings { Course, course_of }
 import ./sheet { Sheet }
 import ./wording
-
-// A bowl's speed as the close-up writes it, and its course.
-data Motion { speed: Text, course: Course? }
 
 // One bowl's part in one bump.
 data Row { label: Text, bowl: Bowl, before: Motion?, after: Motion?, kick: Int?, count: Pearls? }
@@ -67,63 +63,23 @@ pub fn Report.new(
   var rows = List<Row>()
   for entry in entries {
     glide = glides[entry.slide]
-    (first, second) = (entry.bump.first, entry.bump.second)
-    if gives_readings {
-      rows.push(read_row(sheet, glide, entry, first, entry.clue?.first_kick))
-      rows.push(read_row(sheet, glide, entry, second, entry.clue?.second_kick))
-    } else {
-      rows.push(worked_row(sheet, glide, entry, first))
-      rows.push(worked_row(sheet, glide, entry, second))
-    }
+    rows.push(row_for(sheet, glide, entry, entry.bump.first, gives_readings))
+    rows.push(row_for(sheet, glide, entry, entry.bump.second, gives_readings))
   }
 
   Report { pool, total, rows, ways: if gives_readings { ways } else { none } }
 }
 
-// A row of the notebook's own readings. `kick` is what the bump's clue has for this bowl.
-fn read_row(sheet: Sheet, glide: Glide, entry: Entry, party: Party, kick: Int?) -> Row {
-  (before, after) = readable_speeds(glide, party)
+fn row_for(sheet: Sheet, glide: Glide, entry: Entry, party: Party, gives_readings: Bool) -> Row {
+  figures = figures_for(sheet, glide, entry, party, gives_readings)
   Row {
     label: entry.label,
     bowl: party.bowl,
-    before: read_motion(glide, glide.trail_before(party), before),
-    after: read_motion(glide, glide.trail_after(party), after),
-    kick,
+    before: figures.before,
+    after: figures.after,
+    kick: figures.kick?.size,
     count: sheet.count_for(party.bowl),
   }
-}
-
-fn read_motion(glide: Glide, trail: Trail, speed: Int?) -> Motion? {
-  claim (result is none) == (speed is none)
-  claim if result is some(motion) { (motion.course is none) == (speed == 0) }
-
-  if speed == 0 { return Motion { speed: "0", course: none } }
-
-  // On half a degree, the slide's course and its velocity's might be rounded different ways.
-  course = if trail.leg == 0 {
-    glide.slide.course()
-  } else {
-    course_of(glide.leg_of(trail).velocity.step())
-  }
-
-  Motion { speed: "{try speed}", course }
-}
-
-// A row of just what the player has measured or been given.
-fn worked_row(sheet: Sheet, glide: Glide, entry: Entry, party: Party) -> Row {
-  Row {
-    label: entry.label,
-    bowl: party.bowl,
-    before: known_motion(sheet, glide, glide.trail_before(party)),
-    after: known_motion(sheet, glide, glide.trail_after(party)),
-    kick: working_for(sheet, glide, entry, party)?.kick(),
-    count: sheet.count_for(party.bowl),
-  }
-}
-
-fn known_motion(sheet: Sheet, glide: Glide, trail: Trail) -> Motion? {
-  figure = try figure_for(sheet, glide, trail)
-  Motion { speed: figure.speed(), course: figure.course() }
 }
 
 type Cells = [Text; 8]

@@ -9,7 +9,6 @@ import /site/src/pace { paces_of }
 import /site/src/plane { Point, distance, heading, point }
 import /site/src/ruler { Measurement, all_dots, along }
 import /site/src/sample_games { Turn, direct_slide, first_glide, opening }
-import /site/src/slide as sliding { Slide }
 import ./player {
   advice, aim_at, color_at, difference, gold_place, lift_anyway, lift_with, open_on, open_pool,
   pixel_on, pull, shows_lid, slide, tags_on,

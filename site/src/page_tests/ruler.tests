@@ -4,7 +4,6 @@ import /site/src/bowls { Bowl }
 import /site/src/plane { Point, point }
 import /site/src/ruler { along }
 import /site/src/sample_games { Turn, direct_slide, first_glide, rulers_for }
-import /site/src/slide as sliding { Slide }
 import ./player { advice, brick_dot, color_at, open_pool, pull, slide, tap_at, wait_for_halt }
 
 with test_tabs

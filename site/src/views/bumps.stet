@@ -3,7 +3,7 @@ import fields
 import icons { Icon }
 import extra/data_table
 import /site/src/entries { Entry, fit }
-import /site/src/hand { worked_kicks }
+import /site/src/figures { kicks_text }
 import /site/src/state/game
 import /site/src/state/settings
 import /site/src/state/study
@@ -12,12 +12,9 @@ import ./chip { Chip }
 data Line { label: Text, kicks: Text, fit: Text }
 Line is fields.Fields
 
-fn kicks_of(entry: Entry) -> Text {
-  if not settings.gives_readings {
-    return worked_kicks(game.sheet, game.glides[entry.slide], entry)
-  }
-
-  if entry.clue is some(clue) { "{clue.first_kick} : {clue.second_kick}" } else { "–" }
+fn line_for(entry: Entry) -> Line {
+  kicks = kicks_text(game.sheet, game.glides[entry.slide], entry, settings.gives_readings)
+  Line { label: entry.label, kicks, fit: "" }
 }
 
 pub view Bumps() {
@@ -28,9 +25,7 @@ pub view Bumps() {
   ].filter(column => column.field != "fit" or settings.checks_counts)
 
   // The latest slide comes first, so that its bumps are in view.
-  live lines = study.entries
-    .sorted_by(entry => -entry.slide)
-    .map(entry => Line { label: entry.label, kicks: kicks_of(entry), fit: "" })
+  live lines = study.entries.sorted_by(entry => -entry.slide).map(entry => line_for(entry))
   live table = data_table.table(@lines, line => line.label, @columns, is_paged: false)
 
   <data_table.Table table={@table} label="Bumps" cards={false} class="bumps">

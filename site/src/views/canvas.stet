@@ -1,11 +1,12 @@
 // A canvas that follows a picture's data, and the size that the style sheet gives it.
 import browser
-import /site/src/paint/kicks { Change }
+import /site/src/figures { Kick }
+import /site/src/paint/kicks
 import /site/src/paint/pen { Pen }
 import /site/src/paint/scene { Scene }
 import /site/src/paint/water
 
-pub type Picture = basin | caustics | scene(Scene) | kicks(Change?, Change?)
+pub type Picture = basin | caustics | scene(Scene) | kicks(Kick?, Kick?)
 
 fn Picture.paint(self, canvas: HTMLCanvasElement) {
   span = if self is :kicks(_, _) { kicks.span } else { water.span }
@@ -14,7 +15,7 @@ fn Picture.paint(self, canvas: HTMLCanvasElement) {
     :basin => water.paint_basin(pen)
     :caustics => water.paint_caustics(pen)
     :scene(shown) => shown.paint(pen)
-    :kicks(first, second) => kicks.paint_changes(pen, first, second)
+    :kicks(first, second) => kicks.paint_kicks(pen, first, second)
   }
 }
 

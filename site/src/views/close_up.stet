@@ -1,9 +1,8 @@
 // The chosen bump: what the ruler reads on either side of it, and what that says about the weights.
-import /site/src/clues { readable_speeds }
 import /site/src/entries { Entry }
+import /site/src/figures { Figures, Motion, figures_for }
 import /site/src/glide { Glide, Party, Trail }
-import /site/src/hand { figure_for, working_for }
-import /site/src/paint/kicks { Change, kick_color }
+import /site/src/paint/kicks { kick_color }
 import /site/src/ruler { along }
 import /site/src/state/game
 import /site/src/state/settings
@@ -13,40 +12,22 @@ import ./balance { Balance }
 import ./canvas { Canvas }
 import ./chip { Chip }
 
-// A bowl's arrows, and the figure that's written under them.
-data Kick { change: Change, size: Int }
-
-// `size` is what the bump's clue has for this bowl.
-fn kick_of(glide: Glide, entry: Entry, party: Party, size: Int?) -> Kick? {
-  bowl = party.bowl
-  if settings.gives_readings {
-    (before, after) = (glide.before(party).velocity.step(), glide.after(party).velocity.step())
-    return Kick { change: Change { bowl, before, after }, size: try size }
-  }
-
-  working = try working_for(game.sheet, glide, entry, party)
-  (before, after) = (working.before.step(), working.after.step())
-  Kick { change: Change { bowl, before, after }, size: working.kick() }
-}
-
 pub view CloseUp(glide: Glide, entry: Entry) {
-  live first = entry.bump.first
-  live second = entry.bump.second
-  live first_kick = kick_of(glide, entry, @first, entry.clue?.first_kick)
-  live second_kick = kick_of(glide, entry, @second, entry.clue?.second_kick)
+  live first = figures_for(game.sheet, glide, entry, entry.bump.first, settings.gives_readings)
+  live second = figures_for(game.sheet, glide, entry, entry.bump.second, settings.gives_readings)
 
   <div class="close-up">
-    <h3>"{entry.label} · {@first.bowl.title} and {@second.bowl.title}"</h3>
+    <h3>"{entry.label} · {entry.bump.first.bowl.title} and {entry.bump.second.bowl.title}"</h3>
     <div class="plate" class.with-courses={not settings.gives_readings}>
-      if @first_kick is not none or @second_kick is not none {
+      if @first.kick is not none or @second.kick is not none {
         <Canvas
-          picture={:kicks(@first_kick?.change, @second_kick?.change)}
+          picture={:kicks(@first.kick, @second.kick)}
           role="img"
           aria-label="Each bowl's velocity before and after, and the kick between them"
         />
       }
-      <Readings glide={glide} entry={entry} party={@first} kick={@first_kick?.size}/>
-      <Readings glide={glide} entry={entry} party={@second} kick={@second_kick?.size}/>
+      <BowlFigures glide={glide} party={entry.bump.first} figures={@first}/>
+      <BowlFigures glide={glide} party={entry.bump.second} figures={@second}/>
     </div>
     <Lesson entry={entry}/>
   </div>
@@ -71,34 +52,38 @@ view Lesson(entry: Entry) {
   }
 }
 
-view Readings(glide: Glide, entry: Entry, party: Party, kick: Int?) {
-  live speeds = readable_speeds(glide, party)
+view BowlFigures(glide: Glide, party: Party, figures: Figures) {
+  (before, after) = (glide.trail_before(party), glide.trail_after(party))
+
+  // Pace marks are measured as the speed after their hit, and not as the one before the next bump.
+  has_dots_before = along(glide, before) is some(laid) and not laid.is_paced()
+  has_any_after = along(glide, after) is not none
 
   <div class="readings">
     <Chip bowl={party.bowl}/>
-    <Speed name="before" glide={glide} trail={glide.trail_before(party)} speed={@speeds.0}/>
-    <Speed name="after" glide={glide} trail={glide.trail_after(party)} speed={@speeds.1}/>
-    if kick is some(size) {
+    <TrailFigure
+      name="before"
+      trail={before}
+      motion={figures.before}
+      can_measure={has_dots_before}
+    />
+    <TrailFigure name="after" trail={after} motion={figures.after} can_measure={has_any_after}/>
+    if figures.kick is some(kick) {
       <span class="reading" style.color={kick_color(party.bowl)}>
-        <small>"kick"</small><b>"{size}"</b>
+        <small>"kick"</small><b>"{kick.size}"</b>
       </span>
     }
   </div>
 }
 
 // A speed that comes from dots or pace marks is a button, which lays the ruler along them.
-// `speed` is the notebook's own figure, which isn't shown with "Ruler only".
-view Speed(name: Literal, glide: Glide, trail: Trail, speed: Int?) {
-  if trail.leg >= glide.path(trail.bowl).size { return }
-
-  // Pace marks give the speed after their hit, and not the one before the next bump.
-  can_measure = along(glide, trail) is some(laid) and (name == "after" or not laid.is_paced())
-  (shown, course) = if settings.gives_readings {
-    (speed.map(it => "{it}") else "–", "")
-  } else if figure_for(game.sheet, glide, trail) is some(figure) {
-    (figure.speed(), figure.course().map(degrees => " on {degrees}°") else "")
+// Its course is written only for a player who works by hand.
+view TrailFigure(name: Literal, trail: Trail, motion: Motion?, can_measure: Bool) {
+  shown = motion?.speed else if can_measure { "?" } else { "–" }
+  course = if motion?.course is some(degrees) and not settings.gives_readings {
+    " on {degrees}°"
   } else {
-    (if can_measure { "?" } else { "–" }, "")
+    ""
   }
 
   if can_measure {
