@@ -7,6 +7,10 @@ limits site
   // Nothing else may open a slot, or write over one.
   only site/src/state/game, site/src/state/settings may use Storage
 
+  // A pool that's played by hand overrules the level that was chosen, and asks before it's changed.
+  only site/src/state/level may use site/src/state/settings.chosen_help
+  only site/src/state/level may use site/src/state/settings.set_help
+
   // The counts are a secret. The logbook deals a pool only to add up its stars and seals, and the
   // picture and the sheet's view are given a load only once the lids are off.
   only site/src/state/game, site/src/logbook may use site/src/bowls.deal

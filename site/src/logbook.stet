@@ -56,7 +56,7 @@ pub fn Logbook.play(edit self, number: PoolNumber, move: Move) {
     :note(trail, reading) => if before.would_note(trail, reading) {
       @sheet_for(number).readings.get(trail) == reading
     }
-    :give_up_seal => not @sheet_for(number).is_held_to_ruler()
+    :give_up_seal => not @sheet_for(number).is_seal_at_stake()
     :lift_lids => @sheet_for(number).is_lifted
   }
 

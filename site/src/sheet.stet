@@ -96,8 +96,8 @@ pub fn Sheet.note(edit self, trail: Trail, reading: Reading) {
   if @would_note(trail, reading) { @readings[trail] = reading }
 }
 
-// Whether the notebook has to stay at "Ruler only", whatever level is chosen for other pools.
-pub fn Sheet.is_held_to_ruler(self) -> Bool { @is_by_hand and not @is_lifted }
+// Whether a right answer would still earn the seal, and more help would cost it.
+pub fn Sheet.is_seal_at_stake(self) -> Bool { @is_by_hand and not @is_lifted }
 
 pub fn Sheet.give_up_seal(edit self) {
   claim identical(self, Sheet { ..old self, is_by_hand: old @is_by_hand and old @is_lifted })
@@ -168,7 +168,7 @@ pub fn Sheet.has_seal(self, load: Load) -> Bool {
 // seal. `history` is its sheet from then on, after each move.
 pub proof fn more_help_costs_the_seal(history: [Sheet], load: Load) {
   require history.size > 0, every at in 1..history.size { history[at].follows(history[at - 1]) }
-  require history[0].slides.size > 0, not history[0].is_lifted, not history[0].is_held_to_ruler()
+  require history[0].slides.size > 0, not history[0].is_lifted, not history[0].is_seal_at_stake()
 
   spec last = history[history.size - 1]
   claim not last.has_seal(load) and not last.is_by_hand and last.slides.size > 0

@@ -4,6 +4,7 @@ import /site/src/bowls { Bowl, known_empty }
 import /site/src/plane { Point }
 import /site/src/slide { Slide, Speed }
 import ./game
+import ./level
 import ./playback
 import ./settings
 import ./study
@@ -48,7 +49,7 @@ pub fn set_speed(chosen: Speed) {
 pub fn launch() {
   slide = @plan?.slide else return
   @planned = none
-  game.add_slide(slide, settings.help == :ruler)
+  game.add_slide(slide, level.shown == :ruler)
   if not settings.wants_less_motion() { playback.play(game.glides.size - 1) }
 }
 

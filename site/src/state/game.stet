@@ -29,11 +29,10 @@ pub live stars_won = @saved.value.stars_won()
 pub live seals_won = @saved.value.seals_won()
 pub live next_number = @saved.value.next_unfinished(@number)
 
-// If giving up a seal couldn't be saved, a reload would bring it back. So more help has to wait.
-var still_sealed = Set<PoolNumber>()
+// The pools whose seals this tab has given up, though the save still has them at stake.
+var unsaved_give_ups = Set<PoolNumber>()
 
-pub live is_held_to_ruler =
-  @sheet.is_held_to_ruler() or (@still_sealed.has(@number) and not @sheet.is_lifted)
+pub live is_give_up_unsaved = @unsaved_give_ups.has(@number) and not @sheet.is_lifted
 
 // The rest of the page learns of this only from what the player is told, and from the glides.
 live load = deal(@number)
@@ -59,7 +58,7 @@ pub fn note(trail: Trail, reading: Reading) {
 pub fn give_up_seal() {
   record(:give_up_seal)
   kept = Logbook.from_save(Storage.get(:local, save_key) else return) else return
-  if kept.sheet_for(@number).is_held_to_ruler() { @still_sealed.add(@number) }
+  if kept.sheet_for(@number).is_seal_at_stake() { @unsaved_give_ups.add(@number) }
 }
 
 pub fn lift_lids() { record(:lift_lids) }
@@ -68,5 +67,5 @@ pub fn lift_lids() { record(:lift_lids) }
 fn record(move: Move) {
   pool = @number
   @saved.change(it => it.play(pool, move))
-  if not @saved.has_failed { @still_sealed.clear() }
+  if not @saved.has_failed { @unsaved_give_ups.clear() }
 }

@@ -5,7 +5,7 @@ import extra/data_table
 import /site/src/entries { Entry, fit }
 import /site/src/figures { kicks_text }
 import /site/src/state/game
-import /site/src/state/settings
+import /site/src/state/level
 import /site/src/state/study
 import ./chip { Chip }
 
@@ -13,7 +13,7 @@ data Line { label: Text, kicks: Text, fit: Text }
 Line is fields.Fields
 
 fn line_for(entry: Entry) -> Line {
-  kicks = kicks_text(game.sheet, game.glides[entry.slide], entry, settings.gives_readings)
+  kicks = kicks_text(game.sheet, game.glides[entry.slide], entry, level.gives_readings)
   Line { label: entry.label, kicks, fit: "" }
 }
 
@@ -22,7 +22,7 @@ pub view Bumps() {
     data_table.column("label", "Bump", sortable: false, width: 60),
     data_table.column("kicks", "Kicks", sortable: false),
     data_table.column("fit", "Your counts", sortable: false),
-  ].filter(column => column.field != "fit" or settings.checks_counts)
+  ].filter(column => column.field != "fit" or level.checks_counts)
 
   // The latest slide comes first, so that its bumps are in view.
   live lines = study.entries.sorted_by(entry => -entry.slide).map(entry => line_for(entry))
@@ -54,7 +54,7 @@ view Label(entry: Entry) {
 view Kicks(entry: Entry, kicks: Str) {
   <span class="kicks">
     <Chip bowl={entry.bump.first.bowl}/>
-    <span class="ratio" class.wordy={not settings.gives_readings}>{kicks}</span>
+    <span class="ratio" class.wordy={not level.gives_readings}>{kicks}</span>
     <Chip bowl={entry.bump.second.bowl}/>
   </span>
 }

@@ -5,7 +5,7 @@ import /site/src/glide { Glide, Party, Trail }
 import /site/src/paint/kicks { kick_color }
 import /site/src/ruler { along }
 import /site/src/state/game
-import /site/src/state/settings
+import /site/src/state/level
 import /site/src/state/study
 import /site/src/wording
 import ./balance { Balance }
@@ -13,12 +13,12 @@ import ./canvas { Canvas }
 import ./chip { Chip }
 
 pub view CloseUp(glide: Glide, entry: Entry) {
-  live first = figures_for(game.sheet, glide, entry, entry.bump.first, settings.gives_readings)
-  live second = figures_for(game.sheet, glide, entry, entry.bump.second, settings.gives_readings)
+  live first = figures_for(game.sheet, glide, entry, entry.bump.first, level.gives_readings)
+  live second = figures_for(game.sheet, glide, entry, entry.bump.second, level.gives_readings)
 
   <div class="close-up">
     <h3>"{entry.label} · {entry.bump.first.bowl.title} and {entry.bump.second.bowl.title}"</h3>
-    <div class="plate" class.with-courses={not settings.gives_readings}>
+    <div class="plate" class.with-courses={not level.gives_readings}>
       if @first.kick is not none or @second.kick is not none {
         <Canvas
           picture={:kicks(@first.kick, @second.kick)}
@@ -35,7 +35,7 @@ pub view CloseUp(glide: Glide, entry: Entry) {
 
 view Lesson(entry: Entry) {
   if entry.clue is some(clue) {
-    match settings.help {
+    match level.shown {
       :balance => {
         <p class="lesson">{wording.comparison(clue)}</p>
         <Balance clue={clue}/>
@@ -80,7 +80,7 @@ view BowlFigures(glide: Glide, party: Party, figures: Figures) {
 // Its course is written only for a player who works by hand.
 view TrailFigure(name: Literal, trail: Trail, motion: Motion?, can_measure: Bool) {
   shown = motion?.speed else if can_measure { "?" } else { "–" }
-  course = if motion?.course is some(degrees) and not settings.gives_readings {
+  course = if motion?.course is some(degrees) and not level.gives_readings {
     " on {degrees}°"
   } else {
     ""

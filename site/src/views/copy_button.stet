@@ -6,7 +6,7 @@ import widgets/toasts
 import /site/src/copier { Copier }
 import /site/src/report { Report }
 import /site/src/state/game
-import /site/src/state/settings
+import /site/src/state/level
 import /site/src/state/study
 
 // The text that the browser wouldn't take.
@@ -21,7 +21,7 @@ action copy_notebook() {
   bumps = study.entries.size.with_noun("bump", "bumps")
   text = Report(
     game.number, game.total, game.sheet, game.glides, study.entries, study.ways,
-    settings.gives_readings,
+    level.gives_readings,
   ).text()
 
   if await Copier.write(text) is :copied { toasts.show("Copied {bumps}.") } else { @refused = text }

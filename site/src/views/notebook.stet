@@ -1,7 +1,7 @@
 // What the slides have shown so far.
 import icons { Icon }
 import /site/src/sheet { most_slides }
-import /site/src/state/game
+import /site/src/state/level
 import /site/src/state/playback
 import /site/src/state/settings { Help }
 import /site/src/state/study
@@ -16,15 +16,11 @@ pub view Notebook() {
     <header>
       <h2>"Notebook"</h2>
       <CopyButton/>
-      <select
-        aria-label="How much help"
-        value={settings.help}
-        on.change={settings.choose_help(value)}
-      >
-        for level in Help.all { <option value={level.name}>{level.title}</option> }
+      <select aria-label="How much help" value={level.shown} on.change={level.choose(value)}>
+        for help in Help.all { <option value={help.name}>{help.title}</option> }
       </select>
     </header>
-    if game.sheet.is_held_to_ruler() {
+    if level.hold == :for_the_seal {
       <p class="by-hand" role="status">
         <Icon name={icons.stamp}/>"This pool is played by hand, for its seal."
       </p>
@@ -38,7 +34,7 @@ pub view Notebook() {
       <Introduction/>
     }
     if not study.entries.is_empty() { <Bumps/> }
-    if settings.gives_readings {
+    if level.gives_readings {
       <p class="ways" class.settled={study.ways == 1}>{wording.ways(study.ways)}</p>
     }
   </section>
