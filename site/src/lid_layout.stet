@@ -8,12 +8,19 @@ pub const lifted_lid_radius = bowl_radius * lifted_lid_scale
 // A lid lies on its bowl's edge, at the upper right if nothing is in its way.
 const usual_offset = point(44.0, -44.0)
 
-// The middle of each bowl's lid, with the bowls at `places`. `pixel` is the size of one CSS pixel.
-pub fn lid_places(places: [Point], paces: [Pace], pixel: F64) -> List<Point> {
+// What neither a lifted lid nor a tag should cover. `pixel` is the size of one CSS pixel.
+pub fn bowls_and_marks(places: [Point], paces: [Pace], pixel: F64) -> List<Disc> {
   var things = places.map(center => Disc { center, radius: bowl_radius })
   for pace in paces {
     for center in pace.marks { things.push(Disc { center, radius: mark_radius(pixel) }) }
   }
+
+  things
+}
+
+// The middle of each bowl's lid, with the bowls at `places`.
+pub fn lid_places(places: [Point], paces: [Pace], pixel: F64) -> List<Point> {
+  var things = bowls_and_marks(places, paces, pixel)
 
   // The bowls with the most neighbors choose first, since they have the least room.
   var lids = places.map(place => place + usual_offset)

@@ -4,6 +4,8 @@ import ./bowls { Bowl, Load, deal }
 import ./entries { entries_for }
 import ./glide { Glide, halt_time, resting_places }
 import ./layout { scatter }
+import ./lid_layout { lid_places }
+import ./pace { paces_of }
 import ./plane { Point, point }
 import ./ruler { Measurement, along, along_next }
 import ./sheet { Sheet }
@@ -115,5 +117,6 @@ pub type PoolWidth = Int where 260 <= it <= 2400
 
 // A first slide's tags, with the bowls where it left them.
 pub fn tags_after(glide: Glide, pixel: F64) -> List<Tag> {
-  tags_for(glide, entries_for([glide]), glide.places_at(halt_time), pixel)
+  places = glide.places_at(halt_time)
+  tags_for(glide, entries_for([glide]), places, lid_places(places, paces_of(glide), pixel), pixel)
 }

@@ -3,8 +3,8 @@
 import math { pi }
 import ./entries { Entry }
 import ./glide { Bump, Glide }
-import ./lid_layout { lid_places, lifted_lid_radius }
-import ./pace { mark_radius, paces_of }
+import ./lid_layout { bowls_and_marks, lifted_lid_radius }
+import ./pace { paces_of }
 import ./plane {
   Disc, Point, angle_of, bowl_radius, count_offset, count_radius, distance, heading, picture_radius,
   point,
@@ -58,25 +58,30 @@ fn Board.pin(edit self, tag: Tag) -> Bool {
   has_room
 }
 
-// The tags for one slide's entries, with the bowls resting at `places`. Those that fit in their
-// usual places are pinned first, so that none has to move for a tag that has itself moved.
-pub fn tags_for(glide: Glide, entries: [Entry], places: [Point], pixel: F64) -> List<Tag> {
+// The tags for one slide's entries, with the bowls resting at `places`, and `lids` where theirs
+// will lie. Those that fit in their usual places are pinned first, so that none has to move for a
+// tag that has itself moved.
+pub fn tags_for(
+  glide: Glide,
+  entries: [Entry],
+  places: [Point],
+  lids: [Point],
+  pixel: F64,
+) -> List<Tag> {
   spec gap = clearance * pixel
   claim every tag in result {
     tag.is_in_picture() and every place in places { tag.distance_to(place) > bowl_radius + gap }
   }
 
   claim every tag in result {
-    every lid in lid_places(places, paces_of(glide), pixel) {
-      tag.distance_to(lid) > lifted_lid_radius + gap
-    }
+    every lid in lids { tag.distance_to(lid) > lifted_lid_radius + gap }
   }
 
   claim every later in 0..result.size {
     every earlier in 0..later { result[later].is_clear_of(result[earlier], gap) }
   }
 
-  var board = Board { things: things_to_see(glide, places, pixel), gap: clearance * pixel }
+  var board = Board { things: things_to_see(glide, places, lids, pixel), gap: clearance * pixel }
   var crowded_out = List<Tag>()
   for entry in entries {
     (center, contact) = (beside(glide, entry.bump), glide.place_of(entry.bump))
@@ -101,29 +106,19 @@ fn beside(glide: Glide, bump: Bump) -> Point {
 }
 
 // Room is always kept for a bowl's count and its lifted lid, so that no tag jumps when they appear.
-fn things_to_see(glide: Glide, places: [Point], pixel: F64) -> List<Disc> {
-  spec lids = lid_places(places, paces_of(glide), pixel)
-  claim result.size >= places.size + lids.size
-  claim every at, place in places {
-    identical(result[at], Disc { center: place, radius: bowl_radius })
-  }
-
+fn things_to_see(glide: Glide, places: [Point], lids: [Point], pixel: F64) -> List<Disc> {
+  claim result.size >= lids.size + places.size
   claim every at, lid in lids {
-    identical(result[places.size + at], Disc { center: lid, radius: lifted_lid_radius })
+    identical(result[at], Disc { center: lid, radius: lifted_lid_radius })
   }
 
-  paces = paces_of(glide)
-  var things = places.map(center => Disc { center, radius: bowl_radius })
-    + lid_places(places, paces, pixel).map(center => Disc { center, radius: lifted_lid_radius })
-  for place in places {
-    things.push(Disc { center: place + count_offset, radius: count_radius(pixel) })
+  claim every at, place in places {
+    identical(result[lids.size + at], Disc { center: place, radius: bowl_radius })
   }
 
-  for pace in paces {
-    for center in pace.marks { things.push(Disc { center, radius: mark_radius(pixel) }) }
-  }
-
-  things
+  lids.map(center => Disc { center, radius: lifted_lid_radius })
+    + bowls_and_marks(places, paces_of(glide), pixel)
+    + places.map(place => Disc { center: place + count_offset, radius: count_radius(pixel) })
 }
 
 // Tries wider and wider rings round the bump, going both ways from the tag's usual side.

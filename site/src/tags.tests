@@ -1,6 +1,7 @@
 // Wherever a game leaves the bowls, and on any screen, the tags hide nothing.
 import ./entries { entries_for }
 import ./glide { halt_time }
+import ./lid_layout { lid_places }
 import ./sample_games { PoolWidth, Turn, chain, direct_slide, first_glide, game_of }
 
 // One slide's trails, with the bowls where that slide or a later one has left them.
@@ -27,7 +28,11 @@ fn patch_at(center: Point, size: Point) -> Patch {
   Patch { low: center - size / 2.0, high: center + size / 2.0 }
 }
 
-fn Sight.tags(self) -> List<Tag> { tags_for(@glide, entries_for([@glide]), @places, @pixel) }
+fn Sight.tags_of(self, entries: [Entry]) -> List<Tag> {
+  tags_for(@glide, entries, @places, lid_places(@places, paces_of(@glide), @pixel), @pixel)
+}
+
+fn Sight.tags(self) -> List<Tag> { @tags_of(entries_for([@glide])) }
 
 fn Sight.patches(self) -> List<Patch> { @tags().map(tag => patch_at(tag.center, tag.size)) }
 
@@ -86,7 +91,7 @@ fn Sight.has_ample_room(self, center: Point, others: [Patch]) -> Bool {
 }
 
 fn Sight.expect_near_their_bumps(self, entries: [Entry]) {
-  tags = tags_for(@glide, entries, @places, @pixel)
+  tags = @tags_of(entries)
   for entry in entries {
     (contact, usual) = (@glide.place_of(entry.bump), beside(@glide, entry.bump))
     others = tags.filter(it => it.label != entry.label).map(it => patch_at(it.center, it.size))
@@ -118,7 +123,7 @@ test "a crowd of bumps in one place gets as many tags as fit" {
   sight = Sight { glide: chain(), places: chain().places_at(halt_time), pixel: 1100.0 / 374.0 }
   entries = List.filled_by(60, at => Entry { ..entries_for([chain()])[0], label: "{at}" })
   sight.expect_near_their_bumps(entries)
-  expect 12 <= tags_for(sight.glide, entries, sight.places, sight.pixel).size < 60
+  expect 12 <= sight.tags_of(entries).size < 60
 }
 
 test "a tag that moves keeps off the dots, where there's room" {

@@ -25,7 +25,17 @@ pub fn paint_bowl(pen: Pen, bowl: Bowl, place: Point) {
   pen.ring(place, bowl_radius - 1.0, "#e9cf8f", 2.0)
 }
 
-fn paint_lid(pen: Pen, bowl: Bowl, place: Point, knob_radius: F64) {
+// `size` is 1 for a lid that's on its bowl.
+fn paint_lid(pen: Pen, bowl: Bowl, center: Point, size: F64, knob_radius: F64) {
+  pen.layer(1.0, () => {
+    pen.context.translate(center.x, center.y)
+    pen.context.scale(size, size)
+    paint_glaze(pen, bowl, middle)
+    paint_knob(pen, bowl, middle, knob_radius)
+  })
+}
+
+fn paint_glaze(pen: Pen, bowl: Bowl, place: Point) {
   pen.disc(place - toward_lamp * 2.0, lid_radius + 1.0, "rgb(0 0 0 / 0.35)")
   pen.disc(place, lid_radius, bowl.color)
 
@@ -41,7 +51,6 @@ fn paint_lid(pen: Pen, bowl: Bowl, place: Point, knob_radius: F64) {
     (0.5, "rgb(255 255 255 / 0)"),
     (1.0, "rgb(20 10 30 / 0.3)"),
   ])
-  paint_knob(pen, bowl, place, knob_radius)
 }
 
 fn paint_knob(pen: Pen, bowl: Bowl, place: Point, knob_radius: F64) {
@@ -51,7 +60,8 @@ fn paint_knob(pen: Pen, bowl: Bowl, place: Point, knob_radius: F64) {
   pen.write(bowl.initial, place, knob_radius * 1.4, "#2b2320", font: serif)
 }
 
-pub fn paint_inside(pen: Pen, place: Point) {
+pub fn paint_open_bowl(pen: Pen, bowl: Bowl, place: Point) {
+  paint_bowl(pen, bowl, place)
   pen.shaded_disc(place, lid_radius - 1.0, place - toward_lamp * 12.0, [
     (0.0, "#4a1f1c"), (1.0, "#1c0b0c"),
   ])
@@ -80,16 +90,15 @@ fn knob_radius_at(lifted: F64, pixel: F64) -> F64 { max(18.0, (8.0 + 2.5 * lifte
 
 pub fn lifted_knob_radius(pixel: F64) -> F64 { lifted_lid_scale * knob_radius_at(1.0, pixel) }
 
+pub fn paint_closed_lid(pen: Pen, bowl: Bowl, place: Point) {
+  paint_lid(pen, bowl, place, 1.0, knob_radius_at(0.0, pen.pixel))
+}
+
 // `lifted` runs from 0 to 1. The lid rises and shrinks away, to end as a label at `beside`.
 pub fn paint_lifted_lid(pen: Pen, bowl: Bowl, place: Point, beside: Point, lifted: F64) {
   eased = lifted * lifted * (3.0 - 2.0 * lifted)
   size = 1.0 + 1.6 * eased * (1.0 - eased) - (1.0 - lifted_lid_scale) * eased
-  center = place.mix(beside, eased)
-  pen.layer(1.0, () => {
-    pen.context.translate(center.x, center.y)
-    pen.context.scale(size, size)
-    paint_lid(pen, bowl, middle, knob_radius_at(eased, pen.pixel))
-  })
+  paint_lid(pen, bowl, place.mix(beside, eased), size, knob_radius_at(eased, pen.pixel))
 }
 
 // The count that the player has written, pinned to the bowl's edge.

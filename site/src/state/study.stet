@@ -2,6 +2,7 @@
 import /site/src/clues { ways_to_load }
 import /site/src/entries { Entry, entries_for }
 import /site/src/glide { Glide, Trail }
+import /site/src/lid_layout { lid_places }
 import /site/src/pace { Pace, paces_of }
 import /site/src/paint/water { span }
 import /site/src/ruler { Measurement, along, along_next }
@@ -32,16 +33,21 @@ pub live paces: List<Pace> = @glide.map(it => paces_of(it)) else []
 live slide_entries = @entries.filter(it => it.slide == @slide)
 pub live entry: Entry? = @slide_entries.min_by(it => (it.label != @chosen_label, it.clue is none))
 
-// The tags are laid out once, for both the picture and the pointer, so that the two agree.
 var pool_width = 0
 
-pub live tags: List<Tag> = if @glide is some(glide) and @pool_width > 0 {
-  tags_for(glide, @slide_entries, game.places, span / F64(@pool_width))
+pub fn set_pool_width(pixels: Int) { @pool_width = pixels }
+
+// The size of one CSS pixel in the pool's millimeters, or 0 until the pool is on the screen.
+pub live pixel = if @pool_width > 0 { span / F64(@pool_width) } else { 0.0 }
+
+// The lids and the tags are laid out once, so that they, the picture and the pointer all agree.
+pub live lids = lid_places(game.places, @paces, @pixel)
+
+pub live tags: List<Tag> = if @glide is some(glide) and @pixel > 0.0 {
+  tags_for(glide, @slide_entries, game.places, @lids, @pixel)
 } else {
   []
 }
-
-pub fn set_pool_width(pixels: Int) { @pool_width = pixels }
 
 pub live ruler: Measurement? = if @laid is some((on, measurement)) and on == @glide {
   measurement

@@ -1,5 +1,6 @@
 // The pool itself, as a stack of canvases.
 import browser
+import /site/src/lid_layout { lid_places }
 import /site/src/paint/scene { Scene }
 import /site/src/state/aiming
 import /site/src/state/game
@@ -14,6 +15,7 @@ live bare_scene = Scene {
   lifted: lids.lifted,
   counts: game.sheet.counts,
   places: game.places,
+  lids: study.lids,
   glide: none,
 }
 
@@ -31,7 +33,10 @@ fn current_scene() -> Scene {
   playing = playback.playing else return @still_scene
   glide = game.glides.get(playing.index) else return @still_scene
   places = glide.places_at(playing.time)
-  Scene { ..@bare_scene, places, glide, time: playing.time }
+
+  // A lid that's off keeps out of the way as the bowls move.
+  moving_lids = lid_places(places, [], study.pixel)
+  Scene { ..@bare_scene, places, lids: moving_lids, glide, time: playing.time }
 }
 
 pub view Pool() {
