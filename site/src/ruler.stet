@@ -1,4 +1,5 @@
 // Laying the ruler on the trails.
+import ./bowls { Bowl }
 import ./glide { Glide, Trail, last_flash }
 import ./pace { Pace, paces_of }
 import ./plane { Point, distance, distance_from_segment, pool_radius }
@@ -130,10 +131,19 @@ pub fn Measurement.reading(self) -> (Trail, Reading)? {
   (trail, Reading(step, gaps))
 }
 
+// This is shown under the pool, where room is kept for no more than `longest_sentence`.
 pub fn Measurement.describe(self) -> Text {
   (trail, reading) = @reading() else return "The ruler reads {@length().round()} mm."
-  mover = if @is_paced() { "On pace marks, {trail.bowl.title}" } else { "{trail.bowl.title}" }
-  gaps = reading.gaps.with_noun("gap", "gaps")
-  course = if reading.course is some(degrees) { ", on a course of {degrees}°" } else { "" }
-  "{mover} went {reading.length} mm in {gaps}: {reading.speed()} mm a flash{course}."
+  course = reading.course.map(degrees => "{degrees}")
+  sentence(@is_paced(), trail.bowl, "{reading.length}", reading.gaps, reading.speed(), course)
+}
+
+// The page keeps room for this, so that no sentence moves Slide under a finger.
+pub const longest_sentence: Text = sentence(true, :damson, "000", 1, "000.0", "000")
+
+fn sentence(is_paced: Bool, bowl: Bowl, length: Str, gaps: Int, speed: Str, course: Text?) -> Text {
+  lead = if is_paced { "On pace marks, " } else { "" }
+  went = "{bowl.title} went {length} mm in {gaps.with_noun("gap", "gaps")}"
+  heading = if course is some(degrees) { ", on a course of {degrees}°" } else { "" }
+  "{lead}{went}: {speed} mm a flash{heading}."
 }

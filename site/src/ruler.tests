@@ -1,6 +1,6 @@
 import ./bowls { Load }
 import ./plane { point }
-import ./sample_games { chain, in_a_row }
+import ./sample_games { CloseTurn, chain, in_a_row, rulers_for }
 import ./slide { Slide }
 
 fn measured(from: Point, to: Point) -> Text {
@@ -66,4 +66,10 @@ test "the line between pace marks can be tapped, even past where the bowl turned
   expect along(cut_short(), marks)?.is_paced() == true
   expect [-135.0, -96.0].all(x => trail_near(cut_short(), point(x, 2.0), 3.0) == marks)
   expect trail_near(cut_short(), point(-135.0, 4.0), 3.0) is none
+}
+
+test "the ruler never says more than the page keeps room for" (number: u16, turn: CloseTurn) {
+  for laid in rulers_for(turn.turn().glide(number)) {
+    expect laid.describe().char_count() <= longest_sentence.char_count()
+  }
 }

@@ -1,5 +1,4 @@
 // What a mouse or a finger does on the pool.
-import browser
 import /site/src/bowls { Bowl }
 import /site/src/paint/water { span }
 import /site/src/plane { Point, bowl_radius, distance, point }
@@ -8,6 +7,7 @@ import /site/src/spot { Spot }
 import ./aiming
 import ./game
 import ./playback
+import ./stray_slides
 import ./study
 
 // A press on a bowl aims it, and one on the water starts the ruler.
@@ -18,9 +18,6 @@ data Press { id: Int, origin: Spot, grip: Grip, has_strayed: Bool = false }
 
 var held: Press? = none
 var is_over_bowl = false
-
-// The fingers that are down anywhere on the page, since a pinch may have just one on the pool.
-var fingers = Set<Int>()
 
 pub live is_grabbing = @held?.grip is some(:bowl(_))
 pub live can_grab = @is_over_bowl and aiming.can_aim
@@ -34,28 +31,9 @@ fn bowl_under(spot: Spot) -> Bowl? {
   if aiming.can_aim { spot.bowl(game.places, study.glide, study.tags) } else { none }
 }
 
-// These listeners hear of a finger before the pool does.
-pub fn watch_fingers() {
-  document.on_pointerdown(event => land(event), capture: true)
-  document.on_pointerup(event => lift(event), capture: true)
-  document.on_pointercancel(event => lift(event), capture: true)
-}
-
-// A finger calls off the press that's under way.
-fn land(event: browser.PointerEvent) {
-  if event.pointer_type != "touch" { return }
-
-  // A primary finger is alone, even if the page never heard that another had lifted.
-  if event.is_primary { @fingers.clear() }
-  @fingers.add(event.pointer_id)
-  cancel()
-}
-
-fn lift(event: browser.PointerEvent) { _ = @fingers.swap_remove(event.pointer_id) }
-
 pub fn press(event: PointerEvent) {
   if event.button != 0 or @held is not none or playback.playing is not none { return }
-  if @fingers.any(finger => finger != event.id) { return }
+  if stray_slides.has_finger_besides(event.id) { return }
   spot = spot_of(event)
   grip = if bowl_under(spot) is some(bowl) {
     Grip.bowl(bowl)

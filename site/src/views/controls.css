@@ -7,11 +7,8 @@
   color: var(--lamplight);
 }
 
-/* Room is kept for the longest sentence, which is the ruler's, so that none moves the controls. */
-.caption::before {
-  content: "On pace marks, Damson went 000 mm in 1 gap: 000.0 mm a flash, on a course of 000°.";
-  visibility: hidden;
-}
+/* Room is kept for the longest sentence, so that none moves the controls. */
+.caption::before { content: attr(data-longest); visibility: hidden; }
 
 .advice { position: absolute; inset: 0; height: fit-content; margin: auto; }
 

@@ -1,16 +1,19 @@
-// The buttons under the pool, which do all that a drag can.
+// The sentence and the controls under the pool. A drag can aim more finely than these buttons do.
 import browser
 import icons { Icon }
 import /site/src/bowls { Bowl }
+import /site/src/ruler { longest_sentence }
 import /site/src/sheet { most_slides }
 import /site/src/slide { degree, fastest, slowest }
 import /site/src/state/aiming
 import /site/src/state/game
 import /site/src/state/playback
+import /site/src/state/stray_slides
 import /site/src/state/study
 import /site/src/wording
 import ./chip { Chip }
 
+// None of these may be longer than `longest_sentence`, which is all the room that they have.
 fn advice() -> Text {
   if playback.playing is not none { return "The lamp leaves a dot at every flash." }
   if study.ruler is some(ruler) { return ruler.describe() }
@@ -29,7 +32,9 @@ fn advice() -> Text {
 pub view Controls() {
   live has_no_plan = aiming.plan is none
 
-  <div class="caption"><p class="advice" role="status">{advice()}</p></div>
+  <div class="caption" data-longest={longest_sentence}>
+    <p class="advice" role="status">{advice()}</p>
+  </div>
   <div class="controls">
     <div class="picker" role="group" aria-label="Bowl to slide">
       for bowl in Bowl.all {
@@ -73,46 +78,13 @@ pub view Controls() {
         on.input={aiming.set_speed(value)}
       />
     </label>
-    <SlideButton/>
+    <button
+      class="primary"
+      disabled={@has_no_plan or stray_slides.has_slide_just_arrived}
+      on.mount={stray_slides.set_slide_button(element)}
+      on.click={aiming.launch()}
+    >
+      "Slide"
+    </button>
   </div>
-}
-
-// A press that scrolls the page can bring Slide under the finger, where a second tap would spend a
-// slide. So it's then disabled for a moment.
-view SlideButton() {
-  var has_just_arrived = false
-
-  fn watch(button: HTMLElement) {
-    document.on_click(
-      click => if not is_near(button, click) { hold_off(button, click) },
-      capture: true,
-    )
-  }
-
-  action hold_off(button: HTMLElement, click: MouseEvent) {
-    restart if running
-
-    _ = await Window.next_frame()
-    @has_just_arrived = is_near(button, click)
-    await sleep(1s)
-    @has_just_arrived = false
-  }
-
-  <button
-    class="primary"
-    disabled={aiming.plan is none or @has_just_arrived}
-    on.mount={watch(element)}
-    on.click={aiming.launch()}
-  >
-    "Slide"
-  </button>
-}
-
-// Two taps that are meant for one place may be this many pixels apart.
-const tap_spread = 12.0
-
-fn is_near(button: HTMLElement, click: MouseEvent) -> Bool {
-  box = button.get_bounding_client_rect()
-  box.left - tap_spread <= click.client_x <= box.right + tap_spread
-    and box.top - tap_spread <= click.client_y <= box.bottom + tap_spread
 }

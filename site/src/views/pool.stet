@@ -40,16 +40,15 @@ fn current_scene() -> Scene {
 }
 
 pub view Pool() {
-  fn watch(element: HTMLElement) {
+  fn watch_size(element: HTMLElement) {
     ResizeObserver(_ => study.set_pool_width(element.client_width)).observe(element)
-    pointer.watch_fingers()
   }
 
   <div
     class="pool"
     class.can-grab={pointer.can_grab}
     class.grabbing={pointer.is_grabbing}
-    on.mount={watch(element)}
+    on.mount={watch_size(element)}
     on.pointerdown={pointer.press(event)}
     on.pointermove={pointer.move(event)}
     on.pointerup={pointer.release(event)}
