@@ -1,155 +1,165 @@
 # Covered Bowls Adrift
 
-A puzzle in a web page. Seven lidded bowls float on a round pool, and only Ash is known to be empty. Knock them together, measure their trails, and work out how many pearls each one hides.
+This is a puzzle in a web page, for anyone who likes physics or pool. Seven lidded bowls float on a round pool, and you're told only that Ash is empty and how many pearls there are in all. You knock the bowls together, measure their trails, and work out how many pearls each one hides.
 
-1. **Slide a bowl** by dragging it toward another, or with the buttons or the keys. You have seven slides.
-2. **Measure.** A lamp leaves a dot at every flash, so a gap is a speed. Tap a trail to lay the ruler along it, drag from dot to dot, or press M for each trail in turn. Where a direct hit leaves a bowl too few dots, measure its two *pace marks*. The ruler gives the bowl's *course* too, and each reading is kept.
-3. **Weigh.** A bowl weighs 1, plus 1 for each pearl. Its *kick* is how much a bump changes its velocity, and weight × kick is the same for both bowls. The notebook can do the sums, give only the readings, or leave you with the ruler, and work each kick from what you've measured.
-4. **Write your counts, and lift the lids.** A right answer earns three stars within two slides, two within four, and otherwise one. In a pool that's played by hand, it earns a seal as well.
-
-Pools are numbered, and `?pool=12` is the same puzzle for everyone. The browser keeps your progress in each.
-
-It's written in Stet, whose pages are experimental. It has only been tried in Chromium.
+It's written in Stet, and these commands run it from the project's top.
 
     stet run --watch                  # serves it at http://127.0.0.1:8080
     stet prove --thorough             # proves the claims
     stet test --thorough --scripts    # runs the tests, which need Node 22.15 and Chromium
     stet release                      # writes the site to site/dist
 
-## Where the brief left a choice
+## How to play
 
-- A bowl holds from 0 to 6 pearls. Another bowl besides Ash may turn out to be empty.
-- The player isn't told how counts are dealt: no count is in more than two of the six hidden bowls, and at most one of them is empty. The count of ways goes by the announced rules and the bumps alone, so it includes loads that are never dealt.
-- A drag that starts on a bowl slides it, even where a dot lies under it. One that starts on a dot beside it measures, and so does a tap or a drag on a pace mark that lies over it.
-- A second finger calls a press off, so that nothing is slid or noted, and the pool takes no new press until every finger has lifted. A finger beside the pool counts too, since a pinch may have just one on it.
-- The keys and buttons turn the aim a degree at a time, and lay the ruler along a whole trail. A pointer can aim more finely, and measure between any two places.
-- The game's keys work while a closed list has the focus, and no letter changes its choice. The arrow keys still do, and so does a digit in a list of counts. An open list or a dialog keeps its keys.
-- The sentence under the pool always has room for its longest form, so the controls don't move when it changes. If a press scrolls the page so that Slide comes under the finger, Slide is disabled for a second.
-- Bumps are elastic, and the water has no drag while the lamp flashes, so gaps are even. After 24 flashes the bowls coast to a halt, and the next slide starts from there. A bump while they coast leaves no dots and isn't noted.
-- The ruler reads to the millimeter, and a slide goes from 40 to 70 mm a flash. A measured speed is the shown length over the gaps, to the nearest tenth, and a half rounds up. So does a half in the close-up's ratio of two weights.
-- A direct hit is the first bump of a slide that the page announced as "will hit … directly". It always gives its clue. If either bowl turns again before it has left two dots, it gets two pace marks: bars in its color, one flash apart, as if it had gone straight on. A bowl that the hit stops dead gets none, and that's one whose gap would read 0 mm.
-- The first pace mark is where the bowl was at the hit. If the second would then be out of the picture, the marks are set back along the same course. They appear once the slide has been watched, and like the tags they're put away during a replay.
-- After any other bump, a bowl that turns again before it has left two dots can't be measured. The notebook then says "too few dots", and takes no clue from that bump.
-- A slow bowl's dots are smaller, so that on a desk's screen they can be counted at 8 mm a flash. Much slower ones still run together, but the ruler counts their gaps.
-- In the close-up a kick is in its bowl's color. Ash's is turquoise, since the other arrows are white.
-- A bump's tag lies 50 mm to one side of it. One that would hide something there moves to the nearest clear place, off the dots if it can, and a thin line joins it to its bump. It goes no farther than 120 mm and its own width, and is left off if there's no room that near. Room is always kept for each bowl's written count and lifted lid, so that no tag jumps when they appear.
-- A lifted lid lies on its bowl's edge, at the upper right. If another bowl, a lid or a pace mark is there, it goes round to the nearest clear place, or else the clearest. So it may move when another slide is shown or replayed.
-- With the lids off, only the ruler lies over a pearl or a lid's letter. A pace mark or a measured dot passes under them, and can still be pressed there.
-- With forced colors, a star that isn't won is hollow and the chosen count is ringed. The bars take the text's color, and the close-up's arrows keep their own ground.
-- The answer is worked out in the browser, so nothing stops a player from digging it out.
+1. **Slide a bowl** by dragging it toward another, or with the buttons or the keys. You have seven slides. If the page says "will hit … directly", the first bump is a *direct hit*, which tells you most.
+2. **Measure its trails.** A lamp leaves a dot at every flash, so a gap is a speed. Tap a trail to lay the ruler along it, drag from dot to dot, or press M for each trail in turn.
+3. **Weigh the bowls.** A bowl weighs 1, plus 1 for each pearl. Its *kick* is how much a bump changes its velocity, and weight × kick is the same for both bowls.
+4. **Write your counts, and lift the lids.** Fewer slides earn more stars.
 
-## Working by hand
+The notebook beside the pool does the sums with "Full help", gives just the speeds and kicks with "Readings only", and leaves you to work *by hand* with "Ruler only", which can earn a *seal*. The page's "How to play" lists the keys.
 
-- On two dots of one trail, or on pace marks, the ruler gives the bowl's course: the way it moved, to the nearest degree clockwise from the top of the picture. A length of 0 mm has none.
-- At every level of help, such a reading is noted for its trail and saved with the pool, until the lids are off. A drag counts once it's let go, and not if it's called off. A trail keeps its reading over the most gaps, and the earlier of two over as many.
-- The slid bowl's first speed and course are given. So is the 0 of a bowl at rest or stopped dead, which is any bowl whose gap would read 0 mm. Measuring doesn't change those.
-- With "Ruler only", the close-up shows what's noted or given, "?" for what's still to measure, and "–" where there are too few dots. A trail between two bumps serves both, even if it was read on pace marks.
-- A bowl's arrows and kick come from its "before" and "after" as they're shown, and half a millimeter rounds up. The table gives a bump's kicks once both are worked. A bump with too few dots gets no kicks or arrows.
-- A pool whose first slide is made with "Ruler only" is played by hand, and stays at that level in every tab while its lids are on. Choosing more help in it asks first, and gives up its seal for good. If that can't be saved, the help waits until it can, since a reload would bring the seal back.
+### An example
+
+1. Open http://127.0.0.1:8080/?pool=7 in a browser that hasn't played before. The pool has 22 pearls, the speed is 60, and the page says "Ash will hit Fern directly."
+2. Press Slide, and wait for the bowls to halt. The notebook opens on that hit, which is bump 1a.
+3. Press Fern's "after" in the notebook. The ruler says "Fern went 330 mm in 11 gaps: 30.0 mm a flash, on a course of 310°." Fern was at rest, so its kick is 30.
+4. Press Ash's "after". The ruler says "Ash went 270 mm in 9 gaps: 30.0 mm a flash, on a course of 130°." Ash arrived at 60 and went straight back at 30, so its kick is 90.
+5. Ash weighs 1, and 1 × 90 = 3 × 30. So Fern weighs 3, and holds **2 pearls**. Choose 2 for Fern, and the notebook marks 1a with "balance".
+
+## What is proved, and what is only tested
+
+A *sheet* is all that the player has done in a pool. A *clue* is a bump's two kicks, to the millimeter, and a trail's *figure* is its speed and course.
+
+These things are proved:
+- **The counts** are from 0 to 6 and add up to the total, Ash's is 0, and every bump goes by them.
+- **Momentum** is conserved exactly at each bump. The bowls set out from their places with just the slid one moving, and only a bump or the rim then changes a velocity.
+- **Kicks** are those of an elastic bump. Each velocity changes by its kick, straight away from the other bowl, to a thousandth of a millimeter. That takes it that the centers are about 96 mm apart, and that no bowl goes over 200 mm a flash.
+- **One pearl** more or less, in either bowl of a direct hit, changes both kicks in whole millimeters. Such a hit always gives a clue, and given one bowl's count, just the other's true count fits it. No clue from any bump rules out the true counts.
+- **The secret** is kept until the lids are off: a sheet tells the page only the total, and earns nothing. A bump's sound goes only by the two bowls' names, places and velocities.
+- **By hand,** a trail has just the figure that's given or noted. A kick is worked from two of those, just when both are known and the bump gives a clue. A reading is kept or replaced only as the rules say, and a speed is rounded as they say.
+- **A sheet** has at most seven slides, and earns just the stars and the seal that the rules give. A move changes only what it names. None loses a sheet, changes a slide, or changes a sheet whose lids are off.
+- **The seal** can't be regained once a sheet with a slide isn't by hand. The page gives one up only after the player has said yes to a question.
+- **A copy** has two rows for each bump in the notebook's list, in order, and no others. Each has its label, bowl and written count, and no kick without a clue. With "Ruler only" it has just what's given, noted or worked, and no count of the ways.
+- **A tag** is wholly in the picture, and clear of the other tags, the resting bowls and the places that it's given for the lifted lids. That's checked each time one is placed, and a tag with no clear place is left off.
+
+The compiler also checks that only the modules which package.stet lists can look up a count or a weight, so the forecast, the pace marks and the sound can't. It checks that just three functions write to storage, and that copying doesn't.
+
+The proofs don't cover saving. Nor do they rule out a panic or a slide that never ends, though neither came up in a million random slides. Every other rule is only tested, and that includes these:
+- The physics finds each touch, keeps its energy, and keeps the bowls apart and inside the rim. Its bumps meet the proofs' conditions, and a direct hit happens as forecast while the lamp flashes.
+- The right bumps give clues and pace marks, and the count of ways agrees with trying every way to fill the bowls.
+- The ruler reads true lengths and courses, and notes them for the right trail. The kicks that are worked from them are nearly true, and one pearl still changes both in a direct hit.
+- The page shows what the rules work out, at the right level of help in every tab, and gives no count away. It tells the sheet which level a slide was made with, and lists each watched bump in order.
+- A copy's figures at the other levels agree with the ruler's, and its rows are written out faithfully.
+- Lids and tags are painted where they're laid out, the pearls show whole, and a press lands on what it's meant for.
+- Each save is one move on the newest sheet, and a saved game plays out as it did. One game of seven slides is pinned for that, with a digest of 300 more.
+
+A refusal of the clipboard is tested through a fake. The browser's own refusal, and the selected text in the dialog, were only tried by hand. No test listens to the sound.
+
+## The rules
+
+### Pools and counts
+
+- Pools are numbered from 1 to 999999, and `?pool=12` is the same puzzle for everyone. An address with no such number resumes the pool that was last played. "Next pool" opens the next that's unfinished, and goes round from the last to the first.
+- Each bowl holds a fixed count from 0 to 6, and the counts add up to the announced total. Another bowl besides Ash may turn out to be empty.
+- No count is dealt to more than two of the six hidden bowls, and at most one of them is empty. The player isn't told that, so the count of ways that still fit includes some that are never dealt.
+- While the lids are on, only the total and the bowls' motion give the counts away.
+- Lifting the lids ends a pool. A right answer earns three stars within two slides, two within four, and otherwise one.
+
+### Sliding
+
+- A pool allows seven slides, each at 40 to 70 mm a flash. None can be taken back, and each starts where the last left the bowls.
+- Bumps are elastic and conserve momentum. The water has no drag while the lamp flashes, so gaps are even. The rim and the final coasting do take momentum from the bowls.
+- After 24 flashes the bowls coast to a halt. A bump while they coast leaves no dots, and isn't in the notebook.
+- The keys and buttons turn the aim a degree at a time, and a pointer can aim more finely.
+- A drag that starts on a bowl slides it, even where a dot lies under it. One that starts on a dot beside the bowl measures, and so does a tap or a drag on a pace mark that lies over it.
+- A second finger anywhere on the page calls a press off, so that nothing is slid or noted. The pool takes no new press until every finger has lifted.
+- The sentence under the pool always has room for its longest form, so the controls don't move. If a press scrolls Slide under the finger, Slide is disabled for a second.
+- The game's keys work while a closed list has the focus, and none of them changes the level of help or a count. The arrow keys still work a list, and so does a digit in a list of counts. An open list or a dialog keeps its keys.
+
+### Measuring
+
+- The keys and buttons lay the ruler along a whole trail, and a pointer can measure between any two places.
+- The ruler reads to the millimeter. A speed is the shown length over the gaps, to the nearest tenth. A half rounds up there, in a kick that's worked by hand, and in the close-up's ratio of two weights.
+- On two dots of one trail, or on pace marks, the ruler also gives the bowl's *course*. That's the way it moved, to the nearest degree clockwise from the top of the picture. A length of 0 mm has none.
+- Such a reading is noted for its trail at every level of help, until the lids are off. A drag counts once it's let go, unless it's called off. A trail keeps its reading over the most gaps, and the earlier of two over as many.
+- A slow bowl's dots are smaller, so that on a desk's screen they can be counted at 8 mm a flash. Much slower ones run together, but the ruler still counts their gaps.
+
+### Direct hits and pace marks
+
+- A direct hit always gives its clue, and one pearl more or less in either bowl shows on the ruler.
+- If either bowl turns again before it has left two dots, it gets two *pace marks*. They're bars in its color, one flash apart, as if it had gone straight on. A bowl whose gap would read 0 mm is stopped dead, and gets none.
+- The first mark is where the bowl was at the hit. If the second would then be out of the picture, both are set back along the same course.
+- Nothing before a slide tells whether it will need marks. They appear once it has been watched, and like the tags they're put away during a replay.
+- At any other bump, a bowl that leaves fewer than two dots between turns can't be measured. The notebook says "too few dots", and gives that bump no clue, kicks or arrows.
+
+### "Ruler only" and the seal
+
+- With "Ruler only", the notebook has just what's noted or given. It shows "?" for what's still to measure, and "–" where there are too few dots.
+- The slid bowl's first speed and course are given, and so is the 0 of a bowl that's at rest or stopped dead. Measuring doesn't change those. A trail between two bumps serves both, even if it was read on pace marks.
+- A bowl's arrows and kick come from its "before" and "after" as they're shown. The table gives a bump's kicks once both are worked, and every bump with a clue can be.
+- A pool whose first slide is made with "Ruler only" is played by hand, and a right answer there earns the seal. The level before that slide doesn't matter, and neither do counts that were written. An answer with no slide earns no seal.
+- Such a pool stays at "Ruler only" in every tab while its lids are on. Choosing more help asks first, and gives up the seal for good. If that can't be saved, the help waits until it can, since a reload would bring the seal back.
 - Lifting the lids leaves that tab at "Ruler only" until a level is chosen, or the pool is left or reloaded. Any level can then be chosen, and the seal stays.
-- A pool is begun by its first slide. So one that an older save has a slide in isn't by hand, while one with only counts still can be. A right answer with no slide earns no seal.
 
-## Copying the notebook
+### Copying the notebook
 
-- "Copy the notebook", the clipboard button beside the level of help, puts the notebook on the clipboard as plain text for a spreadsheet: the pool and its total, eight headings, two rows for each bump from the oldest on, and the sentence on the ways that still fit. It's disabled until the notebook has a bump. A slide that's still being watched for the first time isn't in the notebook or the copy, nor is one that another tab adds meanwhile.
-- A row has the speeds and the kick that the close-up shows for its bowl, a course for each speed but 0, and the count that the player has written. Where the close-up has "–", "?" or no kick, the cell is empty.
-- **With "Ruler only", the copy gives no more than the notebook does,** or it would be a way round the seal. It has just the figures that are noted or given, written as the close-up writes them, and each bowl's kick once that's worked. It has no sentence on the ways. The copy goes by the level that's shown, with the lids on or off.
+- "Copy the notebook", the clipboard button beside the level of help, copies plain text for a spreadsheet and changes nothing. The text has the pool and its total, eight headings, two rows for each bump from the oldest on, and the sentence on the ways that still fit.
+- The button is disabled until the notebook has a bump. A slide that's being watched for the first time isn't in the notebook or the copy, nor is one that another tab adds meanwhile.
+- A row has the speeds and the kick as the close-up writes them, a course for each speed but 0, and the count that the player has written. Where the close-up has "–", "?" or no kick, the cell is empty.
+- The copy goes by the level that's shown, with the lids on or off. So with "Ruler only" it gives no more than the notebook does, and has no sentence on the ways.
 - If the browser refuses the clipboard, a dialog shows the same text, selected.
 
-## The rules, and how they're checked
+### The picture
 
-A *load* is what a pool's bowls hold, and a *sheet* is all that the player has done in that pool. A *clue* is a bump's two kicks, to the millimeter. A trail's *figure* is its speed and course.
+- A bump's tag lies 50 mm to one side of it. If it would hide a tag, a bowl, a lid, a count or a pace mark there, it moves to the nearest clear place, off the dots if it can, and a thin line joins it to its bump. It goes no farther than 120 mm and its own width, and is left off if there's no room that near.
+- Room is always kept for each bowl's written count and lifted lid, so that no tag jumps when they appear.
+- The lids come off in turn, from Ash to Gold, and each lies on its bowl's edge at the upper right. If another bowl, a lid or a pace mark is there, it goes round to the nearest clear place, or else the clearest. So it may move when another slide is shown or replayed.
+- With the lids off, each bowl shows its true pearls, and only the ruler lies over a pearl or a lid's letter. A pace mark or a measured dot passes under them, and can still be pressed there.
+- In the close-up a kick is in its bowl's color. Ash's is turquoise, since the other arrows are white.
+- With forced colors, a star that isn't won is hollow, and the chosen count is ringed. The bars take the text's color, and the close-up's arrows keep their own ground.
 
-The proofs about readings, stars and the seal cover the moves on a sheet, but not saving it:
+### Saving
+
+- The browser keeps a sheet for each pool: its slides, its counts, its readings, and whether it's by hand and finished. The rest is played out again from the pool's number, just as it was when it was saved.
+- A game from before there were pace marks gains the clues of its direct hits, and nothing else. One from before there were readings has none, and isn't by hand if it has a slide.
+
+## Known limits
+
+- On a large phone held sideways, Slide shows only at the end of the page's scroll. On a shorter screen, so does the sentence under the pool.
+- One finger's swipe from a bowl slides it, even if it was meant to scroll.
+- The ratio from a kick of 5 or 6 can point to a wrong count.
 - If a save fails, the player is warned and the game goes on. A reload then takes back the unsaved moves, even a slide or lifting the lids, and until then that tab may miss what other tabs do. So stars or a seal can be won after seeing more help, or the answer.
-- A pool whose saved sheet is damaged starts afresh, and so does every pool if the save can't be read at all. A player can also edit or clear the browser's storage.
+- After a failed save, a tab stops saving if another tab saves first.
 - If two tabs save within a few milliseconds, one move may be lost.
+- A pool whose saved sheet is damaged starts afresh, and the player is told. So does every pool if the save can't be read at all.
+- The answer is worked out in the browser, so nothing stops a player from digging it out, or from editing or clearing the save.
+- Stet's pages are experimental, and this one has only been tried in Chromium, with phones and forced colors emulated.
 
-**Each bowl holds a fixed whole number of pearls, and the counts add up to the announced total.**
-- Proved: in every load each count is from 0 to 6, Ash's is 0, and they add up to its total. Every bump of every slide goes by that load's weights.
-- Only tested: a pool's number always deals the same load, and the page shows that load's total and its pearls.
+## A map of the code
 
-**Collisions between bowls conserve momentum.**
-- Proved, for a whole slide: the bowls set out from their places, with just the slid one moving. A velocity then changes only at a bump, or by the rim's rebound. At each bump one bowl gains exactly the momentum that the other loses. Velocities are whole numbers of nanometers, so this has no tolerance.
-- Proved, for each bump: its kicks are those of an elastic bump at the speed that the bowls closed. Each bowl's velocity really changes by its kick, straight away from the other, to a thousandth of a millimeter. This part takes it that the centers are about 96 mm apart, and that neither bowl goes over 200 mm a flash.
-- Only tested: that bumps meet those two conditions. Also finding when bowls touch each other or the rim, that they stay apart and inside it, the rim's angle of rebound, that energy is kept, that each slide starts where the last one ended, and that the trails are drawn from those velocities. The rim and the final coasting do take momentum from the bowls.
-
-**In every direct hit, one pearl more or less in either bowl shows on the ruler.**
-- Proved, for all loads and all allowed speeds: one pearl more or less, in either bowl, changes both bowls' kicks, even when they're rounded to the ruler's millimeter. The first bump of a slide that's forecast as direct always gives a clue, and given either bowl's count, just the true count for the other fits it. And no clue from any bump rules out the true counts.
-- Only tested: that each hit which the page calls direct happens as forecast while the lamp flashes, and meets those proofs' conditions on speed and distance. Also which other bumps give a clue, and that the notebook shows each clue and checks the written counts against it. In dealt pools, one pearl changes what the page's ruler reads of both bowls, on their dots or their pace marks.
-
-**Pace marks show only how a bowl really moved, and nothing before a slide tells whether it will need them.**
-- Checked by the compiler: neither the marks nor the forecast can look up a count or a weight.
-- Only tested: which bowls get marks, and that a pair is one flash of the bowl's real velocity, on its real course. Also that marks are in sight but for where a pearl lies, that they appear only once the slide has been watched, and that the ruler reads them.
-
-**With "Ruler only", the notebook has just what the player has measured or been given.**
-- Proved: whatever has been measured, the slid bowl's first trail has the slide's own figure, and a bowl whose gap would read 0 mm has 0. Any other trail has the reading that's noted for it, or no figure. A bowl's part in a bump is worked just when the bump gives a clue and both of its figures are known, and it's made of those two.
-- Proved: while the lids are on, a reading of a slide on the sheet is noted just if it's the trail's first, or is over more gaps. None is ever lost or changed otherwise.
-- Proved: a length over its gaps comes to the nearest number of tenths, and a half rounds up. Writing that out is tested for every length and number of gaps that a trail can have.
-- Only tested: the ruler's lengths and courses, which presses note them and for which trail, and the sums that make a kick of two figures. Also that the close-up, its arrows and the table show those and no more.
-
-**Every bump that gives a clue can be worked by hand, and in a direct hit one pearl still changes both kicks.**
-- Only tested. In generated games, going round the trails as M does works every such bump, to nearly its true kicks. Direct hits are tried for every two counts and every speed, on four bearings, dead on and at both edges of the aim, and read over each number of gaps from 1 to 24.
-
-**A pool has the seal only if its notebook never gave more than "Ruler only" while the lids were on.**
-- Proved: a sheet has the seal just when it's by hand, the lids are off and every count is right. It comes to be by hand only at its first slide. If it's ever free of "Ruler only" with a slide made and its lids on, no later moves bring it the seal. The page's step that gives up a seal runs only after the player has said yes to a question.
-- Only tested: that the page tells the sheet which level a slide was made with, and keeps the notebook at "Ruler only" while the sheet says so, in every tab. Also that the question is about the seal, that more help waits if giving up the seal can't be saved, and the top bar's count of seals.
-- Before the first slide any level may be shown, since there's then nothing to tell but the ways to share out the total.
-
-**A copy has every bump of the notebook, once and in order, and changes nothing.**
-- Proved: given the notebook's list of bumps, a copy has two rows for each, in that order, and no others. Each row has its bump's label, its bowl and the written count, and no kick if the bump has too few dots. With "Ruler only", its speeds, courses and kicks are just those that are given, noted or worked, and there's no count of the ways.
-- Checked by the compiler: copying writes nothing to storage.
-- Only tested: that the list has each watched bump in the order that they happened, and that the page passes on the level that's shown. Also the figures at the other levels, which are compared with the ruler's, which cells are empty there, turning the rows into text, and that the page is as it was after a copy.
-- The tests refuse the clipboard through a fake. A refusal by the browser itself, and that the dialog's text is selected, were only tried by hand.
-
-**No tag hides another tag, a bowl or a pearl.**
-- Proved, for any size of screen: each tag that's laid out is wholly in the picture, and clear of every other tag, every resting bowl and every place that's laid out for a lifted lid. That's checked each time a tag is placed, and one that finds no clear place is left off.
-- Only tested: that tags are also clear of pace marks and written counts, that none jumps when the lids come off, that each is near its bump, and that one moves or is left off only for want of room. Also that the page paints a tag where it was laid out, and that a tap there chooses it.
-
-**With the lids off, the picture shows each bowl's true pearls, and only the stars that were won look won.**
-- Only tested. In generated games each lid is on its own bowl's edge and clear of the other bowls, the lids and the pace marks, and in generated huddles no letter is covered. The pearls are read back from the page with a bowl on each side of them, under pace marks and on a measured trail.
-- test/contrast.mjs reads the screen's pixels with forced colors, light and dark: the stars, the bars, the arrows, the words, and what's chosen.
-
-**A key that's meant for the game never changes the level of help or a count.**
-- Only tested: each key, also held and with Shift, with the focus on either kind of list, a count or the slider.
-
-**Neither a second finger nor a button that has moved ever spends a slide.**
-- Only tested: three fingers that come and go at random, the controls' places under each kind of sentence at 14 widths from 320 px, and a second tap after a speed or "Next pool" has scrolled the page. The fingers and the phones are emulated.
-
-**The sheet is fair.**
-- Proved: it has at most seven slides. It earns stars just when the lids are off and every count is right, and then as many as step 4 says.
-- Proved: no move loses a sheet, takes back or changes a slide, or changes a sheet whose lids are off. A move changes only the count, the reading, the slide, the seal or the lids that it names, and no other pool's sheet.
-- Checked by the compiler: one function saves the sheets, two save the settings, and nothing else writes to storage. That the first just makes one move on the newest save is only tested.
-- Only tested: the notebook's count of the ways that still fit, which is compared with trying every load. Also reading a save back: a sheet that breaks a rule is left out, the others are kept, and the player is told.
-
-**While the lids are on, only the total and the bowls' motion give the counts away.**
-- Proved: until its lids are off, a sheet tells the page only the load's total, and earns no stars or seal, whatever counts are written. Two bowls that meet in the same places at the same velocities ring the same notes, whatever they hold.
-- Checked by the compiler: only state/game and the logbook's counts of stars and seals can deal a load, and only the modules that package.stet lists can look up a bowl's count or weight in one. The aiming guide and the sound aren't among them.
-- Only tested: that state/game passes on just what the player is told, and the slides as they played out, so that the picture and the labels have no load to read. Two pools with one total and no hidden count in common have the same words, the same aiming guide and the same look of a closed bowl.
-
-**A saved game plays out as it did when it was saved.**
-- Only tested: one save of seven slides is pinned with its resting places and its clues, both in the rules and in the page. So is a digest of 300 more games, which notices a nanometer's change in the bumps. A game that was saved before there were pace marks gains the clues of its direct hits, and nothing else. One from before there were readings has none, and isn't by hand.
-
-The proofs are about calls that return, and don't rule out a panic, or a slide that never finishes playing out. Neither came up when a million random slides were tried once. What a press lands on is tested in generated games, on screens of all sizes. Page tests cover dragging, touch, the keys, saving, two tabs and a phone's screen, and read back the figures, the dots and the pearls. No test listens to the sound.
-
-## The code
+The rules are plain functions at the top of site/src, and most have a .tests file of the same name.
 
 | In site/src | What's there |
 |-|-|
-| bowls, collision, glide, ruler | The loads, a bump, playing out a slide from touch to touch, and what the ruler can tell apart |
-| sheet, logbook | What the player has done, which is all that's saved of a game |
-| plane, layout, slide, aim, tags, lid_layout, spot | Places, aiming, where the tags and the lifted lids go, and what a press lands on |
-| measure, pace, clues, notes, wording, chime | What the trails show, and how a bump sounds |
-| readings, hand | What the ruler says of a trail, and the kicks that are worked from that |
-| report, copier | The notebook as text, and the clipboard that it goes to |
-| proofs/ | The lemmas about a bump's rounding |
-| state/ | The page's vars, and what changes them |
-| paint/ | The pictures on the canvases |
-| views/ | The markup and its styles |
-
-A save holds only the slides, the counts, the readings and whether a pool is by hand and finished. The rest is played out again from the pool's number. So a change to the deal, the layout or the physics changes the games that people have saved, and makes saves.tests fail.
+| bowls, layout | These deal a pool's counts, which are its `Load`, and place its bowls. |
+| plane, slide, aim | These have the places on the water, a slide and its speed, and the forecast. |
+| collision, glide | These play out a slide from touch to touch. A `Leg` is a straight part of a path, and a `Trail` says which one. |
+| precision, proofs/ | These prove what whole millimeters can tell apart, and how a bump is rounded. |
+| ruler, pace, readings | These lay the ruler on dots or pace marks, and say what it reads. |
+| clues, entries, hand | These make the notebook's clues and entries, and the kicks that are worked by hand. |
+| figures | This chooses a bowl's figures in a bump, for the close-up, the table and the copy. |
+| report, copier, wording, chime | These make the copy, the sentences and the tones. |
+| sheet, logbook | These hold what the player has done, which is all that's saved of a game. |
+| tags, lid_layout, spot | These say where the tags and the lifted lids go, and what a press lands on. |
+| state/ | This has the page's vars. In it, level says which help is shown, and stray_slides has the guards against a slide that wasn't meant. |
+| paint/ | This draws on the canvases, and scene lists the pool's layers in order. |
+| views/, app | These have the markup and its styles. |
+| page_tests/ | This has a file of page tests for each topic, and player.tests has the steps that they share. |
+| sample_games.tests | This has the pools and generated games that tests share. |
+| one_pearl_shows.tests | This tries direct hits with the ruler, in dealt pools. |
+| saves.tests | This fails if a change to the deal, the layout or the physics rewrites the games that people have saved. |
 
 The page uses Stet's look, data table, dialog, toasts, tooltips, shortcuts and icons. It leaves three parts that might have fitted:
-- **Tabs.** The row of slides changes the pool and the close-up, while the table under it lists every slide, so there's no one panel. Before the first slide, none is selected.
-- **Zoomable, and its gestures.** A drag on the pool already aims or measures. The ruler snaps to the dots, so there's no need to zoom.
-- **Menus.** The choices are plain words and numbers, which the browser's own select handles.
+- **Tabs** are left because the row of slides changes the pool and the close-up, while the table under it lists every slide, so there's no one panel. Before the first slide, none is selected.
+- **Zoomable** is left because a drag on the pool already aims or measures, and the ruler snaps to the dots.
+- **Menus** are left because the choices are plain words and numbers, which the browser's own select handles.

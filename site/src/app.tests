@@ -3,7 +3,8 @@ import test_tabs { css, wait }
 import ./bowls { Bowl }
 import ./layout { scatter }
 import ./page_tests/player {
-  advice, ash_place, gold_place, open_pool, pull, shows_lid, wait_for_halt, slide, write_counts,
+  advice, ash_place, chosen_bumps, figures, gold_place, open_pool, pool_and_total, pull, shows_lid,
+  slide, wait_for_halt, write_counts,
 }
 
 with test_tabs
@@ -13,6 +14,22 @@ test "each bowl is drawn in its place, in its own color" {
   expect tab.texts(css("h1")) == ["Covered Bowls Adrift"]
   for at, place in scatter(1) { expect shows_lid(tab, Bowl.all[at], place) }
   expect not shows_lid(tab, :brick, scatter(1)[0])
+}
+
+test "README.md's example goes just as it's shown" {
+  set_time_limit(2m)
+  tab = open_pool("/?pool=7")
+  expect pool_and_total(tab) == ["Pool 7", "22"] and tab.value("Speed") == "60"
+  expect advice(tab) == "Ash will hit Fern directly."
+  slide(tab)
+  expect chosen_bumps(tab) == ["1a"]
+  tab.click("Fern after: 30. Measure it")
+  expect advice(tab) == "Fern went 330 mm in 11 gaps: 30.0 mm a flash, on a course of 310°."
+  tab.click("Ash after: 30. Measure it")
+  expect advice(tab) == "Ash went 270 mm in 9 gaps: 30.0 mm a flash, on a course of 130°."
+  expect figures(tab) == "before 60, after 30, kick 90, before 0, after 30, kick 30"
+  tab.click("Fern: 2")
+  expect tab.texts(css(".fit"))[0] == "balance"
 }
 
 test "the sound stays off once it's turned off" {
