@@ -34,7 +34,7 @@ These things are proved:
 - **The counts** are from 0 to 6 and add up to the total, Ash's is 0, and every bump goes by them.
 - **Momentum** is conserved exactly at each bump. The bowls set out from their places with just the slid one moving, and only a bump or the rim then changes a velocity.
 - **Kicks** are those of an elastic bump. Each velocity changes by its kick, straight away from the other bowl, to a thousandth of a millimeter. That takes it that the centers are about 96 mm apart, and that no bowl goes over 200 mm a flash.
-- **One pearl** more or less, in either bowl of a direct hit, changes both kicks in whole millimeters. Such a hit always gives a clue, and given one bowl's count, just the other's true count fits it. No clue from any bump rules out the true counts.
+- **One pearl** more or less, in either bowl of a direct hit, changes both kicks in whole millimeters, if the bowls close at an allowed speed. Such a hit always gives a clue, and given one bowl's count, just the other's true count fits it. No clue from any bump rules out the true counts.
 - **The secret** is kept until the lids are off: a sheet tells the page only the total, and earns nothing. A bump's sound goes only by the two bowls' names, places and velocities.
 - **By hand,** a trail has just the figure that's given or noted. A kick is worked from two of those, just when both are known and the bump gives a clue. A reading is kept or replaced only as the rules say, and a speed is rounded as they say.
 - **A sheet** has at most seven slides, and earns just the stars and the seal that the rules give. A move changes only what it names. None loses a sheet, changes a slide, or changes a sheet whose lids are off.
